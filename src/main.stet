@@ -1,0 +1,44 @@
+// Traces tagged oyster harvests through dealers, and accounts for them when waters are closed.
+// NOTES.md lists what must always hold, and `State.rules` in state.stet enforces it.
+import cores
+import settings
+import system
+import server/auth
+import server/config
+import server/http
+import server/saved_state
+import ./areas
+import ./state { database, official_role }
+
+fn add_routes(edit router: http.Router<Text>) {
+  areas.add_routes(edit router)
+  router.health("/healthz", () => true)
+}
+
+fn sign_in(officials: config.Tokens, request: http.SignInRequest) -> auth.SignIn<Text> {
+  auth.by_proof(auth.verify_token(request.bearer(), officials), official_role)
+}
+
+fn main() {
+  system.private_file_modes()  // so that this machine's other users can't read what it saves
+  host = settings.host("HOST") else "127.0.0.1"
+  port = settings.port("PORT") else 8080
+  officials = config.tokens_from_env("OFFICIAL_TOKENS")
+  http_config = http.Config { max_body: 65_536, logged_params: ["id"], staff_role: official_role }
+
+  // Check the settings first, since opening the data may upgrade it, and that can't be undone.
+  http_config.validate(host)
+  with saved_state.Store = database.open() {
+    cores.each(config.core_count(port), _ => {
+      http.serve(
+        host,
+        port,
+        http_config,
+        request => sign_in(officials, request),
+        http.coded_errors,
+        add_routes,
+        store: database.upkeep(),
+      )
+    })
+  }
+}
