@@ -1,5 +1,5 @@
 import server/scenarios { anonymous, kill, start }
-import ./scenes { add_area, refusal, with_server }
+import ./scenes { add_area, grower, refusal, with_server }
 
 with scenarios
 
@@ -24,5 +24,12 @@ test "a stranger can't add an area" {
     for client in [anonymous(), forger] {
       expect client.post("/areas", `{"code":"BAY","name":"A bay"}`).status() == 401
     }
+  })
+}
+
+test "a grower can look up the areas" {
+  with_server(() => {
+    _ = add_area("BAY")
+    expect grower("gil").client.get("/areas").body == `{"items":[{"code":"BAY","name":"A bay"}]}`
   })
 }

@@ -1,5 +1,6 @@
 // Traces tagged oyster harvests through dealers, and accounts for them when waters are closed.
 // NOTES.md lists what must always hold, and `State.rules` in state.stet enforces it.
+import codec
 import cores
 import settings
 import system
@@ -7,16 +8,26 @@ import server/auth
 import server/config
 import server/http
 import server/saved_state
+import ./accounts
 import ./areas
 import ./state { database, official_role }
 
 fn add_routes(edit router: http.Router<Text>) {
+  accounts.add_routes(edit router)
   areas.add_routes(edit router)
   router.health("/healthz", () => true)
 }
 
 fn sign_in(officials: config.Tokens, request: http.SignInRequest) -> auth.SignIn<Text> {
-  auth.by_proof(auth.verify_token(request.bearer(), officials), official_role)
+  if auth.verify_token(request.bearer(), officials) is some(proof) {
+    return auth.by_proof(proof, official_role)
+  }
+
+  auth.by_hash(request.bearer(), hash => {
+    (id, _) =
+      database.state().accounts.find(it => it.token_hash, codec.hex(hash)) else return :unknown
+    :found(id, 0)
+  })
 }
 
 fn main() {

@@ -14,6 +14,17 @@ pub fn official() -> TestClient {
   as_user("olive").with_header("authorization", "Bearer {official_token}")
 }
 
+pub data Person { id: Text, client: TestClient }
+
+pub fn grower(name: Str) -> Person { add_account("grower", name) }
+pub fn dealer(name: Str) -> Person { add_account("dealer", name) }
+
+fn add_account(trade: Str, name: Str) -> Person {
+  body = json.object().put("trade", trade).put("name", name).put("contact", "{name}@example.com")
+  reply = official().post("/accounts", body.finish())
+  Person { id: reply.text_at("id"), client: as_user(name).with_login(reply, token_at: "token") }
+}
+
 pub fn add_area(code: Str) -> Reply {
   official().post("/areas", json.object().put("code", code).put("name", "A bay").finish())
 }

@@ -1,4 +1,5 @@
 // The stored data, and the rules that every change to it has to follow.
+import error
 import server/saved_state { Tx }
 import server/store
 
@@ -14,7 +15,19 @@ pub type AreaCode = Text
 
 pub data Area { name: Name }
 
+pub type Trade = grower | dealer
+pub data Account { trade: Trade, name: Name, contact: Name, token_hash: Text }
+pub data AccountIndexes { token_hash: store.Index<Text>, trade: store.Index<Text> }
+
+pub AccountIndexes is store.Indexes<Text, Account> {
+  fn add_keys(edit self, _id: Text, account: Account) {
+    @token_hash.add_unique(account.token_hash)
+    @trade.add(account.trade.name)
+  }
+}
+
 pub type State {
+  pub accounts: store.Table<Text, Account, store.InMemory, AccountIndexes> = store.Table(),
   pub areas: store.Table<Text, Area> = store.Table(),  // by code
 }
 
@@ -23,11 +36,21 @@ pub State is store.Tables
 pub const database = saved_state.Database<State>.new()
 
 pub State is saved_state.Stored {
+  // A token may be replaced while a request that used it is still running.
+  fn check_caller(self, user: saved_state.AppUser, _now: Moment) {
+    hash = user.key_hash else return
+    if @accounts.get(user.id)?.token_hash != hash { fail error.new(401, code: "token_replaced") }
+  }
+
   // This runs after every change, whichever route made it. If a rule is broken, nothing is saved.
   fn rules(before: State, after: State, edit tx: Tx) {
-    State { areas } = after  // A new table won't compile until it's listed here.
+    State { accounts, areas } = after  // A new table won't compile until it's listed here.
 
     is_official = tx.role == official_role
+    accounts_stay =
+      accounts.all_changes(before.accounts, (_, _, now) => is_official and now is not none)
+    tx.guard_rule("only an official changes an account, and none is removed", accounts_stay)
+
     areas_are_added = areas.all_changes(before.areas, (_, was, _) => is_official and was is none)
     tx.guard_rule("only an official adds an area, and it never changes", areas_are_added)
   }

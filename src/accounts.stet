@@ -1,0 +1,71 @@
+// The routes for growers' and dealers' accounts. Officials have none, since their tokens are a
+// setting.
+import codec
+import error
+import json { Json }
+import server/auth
+import server/http { Created, Reply, Request, Response, SignedIn, Staff }
+import server/verbs { Verbs }
+import ./paging { Listing, Wanted }
+import ./state { Account, database, Name, Trade }
+
+pub fn add_routes(edit router: http.Router<Text>) {
+  router.write("POST /accounts", add)
+  router.read("GET /accounts", list)
+  router.write("POST /accounts/:id/token", replace_token)
+  router.read("GET /dealers", list_dealers)
+}
+
+// What an official sees of an account.
+pub data AccountJson is Json { id: Text, trade: Trade, name: Text, contact: Text }
+
+pub fn show(id: Str, account: Account) -> AccountJson {
+  AccountJson { id, trade: account.trade, name: account.name, contact: account.contact }
+}
+
+data NewAccount is Json { trade: Trade, name: Name, contact: Name }
+
+fn add(official: Staff<Text>, request: Request, new: NewAccount) -> Response {
+  token = auth.new_token()
+  token_hash = codec.hex(token.hash)
+  response = database.write(request, official, (state, tx) => {
+    id = tx.new_id()
+    account = Account { trade: new.trade, name: new.name, contact: new.contact, token_hash }
+    state.accounts.insert(id, account)
+    Created(show(id, account)).respond()
+  })
+
+  response.with_token("token", token)
+}
+
+// The old token stops working. The account keeps its lots, and its place in any report.
+fn replace_token(official: Staff<Text>, request: Request, id: Str) -> Response {
+  token = auth.new_token()
+  response = database.write(request, official, (state, _) => {
+    var account = error.found(state.accounts.get(id))
+    account.token_hash = codec.hex(token.hash)
+    state.accounts.put(id, account)
+    http.json_of(200, show(id, account))
+  })
+
+  response.with_token("token", token)
+}
+
+fn list(_: Staff<Text>, request: Request, wanted: Wanted) -> Listing<AccountJson> {
+  database.read(request, state => {
+    Listing(state.accounts.all().page(wanted.cursor, wanted.limit, (id, row) => show(id, row)))
+  })
+}
+
+data DealerJson is Json { id: Text, name: Text }
+
+// Anyone who's signed in may see who they can forward a lot to.
+fn list_dealers(_: SignedIn<Text>, request: Request, wanted: Wanted) -> Listing<DealerJson> {
+  database.read(request, state => {
+    dealers = state.accounts.all_with_key(it => it.trade, Trade.dealer.name)
+    Listing(dealers.page(wanted.cursor, wanted.limit, (id, row) => DealerJson {
+      id,
+      name: row.name,
+    }))
+  })
+}
