@@ -10,11 +10,13 @@ import server/http
 import server/saved_state
 import ./accounts
 import ./areas
+import ./lots
 import ./state { database, official_role }
 
 fn add_routes(edit router: http.Router<Text>) {
   accounts.add_routes(edit router)
   areas.add_routes(edit router)
+  lots.add_routes(edit router)
   router.health("/healthz", () => true)
 }
 

@@ -29,5 +29,16 @@ pub fn add_area(code: Str) -> Reply {
   official().post("/areas", json.object().put("code", code).put("name", "A bay").finish())
 }
 
+pub fn Person.tag(self, area: Str, date: Str, count: Int) -> Reply {
+  body = json.object().put("area", area).put("date", date).put("count", count)
+  @client.post("/harvests", body.finish())
+}
+
+// Tags a harvest, in an area that's added if it's new, and returns the id of its lot.
+pub fn tagged(by: Person, count: Int, area: Str = "BAY", date: Str = "2027-02-20") -> Text {
+  _ = add_area(area)
+  by.tag(area, date, count).text_at("id")
+}
+
 // The status and the error's code, as in "409 recalled".
 pub fn refusal(reply: Reply) -> Text { "{reply.status()} {reply.text_at("error")}" }

@@ -2,6 +2,7 @@
 import error
 import server/saved_state { Tx }
 import server/store
+import ./stock { Harvest, Lot }
 
 pub const official_role = 1
 
@@ -26,14 +27,29 @@ pub AccountIndexes is store.Indexes<Text, Account> {
   }
 }
 
+pub data LotIndexes { party: store.Index<Text> }
+
+pub LotIndexes is store.Indexes<Text, Lot> {
+  fn add_keys(edit self, _id: Text, lot: Lot) {
+    @party.add(lot.holder)
+    if lot.recipient is some(recipient) { @party.add(recipient) }
+  }
+}
+
 pub type State {
   pub accounts: store.Table<Text, Account, store.InMemory, AccountIndexes> = store.Table(),
   pub areas: store.Table<Text, Area> = store.Table(),  // by code
+  pub harvests: store.Table<Text, Harvest> = store.Table(),
+  pub lots: store.Table<Text, Lot, store.InMemory, LotIndexes> = store.Table(),
 }
 
 pub State is store.Tables
 
 pub const database = saved_state.Database<State>.new()
+
+pub fn State.harvest_of(self, lot: Lot) -> Harvest {
+  @harvests.get(lot.harvest) else panic("a lot's harvest is never removed")
+}
 
 pub State is saved_state.Stored {
   // A token may be replaced while a request that used it is still running.
@@ -44,7 +60,8 @@ pub State is saved_state.Stored {
 
   // This runs after every change, whichever route made it. If a rule is broken, nothing is saved.
   fn rules(before: State, after: State, edit tx: Tx) {
-    State { accounts, areas } = after  // A new table won't compile until it's listed here.
+    // A new table won't compile until it's listed here.
+    State { accounts, areas, harvests, lots } = after
 
     is_official = tx.role == official_role
     accounts_stay =
@@ -53,5 +70,25 @@ pub State is saved_state.Stored {
 
     areas_are_added = areas.all_changes(before.areas, (_, was, _) => is_official and was is none)
     tx.guard_rule("only an official adds an area, and it never changes", areas_are_added)
+
+    tags_are_fixed = harvests.all_old_rows(before.harvests, _ => false)
+      and harvests.all_new_values(
+        before.harvests,
+        harvest => harvest.grower,
+        grower => {
+          grower == tx.user_id and accounts.get(grower)?.trade == :grower
+        },
+      )
+    tx.guard_rule("only a grower tags a harvest, and its tag never changes", tags_are_fixed)
+
+    lots_add_up = lots.totals_match(
+      before.lots,
+      key: lot => lot.harvest,
+      amount: lot => lot.count,
+      totals: harvests,
+      totals_before: before.harvests,
+      total: harvest => harvest.count,
+    )
+    tx.guard_rule("a harvest's lots add up to its tag", lots_add_up)
   }
 }

@@ -1,0 +1,86 @@
+// The routes for tagging a harvest, and for its lots.
+import error
+import json { Json }
+import time { Date }
+import server/http { Created, Reply, Request, Response, SignedIn }
+import server/verbs { Verbs }
+import ./access
+import ./paging { Listing, PageSize }
+import ./state { AreaCode, database, State }
+import ./stock { Count, Harvest, Lot, Status }
+
+pub fn add_routes(edit router: http.Router<Text>) {
+  router.write("POST /harvests", tag)
+  router.read("GET /lots", list)
+  router.read("GET /lots/:id", get)
+}
+
+pub data HarvestJson is Json { id: Text, grower: Text, area: Text, date: Date, count: Int }
+
+pub fn show_harvest(id: Str, harvest: Harvest) -> HarvestJson {
+  Harvest { grower, area, date, count } = harvest
+  HarvestJson { id, grower, area, date, count }
+}
+
+data LotJson is Json {
+  id: Text,
+  count: Int,
+  status: Status,
+  holder: Text,
+  recipient: Text?,
+  harvest: HarvestJson,
+}
+
+fn show(state: State, id: Str, lot: Lot) -> LotJson {
+  Lot { count, status, holder, recipient, .. } = lot
+  harvest = show_harvest(lot.harvest, state.harvest_of(lot))
+  LotJson { id, count, status, holder, recipient, harvest }
+}
+
+data NewHarvest is Json { area: AreaCode, date: Date, count: Count }
+
+// The whole harvest starts as one lot, which its grower holds.
+fn tag(caller: SignedIn<Text>, request: Request, new: NewHarvest) -> Response {
+  database.write(request, caller, (state, tx) => {
+    access.permit_tagging(state, tx.user_id)
+    if not state.areas.has(new.area) {
+      fail error.bad_request("No area has that code.", code: "unknown_area")
+    }
+
+    if not stock.has_come(new.date, tx.now) {
+      fail error.bad_request("A harvest's date can't be in the future.", code: "future_date")
+    }
+
+    (harvest_id, lot_id) = (tx.new_id(), tx.new_id())
+    harvest = Harvest { grower: tx.user_id, area: new.area, date: new.date, count: new.count }
+    lot = Lot { harvest: harvest_id, count: new.count, holder: tx.user_id }
+    state.harvests.insert(harvest_id, harvest)
+    state.lots.insert(lot_id, lot)
+    Created(show(state, lot_id, lot)).respond()
+  })
+}
+
+fn get(caller: SignedIn<Text>, request: Request, id: Str) -> LotJson {
+  database.read(request, state => show(state, id, access.visible_lot(state, caller, id)))
+}
+
+data WantedLots is http.Query {
+  account: Text?,
+  status: Status?,
+  cursor: Text = "",
+  limit: PageSize = 100,
+}
+
+// Lists the lots that an account answers for, and those that are on their way to it.
+fn list(caller: SignedIn<Text>, request: Request, wanted: WantedLots) -> Listing<LotJson> {
+  account = wanted.account else caller.id
+  access.permit_listing_lots(caller, account)
+  database.read(request, state => {
+    if wanted.account is not none and not state.accounts.has(account) { fail error.not_found() }
+    lots = state.lots.all_with_key(it => it.party, account)
+    Listing(lots.page(wanted.cursor, wanted.limit, (id, lot) => {
+      if wanted.status is some(status) and lot.status != status { return none }
+      some(show(state, id, lot))
+    }))
+  })
+}

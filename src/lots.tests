@@ -1,0 +1,55 @@
+import server/scenarios { move_clock }
+import ./scenes { add_area, dealer, grower, official, refusal, tagged, with_server }
+
+with scenarios
+
+test "a grower tags a harvest, and holds all of it as one lot" {
+  with_server(() => {
+    gil = grower("gil")
+    lot = gil.client.get("/lots/{tagged(gil, 500)}")
+    expect lot.int_at("count") == 500 and lot.text_at("status") == "held"
+    expect lot.text_at("holder") == gil.id and lot.text_at("harvest.grower") == gil.id
+    expect lot.text_at("harvest.area") == "BAY" and lot.text_at("harvest.date") == "2027-02-20"
+  })
+}
+
+test "a tag needs a grower, a known area, a real date and a count" {
+  with_server(() => {
+    (gil, dee) = (grower("gil"), dealer("dee"))
+    _ = add_area("BAY")
+    expect refusal(dee.tag("BAY", "2027-02-20", 5)) == "403 not_a_grower"
+    expect refusal(gil.tag("COVE", "2027-02-20", 5)) == "400 unknown_area"
+    expect gil.tag("BAY", "2027-02-29", 5).status() == 400
+    for count in [-1, 0, 1_000_000_001] {
+      expect gil.tag("BAY", "2027-02-20", count).status() == 400
+    }
+
+    expect gil.client.get("/lots").int_at("items.size") == 0
+  })
+}
+
+test "a harvest can be dated tomorrow only once it's tomorrow somewhere" {
+  with_server(() => {
+    gil = grower("gil")
+    _ = add_area("BAY")
+    expect refusal(gil.tag("BAY", "2027-03-02", 5)) == "400 future_date"
+    move_clock(1h)
+    expect gil.tag("BAY", "2027-03-02", 5).status() == 201
+    expect refusal(gil.tag("BAY", "9999-12-31", 5)) == "400 future_date"
+  })
+}
+
+test "only its holder and officials see a lot" {
+  with_server(() => {
+    (gil, dee) = (grower("gil"), dealer("dee"))
+    lot = tagged(gil, 500)
+    expect gil.client.get("/lots").text_at("items.0.id") == lot
+    expect official().get("/lots?account={gil.id}").text_at("items.0.id") == lot
+    expect official().get("/lots/{lot}").status() == 200
+    expect official().get("/lots?account=nobody").status() == 404
+
+    expect dee.client.get("/lots/{lot}").status() == 404
+    expect dee.client.get("/lots").int_at("items.size") == 0
+    expect refusal(dee.client.get("/lots?account={gil.id}")) == "403 not_yours"
+  })
+}

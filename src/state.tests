@@ -1,0 +1,68 @@
+// These tests break each rule in `State.rules` on purpose. The routes never do, so nothing else
+// would notice if a rule were weakened or removed.
+import time { Date }
+
+const day = Date { year: 2027, month: 2, day: 20 }
+const harvest = Harvest { grower: "gil", area: "BAY", date: day, count: 100 }
+const held = Lot { harvest: "h", count: 100, holder: "gil" }
+
+fn account(trade: Trade, token_hash: Str) -> Account {
+  Account { trade, name: "A name", contact: "A number", token_hash }
+}
+
+// Gil has tagged one harvest, which is all in `lot`. Dee and Dan are dealers.
+fn state_with(lot: Lot) -> State {
+  var state = State {}
+  state.accounts.put("gil", account(:grower, "1"))
+  state.accounts.put("dee", account(:dealer, "2"))
+  state.accounts.put("dan", account(:dealer, "3"))
+  state.areas.put("BAY", Area { name: "A bay" })
+  state.harvests.put("h", harvest)
+  state.lots.put("l", lot)
+  state
+}
+
+// Returns the first rule that `user` breaks by this edit, or "" if none. Olive is an official.
+fn broken_rule(before: State, user: Str, make_edit: fn(edit State)) -> Text {
+  role = if user == "olive" { official_role } else { 0 }
+  var after = copy before, tx = saved_state.fake_tx(user, Moment.epoch(), role)
+  make_edit(edit after)
+  saved_state.run_rules(before, after, edit tx)
+  if tx.broken_rule is some(rule) { "{rule.text()}" } else { "" }
+}
+
+test "only an official changes accounts and adds areas" {
+  before = state_with(held)
+  rule = "only an official changes an account, and none is removed"
+  expect broken_rule(before, "olive", it => it.accounts.put("dee", account(:dealer, "9"))) == ""
+  expect broken_rule(before, "dee", it => it.accounts.put("dee", account(:grower, "2"))) == rule
+  expect broken_rule(before, "olive", it => it.accounts.remove("gil")) == rule
+
+  area_rule = "only an official adds an area, and it never changes"
+  expect broken_rule(before, "gil", it => it.areas.put("COVE", Area { name: "x" })) == area_rule
+  expect broken_rule(before, "olive", it => it.areas.remove("BAY")) == area_rule
+}
+
+test "a tag is its grower's, and never changes" {
+  before = state_with(held)
+  rule = "only a grower tags a harvest, and its tag never changes"
+  expect broken_rule(before, "gil", it => it.harvests.put("h", Harvest { ..harvest, area: "X" }))
+    == rule
+  expect broken_rule(before, "gil", it => it.harvests.remove("h")) == rule
+  expect broken_rule(before, "dee", it => it.harvests.put("new", harvest)) == rule
+  expect broken_rule(before, "dee", it => it.harvests.put("new", Harvest {
+    ..harvest,
+    grower: "dee",
+  })) == rule
+}
+
+test "no oyster appears or vanishes" {
+  before = state_with(held)
+  rule = "a harvest's lots add up to its tag"
+  expect broken_rule(before, "gil", it => it.lots.put("l", Lot { ..held, count: 99 })) == rule
+  expect broken_rule(before, "gil", it => it.lots.put("copy", held)) == rule
+  expect broken_rule(before, "gil", it => it.lots.put("l", Lot { ..held, harvest: "other" }))
+    == rule
+  expect broken_rule(before, "gil", it => it.lots.remove("l")) == rule
+  expect broken_rule(before, "gil", it => it.harvests.put("new", harvest)) == rule
+}

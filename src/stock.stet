@@ -1,0 +1,28 @@
+// Harvests, and the lots that they're divided into.
+import time { Date }
+
+pub type Count = Int where 1 <= it <= 1_000_000_000
+
+// What a grower's tag says. It never changes.
+pub data Harvest { grower: Text, area: Text, date: Date, count: Count }
+
+pub type Status = held | in_transit | sold | destroyed
+
+// Some oysters of one harvest that are all in the same place. Every oyster is in exactly one lot.
+//
+// A lot names its harvest itself, and not through the lot that it was split from, so finding it
+// takes no longer and is no less sure however often it's split.
+//
+// `holder` is who answers for it. That's the sender while it's in transit to `recipient`, and
+// whoever sold or destroyed it afterward.
+pub data Lot {
+  harvest: Text,
+  count: Count,
+  holder: Text,
+  status: Status = :held,
+  recipient: Text? = none,
+} where (status is :in_transit) == (recipient is not none)
+
+// Dates are local to the waters, whose time zone isn't known, so a date has come once it's that day
+// anywhere. The first zone is 14 hours ahead of UTC.
+pub fn has_come(date: Date, now: Moment) -> Bool { date <= time.date(now + 14h) }
