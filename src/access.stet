@@ -1,10 +1,9 @@
 // Who may see and do what. A route that's only for officials says so by taking a `Staff`.
 import error
 import server/http { SignedIn }
+import server/saved_state { Tx }
 import ./state { official_role, State }
 import ./stock { Lot }
-
-fn is_official(caller: SignedIn<Text>) -> Bool { caller.role == official_role }
 
 pub fn permit_tagging(state: State, user: Str) {
   if state.accounts.get(user)?.trade != :grower {
@@ -13,21 +12,30 @@ pub fn permit_tagging(state: State, user: Str) {
 }
 
 // Someone else's lot gets 404, as if it didn't exist.
-pub fn visible_lot(state: State, caller: SignedIn<Text>, id: Str) -> Lot {
+pub fn visible_lot(state: State, user: Str, role: Int, id: Str) -> Lot {
   claim if succeeds {
-    caller.role == official_role or result.holder == caller.id or result.recipient == caller.id
+    role == official_role or result.holder == user or result.recipient == user
   }
 
   lot = error.found(state.lots.get(id))
-  if not (is_official(caller) or lot.holder == caller.id or lot.recipient == caller.id) {
+  if not (role == official_role or lot.holder == user or lot.recipient == user) {
     fail error.not_found()
   }
 
   lot
 }
 
+pub fn own_lot(state: State, tx: Tx, id: Str) -> Lot {
+  lot = visible_lot(state, tx.user_id, tx.role, id)
+  if lot.holder != tx.user_id {
+    fail error.forbidden("Only the lot's holder can do that.", code: "not_holder")
+  }
+
+  lot
+}
+
 pub fn permit_listing_lots(caller: SignedIn<Text>, account: Str) {
-  if account != caller.id and not is_official(caller) {
+  if account != caller.id and caller.role != official_role {
     fail error.forbidden("Only an official can list someone else's lots.", code: "not_yours")
   }
 }

@@ -2,9 +2,10 @@
 import error
 import json { Json }
 import time { Date }
-import server/http { Created, Reply, Request, Response, SignedIn }
+import server/http { Request, Response, SignedIn }
 import server/verbs { Verbs }
 import ./access
+import ./custody
 import ./paging { Listing, PageSize }
 import ./state { AreaCode, database, State }
 import ./stock { Count, Harvest, Lot, Status }
@@ -13,6 +14,7 @@ pub fn add_routes(edit router: http.Router<Text>) {
   router.write("POST /harvests", tag)
   router.read("GET /lots", list)
   router.read("GET /lots/:id", get)
+  router.write("POST /lots/:id/split", split)
 }
 
 pub data HarvestJson is Json { id: Text, grower: Text, area: Text, date: Date, count: Int }
@@ -56,12 +58,15 @@ fn tag(caller: SignedIn<Text>, request: Request, new: NewHarvest) -> Response {
     lot = Lot { harvest: harvest_id, count: new.count, holder: tx.user_id }
     state.harvests.insert(harvest_id, harvest)
     state.lots.insert(lot_id, lot)
-    Created(show(state, lot_id, lot)).respond()
+    changed_lot(state, lot_id, status: 201)
   })
 }
 
 fn get(caller: SignedIn<Text>, request: Request, id: Str) -> LotJson {
-  database.read(request, state => show(state, id, access.visible_lot(state, caller, id)))
+  database.read(
+    request,
+    state => show(state, id, access.visible_lot(state, caller.id, caller.role, id)),
+  )
 }
 
 data WantedLots is http.Query {
@@ -82,5 +87,19 @@ fn list(caller: SignedIn<Text>, request: Request, wanted: WantedLots) -> Listing
       if wanted.status is some(status) and lot.status != status { return none }
       some(show(state, id, lot))
     }))
+  })
+}
+
+// The response to a change, which shows the lot as that has left it.
+fn changed_lot(state: State, id: Str, status: u16 = 200) -> Response {
+  http.json_of(status, show(state, id, state.lots.get(id) else panic("the change saved this lot")))
+}
+
+data Counted is Json { count: Count }
+
+fn split(caller: SignedIn<Text>, request: Request, id: Str, body: Counted) -> Response {
+  database.write(request, caller, (state, tx) => {
+    piece_id = custody.split(edit state, edit tx, id, body.count)
+    changed_lot(state, piece_id, status: 201)
   })
 }

@@ -40,5 +40,11 @@ pub fn tagged(by: Person, count: Int, area: Str = "BAY", date: Str = "2027-02-20
   by.tag(area, date, count).text_at("id")
 }
 
+pub fn Person.split(self, lot: Str, count: Int) -> Reply { @post_count("/lots/{lot}/split", count) }
+
+fn Person.post_count(self, path: Str, count: Int) -> Reply {
+  @client.post(path, json.object().put("count", count).finish())
+}
+
 // The status and the error's code, as in "409 recalled".
 pub fn refusal(reply: Reply) -> Text { "{reply.status()} {reply.text_at("error")}" }

@@ -66,3 +66,21 @@ test "no oyster appears or vanishes" {
   expect broken_rule(before, "gil", it => it.lots.remove("l")) == rule
   expect broken_rule(before, "gil", it => it.harvests.put("new", harvest)) == rule
 }
+
+fn split(edit state: State, piece: Lot) {
+  _ = state.lots.update("l", lot => { lot.count -= piece.count })
+  state.lots.put("piece", piece)
+}
+
+test "only its holder changes a lot" {
+  before = state_with(held)
+  rule = "only its holder changes a lot"
+  expect broken_rule(before, "gil", it => split(edit it, Lot { ..held, count: 1 })) == ""
+  expect broken_rule(before, "dee", it => split(edit it, Lot { ..held, count: 1 })) == rule
+  expect broken_rule(before, "olive", it => split(edit it, Lot { ..held, count: 1 })) == rule
+  for user in ["gil", "dee"] {
+    expect broken_rule(before, user, it => it.lots.put("l", Lot { ..held, holder: "dee" })) == rule
+    expect broken_rule(before, user, it => split(edit it, Lot { ..held, count: 1, holder: "dee" }))
+      == rule
+  }
+}
