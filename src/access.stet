@@ -34,6 +34,15 @@ pub fn own_lot(state: State, tx: Tx, id: Str) -> Lot {
   lot
 }
 
+pub fn incoming_lot(state: State, tx: Tx, id: Str) -> Lot {
+  lot = visible_lot(state, tx.user_id, tx.role, id)
+  if lot.recipient != tx.user_id {
+    fail error.forbidden("The lot isn't on its way to you.", code: "not_recipient")
+  }
+
+  lot
+}
+
 pub fn permit_listing_lots(caller: SignedIn<Text>, account: Str) {
   if account != caller.id and caller.role != official_role {
     fail error.forbidden("Only an official can list someone else's lots.", code: "not_yours")

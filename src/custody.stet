@@ -32,3 +32,33 @@ pub fn split(edit state: State, edit tx: Tx, id: Str, count: Count) -> Text {
 
   cut_off(edit state, edit tx, id, lot, Lot { ..lot, count })
 }
+
+// The sender stays the lot's holder until the dealer confirms that it has arrived.
+pub fn forward(edit state: State, edit tx: Tx, id: Str, dealer: Str) {
+  lot = lot_in_stock(state, tx, id)
+  if dealer == tx.user_id or state.accounts.get(dealer)?.trade != :dealer {
+    fail error.bad_request("A lot can only go to another dealer.", code: "bad_recipient")
+  }
+
+  state.lots.put(id, Lot { ..lot, status: :in_transit, recipient: dealer })
+}
+
+// The recipient says how many arrived, so that nobody signs for oysters that they don't have.
+pub fn receive(edit state: State, edit tx: Tx, id: Str, count: Count) {
+  lot = access.incoming_lot(state, tx, id)
+  if count != lot.count {
+    fail error.conflict("The lot was sent with {lot.count} oysters.", code: "wrong_count")
+  }
+
+  state.lots.put(id, Lot { ..lot, holder: tx.user_id, status: :held, recipient: none })
+}
+
+// Ends a shipment that was refused, lost or sent by mistake.
+pub fn take_back(edit state: State, edit tx: Tx, id: Str) {
+  lot = access.own_lot(state, tx, id)
+  if lot.status is not :in_transit {
+    fail error.conflict("The lot is {lot.status}.", code: "not_in_transit")
+  }
+
+  state.lots.put(id, Lot { ..lot, status: :held, recipient: none })
+}

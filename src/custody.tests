@@ -1,6 +1,6 @@
 import tasks
 import server/scenarios
-import ./scenes { dealer, grower, official, refusal, tagged, with_server }
+import ./scenes { dealer, grower, official, Person, refusal, tagged, with_server }
 
 with scenarios
 
@@ -42,5 +42,70 @@ test "two splits at once can't both take the same oysters" {
     statuses = simulate(only: [], () => tasks.map_index(2, _ => gil.split(lot, 60).status()))
     expect statuses.sorted() == [201, 409]
     expect gil.client.get("/lots/{lot}").int_at("count") == 40
+  })
+}
+
+test "a forwarded lot changes hands when its recipient confirms the count" {
+  with_server(() => {
+    (gil, dee) = (grower("gil"), dealer("dee"))
+    lot = tagged(gil, 100)
+    sent = gil.forward(lot, dee)
+    expect sent.text_at("status") == "in_transit" and sent.text_at("holder") == gil.id
+    expect dee.client.get("/lots?status=in_transit").text_at("items.0.id") == lot
+    expect dee.client.get("/lots?status=held").int_at("items.size") == 0
+
+    expect refusal(dee.receive(lot, 99)) == "409 wrong_count"
+    received = dee.receive(lot, 100)
+    expect received.text_at("status") == "held" and received.text_at("holder") == dee.id
+    expect refusal(dee.receive(lot, 100)) == "403 not_recipient"
+    expect gil.split(lot, 1).status() == 404 and gil.take_back(lot).status() == 404
+    expect gil.client.get("/lots").int_at("items.size") == 0
+  })
+}
+
+test "a lot goes only to another dealer" {
+  with_server(() => {
+    (gil, dee) = (grower("gil"), dealer("dee"))
+    lot = tagged(gil, 100)
+    gil.hand_over(lot, dee)
+    for to in [gil, dee, Person { ..dee, id: "olive" }, Person { ..dee, id: "x".repeat(60_000) }] {
+      expect refusal(dee.forward(lot, to)) == "400 bad_recipient"
+    }
+  })
+}
+
+test "a lot in transit can only be received or taken back" {
+  with_server(() => {
+    (gil, dee, dan) = (grower("gil"), dealer("dee"), dealer("dan"))
+    lot = tagged(gil, 100)
+    expect refusal(gil.take_back(lot)) == "409 not_in_transit"
+    _ = gil.forward(lot, dee)
+    for reply in [gil.split(lot, 1), gil.forward(lot, dan)] {
+      expect refusal(reply) == "409 not_held"
+    }
+
+    for reply in [dee.split(lot, 1), dee.forward(lot, dan), dee.take_back(lot)] {
+      expect refusal(reply) == "403 not_holder"
+    }
+
+    expect refusal(gil.receive(lot, 100)) == "403 not_recipient"
+    expect dan.receive(lot, 100).status() == 404
+    expect gil.take_back(lot).text_at("status") == "held"
+    expect dee.receive(lot, 100).status() == 404
+  })
+}
+
+test "when a lot is received and taken back at once, just one of them has it" {
+  with_server(() => {
+    (gil, dee) = (grower("gil"), dealer("dee"))
+    lot = tagged(gil, 100)
+    _ = gil.forward(lot, dee)
+    statuses = simulate(only: [], () => tasks.map_index(2, i => {
+      if i == 0 { dee.receive(lot, 100).status() } else { gil.take_back(lot).status() }
+    }))
+
+    expect statuses.sorted() == [200, 404]
+    holder = if statuses[0] == 200 { dee.id } else { gil.id }
+    expect official().get("/lots/{lot}").text_at("holder") == holder
   })
 }

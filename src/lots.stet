@@ -15,6 +15,9 @@ pub fn add_routes(edit router: http.Router<Text>) {
   router.read("GET /lots", list)
   router.read("GET /lots/:id", get)
   router.write("POST /lots/:id/split", split)
+  router.write("POST /lots/:id/forward", forward)
+  router.write("POST /lots/:id/receive", receive)
+  router.write("POST /lots/:id/take-back", take_back)
 }
 
 pub data HarvestJson is Json { id: Text, grower: Text, area: Text, date: Date, count: Int }
@@ -101,5 +104,28 @@ fn split(caller: SignedIn<Text>, request: Request, id: Str, body: Counted) -> Re
   database.write(request, caller, (state, tx) => {
     piece_id = custody.split(edit state, edit tx, id, body.count)
     changed_lot(state, piece_id, status: 201)
+  })
+}
+
+data Shipment is Json { to: Text }
+
+fn forward(caller: SignedIn<Text>, request: Request, id: Str, body: Shipment) -> Response {
+  database.write(request, caller, (state, tx) => {
+    custody.forward(edit state, edit tx, id, body.to)
+    changed_lot(state, id)
+  })
+}
+
+fn receive(caller: SignedIn<Text>, request: Request, id: Str, body: Counted) -> Response {
+  database.write(request, caller, (state, tx) => {
+    custody.receive(edit state, edit tx, id, body.count)
+    changed_lot(state, id)
+  })
+}
+
+fn take_back(caller: SignedIn<Text>, request: Request, id: Str) -> Response {
+  database.write(request, caller, (state, tx) => {
+    custody.take_back(edit state, edit tx, id)
+    changed_lot(state, id)
   })
 }

@@ -42,6 +42,20 @@ pub fn tagged(by: Person, count: Int, area: Str = "BAY", date: Str = "2027-02-20
 
 pub fn Person.split(self, lot: Str, count: Int) -> Reply { @post_count("/lots/{lot}/split", count) }
 
+pub fn Person.forward(self, lot: Str, to: Person) -> Reply {
+  @client.post("/lots/{lot}/forward", json.object().put("to", to.id).finish())
+}
+
+pub fn Person.receive(self, lot: Str, count: Int) -> Reply {
+  @post_count("/lots/{lot}/receive", count)
+}
+
+pub fn Person.take_back(self, lot: Str) -> Reply { @client.post("/lots/{lot}/take-back", "") }
+
+pub fn Person.hand_over(self, lot: Str, to: Person) {
+  expect to.receive(lot, @forward(lot, to).int_at("count")).status() == 200
+}
+
 fn Person.post_count(self, path: Str, count: Int) -> Reply {
   @client.post(path, json.object().put("count", count).finish())
 }

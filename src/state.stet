@@ -92,11 +92,14 @@ pub State is saved_state.Stored {
     tx.guard_rule("a harvest's lots add up to its tag", lots_add_up)
 
     only_holder = lots.all_changes(before.lots, (_, was, now) => may_change(tx.user_id, was, now))
-    tx.guard_rule("only its holder changes a lot", only_holder)
+    tx.guard_rule("only its holder changes a lot, until its recipient receives it", only_holder)
   }
 }
 
 // Whether `user` may be the one who turns `was` into `now`, where none stands for no lot.
 fn may_change(user: Str, was: Lot?, now: Lot?) -> Bool {
-  now?.holder == user and (was is none or was?.holder == user)
+  after = now else return false
+  before = was else return after.holder == user
+  is_receipt = before.recipient == user and after.status is :held and after.count == before.count
+  after.holder == user and (before.holder == user or is_receipt)
 }

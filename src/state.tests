@@ -5,6 +5,7 @@ import time { Date }
 const day = Date { year: 2027, month: 2, day: 20 }
 const harvest = Harvest { grower: "gil", area: "BAY", date: day, count: 100 }
 const held = Lot { harvest: "h", count: 100, holder: "gil" }
+const sent = Lot { ..held, status: :in_transit, recipient: "dee" }
 
 fn account(trade: Trade, token_hash: Str) -> Account {
   Account { trade, name: "A name", contact: "A number", token_hash }
@@ -74,7 +75,7 @@ fn split(edit state: State, piece: Lot) {
 
 test "only its holder changes a lot" {
   before = state_with(held)
-  rule = "only its holder changes a lot"
+  rule = "only its holder changes a lot, until its recipient receives it"
   expect broken_rule(before, "gil", it => split(edit it, Lot { ..held, count: 1 })) == ""
   expect broken_rule(before, "dee", it => split(edit it, Lot { ..held, count: 1 })) == rule
   expect broken_rule(before, "olive", it => split(edit it, Lot { ..held, count: 1 })) == rule
@@ -83,4 +84,16 @@ test "only its holder changes a lot" {
     expect broken_rule(before, user, it => split(edit it, Lot { ..held, count: 1, holder: "dee" }))
       == rule
   }
+}
+
+test "only its recipient receives a lot, and does nothing else with it first" {
+  before = state_with(sent)
+  rule = "only its holder changes a lot, until its recipient receives it"
+  received = Lot { ..held, holder: "dee" }
+  expect broken_rule(before, "dee", it => it.lots.put("l", received)) == ""
+  expect broken_rule(before, "gil", it => it.lots.put("l", received)) == rule
+  expect broken_rule(before, "dan", it => it.lots.put("l", Lot { ..held, holder: "dan" })) == rule
+  expect broken_rule(before, "dee", it => it.lots.put("l", Lot { ..sent, recipient: "dan" }))
+    == rule
+  expect broken_rule(before, "dee", it => split(edit it, Lot { ..received, count: 1 })) == rule
 }
