@@ -3,7 +3,7 @@ import error
 import server/saved_state { Tx }
 import ./access
 import ./state { State }
-import ./stock { Count, Lot }
+import ./stock { Count, Lot, Status }
 
 // Returns a lot that the user holds and has in stock.
 fn lot_in_stock(state: State, tx: Tx, id: Str) -> Lot {
@@ -61,4 +61,35 @@ pub fn take_back(edit state: State, edit tx: Tx, id: Str) {
   }
 
   state.lots.put(id, Lot { ..lot, status: :held, recipient: none })
+}
+
+// Returns the id of the lot that has the sold oysters.
+pub fn sell(edit state: State, edit tx: Tx, id: Str, count: Count) -> Text {
+  lot = lot_in_stock(state, tx, id)
+  dispose(edit state, edit tx, id, lot, count, :sold)
+}
+
+// Returns the id of the lot that has the destroyed oysters.
+pub fn destroy(edit state: State, edit tx: Tx, id: Str, count: Count) -> Text {
+  lot = lot_in_stock(state, tx, id)
+  dispose(edit state, edit tx, id, lot, count, :destroyed)
+}
+
+// If it's only part of the lot that goes, that part becomes a lot of its own.
+fn dispose(
+  edit state: State,
+  edit tx: Tx,
+  id: Str,
+  lot: Lot,
+  count: Count,
+  status: Status,
+) -> Text {
+  if count > lot.count {
+    fail error.conflict("The lot has only {lot.count} oysters.", code: "too_many")
+  }
+
+  gone = Lot { ..lot, count, status }
+  if count < lot.count { return cut_off(edit state, edit tx, id, lot, gone) }
+  state.lots.put(id, gone)
+  id
 }

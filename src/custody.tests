@@ -109,3 +109,37 @@ test "when a lot is received and taken back at once, just one of them has it" {
     expect official().get("/lots/{lot}").text_at("holder") == holder
   })
 }
+
+test "a dealer sells and destroys parts of a lot, and then the rest" {
+  with_server(() => {
+    (gil, dee) = (grower("gil"), dealer("dee"))
+    lot = tagged(gil, 100)
+    gil.hand_over(lot, dee)
+    expect gil.sell(lot, 1).status() == 404 and gil.destroy(lot, 1).status() == 404
+
+    sold = dee.sell(lot, 12)
+    expect sold.text_at("status") == "sold" and sold.int_at("count") == 12
+    destroyed = dee.destroy(lot, 8)
+    expect destroyed.text_at("status") == "destroyed" and destroyed.int_at("count") == 8
+
+    for reply in [dee.sell(lot, 81), dee.destroy(lot, 81)] {
+      expect refusal(reply) == "409 too_many"
+    }
+
+    expect dee.sell(lot, 80).text_at("id") == lot
+    expect dee.client.get("/lots?status=held").int_at("items.size") == 0
+  })
+}
+
+test "oysters that are in transit, sold or destroyed can't be used again" {
+  with_server(() => {
+    (gil, dee) = (grower("gil"), dealer("dee"))
+    lot = tagged(gil, 100)
+    for used in [gil.sell(lot, 10), gil.destroy(lot, 10), gil.forward(lot, dee)] {
+      id = used.text_at("id")
+      for reply in [gil.split(id, 1), gil.forward(id, dee), gil.sell(id, 1), gil.destroy(id, 1)] {
+        expect refusal(reply) == "409 not_held"
+      }
+    }
+  })
+}

@@ -18,6 +18,8 @@ pub fn add_routes(edit router: http.Router<Text>) {
   router.write("POST /lots/:id/forward", forward)
   router.write("POST /lots/:id/receive", receive)
   router.write("POST /lots/:id/take-back", take_back)
+  router.write("POST /lots/:id/sell", sell)
+  router.write("POST /lots/:id/destroy", destroy)
 }
 
 pub data HarvestJson is Json { id: Text, grower: Text, area: Text, date: Date, count: Int }
@@ -127,5 +129,19 @@ fn take_back(caller: SignedIn<Text>, request: Request, id: Str) -> Response {
   database.write(request, caller, (state, tx) => {
     custody.take_back(edit state, edit tx, id)
     changed_lot(state, id)
+  })
+}
+
+fn sell(caller: SignedIn<Text>, request: Request, id: Str, body: Counted) -> Response {
+  database.write(request, caller, (state, tx) => {
+    sold_id = custody.sell(edit state, edit tx, id, body.count)
+    changed_lot(state, sold_id)
+  })
+}
+
+fn destroy(caller: SignedIn<Text>, request: Request, id: Str, body: Counted) -> Response {
+  database.write(request, caller, (state, tx) => {
+    destroyed_id = custody.destroy(edit state, edit tx, id, body.count)
+    changed_lot(state, destroyed_id)
   })
 }

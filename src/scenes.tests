@@ -52,6 +52,12 @@ pub fn Person.receive(self, lot: Str, count: Int) -> Reply {
 
 pub fn Person.take_back(self, lot: Str) -> Reply { @client.post("/lots/{lot}/take-back", "") }
 
+pub fn Person.sell(self, lot: Str, count: Int) -> Reply { @post_count("/lots/{lot}/sell", count) }
+
+pub fn Person.destroy(self, lot: Str, count: Int) -> Reply {
+  @post_count("/lots/{lot}/destroy", count)
+}
+
 pub fn Person.hand_over(self, lot: Str, to: Person) {
   expect to.receive(lot, @forward(lot, to).int_at("count")).status() == 200
 }

@@ -93,6 +93,9 @@ pub State is saved_state.Stored {
 
     only_holder = lots.all_changes(before.lots, (_, was, now) => may_change(tx.user_id, was, now))
     tx.guard_rule("only its holder changes a lot, until its recipient receives it", only_holder)
+
+    gone_is_final = lots.all_old_rows(before.lots, lot => lot.status is :held | :in_transit)
+    tx.guard_rule("a lot that's sold or destroyed never changes", gone_is_final)
   }
 }
 

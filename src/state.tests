@@ -1,6 +1,7 @@
 // These tests break each rule in `State.rules` on purpose. The routes never do, so nothing else
 // would notice if a rule were weakened or removed.
 import time { Date }
+import ./stock { Status }
 
 const day = Date { year: 2027, month: 2, day: 20 }
 const harvest = Harvest { grower: "gil", area: "BAY", date: day, count: 100 }
@@ -96,4 +97,11 @@ test "only its recipient receives a lot, and does nothing else with it first" {
   expect broken_rule(before, "dee", it => it.lots.put("l", Lot { ..sent, recipient: "dan" }))
     == rule
   expect broken_rule(before, "dee", it => split(edit it, Lot { ..received, count: 1 })) == rule
+}
+
+test "a lot that's sold or destroyed never changes" {
+  before = state_with(Lot { ..held, status: each(Status.sold, Status.destroyed) })
+  rule = "a lot that's sold or destroyed never changes"
+  expect broken_rule(before, "gil", it => it.lots.put("l", held)) == rule
+  expect broken_rule(before, "gil", it => split(edit it, Lot { ..held, count: 1 })) == rule
 }
