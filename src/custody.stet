@@ -15,6 +15,12 @@ fn lot_in_stock(state: State, tx: Tx, id: Str) -> Lot {
   lot
 }
 
+fn refuse_if_recalled(state: State, lot: Lot) {
+  if state.is_recalled(state.harvest_of(lot)) {
+    fail error.conflict("The lot is recalled, so it can't be forwarded or sold.", code: "recalled")
+  }
+}
+
 // Takes `piece` out of the lot and returns its new id. The rest keeps the lot's id.
 fn cut_off(edit state: State, edit tx: Tx, id: Str, lot: Lot, piece: Lot) -> Text {
   piece_id = tx.new_id()
@@ -36,6 +42,7 @@ pub fn split(edit state: State, edit tx: Tx, id: Str, count: Count) -> Text {
 // The sender stays the lot's holder until the dealer confirms that it has arrived.
 pub fn forward(edit state: State, edit tx: Tx, id: Str, dealer: Str) {
   lot = lot_in_stock(state, tx, id)
+  refuse_if_recalled(state, lot)
   if dealer == tx.user_id or state.accounts.get(dealer)?.trade != :dealer {
     fail error.bad_request("A lot can only go to another dealer.", code: "bad_recipient")
   }
@@ -66,6 +73,7 @@ pub fn take_back(edit state: State, edit tx: Tx, id: Str) {
 // Returns the id of the lot that has the sold oysters.
 pub fn sell(edit state: State, edit tx: Tx, id: Str, count: Count) -> Text {
   lot = lot_in_stock(state, tx, id)
+  refuse_if_recalled(state, lot)
   dispose(edit state, edit tx, id, lot, count, :sold)
 }
 

@@ -33,6 +33,7 @@ data LotJson is Json {
   id: Text,
   count: Int,
   status: Status,
+  recalled: Bool,
   holder: Text,
   recipient: Text?,
   harvest: HarvestJson,
@@ -40,8 +41,17 @@ data LotJson is Json {
 
 fn show(state: State, id: Str, lot: Lot) -> LotJson {
   Lot { count, status, holder, recipient, .. } = lot
-  harvest = show_harvest(lot.harvest, state.harvest_of(lot))
-  LotJson { id, count, status, holder, recipient, harvest }
+  harvest = state.harvest_of(lot)
+  recalled = state.is_recalled(harvest)
+  LotJson {
+    id,
+    count,
+    status,
+    recalled,
+    holder,
+    recipient,
+    harvest: show_harvest(lot.harvest, harvest),
+  }
 }
 
 data NewHarvest is Json { area: AreaCode, date: Date, count: Count }

@@ -10,6 +10,7 @@ import server/http
 import server/saved_state
 import ./accounts
 import ./areas
+import ./closures
 import ./lots
 import ./state { database, official_role }
 
@@ -17,6 +18,7 @@ fn add_routes(edit router: http.Router<Text>) {
   accounts.add_routes(edit router)
   areas.add_routes(edit router)
   lots.add_routes(edit router)
+  closures.add_routes(edit router)
   router.health("/healthz", () => true)
 }
 

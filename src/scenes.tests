@@ -66,5 +66,11 @@ fn Person.post_count(self, path: Str, count: Int) -> Reply {
   @client.post(path, json.object().put("count", count).finish())
 }
 
+pub fn close(area: Str, first_day: Str, last_day: Str? = none) -> Reply {
+  var body = json.object().put("area", area).put("first_day", first_day)
+  if last_day is some(day) { body = body.put("last_day", day) }
+  official().post("/closures", body.finish())
+}
+
 // The status and the error's code, as in "409 recalled".
 pub fn refusal(reply: Reply) -> Text { "{reply.status()} {reply.text_at("error")}" }

@@ -2,7 +2,7 @@
 import error
 import server/saved_state { Tx }
 import server/store
-import ./stock { Harvest, Lot }
+import ./stock { Closure, Harvest, Lot }
 
 pub const official_role = 1
 
@@ -36,11 +36,18 @@ pub LotIndexes is store.Indexes<Text, Lot> {
   }
 }
 
+pub data ClosureIndexes { area: store.Index<Text> }
+
+pub ClosureIndexes is store.Indexes<Text, Closure> {
+  fn add_keys(edit self, _id: Text, closure: Closure) { @area.add(closure.area) }
+}
+
 pub type State {
   pub accounts: store.Table<Text, Account, store.InMemory, AccountIndexes> = store.Table(),
   pub areas: store.Table<Text, Area> = store.Table(),  // by code
   pub harvests: store.Table<Text, Harvest> = store.Table(),
   pub lots: store.Table<Text, Lot, store.InMemory, LotIndexes> = store.Table(),
+  pub closures: store.Table<Text, Closure, store.InMemory, ClosureIndexes> = store.Table(),
 }
 
 pub State is store.Tables
@@ -49,6 +56,13 @@ pub const database = saved_state.Database<State>.new()
 
 pub fn State.harvest_of(self, lot: Lot) -> Harvest {
   @harvests.get(lot.harvest) else panic("a lot's harvest is never removed")
+}
+
+// This is worked out each time and not saved with the lots, so a closure takes effect in one small
+// change, and no piece or late tag can miss it.
+pub fn State.is_recalled(self, harvest: Harvest) -> Bool {
+  closures = @closures.all_with_key(it => it.area, harvest.area).values()
+  closures.any(closure => closure.covers(harvest))
 }
 
 pub State is saved_state.Stored {
@@ -61,7 +75,7 @@ pub State is saved_state.Stored {
   // This runs after every change, whichever route made it. If a rule is broken, nothing is saved.
   fn rules(before: State, after: State, edit tx: Tx) {
     // A new table won't compile until it's listed here.
-    State { accounts, areas, harvests, lots } = after
+    State { accounts, areas, harvests, lots, closures } = after
 
     is_official = tx.role == official_role
     accounts_stay =
@@ -96,6 +110,18 @@ pub State is saved_state.Stored {
 
     gone_is_final = lots.all_old_rows(before.lots, lot => lot.status is :held | :in_transit)
     tx.guard_rule("a lot that's sold or destroyed never changes", gone_is_final)
+
+    recalled_stay_put = lots.all_changes(before.lots, (_, _, now) => {
+      lot = now else return true
+      lot.status is :held | :destroyed
+        or (harvests.get(lot.harvest) is some(harvest) and not after.is_recalled(harvest))
+    })
+
+    tx.guard_rule("recalled oysters aren't forwarded or sold", recalled_stay_put)
+
+    closures_stay =
+      closures.all_changes(before.closures, (_, was, _) => is_official and was is none)
+    tx.guard_rule("only an official closes an area, and what's recalled stays so", closures_stay)
   }
 }
 

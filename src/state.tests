@@ -105,3 +105,37 @@ test "a lot that's sold or destroyed never changes" {
   expect broken_rule(before, "gil", it => it.lots.put("l", held)) == rule
   expect broken_rule(before, "gil", it => split(edit it, Lot { ..held, count: 1 })) == rule
 }
+
+const closure = Closure {
+  area: "BAY",
+  first_day: day,
+  last_day: none,
+  reason: "",
+  official: "olive",
+  declared_at: Moment.epoch(),
+}
+
+fn closed_state() -> State {
+  var state = state_with(held)
+  state.closures.put("c", closure)
+  state
+}
+
+test "recalled oysters aren't forwarded or sold" {
+  rule = "recalled oysters aren't forwarded or sold"
+  for lot in [sent, Lot { ..held, status: :sold }] {
+    expect broken_rule(state_with(held), "gil", it => it.lots.put("l", lot)) == ""
+    expect broken_rule(closed_state(), "gil", it => it.lots.put("l", lot)) == rule
+    expect broken_rule(closed_state(), "gil", it => split(edit it, Lot { ..lot, count: 1 })) == rule
+  }
+}
+
+test "only an official closes an area, and what's recalled stays so" {
+  before = closed_state()
+  rule = "only an official closes an area, and what's recalled stays so"
+  expect broken_rule(before, "olive", it => it.closures.put("new", closure)) == ""
+  expect broken_rule(before, "gil", it => it.closures.put("new", closure)) == rule
+  expect broken_rule(before, "olive", it => it.closures.remove("c")) == rule
+  expect broken_rule(before, "olive", it => it.closures.put("c", Closure { ..closure, area: "X" }))
+    == rule
+}

@@ -1,4 +1,4 @@
-// Harvests, and the lots that they're divided into.
+// Harvests, the lots that they're divided into, and the closures that recall them.
 import time { Date }
 
 pub type Count = Int where 1 <= it <= 1_000_000_000
@@ -22,6 +22,24 @@ pub data Lot {
   status: Status = :held,
   recipient: Text? = none,
 } where (status is :in_transit) == (recipient is not none)
+
+pub type Reason = Text where it.char_count() <= 2_000, "must have at most 2,000 characters"
+
+// Declares an area's oysters unsafe. With no last day, the area is closed until further notice.
+pub data Closure {
+  area: Text,
+  first_day: Date,
+  last_day: Date?,
+  reason: Reason,
+  official: Text,
+  declared_at: Moment,
+}
+
+// Both the first day and the last are part of the closure.
+pub fn Closure.covers(self, harvest: Harvest) -> Bool {
+  if @last_day is some(last_day) and harvest.date > last_day { return false }
+  harvest.area == @area and harvest.date >= @first_day
+}
 
 // Dates are local to the waters, whose time zone isn't known, so a date has come once it's that day
 // anywhere. The first zone is 14 hours ahead of UTC.

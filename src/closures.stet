@@ -1,0 +1,71 @@
+// The routes for closing an area.
+import error
+import json { Json }
+import time { Date }
+import server/http { Created, Reply, Request, Response, SignedIn, Staff }
+import server/verbs { Verbs }
+import ./paging { Listing, Wanted }
+import ./state { AreaCode, database }
+import ./stock { Closure, Reason }
+
+pub fn add_routes(edit router: http.Router<Text>) {
+  router.write("POST /closures", declare)
+  router.read("GET /closures", list)
+}
+
+data ClosureJson is Json {
+  id: Text,
+  area: Text,
+  first_day: Date,
+  last_day: Date?,
+  reason: Text,
+  official: Text,
+  declared_at: Moment,
+}
+
+fn show(id: Str, closure: Closure) -> ClosureJson {
+  Closure { area, first_day, last_day, reason, official, declared_at } = closure
+  ClosureJson { id, area, first_day, last_day, reason, official, declared_at }
+}
+
+data NewClosure is Json { area: AreaCode, first_day: Date, last_day: Date?, reason: Reason = "" }
+
+fn declare(official: Staff<Text>, request: Request, new: NewClosure) -> Response {
+  NewClosure { area, first_day, last_day, reason } = new
+  database.write(request, official, (state, tx) => {
+    // A slip in the area or the dates would give an empty report, which looks like good news.
+    if not state.areas.has(area) {
+      fail error.bad_request("No area has that code.", code: "unknown_area")
+    }
+
+    if not stock.has_come(first_day, tx.now) {
+      fail error.bad_request("A closure can't start in the future.", code: "future_date")
+    }
+
+    if last_day is some(day) and day < first_day {
+      fail error.bad_request("A closure can't end before it starts.", code: "ends_too_early")
+    }
+
+    id = tx.new_id()
+    closure = Closure {
+      area,
+      first_day,
+      last_day,
+      reason,
+      official: tx.user_id,
+      declared_at: tx.now,
+    }
+
+    state.closures.insert(id, closure)
+    tx.allow_when_full()
+    Created(show(id, closure)).respond()
+  })
+}
+
+// Closures are notices to the whole trade, so anyone who's signed in may list them, newest first.
+fn list(_: SignedIn<Text>, request: Request, wanted: Wanted) -> Listing<ClosureJson> {
+  database.read(request, state => {
+    closures = state.closures.all().reversed()
+    Listing(closures.page(wanted.cursor, wanted.limit, (id, closure) => show(id, closure)))
+  })
+}

@@ -1,0 +1,70 @@
+import server/scenarios
+import ./scenes { add_area, close, dealer, grower, official, refusal, tagged, with_server }
+
+with scenarios
+
+test "a closure recalls its area's harvests from its first day through its last, and no others" {
+  with_server(() => {
+    gil = grower("gil")
+    days = ["2027-02-09", "2027-02-10", "2027-02-12", "2027-02-13"]
+    lots = days.map(day => tagged(gil, 5, "BAY", day)) + [tagged(gil, 5, "BAY-2", "2027-02-10")]
+    expect close("BAY", "2027-02-10", "2027-02-12").status() == 201
+
+    recalled = lots.map(lot => gil.client.get("/lots/{lot}").json_at("recalled"))
+    expect recalled == ["false", "true", "true", "false", "false"]
+    expect lots.map(lot => gil.sell(lot, 1).status()) == [200, 409, 409, 200, 200]
+  })
+}
+
+test "a recalled lot and its pieces can be split and destroyed, but not forwarded or sold" {
+  with_server(() => {
+    (gil, dee) = (grower("gil"), dealer("dee"))
+    lot = tagged(gil, 100)
+    earlier_piece = gil.split(lot, 10).text_at("id")
+    _ = close("BAY", "2027-02-20")
+    for id in [lot, earlier_piece, gil.split(lot, 10).text_at("id")] {
+      expect refusal(gil.forward(id, dee)) == "409 recalled"
+      expect refusal(gil.sell(id, 10)) == "409 recalled"
+      expect gil.destroy(id, 10).status() == 200
+    }
+  })
+}
+
+test "a lot that's recalled on its way can be received or taken back, and goes no further" {
+  with_server(() => {
+    (gil, dee) = (grower("gil"), dealer("dee"))
+    (arrives, returns) = (tagged(gil, 10), tagged(gil, 10))
+    for lot in [arrives, returns] { _ = gil.forward(lot, dee) }
+    _ = close("BAY", "2027-02-01")
+
+    expect dee.receive(arrives, 10).json_at("recalled") == "true"
+    expect refusal(dee.sell(arrives, 1)) == "409 recalled"
+    expect gil.take_back(returns).status() == 200
+    expect refusal(gil.forward(returns, dee)) == "409 recalled"
+  })
+}
+
+test "a harvest that's tagged after its waters were closed is recalled at once" {
+  with_server(() => {
+    gil = grower("gil")
+    _ = add_area("BAY")
+    _ = close("BAY", "2027-02-10")
+    expect gil.tag("BAY", "2027-03-01", 5).json_at("recalled") == "true"
+    expect gil.tag("BAY", "2027-02-09", 5).json_at("recalled") == "false"
+  })
+}
+
+test "a closure needs an official, a known area and dates that make sense" {
+  with_server(() => {
+    dee = dealer("dee")
+    _ = add_area("BAY")
+    expect dee.client.post("/closures", `{"area":"BAY","first_day":"2027-02-10"}`).status() == 403
+    expect refusal(close("BAT", "2027-02-10")) == "400 unknown_area"
+    expect refusal(close("BAY", "2072-02-10")) == "400 future_date"
+    expect refusal(close("BAY", "2027-02-10", "2027-02-09")) == "400 ends_too_early"
+    expect official().get("/closures").int_at("items.size") == 0
+
+    expect close("BAY", "2027-02-10", "2027-02-10").status() == 201
+    expect dee.client.get("/closures").text_at("items.0.official") == "olive"
+  })
+}
