@@ -1,16 +1,21 @@
-// The routes for closing an area.
+// The routes for closing an area, and for its recall report.
 import error
+import format { Flat }
 import json { Json }
 import time { Date }
 import server/http { Created, Reply, Request, Response, SignedIn, Staff }
 import server/verbs { Verbs }
 import ./paging { Listing, Wanted }
+import ./report { Report }
 import ./state { AreaCode, database }
 import ./stock { Closure, Reason }
 
 pub fn add_routes(edit router: http.Router<Text>) {
-  router.write("POST /closures", declare)
   router.read("GET /closures", list)
+  router.with(report.limits, group => {
+    group.write("POST /closures", declare)
+    group.read("GET /closures/:id/report", get_report)
+  })
 }
 
 data ClosureJson is Json {
@@ -30,7 +35,20 @@ fn show(id: Str, closure: Closure) -> ClosureJson {
 
 data NewClosure is Json { area: AreaCode, first_day: Date, last_day: Date?, reason: Reason = "" }
 
+// The closure is saved before its report is made. So it takes effect even if the report fails, and
+// a long report holds up nobody's writes.
 fn declare(official: Staff<Text>, request: Request, new: NewClosure) -> Response {
+  saved = save(official, request, new)
+  if saved.status != 201 { return saved }
+
+  // A repeated request has only the stored response to say which closure it made.
+  body = saved.bytes()?.utf8() else panic("the response is JSON")
+  closure =
+    json.try_decode<ClosureJson>(body) else panic("the response to a saved closure is that closure")
+  recall_report(request, closure.id, status: 201)
+}
+
+fn save(official: Staff<Text>, request: Request, new: NewClosure) -> Response {
   NewClosure { area, first_day, last_day, reason } = new
   database.write(request, official, (state, tx) => {
     // A slip in the area or the dates would give an empty report, which looks like good news.
@@ -59,6 +77,21 @@ fn declare(official: Staff<Text>, request: Request, new: NewClosure) -> Response
     state.closures.insert(id, closure)
     tx.allow_when_full()
     Created(show(id, closure)).respond()
+  })
+}
+
+fn get_report(_: Staff<Text>, request: Request, id: Str) -> Response {
+  recall_report(request, id, status: 200)
+}
+
+data RecallReport is Json { closure: ClosureJson, report: Flat<Report> }
+
+// One read sees the data at one moment, so the report adds up even while lots are moving.
+fn recall_report(request: Request, id: Str, status: u16) -> Response {
+  database.read(request, state => {
+    closure = error.found(state.closures.get(id))
+    found = report.on_closure(state, closure)
+    http.json_of(status, RecallReport { closure: show(id, closure), report: Flat(found) })
   })
 }
 

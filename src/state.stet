@@ -27,10 +27,17 @@ pub AccountIndexes is store.Indexes<Text, Account> {
   }
 }
 
-pub data LotIndexes { party: store.Index<Text> }
+pub data HarvestIndexes { area: store.Index<Text> }
+
+pub HarvestIndexes is store.Indexes<Text, Harvest> {
+  fn add_keys(edit self, _id: Text, harvest: Harvest) { @area.add(harvest.area) }
+}
+
+pub data LotIndexes { harvest: store.Index<Text>, party: store.Index<Text> }
 
 pub LotIndexes is store.Indexes<Text, Lot> {
   fn add_keys(edit self, _id: Text, lot: Lot) {
+    @harvest.add(lot.harvest)
     @party.add(lot.holder)
     if lot.recipient is some(recipient) { @party.add(recipient) }
   }
@@ -45,7 +52,7 @@ pub ClosureIndexes is store.Indexes<Text, Closure> {
 pub type State {
   pub accounts: store.Table<Text, Account, store.InMemory, AccountIndexes> = store.Table(),
   pub areas: store.Table<Text, Area> = store.Table(),  // by code
-  pub harvests: store.Table<Text, Harvest> = store.Table(),
+  pub harvests: store.Table<Text, Harvest, store.InMemory, HarvestIndexes> = store.Table(),
   pub lots: store.Table<Text, Lot, store.InMemory, LotIndexes> = store.Table(),
   pub closures: store.Table<Text, Closure, store.InMemory, ClosureIndexes> = store.Table(),
 }

@@ -1,0 +1,113 @@
+// Works out where every oyster of some harvests is now.
+import json { Json }
+import server/http
+import ./accounts { AccountJson }
+import ./lots { HarvestJson }
+import ./state { State }
+import ./stock { Closure, Status }
+
+// A report is never cut short or sent in pages, so its routes get more time and memory than others.
+pub const limits = http.Options { time_limit: 120s, cpu: 10s, memory: 4 << 30 }
+
+pub data Report is Json {
+  totals: Tally,
+  harvests: List<HarvestTally>,
+  holders: List<Party>,
+  recipients: List<Party>,
+  sellers: List<Party>,
+}
+
+// `tagged` comes from the tags and the rest from the lots, so a reader can check that they agree.
+pub data Tally is Json { tagged: Int, held: Int, in_transit: Int, sold: Int, destroyed: Int }
+
+pub data HarvestTally is Json { harvest: HarvestJson, totals: Tally }
+
+// Someone to contact, with the lots to ask about and how many oysters are in them.
+pub data Party is Json { account: AccountJson, count: Int, lots: List<Line> }
+
+pub data Line is Json {
+  id: Text,
+  harvest: Text,
+  count: Int,
+  status: Status,
+  holder: Text,
+  recipient: Text?,
+}
+
+pub fn on_closure(state: State, closure: Closure) -> Report {
+  on_harvests(state, recalled_by(state, closure))
+}
+
+pub fn on_harvests(state: State, harvest_ids: [Text]) -> Report {
+  var lines = List<Line>(), harvests = List<HarvestTally>()
+  for id in harvest_ids {
+    harvest = state.harvests.get(id) else panic("the ids are of saved harvests")
+    own_lines = lines_of(state, id)
+    totals = tally(harvest.count, own_lines)
+    harvests.push(HarvestTally { harvest: lots.show_harvest(id, harvest), totals })
+    lines.append(own_lines)
+  }
+
+  Report {
+    totals: tally(harvests.sum(each => each.harvest.count), lines),
+    harvests,
+    holders: parties(state, lines, :holder),
+    recipients: parties(state, lines, :recipient),
+    sellers: parties(state, lines, :seller),
+  }
+}
+
+fn recalled_by(state: State, closure: Closure) -> List<Text> {
+  harvests = state.harvests.all_with_key(it => it.area, closure.area).to_list()
+  harvests.filter(((_, harvest)) => closure.covers(harvest)).map(((id, _)) => id)
+}
+
+fn lines_of(state: State, harvest_id: Str) -> List<Line> {
+  rows = state.lots.all_with_key(it => it.harvest, harvest_id).to_list()
+  rows.map(((id, lot)) => Line {
+    id,
+    harvest: lot.harvest,
+    count: lot.count,
+    status: lot.status,
+    holder: lot.holder,
+    recipient: lot.recipient,
+  })
+}
+
+fn tally(tagged: Int, lines: [Line]) -> Tally {
+  Tally {
+    tagged,
+    held: count_with(lines, :held),
+    in_transit: count_with(lines, :in_transit),
+    sold: count_with(lines, :sold),
+    destroyed: count_with(lines, :destroyed),
+  }
+}
+
+fn count_with(lines: [Line], status: Status) -> Int {
+  lines.sum(line => if line.status == status { line.count } else { 0 })
+}
+
+// Why someone is in a report. A lot in transit may be at either end, so both are named.
+type Part = holder | recipient | seller
+
+fn Line.party(self, part: Part) -> Text? {
+  match part {
+    :holder => if @status is :held | :in_transit { @holder } else { none }
+    :recipient => @recipient
+    :seller => if @status is :sold { @holder } else { none }
+  }
+}
+
+fn parties(state: State, lines: [Line], part: Part) -> List<Party> {
+  var groups = Map<Text, List<Line>>()
+  for line in lines {
+    if line.party(part) is some(id) { groups.get_or_insert(id, []).push(line) }
+  }
+
+  groups.map((id, own_lines) => {
+    account = state.accounts.get(id) else panic("an account is never removed")
+    count = own_lines.sum(line => line.count)
+    Party { account: accounts.show(id, account), count, lots: own_lines }
+  })
+}
