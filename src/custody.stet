@@ -1,9 +1,10 @@
 // What can be done with a lot. Each function is part of one change, and acts for `tx.user_id`.
 import error
+import time { Date }
 import server/saved_state { Tx }
 import ./access
 import ./state { State }
-import ./stock { Count, Lot, Status }
+import ./stock { Action, Count, Harvest, Lot, Step }
 
 // Returns a lot that the user holds and has in stock.
 fn lot_in_stock(state: State, tx: Tx, id: Str) -> Lot {
@@ -21,12 +22,51 @@ fn refuse_if_recalled(state: State, lot: Lot) {
   }
 }
 
-// Takes `piece` out of the lot and returns its new id. The rest keeps the lot's id.
-fn cut_off(edit state: State, edit tx: Tx, id: Str, lot: Lot, piece: Lot) -> Text {
+// Adds a step to the trail, given the lot as that step left it.
+fn record(
+  edit state: State,
+  edit tx: Tx,
+  action: Action,
+  id: Str,
+  lot: Lot,
+  cut_from: Text? = none,
+) {
+  Lot { harvest, count, recipient, .. } = lot
+  step = Step { at: tx.now, account: tx.user_id, action, lot: id, count, cut_from, to: recipient }
+  state.trail.insert((harvest, tx.new_id()), step)
+}
+
+fn change(edit state: State, edit tx: Tx, action: Action, id: Str, changed: Lot) {
+  state.lots.put(id, changed)
+  record(edit state, edit tx, action, id, changed)
+}
+
+// Takes `piece` out of a larger lot and returns its new id. The rest keeps the lot's id.
+fn cut_off(edit state: State, edit tx: Tx, action: Action, id: Str, lot: Lot, piece: Lot) -> Text {
   piece_id = tx.new_id()
   state.lots.put(id, Lot { ..lot, count: lot.count - piece.count })
   state.lots.insert(piece_id, piece)
+  record(edit state, edit tx, action, piece_id, piece, cut_from: id)
   piece_id
+}
+
+// The whole harvest starts as one lot, which its grower holds. Returns that lot's id.
+pub fn tag(edit state: State, edit tx: Tx, area: Str, date: Date, count: Count) -> Text {
+  access.permit_tagging(state, tx.user_id)
+  if not state.areas.has(area) {
+    fail error.bad_request("No area has that code.", code: "unknown_area")
+  }
+
+  if not stock.has_come(date, tx.now) {
+    fail error.bad_request("A harvest's date can't be in the future.", code: "future_date")
+  }
+
+  (harvest_id, id) = (tx.new_id(), tx.new_id())
+  lot = Lot { harvest: harvest_id, count, holder: tx.user_id }
+  state.harvests.insert(harvest_id, Harvest { grower: tx.user_id, area, date, count })
+  state.lots.insert(id, lot)
+  record(edit state, edit tx, :tagged, id, lot)
+  id
 }
 
 // Splits `count` oysters off as a new lot, and returns its id.
@@ -36,7 +76,7 @@ pub fn split(edit state: State, edit tx: Tx, id: Str, count: Count) -> Text {
     fail error.conflict("A piece must be smaller than the lot's {lot.count}.", code: "too_many")
   }
 
-  cut_off(edit state, edit tx, id, lot, Lot { ..lot, count })
+  cut_off(edit state, edit tx, :split, id, lot, Lot { ..lot, count })
 }
 
 // The sender stays the lot's holder until the dealer confirms that it has arrived.
@@ -47,7 +87,7 @@ pub fn forward(edit state: State, edit tx: Tx, id: Str, dealer: Str) {
     fail error.bad_request("A lot can only go to another dealer.", code: "bad_recipient")
   }
 
-  state.lots.put(id, Lot { ..lot, status: :in_transit, recipient: dealer })
+  change(edit state, edit tx, :forwarded, id, Lot { ..lot, status: :in_transit, recipient: dealer })
 }
 
 // The recipient says how many arrived, so that nobody signs for oysters that they don't have.
@@ -57,7 +97,8 @@ pub fn receive(edit state: State, edit tx: Tx, id: Str, count: Count) {
     fail error.conflict("The lot was sent with {lot.count} oysters.", code: "wrong_count")
   }
 
-  state.lots.put(id, Lot { ..lot, holder: tx.user_id, status: :held, recipient: none })
+  received = Lot { ..lot, holder: tx.user_id, status: :held, recipient: none }
+  change(edit state, edit tx, :received, id, received)
 }
 
 // Ends a shipment that was refused, lost or sent by mistake.
@@ -67,37 +108,29 @@ pub fn take_back(edit state: State, edit tx: Tx, id: Str) {
     fail error.conflict("The lot is {lot.status}.", code: "not_in_transit")
   }
 
-  state.lots.put(id, Lot { ..lot, status: :held, recipient: none })
+  change(edit state, edit tx, :taken_back, id, Lot { ..lot, status: :held, recipient: none })
 }
 
 // Returns the id of the lot that has the sold oysters.
 pub fn sell(edit state: State, edit tx: Tx, id: Str, count: Count) -> Text {
   lot = lot_in_stock(state, tx, id)
   refuse_if_recalled(state, lot)
-  dispose(edit state, edit tx, id, lot, count, :sold)
+  dispose(edit state, edit tx, :sold, id, lot, Lot { ..lot, count, status: :sold })
 }
 
 // Returns the id of the lot that has the destroyed oysters.
 pub fn destroy(edit state: State, edit tx: Tx, id: Str, count: Count) -> Text {
   lot = lot_in_stock(state, tx, id)
-  dispose(edit state, edit tx, id, lot, count, :destroyed)
+  dispose(edit state, edit tx, :destroyed, id, lot, Lot { ..lot, count, status: :destroyed })
 }
 
-// If it's only part of the lot that goes, that part becomes a lot of its own.
-fn dispose(
-  edit state: State,
-  edit tx: Tx,
-  id: Str,
-  lot: Lot,
-  count: Count,
-  status: Status,
-) -> Text {
-  if count > lot.count {
+// If it's only part of the lot that's gone, that part becomes a lot of its own.
+fn dispose(edit state: State, edit tx: Tx, action: Action, id: Str, lot: Lot, gone: Lot) -> Text {
+  if gone.count > lot.count {
     fail error.conflict("The lot has only {lot.count} oysters.", code: "too_many")
   }
 
-  gone = Lot { ..lot, count, status }
-  if count < lot.count { return cut_off(edit state, edit tx, id, lot, gone) }
-  state.lots.put(id, gone)
+  if gone.count < lot.count { return cut_off(edit state, edit tx, action, id, lot, gone) }
+  change(edit state, edit tx, action, id, gone)
   id
 }

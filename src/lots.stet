@@ -56,23 +56,9 @@ fn show(state: State, id: Str, lot: Lot) -> LotJson {
 
 data NewHarvest is Json { area: AreaCode, date: Date, count: Count }
 
-// The whole harvest starts as one lot, which its grower holds.
 fn tag(caller: SignedIn<Text>, request: Request, new: NewHarvest) -> Response {
   database.write(request, caller, (state, tx) => {
-    access.permit_tagging(state, tx.user_id)
-    if not state.areas.has(new.area) {
-      fail error.bad_request("No area has that code.", code: "unknown_area")
-    }
-
-    if not stock.has_come(new.date, tx.now) {
-      fail error.bad_request("A harvest's date can't be in the future.", code: "future_date")
-    }
-
-    (harvest_id, lot_id) = (tx.new_id(), tx.new_id())
-    harvest = Harvest { grower: tx.user_id, area: new.area, date: new.date, count: new.count }
-    lot = Lot { harvest: harvest_id, count: new.count, holder: tx.user_id }
-    state.harvests.insert(harvest_id, harvest)
-    state.lots.insert(lot_id, lot)
+    lot_id = custody.tag(edit state, edit tx, new.area, new.date, new.count)
     changed_lot(state, lot_id, status: 201)
   })
 }

@@ -13,12 +13,14 @@ import ./areas
 import ./closures
 import ./lots
 import ./state { database, official_role }
+import ./trace
 
 fn add_routes(edit router: http.Router<Text>) {
   accounts.add_routes(edit router)
   areas.add_routes(edit router)
   lots.add_routes(edit router)
   closures.add_routes(edit router)
+  trace.add_routes(edit router)
   router.health("/healthz", () => true)
 }
 

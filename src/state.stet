@@ -2,7 +2,7 @@
 import error
 import server/saved_state { Tx }
 import server/store
-import ./stock { Closure, Harvest, Lot }
+import ./stock { Closure, Harvest, Lot, Step }
 
 pub const official_role = 1
 
@@ -55,6 +55,7 @@ pub type State {
   pub harvests: store.Table<Text, Harvest, store.InMemory, HarvestIndexes> = store.Table(),
   pub lots: store.Table<Text, Lot, store.InMemory, LotIndexes> = store.Table(),
   pub closures: store.Table<Text, Closure, store.InMemory, ClosureIndexes> = store.Table(),
+  pub trail: store.Table<(Text, Text), Step> = store.Table(),  // by harvest, and then in order
 }
 
 pub State is store.Tables
@@ -82,7 +83,7 @@ pub State is saved_state.Stored {
   // This runs after every change, whichever route made it. If a rule is broken, nothing is saved.
   fn rules(before: State, after: State, edit tx: Tx) {
     // A new table won't compile until it's listed here.
-    State { accounts, areas, harvests, lots, closures } = after
+    State { accounts, areas, harvests, lots, closures, trail } = after
 
     is_official = tx.role == official_role
     accounts_stay =
@@ -129,6 +130,16 @@ pub State is saved_state.Stored {
     closures_stay =
       closures.all_changes(before.closures, (_, was, _) => is_official and was is none)
     tx.guard_rule("only an official closes an area, and what's recalled stays so", closures_stay)
+
+    is_recorded = lots.all_changes(before.lots, (_, _, now) => {
+      now is some(lot) and trail.count_under(lot.harvest) > before.trail.count_under(lot.harvest)
+    })
+
+    tx.guard_rule("a change to a lot adds to its harvest's trail", is_recorded)
+
+    trail_is_fixed =
+      trail.all_changes(before.trail, (_, was, now) => was is none and now?.account == tx.user_id)
+    tx.guard_rule("a step names who took it, and never changes", trail_is_fixed)
   }
 }
 

@@ -24,8 +24,20 @@ fn state_with(lot: Lot) -> State {
   state
 }
 
-// Returns the first rule that `user` breaks by this edit, or "" if none. Olive is an official.
+fn step_by(account: Str) -> Step {
+  Step { at: Moment.epoch(), account, action: :split, lot: "l", count: 1, cut_from: none, to: none }
+}
+
+// Like `rule_broken_by`, for an edit that also adds a step to the trail.
 fn broken_rule(before: State, user: Str, make_edit: fn(edit State)) -> Text {
+  rule_broken_by(before, user, state => {
+    make_edit(edit state)
+    state.trail.put(("h", "new"), step_by(user))
+  })
+}
+
+// Returns the first rule that `user` breaks by this edit, or "" if none. Olive is an official.
+fn rule_broken_by(before: State, user: Str, make_edit: fn(edit State)) -> Text {
   role = if user == "olive" { official_role } else { 0 }
   var after = copy before, tx = saved_state.fake_tx(user, Moment.epoch(), role)
   make_edit(edit after)
@@ -138,4 +150,16 @@ test "only an official closes an area, and what's recalled stays so" {
   expect broken_rule(before, "olive", it => it.closures.remove("c")) == rule
   expect broken_rule(before, "olive", it => it.closures.put("c", Closure { ..closure, area: "X" }))
     == rule
+}
+
+test "the trail misses no change, and is never rewritten" {
+  var before = state_with(held)
+  before.trail.put(("h", "old"), step_by("dee"))
+  expect rule_broken_by(before, "gil", it => it.lots.put("l", sent))
+    == "a change to a lot adds to its harvest's trail"
+
+  rule = "a step names who took it, and never changes"
+  expect rule_broken_by(before, "gil", it => it.trail.put(("h", "new"), step_by("dee"))) == rule
+  expect rule_broken_by(before, "gil", it => it.trail.put(("h", "old"), step_by("gil"))) == rule
+  expect rule_broken_by(before, "olive", it => it.trail.remove(("h", "old"))) == rule
 }

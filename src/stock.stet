@@ -23,6 +23,20 @@ pub data Lot {
   recipient: Text? = none,
 } where (status is :in_transit) == (recipient is not none)
 
+pub type Action = tagged | split | forwarded | received | taken_back | sold | destroyed
+
+// One step in a harvest's trail. `cut_from` is the lot that `lot` was part of until this step, and
+// `to` is the dealer that it was forwarded to.
+pub data Step {
+  at: Moment,
+  account: Text,
+  action: Action,
+  lot: Text,
+  count: Count,
+  cut_from: Text?,
+  to: Text?,
+}
+
 pub type Reason = Text where it.char_count() <= 2_000, "must have at most 2,000 characters"
 
 // Declares an area's oysters unsafe. With no last day, the area is closed until further notice.
