@@ -1,4 +1,4 @@
-// The routes for closing an area, and for its recall report.
+// The routes for closing and reopening an area, and for its recall report.
 import error
 import format { Flat }
 import json { Json }
@@ -12,6 +12,7 @@ import ./stock { Closure, Reason }
 
 pub fn add_routes(edit router: http.Router<Text>) {
   router.read("GET /closures", list)
+  router.write("PUT /closures/:id/last-day", set_last_day)
   router.with(report.limits, group => {
     group.write("POST /closures", declare)
     group.read("GET /closures/:id/report", get_report)
@@ -60,10 +61,7 @@ fn save(official: Staff<Text>, request: Request, new: NewClosure) -> Response {
       fail error.bad_request("A closure can't start in the future.", code: "future_date")
     }
 
-    if last_day is some(day) and day < first_day {
-      fail error.bad_request("A closure can't end before it starts.", code: "ends_too_early")
-    }
-
+    if last_day is some(day) { check_order(first_day, day) }
     id = tx.new_id()
     closure = Closure {
       area,
@@ -77,6 +75,32 @@ fn save(official: Staff<Text>, request: Request, new: NewClosure) -> Response {
     state.closures.insert(id, closure)
     tx.allow_when_full()
     Created(show(id, closure)).respond()
+  })
+}
+
+fn check_order(first_day: Date, last_day: Date) {
+  if last_day < first_day {
+    fail error.bad_request("A closure can't end before it starts.", code: "ends_too_early")
+  }
+}
+
+data Ending is Json { last_day: Date }
+
+// Reopens the area for harvests after that day. It can also extend a closure that had an end.
+fn set_last_day(official: Staff<Text>, request: Request, id: Str, ending: Ending) -> Response {
+  database.write(request, official, (state, _) => {
+    closure = error.found(state.closures.get(id))
+    check_order(closure.first_day, ending.last_day)
+    changed = Closure { ..closure, last_day: ending.last_day }
+    if state.would_release(closure, changed) {
+      fail error.conflict(
+        "The closure has recalled a harvest from after that day.",
+        code: "would_release",
+      )
+    }
+
+    state.closures.put(id, changed)
+    http.json_of(200, show(id, changed))
   })
 }
 

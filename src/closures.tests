@@ -1,5 +1,7 @@
 import server/scenarios
-import ./scenes { add_area, close, dealer, grower, official, refusal, tagged, with_server }
+import ./scenes {
+  add_area, close, dealer, end_closure, grower, official, refusal, tagged, with_server,
+}
 
 with scenarios
 
@@ -66,5 +68,31 @@ test "a closure needs an official, a known area and dates that make sense" {
 
     expect close("BAY", "2027-02-10", "2027-02-10").status() == 201
     expect dee.client.get("/closures").text_at("items.0.official") == "olive"
+  })
+}
+
+test "reopening frees later harvests, and never one that was recalled" {
+  with_server(() => {
+    gil = grower("gil")
+    lot = tagged(gil, 5, date: "2027-02-20")
+    id = close("BAY", "2027-02-10").text_at("closure.id")
+    expect gil.client.put("/closures/{id}/last-day", `{"last_day":"2027-02-25"}`).status() == 403
+    expect refusal(end_closure(id, "2027-02-09")) == "400 ends_too_early"
+    expect refusal(end_closure(id, "2027-02-19")) == "409 would_release"
+    expect end_closure(id, "2027-02-20").text_at("last_day") == "2027-02-20"
+
+    later = tagged(gil, 5, date: "2027-02-21")
+    expect refusal(gil.sell(lot, 1)) == "409 recalled" and gil.sell(later, 1).status() == 200
+
+    expect end_closure(id, "2027-02-21").status() == 200
+    expect refusal(gil.sell(later, 1)) == "409 recalled"
+  })
+}
+
+test "ending one closure leaves another of the same area in force" {
+  with_server(() => {
+    _ = (add_area("BAY"), close("BAY", "2027-02-01"))
+    _ = end_closure(close("BAY", "2027-02-10").text_at("closure.id"), "2027-02-11")
+    expect grower("gil").tag("BAY", "2027-02-20", 5).json_at("recalled") == "true"
   })
 }

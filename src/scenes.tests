@@ -72,5 +72,9 @@ pub fn close(area: Str, first_day: Str, last_day: Str? = none) -> Reply {
   official().post("/closures", body.finish())
 }
 
+pub fn end_closure(id: Str, last_day: Str) -> Reply {
+  official().put("/closures/{id}/last-day", json.object().put("last_day", last_day).finish())
+}
+
 // The status and the error's code, as in "409 recalled".
 pub fn refusal(reply: Reply) -> Text { "{reply.status()} {reply.text_at("error")}" }

@@ -73,6 +73,12 @@ pub fn State.is_recalled(self, harvest: Harvest) -> Bool {
   closures.any(closure => closure.covers(harvest))
 }
 
+// Whether some harvest that `closure` recalls is outside `changed`.
+pub fn State.would_release(self, closure: Closure, changed: Closure) -> Bool {
+  harvests = @harvests.all_with_key(it => it.area, closure.area).values()
+  harvests.any(harvest => closure.covers(harvest) and not changed.covers(harvest))
+}
+
 pub State is saved_state.Stored {
   // A token may be replaced while a request that used it is still running.
   fn check_caller(self, user: saved_state.AppUser, _now: Moment) {
@@ -127,8 +133,11 @@ pub State is saved_state.Stored {
 
     tx.guard_rule("recalled oysters aren't forwarded or sold", recalled_stay_put)
 
-    closures_stay =
-      closures.all_changes(before.closures, (_, was, _) => is_official and was is none)
+    closures_stay = closures.all_changes(before.closures, (_, was, now) => {
+      changed = now else return false
+      is_official and not (was is some(closure) and after.would_release(closure, changed))
+    })
+
     tx.guard_rule("only an official closes an area, and what's recalled stays so", closures_stay)
 
     is_recorded = lots.all_changes(before.lots, (_, _, now) => {

@@ -148,6 +148,13 @@ test "only an official closes an area, and what's recalled stays so" {
   expect broken_rule(before, "olive", it => it.closures.put("new", closure)) == ""
   expect broken_rule(before, "gil", it => it.closures.put("new", closure)) == rule
   expect broken_rule(before, "olive", it => it.closures.remove("c")) == rule
+
+  ended = Closure { ..closure, last_day: day }
+  expect broken_rule(before, "olive", it => it.closures.put("c", ended)) == ""
+  expect broken_rule(before, "gil", it => it.closures.put("c", ended)) == rule
+
+  too_early = Closure { ..closure, last_day: day.plus_days(-1) }
+  expect broken_rule(before, "olive", it => it.closures.put("c", too_early)) == rule
   expect broken_rule(before, "olive", it => it.closures.put("c", Closure { ..closure, area: "X" }))
     == rule
 }
