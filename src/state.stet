@@ -1,10 +1,14 @@
 // The stored data, and the rules that every change to it has to follow.
 import error
+import time { Date }
 import server/saved_state { Tx }
 import server/store
 import ./stock { Closure, Harvest, Lot, Step }
 
 pub const official_role = 1
+
+// This keeps one account, or a client that's stuck in a loop, from filling the server.
+const max_daily_steps = 20_000
 
 pub type Name = Text
   where not it.is_blank() and it.char_count() <= 200, "must have 1 to 200 characters"
@@ -49,13 +53,23 @@ pub ClosureIndexes is store.Indexes<Text, Closure> {
   fn add_keys(edit self, _id: Text, closure: Closure) { @area.add(closure.area) }
 }
 
+pub data StepIndexes { account_and_day: store.Index<(Text, Date)> }
+
+pub StepIndexes is store.Indexes<(Text, Text), Step> {
+  fn add_keys(edit self, _key: (Text, Text), step: Step) {
+    @account_and_day.add((step.account, time.date(step.at)))
+  }
+}
+
 pub type State {
   pub accounts: store.Table<Text, Account, store.InMemory, AccountIndexes> = store.Table(),
   pub areas: store.Table<Text, Area> = store.Table(),  // by code
   pub harvests: store.Table<Text, Harvest, store.InMemory, HarvestIndexes> = store.Table(),
   pub lots: store.Table<Text, Lot, store.InMemory, LotIndexes> = store.Table(),
   pub closures: store.Table<Text, Closure, store.InMemory, ClosureIndexes> = store.Table(),
-  pub trail: store.Table<(Text, Text), Step> = store.Table(),  // by harvest, and then in order
+
+  // By harvest, and then by an id that keeps the steps in order.
+  pub trail: store.Table<(Text, Text), Step, store.InMemory, StepIndexes> = store.Table(),
 }
 
 pub State is store.Tables
@@ -149,6 +163,14 @@ pub State is saved_state.Stored {
     trail_is_fixed =
       trail.all_changes(before.trail, (_, was, now) => was is none and now?.account == tx.user_id)
     tx.guard_rule("a step names who took it, and never changes", trail_is_fixed)
+
+    // A request may break this rule, so it has a message, and the client gets that with a 409.
+    steps_today = trail.count_by(it => it.account_and_day, (tx.user_id, time.date(tx.now)))
+    tx.guard_rule(
+      "an account takes a limited number of steps a day",
+      steps_today <= max_daily_steps,
+      message: "This account has recorded as much as it may today.",
+    )
   }
 }
 

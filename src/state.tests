@@ -170,3 +170,14 @@ test "the trail misses no change, and is never rewritten" {
   expect rule_broken_by(before, "gil", it => it.trail.put(("h", "old"), step_by("gil"))) == rule
   expect rule_broken_by(before, "olive", it => it.trail.remove(("h", "old"))) == rule
 }
+
+test "an account takes at most 20,000 steps a day" {
+  var before = state_with(held)
+  before.trail.put(("h", "yesterday"), Step { ..step_by("gil"), at: Moment.epoch() - 1s })
+  for i in 1..20_000 { before.trail.put(("h", "{i}"), step_by("gil")) }
+  expect broken_rule(before, "gil", _ => {}) == ""
+
+  before.trail.put(("h", "last"), step_by("gil"))
+  expect broken_rule(before, "gil", _ => {}) == "This account has recorded as much as it may today."
+  expect broken_rule(before, "dee", _ => {}) == ""
+}
