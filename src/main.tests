@@ -1,0 +1,115 @@
+// Tests of the whole server: races, faults, and requests that the tests make up for every route.
+import tasks
+import server/access_test { Customer }
+import server/request_search
+import server/scenarios { Reply }
+import ./scenes {
+  add_area, close, dealer, end_closure, grower, official, Person, tagged, with_server,
+}
+
+with scenarios
+
+test "a sale or a shipment that races a closure is either in its report or refused" {
+  with_server(() => {
+    (gil, dee) = (grower("gil"), dealer("dee"))
+    (to_sell, to_send) = (tagged(gil, 30), tagged(gil, 70))
+    replies = simulate(only: [], () => tasks.map_index(3, i => match i {
+      0 => close("BAY", "2027-02-01")
+      1 => gil.sell(to_sell, 30)
+      else => gil.forward(to_send, dee)
+    }))
+
+    (report, sale, shipment) = (replies[0], replies[1].status(), replies[2].status())
+    expect sale is 200 | 409 and shipment is 200 | 409
+    (sold, sent) = (if sale == 200 { 30 } else { 0 }, if shipment == 200 { 70 } else { 0 })
+    expect report.int_at("totals.sold") == sold and report.int_at("totals.in_transit") == sent
+    expect report.int_at("totals.held") == 100 - sold - sent
+  })
+}
+
+fn sell_ten(seller: Person, lot: Str, key: Int) -> Reply {
+  Person { ..seller, client: seller.client.with_header("idempotency-key", "{key}") }.sell(lot, 10)
+}
+
+// `simulate` runs this with a crash, a power loss, a full disk or a failed sync at each write.
+test "whatever fails, an acknowledged sale is kept and a retry doesn't count it twice" {
+  with_server(() => {
+    gil = grower("gil")
+    lot = tagged(gil, 100)
+    replies = simulate(() => tasks.map_index(3, i => sell_ten(gil, lot, i)))
+    for reply in replies {
+      if reply.end is :status(200) { expect gil.client.get("/lots").contains(reply.text_at("id")) }
+    }
+
+    expect tasks.map_index(3, i => sell_ten(gil, lot, i).status()) == [200, 200, 200]
+    expect close("BAY", "2027-02-01").json_at("totals")
+      == `{"tagged":100,"held":70,"in_transit":0,"sold":30,"destroyed":0}`
+  })
+}
+
+test "whatever fails, an acknowledged closure stops sales and a retry gets its report" {
+  with_server(() => {
+    gil = grower("gil")
+    lot = tagged(gil, 100)
+    olive = official().with_header("idempotency-key", "k")
+    body = `{"area":"BAY","first_day":"2027-02-01"}`
+    reply = simulate(() => olive.post("/closures", body))
+    if reply.end is :status(201) { expect gil.sell(lot, 1).status() == 409 }
+
+    expect olive.post("/closures", body).int_at("totals.held") == 100
+    expect olive.get("/closures").int_at("items.size") == 1
+  })
+}
+
+// The customers share their waters.
+fn with_bay(scene: fn()) {
+  with_server(() => {
+    _ = add_area("BAY")
+    scene()
+  })
+}
+
+// A customer is a grower and a dealer who trade only with each other. This leaves them a lot in
+// each state, so that the tests below can find a request that works for every route.
+fn set_up_customer(name: Str) -> Customer {
+  (farm, shop) = (grower("{name} farm"), dealer("{name} shop"))
+  lot = farm.tag("BAY", "2027-02-20", 100).text_at("id")
+  pieces = [1, 2, 3, 4].map(_ => farm.split(lot, 10).text_at("id"))
+  farm.hand_over(pieces[0], shop)
+  _ = (shop.sell(pieces[0], 1), shop.destroy(pieces[0], 1))
+  for piece in pieces[1..] { _ = farm.forward(piece, shop) }
+  _ = farm.take_back(pieces[1])
+
+  _ = farm.tag("BAY", "2027-01-10", 10)
+  _ = end_closure(close("BAY", "2027-01-01", "2027-01-20").text_at("closure.id"), "2027-01-31")
+
+  Customer {
+    people: [farm.client, shop.client],
+    staff: [official()],
+    staff_only: [
+      "/accounts/*",
+      "POST /areas",
+      "POST /closures",
+      "/closures/:id/*",
+      "/harvests/:id/*",
+    ],
+    refused: [(shop.client, "POST /harvests")],
+    leavers: [(shop.client, official().new_request("POST", "/accounts/{shop.id}/token", ""))],
+  }
+}
+
+test "each route keeps customers apart" {
+  set_time_limit(5m)
+  access_test.run(with_bay, set_up_customer, [
+    :shared_reply("GET /areas"),
+    :shared_reply("GET /closures"),
+    :shared_reply("GET /dealers"),
+    :shared_input("POST /lots/:id/forward", "to"),  // A lot may be sent to any dealer.
+  ])
+}
+
+// This fails if a request breaks a rule in state.stet, causes a panic or gets a 500.
+test "no sequence of requests breaks a rule" (seed: request_search.Seed) {
+  set_time_limit(5m)
+  request_search.run(with_bay, seed, set_up_customer)
+}
