@@ -14,11 +14,11 @@ pub fn permit_tagging(state: State, user: Str) {
 // Someone else's lot gets 404, as if it didn't exist.
 pub fn visible_lot(state: State, user: Str, role: Int, id: Str) -> Lot {
   claim if succeeds {
-    role == official_role or result.holder == user or result.recipient == user
+    role >= official_role or result.holder == user or result.recipient == user
   }
 
   lot = error.found(state.lots.get(id))
-  if not (role == official_role or lot.holder == user or lot.recipient == user) {
+  if not (role >= official_role or lot.holder == user or lot.recipient == user) {
     fail error.not_found()
   }
 
@@ -44,7 +44,7 @@ pub fn incoming_lot(state: State, tx: Tx, id: Str) -> Lot {
 }
 
 pub fn permit_listing_lots(caller: SignedIn<Text>, account: Str) {
-  if account != caller.id and caller.role != official_role {
+  if account != caller.id and caller.role < official_role {
     fail error.forbidden("Only an official can list someone else's lots.", code: "not_yours")
   }
 }

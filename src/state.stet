@@ -77,18 +77,28 @@ pub State is store.Tables
 pub const database = saved_state.Database<State>.new()
 
 pub fn State.harvest_of(self, lot: Lot) -> Harvest {
+  claim @harvests.row(lot.harvest) == result
+
   @harvests.get(lot.harvest) else panic("a lot's harvest is never removed")
 }
 
 // This is worked out each time and not saved with the lots, so a closure takes effect in one small
 // change, and no piece or late tag can miss it.
 pub fn State.is_recalled(self, harvest: Harvest) -> Bool {
+  claim result == any id: Text {
+    @closures.row(id) is some(closure) and closure.covers(harvest)
+  }
+
   closures = @closures.all_with_key(it => it.area, harvest.area).values()
   closures.any(closure => closure.covers(harvest))
 }
 
 // Whether some harvest that `closure` recalls is outside `changed`.
 pub fn State.would_release(self, closure: Closure, changed: Closure) -> Bool {
+  claim result == any id: Text {
+    @harvests.row(id) is some(harvest) and closure.covers(harvest) and not changed.covers(harvest)
+  }
+
   harvests = @harvests.all_with_key(it => it.area, closure.area).values()
   harvests.any(harvest => closure.covers(harvest) and not changed.covers(harvest))
 }
@@ -105,13 +115,17 @@ pub State is saved_state.Stored {
     // A new table won't compile until it's listed here.
     State { accounts, areas, harvests, lots, closures, trail } = after
 
-    is_official = tx.role == official_role
+    is_official = tx.role >= official_role
     accounts_stay =
       accounts.all_changes(before.accounts, (_, _, now) => is_official and now is not none)
-    tx.guard_rule("only an official changes an account, and none is removed", accounts_stay)
+    kept_accounts_stay =
+      tx.keeps_rule("only an official changes an account, and none is removed", accounts_stay)
+    proved require kept_accounts_stay
 
     areas_are_added = areas.all_changes(before.areas, (_, was, _) => is_official and was is none)
-    tx.guard_rule("only an official adds an area, and it never changes", areas_are_added)
+    kept_areas_are_added =
+      tx.keeps_rule("only an official adds an area, and it never changes", areas_are_added)
+    proved require kept_areas_are_added
 
     tags_are_fixed = harvests.all_old_rows(before.harvests, _ => false)
       and harvests.all_new_values(
@@ -121,7 +135,9 @@ pub State is saved_state.Stored {
           grower == tx.user_id and accounts.get(grower)?.trade == :grower
         },
       )
-    tx.guard_rule("only a grower tags a harvest, and its tag never changes", tags_are_fixed)
+    kept_tags_are_fixed =
+      tx.keeps_rule("only a grower tags a harvest, and its tag never changes", tags_are_fixed)
+    proved require kept_tags_are_fixed
 
     lots_add_up = lots.totals_match(
       before.lots,
@@ -131,13 +147,18 @@ pub State is saved_state.Stored {
       totals_before: before.harvests,
       total: harvest => harvest.count,
     )
-    tx.guard_rule("a harvest's lots add up to its tag", lots_add_up)
+    kept_lots_add_up = tx.keeps_rule("a harvest's lots add up to its tag", lots_add_up)
+    proved require kept_lots_add_up
 
     only_holder = lots.all_changes(before.lots, (_, was, now) => may_change(tx.user_id, was, now))
-    tx.guard_rule("only its holder changes a lot, until its recipient receives it", only_holder)
+    kept_only_holder =
+      tx.keeps_rule("only its holder changes a lot, until its recipient receives it", only_holder)
+    proved require kept_only_holder
 
     gone_is_final = lots.all_old_rows(before.lots, lot => lot.status is :held | :in_transit)
-    tx.guard_rule("a lot that's sold or destroyed never changes", gone_is_final)
+    kept_gone_is_final =
+      tx.keeps_rule("a lot that's sold or destroyed never changes", gone_is_final)
+    proved require kept_gone_is_final
 
     recalled_stay_put = lots.all_changes(before.lots, (_, _, now) => {
       lot = now else return true
@@ -145,24 +166,31 @@ pub State is saved_state.Stored {
         or (harvests.get(lot.harvest) is some(harvest) and not after.is_recalled(harvest))
     })
 
-    tx.guard_rule("recalled oysters aren't forwarded or sold", recalled_stay_put)
+    kept_recalled_stay_put =
+      tx.keeps_rule("recalled oysters aren't forwarded or sold", recalled_stay_put)
+    proved require kept_recalled_stay_put
 
     closures_stay = closures.all_changes(before.closures, (_, was, now) => {
       changed = now else return false
       is_official and not (was is some(closure) and after.would_release(closure, changed))
     })
 
-    tx.guard_rule("only an official closes an area, and what's recalled stays so", closures_stay)
+    kept_closures_stay =
+      tx.keeps_rule("only an official closes an area, and what's recalled stays so", closures_stay)
+    proved require kept_closures_stay
 
     is_recorded = lots.all_changes(before.lots, (_, _, now) => {
       now is some(lot) and trail.count_under(lot.harvest) > before.trail.count_under(lot.harvest)
     })
 
-    tx.guard_rule("a change to a lot adds to its harvest's trail", is_recorded)
+    kept_is_recorded = tx.keeps_rule("a change to a lot adds to its harvest's trail", is_recorded)
+    proved require kept_is_recorded
 
     trail_is_fixed =
       trail.all_changes(before.trail, (_, was, now) => was is none and now?.account == tx.user_id)
-    tx.guard_rule("a step names who took it, and never changes", trail_is_fixed)
+    kept_trail_is_fixed =
+      tx.keeps_rule("a step names who took it, and never changes", trail_is_fixed)
+    proved require kept_trail_is_fixed
 
     // A request may break this rule, so it has a message, and the client gets that with a 409.
     steps_today = trail.count_by(it => it.account_and_day, (tx.user_id, time.date(tx.now)))

@@ -51,6 +51,12 @@ pub data Closure {
 
 // Both the first day and the last are part of the closure.
 pub fn Closure.covers(self, harvest: Harvest) -> Bool {
+  // The rules and the report all rest on this function, so only these would notice a slip in it.
+  claim if harvest.area != @area { not result }
+  claim if harvest.area == @area {
+    result == (@first_day <= harvest.date <= (@last_day else harvest.date))
+  }
+
   if @last_day is some(last_day) and harvest.date > last_day { return false }
   harvest.area == @area and harvest.date >= @first_day
 }
