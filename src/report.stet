@@ -4,7 +4,7 @@ import server/http
 import ./accounts { AccountJson }
 import ./lots { HarvestJson }
 import ./state { State }
-import ./stock { Closure, Status }
+import ./stock { Closure, Lot, Status }
 
 // A report is never cut short or sent in pages, so its routes get more time and memory than others.
 pub const limits = http.Options { time_limit: 120s, cpu: 10s, memory: 4 << 30 }
@@ -35,12 +35,49 @@ pub data Line is Json {
 }
 
 pub fn on_closure(state: State, closure: Closure) -> Report {
+  // Whoever holds a recalled lot is named, along with that lot, and so is any dealer that it's on
+  // its way to.
+  claim every id: Text {
+    if state.lots.row(id) is some(lot) and recalls(state, closure, lot.harvest) {
+      (lot.status is :sold | :destroyed or names(result.holders, lot.holder, line_for(id, lot)))
+        and if lot.recipient is some(to) { names(result.recipients, to, line_for(id, lot)) }
+    }
+  }
+
+  // Nobody is named as a holder for anything else.
+  claim every party in result.holders {
+    party.lots.size > 0 and every line in party.lots {
+      is_saved(state, line)
+        and recalls(state, closure, line.harvest)
+        and line.holder == party.account.id
+        and line.status is :held | :in_transit
+    }
+  }
+
   on_harvests(state, recalled_by(state, closure))
 }
 
 pub fn on_harvests(state: State, harvest_ids: [Text]) -> Report {
+  claim every id: Text {
+    if state.lots.row(id) is some(lot) and harvest_ids.has(lot.harvest) {
+      (lot.status is :sold | :destroyed or names(result.holders, lot.holder, line_for(id, lot)))
+        and if lot.recipient is some(to) { names(result.recipients, to, line_for(id, lot)) }
+    }
+  }
+
+  claim every party in result.holders {
+    party.lots.size > 0 and every line in party.lots {
+      is_saved(state, line)
+        and harvest_ids.has(line.harvest)
+        and line.holder == party.account.id
+        and line.status is :held | :in_transit
+    }
+  }
+
   var lines = List<Line>(), harvests = List<HarvestTally>()
-  for id in harvest_ids {
+  for done, id in harvest_ids {
+    invariant are_lots_of(state, harvest_ids[..done], lines)
+
     harvest = state.harvests.get(id) else panic("the ids are of saved harvests")
     own_lines = lines_of(state, id)
     totals = tally(harvest.count, own_lines)
@@ -58,20 +95,27 @@ pub fn on_harvests(state: State, harvest_ids: [Text]) -> Report {
 }
 
 fn recalled_by(state: State, closure: Closure) -> List<Text> {
+  claim every id: Text { result.has(id) == recalls(state, closure, id) }
+
   harvests = state.harvests.all_with_key(it => it.area, closure.area).to_list()
   harvests.filter(((_, harvest)) => closure.covers(harvest)).map(((id, _)) => id)
 }
 
 fn lines_of(state: State, harvest_id: Str) -> List<Line> {
+  claim every line in result { is_saved(state, line) and line.harvest == harvest_id }
+  claim every id: Text {
+    if state.lots.row(id) is some(lot) and lot.harvest == harvest_id {
+      result.has(line_for(id, lot))
+    }
+  }
+
   rows = state.lots.all_with_key(it => it.harvest, harvest_id).to_list()
-  rows.map(((id, lot)) => Line {
-    id,
-    harvest: lot.harvest,
-    count: lot.count,
-    status: lot.status,
-    holder: lot.holder,
-    recipient: lot.recipient,
-  })
+  rows.map(((id, lot)) => line_for(id, lot))
+}
+
+fn line_for(id: Str, lot: Lot) -> Line {
+  Lot { harvest, count, status, holder, recipient } = lot
+  Line { id, harvest, count, status, holder, recipient }
 }
 
 fn tally(tagged: Int, lines: [Line]) -> Tally {
@@ -100,8 +144,25 @@ fn Line.party(self, part: Part) -> Text? {
 }
 
 fn parties(state: State, lines: [Line], part: Part) -> List<Party> {
+  claim every line in lines {
+    if line.party(part) is some(id) { names(result, id, line) }
+  }
+
+  claim every party in result {
+    party.lots.size > 0
+      and every line in party.lots { lines.has(line) and line.party(part) == party.account.id }
+  }
+
   var groups = Map<Text, List<Line>>()
-  for line in lines {
+  for done, line in lines {
+    invariant every earlier in lines[..done] {
+      if earlier.party(part) is some(id) { groups.get(id) is some(group) and group.has(earlier) }
+    }
+
+    invariant every id, group in groups {
+      group.size > 0 and every each in group { lines.has(each) and each.party(part) == id }
+    }
+
     if line.party(part) is some(id) { groups.get_or_insert(id, []).push(line) }
   }
 
@@ -110,4 +171,27 @@ fn parties(state: State, lines: [Line], part: Part) -> List<Party> {
     count = own_lines.sum(line => line.count)
     Party { account: accounts.show(id, account), count, lots: own_lines }
   })
+}
+
+// ## Terms for the claims
+
+spec fn recalls(state: State, closure: Closure, harvest_id: Text) -> Bool {
+  state.harvests.row(harvest_id) is some(harvest) and closure.covers(harvest)
+}
+
+spec fn is_saved(state: State, line: Line) -> Bool {
+  state.lots.row(line.id) is some(lot) and line == line_for(line.id, lot)
+}
+
+spec fn are_lots_of(state: State, harvest_ids: [Text], lines: [Line]) -> Bool {
+  (every line in lines { is_saved(state, line) and harvest_ids.has(line.harvest) })
+    and every id: Text {
+      if state.lots.row(id) is some(lot) and harvest_ids.has(lot.harvest) {
+        lines.has(line_for(id, lot))
+      }
+    }
+}
+
+spec fn names(parties: [Party], account: Text, line: Line) -> Bool {
+  any party in parties { party.account.id == account and party.lots.has(line) }
 }
