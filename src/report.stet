@@ -1,4 +1,6 @@
 // Works out where every oyster of some harvests is now.
+part report_terms
+
 import json { Json }
 import server/http
 import ./accounts { AccountJson }
@@ -54,6 +56,18 @@ pub fn on_closure(state: State, closure: Closure) -> Report {
     }
   }
 
+  // It has each recalled harvest once, and no others.
+  claim every id: Text {
+    result.harvests.any(each => each.harvest.id == id) == recalls(state, closure, id)
+  }
+
+  claim result.harvests.all_distinct(each => each.harvest.id)
+
+  // Each lot is counted once, under its own status, so the totals add up to what was tagged.
+  claim every each in result.harvests { is_tally_of(state, each.harvest.id, each.totals) }
+  claim is_total_of(result.harvests, result.totals)
+  claim if state.is_balanced() { adds_up(result.totals) }
+
   on_harvests(state, recalled_by(state, closure))
 }
 
@@ -74,19 +88,30 @@ pub fn on_harvests(state: State, harvest_ids: [Text]) -> Report {
     }
   }
 
+  claim result.harvests.map(each => each.harvest.id) == harvest_ids
+  claim every each in result.harvests { is_tally_of(state, each.harvest.id, each.totals) }
+  claim is_total_of(result.harvests, result.totals)
+  claim if state.is_balanced() { adds_up(result.totals) }
+
   var lines = List<Line>(), harvests = List<HarvestTally>()
   for done, id in harvest_ids {
     invariant are_lots_of(state, harvest_ids[..done], lines)
+    invariant harvests.map(each => each.harvest.id) == harvest_ids[..done]
+    invariant every each in harvests { is_tally_of(state, each.harvest.id, each.totals) }
+    invariant if state.is_balanced() {
+      every each in harvests { adds_up(each.totals) }
+    }
 
     harvest = state.harvests.get(id) else panic("the ids are of saved harvests")
     own_lines = lines_of(state, id)
     totals = tally(harvest.count, own_lines)
+    proof statuses_cover(state.lots.entries(), id)
     harvests.push(HarvestTally { harvest: lots.show_harvest(id, harvest), totals })
     lines.append(own_lines)
   }
 
   Report {
-    totals: tally(harvests.sum(each => each.harvest.count), lines),
+    totals: total(harvests),
     harvests,
     holders: parties(state, lines, :holder),
     recipients: parties(state, lines, :recipient),
@@ -96,6 +121,7 @@ pub fn on_harvests(state: State, harvest_ids: [Text]) -> Report {
 
 fn recalled_by(state: State, closure: Closure) -> List<Text> {
   claim every id: Text { result.has(id) == recalls(state, closure, id) }
+  claim result.all_distinct(id => id)
 
   harvests = state.harvests.all_with_key(it => it.area, closure.area).to_list()
   harvests.filter(((_, harvest)) => closure.covers(harvest)).map(((id, _)) => id)
@@ -109,7 +135,18 @@ fn lines_of(state: State, harvest_id: Str) -> List<Line> {
     }
   }
 
+  claim every status: Status {
+    result.sum(line => if line.status == status { line.count } else { 0 })
+      == oysters(state.lots.entries(), harvest_id, status)
+  }
+
   rows = state.lots.all_with_key(it => it.harvest, harvest_id).to_list()
+  spec wanted = state.lots.entries().filter(((_, lot)) => lot.harvest == harvest_id)
+  prove rows.all_distinct(row => row.0)
+  prove wanted.all_distinct(row => row.0)
+  prove every row in rows { wanted.has(row) }
+  prove every row in wanted { rows.has(row) }
+  proof same_rows_in_any_order(rows, wanted)
   rows.map(((id, lot)) => line_for(id, lot))
 }
 
@@ -125,6 +162,19 @@ fn tally(tagged: Int, lines: [Line]) -> Tally {
     in_transit: count_with(lines, :in_transit),
     sold: count_with(lines, :sold),
     destroyed: count_with(lines, :destroyed),
+  }
+}
+
+fn total(harvests: [HarvestTally]) -> Tally {
+  claim is_total_of(harvests, result)
+  claim if every each in harvests { adds_up(each.totals) } { adds_up(result) }
+
+  Tally {
+    tagged: harvests.sum(each => each.totals.tagged),
+    held: harvests.sum(each => each.totals.held),
+    in_transit: harvests.sum(each => each.totals.in_transit),
+    sold: harvests.sum(each => each.totals.sold),
+    destroyed: harvests.sum(each => each.totals.destroyed),
   }
 }
 
@@ -171,27 +221,4 @@ fn parties(state: State, lines: [Line], part: Part) -> List<Party> {
     count = own_lines.sum(line => line.count)
     Party { account: accounts.show(id, account), count, lots: own_lines }
   })
-}
-
-// ## Terms for the claims
-
-spec fn recalls(state: State, closure: Closure, harvest_id: Text) -> Bool {
-  state.harvests.row(harvest_id) is some(harvest) and closure.covers(harvest)
-}
-
-spec fn is_saved(state: State, line: Line) -> Bool {
-  state.lots.row(line.id) is some(lot) and line == line_for(line.id, lot)
-}
-
-spec fn are_lots_of(state: State, harvest_ids: [Text], lines: [Line]) -> Bool {
-  (every line in lines { is_saved(state, line) and harvest_ids.has(line.harvest) })
-    and every id: Text {
-      if state.lots.row(id) is some(lot) and harvest_ids.has(lot.harvest) {
-        lines.has(line_for(id, lot))
-      }
-    }
-}
-
-spec fn names(parties: [Party], account: Text, line: Line) -> Bool {
-  any party in parties { party.account.id == account and party.lots.has(line) }
 }

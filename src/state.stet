@@ -103,6 +103,17 @@ pub fn State.would_release(self, closure: Closure, changed: Closure) -> Bool {
   harvests.any(harvest => closure.covers(harvest) and not changed.covers(harvest))
 }
 
+// Each harvest's lots hold exactly as many oysters as its tag says. A new server starts out so, and
+// `rules` has every change keep it so.
+pub spec fn State.is_balanced(self) -> Bool {
+  every id: Text {
+    @lots.entries().sum(((_, lot)) => if lot.harvest == id { lot.count } else { 0 })
+      == (@harvests.row(id)?.count else 0)
+  }
+}
+
+pub proof fn new_state_is_balanced() { claim State {}.is_balanced() }
+
 pub State is saved_state.Stored {
   // A token may be replaced while a request that used it is still running.
   fn check_caller(self, user: saved_state.AppUser, _now: Moment) {
@@ -149,6 +160,9 @@ pub State is saved_state.Stored {
     )
     kept_lots_add_up = tx.keeps_rule("a harvest's lots add up to its tag", lots_add_up)
     proved require kept_lots_add_up
+    if not tx.skips_proof {
+      proved require if before.is_balanced() { after.is_balanced() }
+    }
 
     only_holder = lots.all_changes(before.lots, (_, was, now) => may_change(tx.user_id, was, now))
     kept_only_holder =

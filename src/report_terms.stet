@@ -1,0 +1,79 @@
+// The terms that the claims about a report use, and the lemmas that their proofs need.
+part of report
+
+spec fn recalls(state: State, closure: Closure, harvest_id: Text) -> Bool {
+  state.harvests.row(harvest_id) is some(harvest) and closure.covers(harvest)
+}
+
+spec fn is_saved(state: State, line: Line) -> Bool {
+  state.lots.row(line.id) is some(lot) and line == line_for(line.id, lot)
+}
+
+spec fn are_lots_of(state: State, harvest_ids: [Text], lines: [Line]) -> Bool {
+  (every line in lines { is_saved(state, line) and harvest_ids.has(line.harvest) })
+    and every id: Text {
+      if state.lots.row(id) is some(lot) and harvest_ids.has(lot.harvest) {
+        lines.has(line_for(id, lot))
+      }
+    }
+}
+
+spec fn names(parties: [Party], account: Text, line: Line) -> Bool {
+  any party in parties { party.account.id == account and party.lots.has(line) }
+}
+
+// How many of a harvest's oysters are in lots with this status.
+spec fn oysters(rows: [(Text, Lot)], harvest_id: Text, status: Status) -> Int {
+  rows.sum(((_, lot)) => if lot.harvest == harvest_id and lot.status == status {
+    lot.count
+  } else {
+    0
+  })
+}
+
+spec fn is_tally_of(state: State, harvest_id: Text, tally: Tally) -> Bool {
+  rows = state.lots.entries()
+  state.harvests.row(harvest_id)?.count == tally.tagged
+    and tally.held == oysters(rows, harvest_id, :held)
+    and tally.in_transit == oysters(rows, harvest_id, :in_transit)
+    and tally.sold == oysters(rows, harvest_id, :sold)
+    and tally.destroyed == oysters(rows, harvest_id, :destroyed)
+}
+
+spec fn is_total_of(harvests: [HarvestTally], total: Tally) -> Bool {
+  total.tagged == harvests.sum(each => each.totals.tagged)
+    and total.held == harvests.sum(each => each.totals.held)
+    and total.in_transit == harvests.sum(each => each.totals.in_transit)
+    and total.sold == harvests.sum(each => each.totals.sold)
+    and total.destroyed == harvests.sum(each => each.totals.destroyed)
+}
+
+spec fn adds_up(tally: Tally) -> Bool {
+  tally.tagged == tally.held + tally.in_transit + tally.sold + tally.destroyed
+}
+
+proof fn statuses_cover(rows: [(Text, Lot)], harvest_id: Text) {
+  claim rows.sum(((_, lot)) => if lot.harvest == harvest_id { lot.count } else { 0 })
+    == oysters(rows, harvest_id, :held)
+      + oysters(rows, harvest_id, :in_transit)
+      + oysters(rows, harvest_id, :sold)
+      + oysters(rows, harvest_id, :destroyed)
+}
+
+proof fn same_rows_in_any_order(a: [(Text, Lot)], b: [(Text, Lot)]) {
+  require a.all_distinct(row => row.0), b.all_distinct(row => row.0)
+  require every row in a { b.has(row) }, every row in b { a.has(row) }
+  claim is_permutation(a, b)
+
+  prove every row in a + b { a.count_of(row) == b.count_of(row) } by {
+    appears_once(a, row)
+    appears_once(b, row)
+  }
+}
+
+proof fn appears_once(rows: [(Text, Lot)], row: (Text, Lot)) {
+  require rows.all_distinct(each => each.0)
+  claim rows.count_of(row) == if rows.has(row) { 1 } else { 0 }
+
+  if rows.size > 0 { appears_once(rows[..rows.size - 1], row) }
+}
