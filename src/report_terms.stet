@@ -64,16 +64,4 @@ proof fn same_rows_in_any_order(a: [(Text, Lot)], b: [(Text, Lot)]) {
   require a.all_distinct(row => row.0), b.all_distinct(row => row.0)
   require every row in a { b.has(row) }, every row in b { a.has(row) }
   claim is_permutation(a, b)
-
-  prove every row in a + b { a.count_of(row) == b.count_of(row) } by {
-    appears_once(a, row)
-    appears_once(b, row)
-  }
-}
-
-proof fn appears_once(rows: [(Text, Lot)], row: (Text, Lot)) {
-  require rows.all_distinct(each => each.0)
-  claim rows.count_of(row) == if rows.has(row) { 1 } else { 0 }
-
-  if rows.size > 0 { appears_once(rows[..rows.size - 1], row) }
 }
