@@ -9,6 +9,9 @@
   Refusing it would keep oysters that are already out of the water out of the report.
 - **May a grower sell or destroy oysters?** The spec names only dealers. Any holder may, since a
   grower's own stock has to be accounted for too.
+- **May a sender take back a recalled shipment?** It may, since a returned one has to be destroyed
+  by someone. That's taken on the sender's word, and the dealer that it was sent to then leaves the
+  report's `recipients`, though the trail still names them.
 
 ## What must always hold
 1. A recall report names everyone who now holds oysters from the closed waters, however often the
@@ -20,3 +23,23 @@
 5. The past is never rewritten: a tag, a sale, a destruction and the trail stay as they were
    recorded, even through a crash.
 6. Only an official closes waters, lets someone in, or sees other people's stock.
+
+## Other rules
+- A closure includes its first day and its last. With no last day, it covers every later harvest.
+  Closures may overlap, and a harvest is recalled if any of them covers it.
+- A harvest's date and a closure's first day can't be in the future. No time zone is set, so a date
+  is accepted once it has begun anywhere on Earth.
+- A lot goes only to a dealer, and not to its own holder.
+- The sender holds a lot until it's received. A recipient refuses one by not receiving it. If it
+  arrives short, the recipient either signs for what was sent and records the missing oysters as
+  destroyed, or leaves it for the sender to take back.
+- A lot in transit can only be received or taken back. Both still work once it's recalled.
+- A recalled lot can be split and destroyed, and its pieces are recalled too.
+- Once a lot is received, its sender can no longer see it. Someone else's lot gets 404.
+- Officials hold no oysters, and can't act on a lot.
+- Accounts, areas and tags can't be edited or removed. To shut someone out, replace their token.
+- If a closure is saved but its report can't be made, the closure still holds. `GET /closures`
+  shows it, and its report can be asked for again.
+- A count is 1 to 1,000,000,000. An area's code is 1 to 40 capital letters, digits or hyphens. A
+  name or a contact has up to 200 characters, and a reason up to 2,000.
+- An account may record 20,000 steps in a UTC day, and gets 409 after that.
