@@ -19,7 +19,8 @@
 2. Every tagged oyster is counted exactly once, as held, in transit, sold or destroyed.
 3. Nobody but a lot's holder splits, forwards, sells or destroys it, and nobody becomes a holder
    without confirming that the lot arrived.
-4. Recalled oysters are never forwarded or sold, and they stay recalled.
+4. Recalled oysters are never forwarded or sold, and they stay recalled. A lot keeps its harvest for
+   good.
 5. The past is never rewritten: a tag, a sale, a destruction and the trail stay as they were
    recorded, even through a crash.
 6. Only an official closes waters, lets someone in, or sees other people's stock.

@@ -164,6 +164,14 @@ pub State is saved_state.Stored {
       proved require if before.is_balanced() { after.is_balanced() }
     }
 
+    // The totals alone would let two lots of one size swap harvests, and so escape a recall.
+    harvest_is_fixed = lots.all_changes(before.lots, (_, was, now) => {
+      was is none or was?.harvest == now?.harvest
+    })
+
+    kept_harvest_is_fixed = tx.keeps_rule("a lot keeps its harvest for good", harvest_is_fixed)
+    proved require kept_harvest_is_fixed
+
     only_holder = lots.all_changes(before.lots, (_, was, now) => may_change(tx.user_id, was, now))
     kept_only_holder =
       tx.keeps_rule("only its holder changes a lot, until its recipient receives it", only_holder)

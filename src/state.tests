@@ -142,6 +142,18 @@ test "recalled oysters aren't forwarded or sold" {
   }
 }
 
+test "a recalled lot can't swap harvests with a clean one" {
+  var before = closed_state()
+  before.harvests.put("clean", Harvest { ..harvest, area: "COVE" })
+  before.lots.put("other", Lot { ..held, harvest: "clean" })
+  relabeled = Lot { ..each(held, sent, Lot { ..held, status: :sold }), harvest: "clean" }
+  expect broken_rule(before, "gil", it => {
+    it.lots.put("l", relabeled)
+    it.lots.put("other", held)
+    it.trail.put(("clean", "new"), step_by("gil"))
+  }) == "a lot keeps its harvest for good"
+}
+
 test "only an official closes an area, and what's recalled stays so" {
   before = closed_state()
   rule = "only an official closes an area, and what's recalled stays so"
