@@ -133,6 +133,15 @@ pub State is saved_state.Stored {
       tx.keeps_rule("only an official changes an account, and none is removed", accounts_stay)
     proved require kept_accounts_stay
 
+    // Otherwise a lot that's on its way to a dealer could end up with a grower.
+    only_token_changes = accounts.all_changes(before.accounts, (_, was, now) => {
+      (some(account), some(changed)) = (was, now) else return true
+      changed == Account { ..account, token_hash: changed.token_hash }
+    })
+
+    kept_only_token_changes = tx.keeps_rule("only an account's token changes", only_token_changes)
+    proved require kept_only_token_changes
+
     areas_are_added = areas.all_changes(before.areas, (_, was, _) => is_official and was is none)
     kept_areas_are_added =
       tx.keeps_rule("only an official adds an area, and it never changes", areas_are_added)
@@ -181,6 +190,22 @@ pub State is saved_state.Stored {
     kept_gone_is_final =
       tx.keeps_rule("a lot that's sold or destroyed never changes", gone_is_final)
     proved require kept_gone_is_final
+
+    shipments_stay_whole = lots.all_changes(before.lots, (_, was, now) => {
+      was?.status != :in_transit or (now?.status == :held and now?.count == was?.count)
+    })
+
+    kept_shipments_stay_whole =
+      tx.keeps_rule("a lot in transit is only received or taken back", shipments_stay_whole)
+    proved require kept_shipments_stay_whole
+
+    sent_to_dealers = lots.all_changes(before.lots, (_, _, now) => {
+      recipient = now?.recipient else return true
+      accounts.get(recipient)?.trade == :dealer and now?.holder != recipient
+    })
+
+    kept_sent_to_dealers = tx.keeps_rule("a lot goes only to another dealer", sent_to_dealers)
+    proved require kept_sent_to_dealers
 
     recalled_stay_put = lots.all_changes(before.lots, (_, _, now) => {
       lot = now else return true

@@ -57,6 +57,18 @@ test "only an official changes accounts and adds areas" {
   expect broken_rule(before, "olive", it => it.areas.remove("BAY")) == area_rule
 }
 
+test "only an account's token changes" {
+  dee = account(:dealer, "2")
+  for changed in [
+    account(:grower, "2"),
+    Account { ..dee, name: "x" },
+    Account { ..dee, contact: "x" },
+  ] {
+    expect broken_rule(state_with(sent), "olive", it => it.accounts.put("dee", changed))
+      == "only an account's token changes"
+  }
+}
+
 test "a tag is its grower's, and never changes" {
   before = state_with(held)
   rule = "only a grower tags a harvest, and its tag never changes"
@@ -116,6 +128,42 @@ test "a lot that's sold or destroyed never changes" {
   rule = "a lot that's sold or destroyed never changes"
   expect broken_rule(before, "gil", it => it.lots.put("l", held)) == rule
   expect broken_rule(before, "gil", it => split(edit it, Lot { ..held, count: 1 })) == rule
+}
+
+test "a lot in transit is only received or taken back" {
+  before = state_with(sent)
+  rule = "a lot in transit is only received or taken back"
+  expect broken_rule(before, "gil", it => it.lots.put("l", held)) == ""
+
+  (sold, destroyed) = (Lot { ..held, status: :sold }, Lot { ..held, status: :destroyed })
+  for lot in [sold, destroyed, Lot { ..sent, recipient: "dan" }] {
+    expect broken_rule(before, "gil", it => it.lots.put("l", lot)) == rule
+  }
+
+  // Nor may its sender take out a part, whether the rest travels on or comes back.
+  for rest in [sent, held] {
+    expect broken_rule(before, "gil", it => {
+      it.lots.put("l", rest)
+      split(edit it, Lot { ..each(held, sent, sold), count: 1 })
+    }) == rule
+  }
+}
+
+test "a lot goes only to another dealer" {
+  dees = Lot { ..held, holder: "dee" }
+  before = state_with(dees)
+  expect broken_rule(before, "dee", it => it.lots.put("l", Lot {
+    ..dees,
+    status: :in_transit,
+    recipient: "dan",
+  })) == ""
+
+  rule = "a lot goes only to another dealer"
+  for recipient in ["nobody", "", "olive", "gil", "dee"] {
+    lot = Lot { ..dees, status: :in_transit, recipient }
+    expect broken_rule(before, "dee", it => it.lots.put("l", lot)) == rule
+    expect broken_rule(before, "dee", it => split(edit it, Lot { ..lot, count: 1 })) == rule
+  }
 }
 
 const closure = Closure {
