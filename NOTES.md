@@ -22,7 +22,7 @@
 4. Recalled oysters are never forwarded or sold, and they stay recalled. A lot keeps its harvest for
    good.
 5. The past is never rewritten: a tag, a sale, a destruction and the trail stay as they were
-   recorded, even through a crash.
+   recorded, even through a crash. Each change to a lot is in the trail once, as it happened.
 6. Only an official closes waters, lets someone in, or sees other people's stock.
 
 ## Other rules

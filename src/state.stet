@@ -239,6 +239,20 @@ pub State is saved_state.Stored {
       tx.keeps_rule("a step names who took it, and never changes", trail_is_fixed)
     proved require kept_trail_is_fixed
 
+    steps_are_true = trail.all_changes(before.trail, (key, _, now) => {
+      now is some(step) and step.at == tx.now and is_true_step(before, after, key.0, step)
+    })
+
+    kept_steps_are_true = tx.keeps_rule("a step says what happened, and when", steps_are_true)
+    proved require kept_steps_are_true
+
+    one_step_each = lots.all_changes(before.lots, (id, _, _) => {
+      trail.total_change(before.trail, step => Int(step.lot == id or step.cut_from == id)) == 1
+    })
+
+    kept_one_step_each = tx.keeps_rule("one new step names each lot that changes", one_step_each)
+    proved require kept_one_step_each
+
     // A request may break this rule, so it has a message, and the client gets that with a 409.
     steps_today = trail.count_by(it => it.account_and_day, (tx.user_id, time.date(tx.now)))
     tx.guard_rule(
@@ -255,4 +269,17 @@ fn may_change(user: Str, was: Lot?, now: Lot?) -> Bool {
   before = was else return after.holder == user
   is_receipt = before.recipient == user and after.status is :held and after.count == before.count
   after.holder == user and (before.holder == user or is_receipt)
+}
+
+// Whether `step` belongs in this harvest's trail, and says what a change did to the lots it names.
+fn is_true_step(before: State, after: State, harvest_id: Str, step: Step) -> Bool {
+  lot = after.lots.get(step.lot) else return false
+  if lot.harvest != harvest_id or not step.describes(before.lots.get(step.lot), lot) {
+    return false
+  }
+
+  source = step.cut_from else return true
+  before.lots.get(source) is some(whole)
+    and after.lots.get(source) is some(rest)
+    and whole.is_cut_into(lot, rest)
 }

@@ -1,7 +1,7 @@
 // These tests break each rule in `State.rules` on purpose. The routes never do, so nothing else
 // would notice if a rule were weakened or removed.
 import time { Date }
-import ./stock { Status }
+import ./stock { Action, Status }
 
 const day = Date { year: 2027, month: 2, day: 20 }
 const harvest = Harvest { grower: "gil", area: "BAY", date: day, count: 100 }
@@ -24,20 +24,39 @@ fn state_with(lot: Lot) -> State {
   state
 }
 
-fn step_by(account: Str) -> Step {
-  Step { at: Moment.epoch(), account, action: :split, lot: "l", count: 1, cut_from: none, to: none }
+// A step by its holder that leaves the whole of "l" as `lot`.
+fn step_to(action: Action, lot: Lot) -> Step {
+  Lot { holder, count, recipient, .. } = lot
+  Step {
+    at: Moment.epoch(),
+    account: holder,
+    action,
+    lot: "l",
+    count,
+    cut_from: none,
+    to: recipient,
+  }
 }
 
-// Like `rule_broken_by`, for an edit that also adds a step to the trail.
-fn broken_rule(before: State, user: Str, make_edit: fn(edit State)) -> Text {
-  rule_broken_by(before, user, state => {
+// A step by its holder that cuts `piece` from "l".
+fn step_cutting(action: Action, piece: Lot) -> Step {
+  Step { ..step_to(action, piece), lot: "piece", cut_from: "l" }
+}
+
+fn step_by(account: Str) -> Step {
+  step_cutting(:split, Lot { ..held, holder: account, count: 1 })
+}
+
+// Like `broken_rule`, for an edit that also adds `step` to the trail.
+fn broken_with(before: State, step: Step, make_edit: fn(edit State)) -> Text {
+  broken_rule(before, step.account, state => {
     make_edit(edit state)
-    state.trail.put(("h", "new"), step_by(user))
+    state.trail.put(("h", "new"), step)
   })
 }
 
 // Returns the first rule that `user` breaks by this edit, or "" if none. Olive is an official.
-fn rule_broken_by(before: State, user: Str, make_edit: fn(edit State)) -> Text {
+fn broken_rule(before: State, user: Str, make_edit: fn(edit State)) -> Text {
   role = if user == "olive" { official_role } else { 0 }
   var after = copy before, tx = saved_state.fake_tx(user, Moment.epoch(), role)
   make_edit(edit after)
@@ -101,7 +120,7 @@ fn split(edit state: State, piece: Lot) {
 test "only its holder changes a lot" {
   before = state_with(held)
   rule = "only its holder changes a lot, until its recipient receives it"
-  expect broken_rule(before, "gil", it => split(edit it, Lot { ..held, count: 1 })) == ""
+  expect broken_with(before, step_by("gil"), it => split(edit it, Lot { ..held, count: 1 })) == ""
   expect broken_rule(before, "dee", it => split(edit it, Lot { ..held, count: 1 })) == rule
   expect broken_rule(before, "olive", it => split(edit it, Lot { ..held, count: 1 })) == rule
   for user in ["gil", "dee"] {
@@ -115,7 +134,7 @@ test "only its recipient receives a lot, and does nothing else with it first" {
   before = state_with(sent)
   rule = "only its holder changes a lot, until its recipient receives it"
   received = Lot { ..held, holder: "dee" }
-  expect broken_rule(before, "dee", it => it.lots.put("l", received)) == ""
+  expect broken_with(before, step_to(:received, received), it => it.lots.put("l", received)) == ""
   expect broken_rule(before, "gil", it => it.lots.put("l", received)) == rule
   expect broken_rule(before, "dan", it => it.lots.put("l", Lot { ..held, holder: "dan" })) == rule
   expect broken_rule(before, "dee", it => it.lots.put("l", Lot { ..sent, recipient: "dan" }))
@@ -133,7 +152,7 @@ test "a lot that's sold or destroyed never changes" {
 test "a lot in transit is only received or taken back" {
   before = state_with(sent)
   rule = "a lot in transit is only received or taken back"
-  expect broken_rule(before, "gil", it => it.lots.put("l", held)) == ""
+  expect broken_with(before, step_to(:taken_back, held), it => it.lots.put("l", held)) == ""
 
   (sold, destroyed) = (Lot { ..held, status: :sold }, Lot { ..held, status: :destroyed })
   for lot in [sold, destroyed, Lot { ..sent, recipient: "dan" }] {
@@ -152,11 +171,8 @@ test "a lot in transit is only received or taken back" {
 test "a lot goes only to another dealer" {
   dees = Lot { ..held, holder: "dee" }
   before = state_with(dees)
-  expect broken_rule(before, "dee", it => it.lots.put("l", Lot {
-    ..dees,
-    status: :in_transit,
-    recipient: "dan",
-  })) == ""
+  to_dan = Lot { ..dees, status: :in_transit, recipient: "dan" }
+  expect broken_with(before, step_to(:forwarded, to_dan), it => it.lots.put("l", to_dan)) == ""
 
   rule = "a lot goes only to another dealer"
   for recipient in ["nobody", "", "olive", "gil", "dee"] {
@@ -183,8 +199,8 @@ fn closed_state() -> State {
 
 test "recalled oysters aren't forwarded or sold" {
   rule = "recalled oysters aren't forwarded or sold"
-  for lot in [sent, Lot { ..held, status: :sold }] {
-    expect broken_rule(state_with(held), "gil", it => it.lots.put("l", lot)) == ""
+  for (action, lot) in [(Action.forwarded, sent), (Action.sold, Lot { ..held, status: :sold })] {
+    expect broken_with(state_with(held), step_to(action, lot), it => it.lots.put("l", lot)) == ""
     expect broken_rule(closed_state(), "gil", it => it.lots.put("l", lot)) == rule
     expect broken_rule(closed_state(), "gil", it => split(edit it, Lot { ..lot, count: 1 })) == rule
   }
@@ -198,7 +214,6 @@ test "a recalled lot can't swap harvests with a clean one" {
   expect broken_rule(before, "gil", it => {
     it.lots.put("l", relabeled)
     it.lots.put("other", held)
-    it.trail.put(("clean", "new"), step_by("gil"))
   }) == "a lot keeps its harvest for good"
 }
 
@@ -222,22 +237,114 @@ test "only an official closes an area, and what's recalled stays so" {
 test "the trail misses no change, and is never rewritten" {
   var before = state_with(held)
   before.trail.put(("h", "old"), step_by("dee"))
-  expect rule_broken_by(before, "gil", it => it.lots.put("l", sent))
+  expect broken_rule(before, "gil", it => it.lots.put("l", sent))
     == "a change to a lot adds to its harvest's trail"
 
   rule = "a step names who took it, and never changes"
-  expect rule_broken_by(before, "gil", it => it.trail.put(("h", "new"), step_by("dee"))) == rule
-  expect rule_broken_by(before, "gil", it => it.trail.put(("h", "old"), step_by("gil"))) == rule
-  expect rule_broken_by(before, "olive", it => it.trail.remove(("h", "old"))) == rule
+  expect broken_rule(before, "gil", it => it.trail.put(("h", "new"), step_by("dee"))) == rule
+  expect broken_rule(before, "gil", it => it.trail.put(("h", "old"), step_by("gil"))) == rule
+  expect broken_rule(before, "olive", it => it.trail.remove(("h", "old"))) == rule
+}
+
+// Each thing that can be done with a lot: the state before it, the state after it but for the
+// trail, and the step that says so.
+fn each_deed() -> (State, State, Step) {
+  (sold, destroyed) = (Lot { ..held, status: :sold }, Lot { ..held, status: :destroyed })
+  (was, action, now) = each(
+    (held, Action.tagged, held),
+    (held, Action.split, Lot { ..held, count: 40 }),
+    (held, Action.forwarded, sent),
+    (sent, Action.received, Lot { ..held, holder: "dee" }),
+    (sent, Action.taken_back, held),
+    (held, Action.sold, sold),
+    (held, Action.sold, Lot { ..sold, count: 40 }),
+    (held, Action.destroyed, destroyed),
+    (held, Action.destroyed, Lot { ..destroyed, count: 40 }),
+  )
+
+  var before = state_with(was)
+  before.harvests.put("h2", harvest)
+  before.lots.put("other", Lot { ..held, harvest: "h2" })
+  if action is :tagged {
+    before.harvests.remove("h")
+    before.lots.remove("l")
+  }
+
+  var after = copy before
+  after.harvests.put("h", harvest)
+  if now.count < was.count {
+    split(edit after, now)
+    return (before, after, step_cutting(action, now))
+  }
+
+  after.lots.put("l", now)
+  (before, after, step_to(action, now))
+}
+
+test "a step says what happened to its lot, and nothing else will do" {
+  (before, after, step) = each_deed()
+  expect broken_with(before, step, it => it = copy after) == ""
+
+  var lies =
+    [Step { ..step, at: step.at - 1s }] + [1, 39, 40, 60, 100].map(count => Step { ..step, count })
+  for action in Action.all { lies.push(Step { ..step, action }) }
+  for lot in ["l", "piece", "other", "nothing"] {
+    lies.append([Step { ..step, lot }, Step { ..step, cut_from: lot }])
+  }
+
+  for to in ["dee", "dan"] { lies.push(Step { ..step, to }) }
+  lies.append([Step { ..step, cut_from: none }, Step { ..step, to: none }])
+
+  rule = "a step says what happened, and when"
+  for lie in lies.filter(lie => lie != step) {
+    expect broken_with(before, lie, it => it = copy after) == rule
+  }
+
+  // The true step is a lie too, if it's in another harvest's trail or nothing happened.
+  expect broken_with(before, step, it => {
+    it = copy after
+    it.trail.put(("h2", "new"), step)
+  }) == rule
+
+  expect broken_with(before, step, _ => {}) == rule
+  expect broken_with(after, step, _ => {}) == rule
+}
+
+test "the trail has each deed just once" {
+  (before, after, step) = each_deed()
+  expect broken_with(before, step, it => {
+    it = copy after
+    it.trail.put(("h", "again"), step)
+  }) == "one new step names each lot that changes"
+}
+
+test "one lot's step doesn't cover another's change" {
+  var before = state_with(Lot { ..held, count: 60 })
+  before.lots.put("other", Lot { ..held, count: 40 })
+  shipped = Lot { ..sent, count: 60 }
+  expect broken_with(before, step_to(:forwarded, shipped), it => {
+    it.lots.put("l", shipped)
+    it.lots.put("other", Lot { ..held, count: 40, status: :sold })
+  }) == "one new step names each lot that changes"
+
+  // Nor does a split cover the sale of what's left.
+  expect broken_with(before, step_by("gil"), it => {
+    it.lots.put("l", Lot { ..held, count: 60, status: :sold })
+    split(edit it, Lot { ..held, count: 1 })
+  }) == "a step says what happened, and when"
 }
 
 test "an account takes at most 20,000 steps a day" {
   var before = state_with(held)
   before.trail.put(("h", "yesterday"), Step { ..step_by("gil"), at: Moment.epoch() - 1s })
   for i in 1..20_000 { before.trail.put(("h", "{i}"), step_by("gil")) }
-  expect broken_rule(before, "gil", _ => {}) == ""
+  expect broken_with(before, step_to(:forwarded, sent), it => it.lots.put("l", sent)) == ""
 
   before.trail.put(("h", "last"), step_by("gil"))
-  expect broken_rule(before, "gil", _ => {}) == "This account has recorded as much as it may today."
-  expect broken_rule(before, "dee", _ => {}) == ""
+  expect broken_with(before, step_to(:forwarded, sent), it => it.lots.put("l", sent))
+    == "This account has recorded as much as it may today."
+
+  before.lots.put("l", sent)
+  received = Lot { ..held, holder: "dee" }
+  expect broken_with(before, step_to(:received, received), it => it.lots.put("l", received)) == ""
 }

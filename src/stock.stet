@@ -37,6 +37,33 @@ pub data Step {
   to: Text?,
 }
 
+// Whether this step says how its lot went from `was` to `now`, where none stands for no lot.
+pub fn Step.describes(self, was: Lot?, now: Lot) -> Bool {
+  if @count != now.count or @to != now.recipient { return false }
+
+  is_piece = @cut_from is not none and was is none
+  is_whole = @cut_from is none and was?.count == now.count
+  is_from_stock = is_piece or (is_whole and was?.status == :held)
+  has_arrived = is_whole and was?.status == :in_transit and now.status is :held
+  match @action {
+    :tagged => @cut_from is none and was is none and now.status is :held
+    :split => is_piece and now.status is :held
+    :forwarded => is_from_stock and now.status is :in_transit
+    :received => has_arrived and was?.recipient == now.holder
+    :taken_back => has_arrived and was?.holder == now.holder
+    :sold => is_from_stock and now.status is :sold
+    :destroyed => is_from_stock and now.status is :destroyed
+  }
+}
+
+// Whether `rest` is what's left in stock once `piece` is cut from this lot.
+pub fn Lot.is_cut_into(self, piece: Lot, rest: Lot) -> Bool {
+  @status is :held
+    and rest == Lot { ..self, count: rest.count }
+    and piece.harvest == @harvest
+    and piece.count + rest.count == @count
+}
+
 pub type Reason = Text where it.char_count() <= 2_000, "must have at most 2,000 characters"
 
 // Declares an area's oysters unsafe. With no last day, the area is closed until further notice.
