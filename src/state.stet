@@ -114,6 +114,23 @@ pub spec fn State.is_balanced(self) -> Bool {
 
 pub proof fn new_state_is_balanced() { claim State {}.is_balanced() }
 
+spec fn State.is_unsafe(self, lot: Lot) -> Bool {
+  @harvests.row(lot.harvest) is some(harvest) and any id: Text {
+    @closures.row(id) is some(closure) and closure.covers(harvest)
+  }
+}
+
+// A lot that was unsafe is unsafe still, and if it has changed, it's in stock or destroyed.
+spec fn contains_recalls(before: State, after: State) -> Bool {
+  every id: Text {
+    if before.lots.row(id) is some(was) and before.is_unsafe(was) {
+      after.lots.row(id) is some(now)
+        and after.is_unsafe(now)
+        and (now == was or now.status is :held | :destroyed)
+    }
+  }
+}
+
 pub State is saved_state.Stored {
   // A token may be replaced while a request that used it is still running.
   fn check_caller(self, user: saved_state.AppUser, _now: Moment) {
@@ -158,6 +175,15 @@ pub State is saved_state.Stored {
     kept_tags_are_fixed =
       tx.keeps_rule("only a grower tags a harvest, and its tag never changes", tags_are_fixed)
     proved require kept_tags_are_fixed
+
+    // No closure could ever cover a harvest from an unknown area.
+    tags_make_sense = harvests.all_changes(before.harvests, (_, _, now) => {
+      now is some(harvest) and areas.has(harvest.area) and stock.has_come(harvest.date, tx.now)
+    })
+
+    kept_tags_make_sense =
+      tx.keeps_rule("a tag has a known area, and a date that has come", tags_make_sense)
+    proved require kept_tags_make_sense
 
     lots_add_up = lots.totals_match(
       before.lots,
@@ -225,6 +251,28 @@ pub State is saved_state.Stored {
     kept_closures_stay =
       tx.keeps_rule("only an official closes an area, and what's recalled stays so", closures_stay)
     proved require kept_closures_stay
+
+    closures_are_true = closures.all_changes(before.closures, (_, was, now) => {
+      closure = now else return true
+      if closure.last_day is some(last_day) and last_day < closure.first_day { return false }
+      if was is some(earlier) {
+        return closure == Closure { ..earlier, last_day: closure.last_day }
+      }
+
+      areas.has(closure.area)
+        and stock.has_come(closure.first_day, tx.now)
+        and closure.official == tx.user_id
+        and closure.declared_at == tx.now
+    })
+
+    kept_closures_are_true =
+      tx.keeps_rule("a closure makes sense, and only its last day changes", closures_are_true)
+    proved require kept_closures_are_true
+
+    // The rules above are meant to add up to this, and it would notice a gap between them.
+    if not tx.skips_proof {
+      proved require contains_recalls(before, after)
+    }
 
     is_recorded = lots.all_changes(before.lots, (_, _, now) => {
       now is some(lot) and trail.count_under(lot.harvest) > before.trail.count_under(lot.harvest)

@@ -3,6 +3,7 @@
 import time { Date }
 import ./stock { Action, Status }
 
+const present = Moment.from_seconds(1_803_859_200)  // the start of 2027-03-01 in UTC
 const day = Date { year: 2027, month: 2, day: 20 }
 const harvest = Harvest { grower: "gil", area: "BAY", date: day, count: 100 }
 const held = Lot { harvest: "h", count: 100, holder: "gil" }
@@ -27,15 +28,7 @@ fn state_with(lot: Lot) -> State {
 // A step by its holder that leaves the whole of "l" as `lot`.
 fn step_to(action: Action, lot: Lot) -> Step {
   Lot { holder, count, recipient, .. } = lot
-  Step {
-    at: Moment.epoch(),
-    account: holder,
-    action,
-    lot: "l",
-    count,
-    cut_from: none,
-    to: recipient,
-  }
+  Step { at: present, account: holder, action, lot: "l", count, cut_from: none, to: recipient }
 }
 
 // A step by its holder that cuts `piece` from "l".
@@ -58,7 +51,7 @@ fn broken_with(before: State, step: Step, make_edit: fn(edit State)) -> Text {
 // Returns the first rule that `user` breaks by this edit, or "" if none. Olive is an official.
 fn broken_rule(before: State, user: Str, make_edit: fn(edit State)) -> Text {
   role = if user == "olive" { official_role } else { 0 }
-  var after = copy before, tx = saved_state.fake_tx(user, Moment.epoch(), role)
+  var after = copy before, tx = saved_state.fake_tx(user, present, role)
   make_edit(edit after)
   saved_state.run_rules(before, after, edit tx)
   if tx.broken_rule is some(rule) { "{rule.text()}" } else { "" }
@@ -99,6 +92,14 @@ test "a tag is its grower's, and never changes" {
     ..harvest,
     grower: "dee",
   })) == rule
+}
+
+test "a tag has a known area, and a date that has come" {
+  tomorrow = Date { year: 2027, month: 3, day: 2 }
+  for tag in [Harvest { ..harvest, area: "COVE" }, Harvest { ..harvest, date: tomorrow }] {
+    expect broken_rule(state_with(held), "gil", it => it.harvests.put("new", tag))
+      == "a tag has a known area, and a date that has come"
+  }
 }
 
 test "no oyster appears or vanishes" {
@@ -188,7 +189,7 @@ const closure = Closure {
   last_day: none,
   reason: "",
   official: "olive",
-  declared_at: Moment.epoch(),
+  declared_at: present,
 }
 
 fn closed_state() -> State {
@@ -232,6 +233,30 @@ test "only an official closes an area, and what's recalled stays so" {
   expect broken_rule(before, "olive", it => it.closures.put("c", too_early)) == rule
   expect broken_rule(before, "olive", it => it.closures.put("c", Closure { ..closure, area: "X" }))
     == rule
+}
+
+test "a closure makes sense, and only its last day changes" {
+  before = closed_state()
+  rule = "a closure makes sense, and only its last day changes"
+  (earlier, tomorrow) = (Date { ..day, day: 1 }, Date { year: 2027, month: 3, day: 2 })
+  for new in [
+    Closure { ..closure, area: "COVE" },
+    Closure { ..closure, first_day: tomorrow },
+    Closure { ..closure, last_day: earlier },
+    Closure { ..closure, official: "oscar" },
+    Closure { ..closure, declared_at: present - 1s },
+  ] {
+    expect broken_rule(before, "olive", it => it.closures.put("new", new)) == rule
+  }
+
+  for changed in [
+    Closure { ..closure, first_day: earlier },
+    Closure { ..closure, reason: "Another" },
+    Closure { ..closure, official: "oscar" },
+    Closure { ..closure, declared_at: present - 1s },
+  ] {
+    expect broken_rule(before, "olive", it => it.closures.put("c", changed)) == rule
+  }
 }
 
 test "the trail misses no change, and is never rewritten" {
@@ -336,7 +361,7 @@ test "one lot's step doesn't cover another's change" {
 
 test "an account takes at most 20,000 steps a day" {
   var before = state_with(held)
-  before.trail.put(("h", "yesterday"), Step { ..step_by("gil"), at: Moment.epoch() - 1s })
+  before.trail.put(("h", "yesterday"), Step { ..step_by("gil"), at: present - 1s })
   for i in 1..20_000 { before.trail.put(("h", "{i}"), step_by("gil")) }
   expect broken_with(before, step_to(:forwarded, sent), it => it.lots.put("l", sent)) == ""
 
