@@ -37,31 +37,34 @@ pub data Line is Json {
 }
 
 pub fn on_closure(state: State, closure: Closure) -> Report {
-  // Whoever holds a recalled lot is named, along with that lot, and so is any dealer that it's on
-  // its way to.
-  claim every id: Text {
-    if state.lots.row(id) is some(lot) and recalls(state, closure, lot.harvest) {
-      (lot.status is :sold | :destroyed or names(result.holders, lot.holder, line_for(id, lot)))
-        and if lot.recipient is some(to) { names(result.recipients, to, line_for(id, lot)) }
-    }
-  }
-
-  // Nobody is named as a holder for anything else.
-  claim every party in result.holders {
-    party.lots.size > 0 and every line in party.lots {
-      is_saved(state, line)
-        and recalls(state, closure, line.harvest)
-        and line.holder == party.account.id
-        and line.status is :held | :in_transit
-    }
-  }
-
   // It has each recalled harvest once, and no others.
   claim every id: Text {
     result.harvests.any(each => each.harvest.id == id) == recalls(state, closure, id)
   }
 
   claim result.harvests.all_distinct(each => each.harvest.id)
+
+  // Whoever holds a recalled lot is named, along with that lot, and so is any dealer that it's on
+  // its way to, and whoever sold one.
+  claim every id: Text {
+    if state.lots.row(id) is some(lot) and recalls(state, closure, lot.harvest) {
+      is_named(result, id, lot)
+    }
+  }
+
+  // Nobody is named for anything else.
+  claim every party in result.holders + result.recipients + result.sellers {
+    every line in party.lots {
+      is_saved(state, line) and recalls(state, closure, line.harvest)
+    }
+  }
+
+  claim has_each_in_their_part(result)
+
+  // Each list has a person once, with their contact, each of their lots once, and those lots' sum.
+  claim is_roll(state, result.holders)
+  claim is_roll(state, result.recipients)
+  claim is_roll(state, result.sellers)
 
   // Each lot is counted once, under its own status, so the totals add up to what was tagged.
   claim every each in result.harvests { is_tally_of(state, each.harvest.id, each.totals) }
@@ -72,23 +75,22 @@ pub fn on_closure(state: State, closure: Closure) -> Report {
 }
 
 pub fn on_harvests(state: State, harvest_ids: [Text]) -> Report {
+  proved require harvest_ids.all_distinct(id => id)
+  claim result.harvests.map(each => each.harvest.id) == harvest_ids
   claim every id: Text {
     if state.lots.row(id) is some(lot) and harvest_ids.has(lot.harvest) {
-      (lot.status is :sold | :destroyed or names(result.holders, lot.holder, line_for(id, lot)))
-        and if lot.recipient is some(to) { names(result.recipients, to, line_for(id, lot)) }
+      is_named(result, id, lot)
     }
   }
 
-  claim every party in result.holders {
-    party.lots.size > 0 and every line in party.lots {
-      is_saved(state, line)
-        and harvest_ids.has(line.harvest)
-        and line.holder == party.account.id
-        and line.status is :held | :in_transit
-    }
+  claim every party in result.holders + result.recipients + result.sellers {
+    every line in party.lots { is_saved(state, line) and harvest_ids.has(line.harvest) }
   }
 
-  claim result.harvests.map(each => each.harvest.id) == harvest_ids
+  claim has_each_in_their_part(result)
+  claim is_roll(state, result.holders)
+  claim is_roll(state, result.recipients)
+  claim is_roll(state, result.sellers)
   claim every each in result.harvests { is_tally_of(state, each.harvest.id, each.totals) }
   claim is_total_of(result.harvests, result.totals)
   claim if state.is_balanced() { adds_up(result.totals) }
@@ -96,6 +98,7 @@ pub fn on_harvests(state: State, harvest_ids: [Text]) -> Report {
   var lines = List<Line>(), harvests = List<HarvestTally>()
   for done, id in harvest_ids {
     invariant are_lots_of(state, harvest_ids[..done], lines)
+    invariant lines.all_distinct(line => line.id)
     invariant harvests.map(each => each.harvest.id) == harvest_ids[..done]
     invariant every each in harvests { is_tally_of(state, each.harvest.id, each.totals) }
     invariant if state.is_balanced() {
@@ -129,6 +132,7 @@ fn recalled_by(state: State, closure: Closure) -> List<Text> {
 
 fn lines_of(state: State, harvest_id: Str) -> List<Line> {
   claim every line in result { is_saved(state, line) and line.harvest == harvest_id }
+  claim result.all_distinct(line => line.id)
   claim every id: Text {
     if state.lots.row(id) is some(lot) and lot.harvest == harvest_id {
       result.has(line_for(id, lot))
@@ -203,6 +207,8 @@ fn parties(state: State, lines: [Line], part: Part) -> List<Party> {
       and every line in party.lots { lines.has(line) and line.party(part) == party.account.id }
   }
 
+  claim if lines.all_distinct(line => line.id) { is_roll(state, result) }
+
   var groups = Map<Text, List<Line>>()
   for done, line in lines {
     invariant every earlier in lines[..done] {
@@ -211,6 +217,10 @@ fn parties(state: State, lines: [Line], part: Part) -> List<Party> {
 
     invariant every id, group in groups {
       group.size > 0 and every each in group { lines.has(each) and each.party(part) == id }
+    }
+
+    invariant every id, group in groups {
+      group == lines[..done].filter(each => each.party(part) == id)
     }
 
     if line.party(part) is some(id) { groups.get_or_insert(id, []).push(line) }

@@ -6,7 +6,9 @@ spec fn recalls(state: State, closure: Closure, harvest_id: Text) -> Bool {
 }
 
 spec fn is_saved(state: State, line: Line) -> Bool {
-  state.lots.row(line.id) is some(lot) and line == line_for(line.id, lot)
+  state.lots.row(line.id) is some(lot)
+    and (line.harvest, line.count, line.status) == (lot.harvest, lot.count, lot.status)
+    and (line.holder, line.recipient) == (lot.holder, lot.recipient)
 }
 
 spec fn are_lots_of(state: State, harvest_ids: [Text], lines: [Line]) -> Bool {
@@ -20,6 +22,44 @@ spec fn are_lots_of(state: State, harvest_ids: [Text], lines: [Line]) -> Bool {
 
 spec fn names(parties: [Party], account: Text, line: Line) -> Bool {
   any party in parties { party.account.id == account and party.lots.has(line) }
+}
+
+// The lot is listed under each person that an official would have to ask about it.
+spec fn is_named(report: Report, id: Text, lot: Lot) -> Bool {
+  line = line_for(id, lot)
+  (if lot.status is :held | :in_transit { names(report.holders, lot.holder, line) })
+    and (if lot.recipient is some(to) { names(report.recipients, to, line) })
+    and if lot.status is :sold { names(report.sellers, lot.holder, line) }
+}
+
+// Each lot is under the right person, in the right list. This doesn't call `Line.party`, so that it
+// would notice a slip there.
+spec fn has_each_in_their_part(report: Report) -> Bool {
+  (every party in report.holders {
+    every line in party.lots {
+      line.holder == party.account.id and line.status is :held | :in_transit
+    }
+  })
+    and (every party in report.recipients {
+      every line in party.lots {
+        line.recipient == party.account.id and line.status is :in_transit
+      }
+    })
+    and every party in report.sellers {
+      every line in party.lots { line.holder == party.account.id and line.status is :sold }
+    }
+}
+
+// A list that someone can work down, making one call to each person.
+spec fn is_roll(state: State, parties: [Party]) -> Bool {
+  parties.all_distinct(party => party.account.id) and every party in parties {
+    state.accounts.row(party.account.id) is some(account)
+      and party.account.name == account.name
+      and party.account.contact == account.contact
+      and party.lots.size > 0
+      and party.lots.all_distinct(line => line.id)
+      and party.count == party.lots.sum(line => line.count)
+  }
 }
 
 // How many of a harvest's oysters are in lots with this status.
