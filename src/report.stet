@@ -71,6 +71,9 @@ pub fn on_closure(state: State, closure: Closure) -> Report {
   claim is_total_of(result.harvests, result.totals)
   claim if state.is_balanced() { adds_up(result.totals) }
 
+  // The people's counts agree with those totals.
+  claim people_add_up(result)
+
   on_harvests(state, recalled_by(state, closure))
 }
 
@@ -94,6 +97,7 @@ pub fn on_harvests(state: State, harvest_ids: [Text]) -> Report {
   claim every each in result.harvests { is_tally_of(state, each.harvest.id, each.totals) }
   claim is_total_of(result.harvests, result.totals)
   claim if state.is_balanced() { adds_up(result.totals) }
+  claim people_add_up(result)
 
   var lines = List<Line>(), harvests = List<HarvestTally>()
   for done, id in harvest_ids {
@@ -101,6 +105,9 @@ pub fn on_harvests(state: State, harvest_ids: [Text]) -> Report {
     invariant lines.all_distinct(line => line.id)
     invariant harvests.map(each => each.harvest.id) == harvest_ids[..done]
     invariant every each in harvests { is_tally_of(state, each.harvest.id, each.totals) }
+    invariant counted(lines, :held) == harvests.sum(each => each.totals.held)
+    invariant counted(lines, :in_transit) == harvests.sum(each => each.totals.in_transit)
+    invariant counted(lines, :sold) == harvests.sum(each => each.totals.sold)
     invariant if state.is_balanced() {
       every each in harvests { adds_up(each.totals) }
     }
@@ -208,6 +215,8 @@ fn parties(state: State, lines: [Line], part: Part) -> List<Party> {
   }
 
   claim if lines.all_distinct(line => line.id) { is_roll(state, result) }
+  claim result.sum(party => party.count)
+    == lines.sum(line => if line.party(part) is none { 0 } else { line.count })
 
   var groups = Map<Text, List<Line>>()
   for done, line in lines {
@@ -222,6 +231,9 @@ fn parties(state: State, lines: [Line], part: Part) -> List<Party> {
     invariant every id, group in groups {
       group == lines[..done].filter(each => each.party(part) == id)
     }
+
+    invariant groups.entry_list().sum(entry => entry.value.sum(each => each.count))
+      == lines[..done].sum(each => if each.party(part) is none { 0 } else { each.count })
 
     if line.party(part) is some(id) { groups.get_or_insert(id, []).push(line) }
   }

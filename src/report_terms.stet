@@ -92,6 +92,16 @@ spec fn adds_up(tally: Tally) -> Bool {
   tally.tagged == tally.held + tally.in_transit + tally.sold + tally.destroyed
 }
 
+spec fn people_add_up(report: Report) -> Bool {
+  report.holders.sum(party => party.count) == report.totals.held + report.totals.in_transit
+    and report.recipients.sum(party => party.count) == report.totals.in_transit
+    and report.sellers.sum(party => party.count) == report.totals.sold
+}
+
+spec fn counted(lines: [Line], status: Status) -> Int {
+  lines.sum(line => if line.status == status { line.count } else { 0 })
+}
+
 proof fn statuses_cover(rows: [(Text, Lot)], harvest_id: Text) {
   claim rows.sum(((_, lot)) => if lot.harvest == harvest_id { lot.count } else { 0 })
     == oysters(rows, harvest_id, :held)
