@@ -43,9 +43,23 @@ fn change(edit state: State, edit tx: Tx, action: Action, id: Str, changed: Lot)
 
 // Takes `piece` out of a larger lot and returns its new id. The rest keeps the lot's id.
 fn cut_off(edit state: State, edit tx: Tx, action: Action, id: Str, lot: Lot, piece: Lot) -> Text {
+  proved require state.lots.row(id) == lot and piece.harvest == lot.harvest
+  claim every harvest: Text { state.oysters_of(harvest) == (old state).oysters_of(harvest) }
+
   piece_id = tx.new_id()
   state.lots.put(id, Lot { ..lot, count: lot.count - piece.count })
+  prove every harvest: Text {
+    state.oysters_of(harvest)
+      == (old state).oysters_of(harvest) - if harvest == lot.harvest { piece.count } else { 0 }
+  }
+
+  spec without_piece = state
   state.lots.insert(piece_id, piece)
+  prove every harvest: Text {
+    state.oysters_of(harvest)
+      == without_piece.oysters_of(harvest) + if harvest == piece.harvest { piece.count } else { 0 }
+  }
+
   record(edit state, edit tx, action, piece_id, piece, cut_from: id)
   piece_id
 }
@@ -126,6 +140,8 @@ pub fn destroy(edit state: State, edit tx: Tx, id: Str, count: Count) -> Text {
 
 // If it's only part of the lot that's gone, that part becomes a lot of its own.
 fn dispose(edit state: State, edit tx: Tx, action: Action, id: Str, lot: Lot, gone: Lot) -> Text {
+  proved require state.lots.row(id) == lot and gone.harvest == lot.harvest
+
   if gone.count > lot.count {
     fail error.conflict("The lot has only {lot.count} oysters.", code: "too_many")
   }

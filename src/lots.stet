@@ -3,11 +3,12 @@ import error
 import json { Json }
 import time { Date }
 import server/http { Request, Response, SignedIn }
+import server/saved_state { Tx }
 import server/verbs { Verbs }
 import ./access
 import ./custody
 import ./paging { Listing, PageSize }
-import ./state { AreaCode, database, State }
+import ./state { AreaCode, database, official_role, State }
 import ./stock { Count, Harvest, Lot, Status }
 
 pub fn add_routes(edit router: http.Router<Text>) {
@@ -29,7 +30,7 @@ pub fn show_harvest(id: Str, harvest: Harvest) -> HarvestJson {
   HarvestJson { id, grower, area, date, count }
 }
 
-data LotJson is Json {
+pub data LotJson is Json {
   id: Text,
   count: Int,
   status: Status,
@@ -54,20 +55,42 @@ fn show(state: State, id: Str, lot: Lot) -> LotJson {
   }
 }
 
+// Each reply about one lot is made here, whether to a read or to a change.
+pub fn view(state: State, user: Str, role: Int, id: Str) -> LotJson {
+  claim succeeds
+    == (state.lots.row(id) is some(lot) and (role >= official_role or is_party(user, lot)))
+  claim if succeeds { result.id == id and is_as_saved(state, result) }
+
+  show(state, id, access.visible_lot(state, user, role, id))
+}
+
+spec fn is_party(account: Str, lot: Lot) -> Bool {
+  lot.holder == account or lot.recipient == account
+}
+
+// It has one saved lot and that lot's tag, and nothing of any other.
+spec fn is_as_saved(state: State, shown: LotJson) -> Bool {
+  state.lots.row(shown.id) is some(lot)
+    and state.harvests.row(lot.harvest) is some(tag)
+    and (shown.count, shown.status) == (lot.count, lot.status)
+    and (shown.holder, shown.recipient) == (lot.holder, lot.recipient)
+    and (shown.harvest.id, shown.harvest.grower) == (lot.harvest, tag.grower)
+    and (shown.harvest.area, shown.harvest.date, shown.harvest.count)
+      == (tag.area, tag.date, tag.count)
+    and shown.recalled == state.is_unsafe(lot)
+}
+
 data NewHarvest is Json { area: AreaCode, date: Date, count: Count }
 
 fn tag(caller: SignedIn<Text>, request: Request, new: NewHarvest) -> Response {
   database.write(request, caller, (state, tx) => {
     lot_id = custody.tag(edit state, edit tx, new.area, new.date, new.count)
-    changed_lot(state, lot_id, status: 201)
+    changed_lot(state, tx, lot_id, status: 201)
   })
 }
 
 fn get(caller: SignedIn<Text>, request: Request, id: Str) -> LotJson {
-  database.read(
-    request,
-    state => show(state, id, access.visible_lot(state, caller.id, caller.role, id)),
-  )
+  database.read(request, state => view(state, caller.id, caller.role, id))
 }
 
 data WantedLots is http.Query {
@@ -77,23 +100,45 @@ data WantedLots is http.Query {
   limit: PageSize = 100,
 }
 
-// Lists the lots that an account answers for, and those that are on their way to it.
 fn list(caller: SignedIn<Text>, request: Request, wanted: WantedLots) -> Listing<LotJson> {
+  database.read(request, state => page_of_lots(state, caller, wanted))
+}
+
+// Lists the lots that an account answers for, and those that are on their way to it.
+fn page_of_lots(state: State, caller: SignedIn<Text>, wanted: WantedLots) -> Listing<LotJson> {
+  // Nobody but an official is shown a lot that they have no part in.
+  claim if succeeds and caller.role < official_role {
+    every item in result.items {
+      state.lots.row(item.id) is some(lot) and is_party(caller.id, lot)
+    }
+  }
+
+  claim if succeeds {
+    every item in result.items { is_as_saved(state, item) }
+  }
+
+  // Whether it's refused doesn't depend on anyone's stock.
+  claim succeeds == match wanted.account {
+    none => true
+    some(id) =>
+      state.accounts.row(id) is not none and (id == caller.id or caller.role >= official_role)
+  }
+
   account = wanted.account else caller.id
   access.permit_listing_lots(caller, account)
-  database.read(request, state => {
-    if wanted.account is not none and not state.accounts.has(account) { fail error.not_found() }
-    lots = state.lots.all_with_key(it => it.party, account)
-    Listing(lots.page(wanted.cursor, wanted.limit, (id, lot) => {
-      if wanted.status is some(status) and lot.status != status { return none }
-      some(show(state, id, lot))
-    }))
+  if wanted.account is not none and not state.accounts.has(account) { fail error.not_found() }
+  lots = state.lots.all_with_key(it => it.party, account)
+  page = lots.page(wanted.cursor, wanted.limit, (id, lot) => {
+    if wanted.status is some(status) and lot.status != status { return none }
+    some((id, lot))
   })
+
+  Listing { items: page.items.map(((id, lot)) => show(state, id, lot)), next: page.next }
 }
 
 // The response to a change, which shows the lot as that has left it.
-fn changed_lot(state: State, id: Str, status: u16 = 200) -> Response {
-  http.json_of(status, show(state, id, state.lots.get(id) else panic("the change saved this lot")))
+fn changed_lot(state: State, tx: Tx, id: Str, status: u16 = 200) -> Response {
+  http.json_of(status, view(state, tx.user_id, tx.role, id))
 }
 
 data Counted is Json { count: Count }
@@ -101,7 +146,7 @@ data Counted is Json { count: Count }
 fn split(caller: SignedIn<Text>, request: Request, id: Str, body: Counted) -> Response {
   database.write(request, caller, (state, tx) => {
     piece_id = custody.split(edit state, edit tx, id, body.count)
-    changed_lot(state, piece_id, status: 201)
+    changed_lot(state, tx, piece_id, status: 201)
   })
 }
 
@@ -110,34 +155,34 @@ data Shipment is Json { to: Text }
 fn forward(caller: SignedIn<Text>, request: Request, id: Str, body: Shipment) -> Response {
   database.write(request, caller, (state, tx) => {
     custody.forward(edit state, edit tx, id, body.to)
-    changed_lot(state, id)
+    changed_lot(state, tx, id)
   })
 }
 
 fn receive(caller: SignedIn<Text>, request: Request, id: Str, body: Counted) -> Response {
   database.write(request, caller, (state, tx) => {
     custody.receive(edit state, edit tx, id, body.count)
-    changed_lot(state, id)
+    changed_lot(state, tx, id)
   })
 }
 
 fn take_back(caller: SignedIn<Text>, request: Request, id: Str) -> Response {
   database.write(request, caller, (state, tx) => {
     custody.take_back(edit state, edit tx, id)
-    changed_lot(state, id)
+    changed_lot(state, tx, id)
   })
 }
 
 fn sell(caller: SignedIn<Text>, request: Request, id: Str, body: Counted) -> Response {
   database.write(request, caller, (state, tx) => {
     sold_id = custody.sell(edit state, edit tx, id, body.count)
-    changed_lot(state, sold_id)
+    changed_lot(state, tx, sold_id)
   })
 }
 
 fn destroy(caller: SignedIn<Text>, request: Request, id: Str, body: Counted) -> Response {
   database.write(request, caller, (state, tx) => {
     destroyed_id = custody.destroy(edit state, edit tx, id, body.count)
-    changed_lot(state, destroyed_id)
+    changed_lot(state, tx, destroyed_id)
   })
 }

@@ -106,15 +106,16 @@ pub fn State.would_release(self, closure: Closure, changed: Closure) -> Bool {
 // Each harvest's lots hold exactly as many oysters as its tag says. A new server starts out so, and
 // `rules` has every change keep it so.
 pub spec fn State.is_balanced(self) -> Bool {
-  every id: Text {
-    @lots.entries().sum(((_, lot)) => if lot.harvest == id { lot.count } else { 0 })
-      == (@harvests.row(id)?.count else 0)
-  }
+  every id: Text { @oysters_of(id) == (@harvests.row(id)?.count else 0) }
+}
+
+pub spec fn State.oysters_of(self, harvest_id: Text) -> Int {
+  @lots.entries().sum(((_, lot)) => if lot.harvest == harvest_id { lot.count } else { 0 })
 }
 
 pub proof fn new_state_is_balanced() { claim State {}.is_balanced() }
 
-spec fn State.is_unsafe(self, lot: Lot) -> Bool {
+pub spec fn State.is_unsafe(self, lot: Lot) -> Bool {
   @harvests.row(lot.harvest) is some(harvest) and any id: Text {
     @closures.row(id) is some(closure) and closure.covers(harvest)
   }
