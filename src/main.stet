@@ -15,7 +15,30 @@ import ./lots
 import ./state { database, official_role }
 import ./trace
 
+// The routes that growers and dealers may call. None may reveal other people's stock.
+const trade_routes: List<Text> = [
+  "GET /areas",
+  "GET /dealers",
+  "GET /closures",
+  "POST /harvests",
+  "GET /lots",
+  "GET /lots/:id",
+  "POST /lots/:id/split",
+  "POST /lots/:id/forward",
+  "POST /lots/:id/receive",
+  "POST /lots/:id/take-back",
+  "POST /lots/:id/sell",
+  "POST /lots/:id/destroy",
+]
+
 fn add_routes(edit router: http.Router<Text>) {
+  // Every other route is for officials alone, and only the health check needs no token.
+  claim before http.Router.adds(_, route, _) {
+    route.entry is :staff
+      or (route.entry is :credential and trade_routes.has(route.text))
+      or route.text == "GET /healthz"
+  }
+
   accounts.add_routes(edit router)
   areas.add_routes(edit router)
   lots.add_routes(edit router)
