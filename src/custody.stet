@@ -1,10 +1,35 @@
 // What can be done with a lot. Each function is part of one change, and acts for `tx.user_id`.
+//
+// `State.rules` would be kept by code that refused everything, or that sold another amount than it
+// was asked to. So each function claims just when it succeeds, and what it then saves.
 import error
 import time { Date }
 import server/saved_state { Tx }
 import ./access
 import ./state { State }
-import ./stock { Action, Count, Harvest, Lot, Step }
+import ./stock { Action, Count, Harvest, Lot, Status, Step }
+
+spec fn has_in_stock(user: Text, lot: Lot) -> Bool { lot.holder == user and lot.status is :held }
+
+// Whether `count` oysters of `was`, the lot `id`, are now the lot `part_id` with this status, and
+// any others are where they were.
+spec fn has_part(
+  state: State,
+  id: Text,
+  was: Lot,
+  part_id: Text,
+  count: Int,
+  status: Status,
+) -> Bool {
+  state.lots.row(part_id) is some(part)
+    and (part.harvest, part.holder, part.status) == (was.harvest, was.holder, status)
+    and part.count == count
+    and if count == was.count {
+      part_id == id
+    } else {
+      part_id != id and state.lots.row(id) is some(rest) and was.is_cut_into(part, rest)
+    }
+}
 
 // Returns a lot that the user holds and has in stock.
 fn lot_in_stock(state: State, tx: Tx, id: Str) -> Lot {
@@ -66,6 +91,17 @@ fn cut_off(edit state: State, edit tx: Tx, action: Action, id: Str, lot: Lot, pi
 
 // The whole harvest starts as one lot, which its grower holds. Returns that lot's id.
 pub fn tag(edit state: State, edit tx: Tx, area: Str, date: Date, count: Count) -> Text {
+  claim succeeds
+    == ((old state).accounts.row(tx.user_id)?.trade == :grower
+      and (old state).areas.row(area) is not none
+      and stock.has_come(date, tx.now))
+
+  claim if succeeds {
+    state.lots.row(result) is some(lot)
+      and lot == Lot { harvest: lot.harvest, count, holder: tx.user_id }
+      and state.harvests.row(lot.harvest) == Harvest { grower: tx.user_id, area, date, count }
+  }
+
   access.permit_tagging(state, tx.user_id)
   if not state.areas.has(area) {
     fail error.bad_request("No area has that code.", code: "unknown_area")
@@ -85,6 +121,12 @@ pub fn tag(edit state: State, edit tx: Tx, area: Str, date: Date, count: Count) 
 
 // Splits `count` oysters off as a new lot, and returns its id.
 pub fn split(edit state: State, edit tx: Tx, id: Str, count: Count) -> Text {
+  spec saved = (old state).lots.row(id)
+  claim succeeds == (saved is some(was) and has_in_stock(tx.user_id, was) and count < was.count)
+  claim if succeeds {
+    saved is some(was) and has_part(state, id, was, result, count, :held)
+  }
+
   lot = lot_in_stock(state, tx, id)
   if count >= lot.count {
     fail error.conflict("A piece must be smaller than the lot's {lot.count}.", code: "too_many")
@@ -95,6 +137,19 @@ pub fn split(edit state: State, edit tx: Tx, id: Str, count: Count) -> Text {
 
 // The sender stays the lot's holder until the dealer confirms that it has arrived.
 pub fn forward(edit state: State, edit tx: Tx, id: Str, dealer: Str) {
+  spec saved = (old state).lots.row(id)
+  claim succeeds
+    == (saved is some(was)
+      and has_in_stock(tx.user_id, was)
+      and not (old state).is_unsafe(was)
+      and dealer != tx.user_id
+      and (old state).accounts.row(dealer)?.trade == :dealer)
+
+  claim if succeeds {
+    saved is some(was)
+      and state.lots.row(id) == Lot { ..was, status: :in_transit, recipient: dealer }
+  }
+
   lot = lot_in_stock(state, tx, id)
   refuse_if_recalled(state, lot)
   if dealer == tx.user_id or state.accounts.get(dealer)?.trade != :dealer {
@@ -106,6 +161,13 @@ pub fn forward(edit state: State, edit tx: Tx, id: Str, dealer: Str) {
 
 // The recipient says how many arrived, so that nobody signs for oysters that they don't have.
 pub fn receive(edit state: State, edit tx: Tx, id: Str, count: Count) {
+  spec saved = (old state).lots.row(id)
+  claim succeeds == (saved is some(was) and was.recipient == tx.user_id and count == was.count)
+  claim if succeeds {
+    saved is some(was)
+      and state.lots.row(id) == Lot { harvest: was.harvest, count, holder: tx.user_id }
+  }
+
   lot = access.incoming_lot(state, tx, id)
   if count != lot.count {
     fail error.conflict("The lot was sent with {lot.count} oysters.", code: "wrong_count")
@@ -117,6 +179,12 @@ pub fn receive(edit state: State, edit tx: Tx, id: Str, count: Count) {
 
 // Ends a shipment that was refused, lost or sent by mistake.
 pub fn take_back(edit state: State, edit tx: Tx, id: Str) {
+  spec saved = (old state).lots.row(id)
+  claim succeeds == (saved is some(was) and was.holder == tx.user_id and was.status is :in_transit)
+  claim if succeeds {
+    saved is some(was) and has_part(state, id, was, id, was.count, :held)
+  }
+
   lot = access.own_lot(state, tx, id)
   if lot.status is not :in_transit {
     fail error.conflict("The lot is {lot.status}.", code: "not_in_transit")
@@ -127,6 +195,17 @@ pub fn take_back(edit state: State, edit tx: Tx, id: Str) {
 
 // Returns the id of the lot that has the sold oysters.
 pub fn sell(edit state: State, edit tx: Tx, id: Str, count: Count) -> Text {
+  spec saved = (old state).lots.row(id)
+  claim succeeds
+    == (saved is some(was)
+      and has_in_stock(tx.user_id, was)
+      and not (old state).is_unsafe(was)
+      and count <= was.count)
+
+  claim if succeeds {
+    saved is some(was) and has_part(state, id, was, result, count, :sold)
+  }
+
   lot = lot_in_stock(state, tx, id)
   refuse_if_recalled(state, lot)
   dispose(edit state, edit tx, :sold, id, lot, Lot { ..lot, count, status: :sold })
@@ -134,6 +213,12 @@ pub fn sell(edit state: State, edit tx: Tx, id: Str, count: Count) -> Text {
 
 // Returns the id of the lot that has the destroyed oysters.
 pub fn destroy(edit state: State, edit tx: Tx, id: Str, count: Count) -> Text {
+  spec saved = (old state).lots.row(id)
+  claim succeeds == (saved is some(was) and has_in_stock(tx.user_id, was) and count <= was.count)
+  claim if succeeds {
+    saved is some(was) and has_part(state, id, was, result, count, :destroyed)
+  }
+
   lot = lot_in_stock(state, tx, id)
   dispose(edit state, edit tx, :destroyed, id, lot, Lot { ..lot, count, status: :destroyed })
 }
