@@ -12,6 +12,7 @@ import ./accounts
 import ./areas
 import ./closures
 import ./lots
+import ./privacy
 import ./state { database, official_role }
 import ./trace
 
