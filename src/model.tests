@@ -1,4 +1,4 @@
-// Runs random requests against both the server and a model that follows each oyster by itself. The
+// Runs requests against both the server and a model that follows each oyster by itself. The
 // model is written from SPEC.md and NOTES.md, and uses none of the server's code.
 import json
 import random
@@ -16,32 +16,35 @@ fn Ban.has(self, oyster: Oyster) -> Bool {
   oyster.area == @area and @first <= oyster.day <= (@last else 28)
 }
 
-// The first person is the only grower.
+// The first person is the only grower, and the others are dealers.
 type Model { people: List<Person>, oysters: List<Oyster> = [], bans: List<Ban> = [] }
 
 const areas: List<Text> = ["BAY", "BAY-2"]
 
 fn february(day: Int) -> Text { "2027-02-{day.zero_pad(2)}" }
 
-fn Model.tag(edit self, edit rng: random.Rng) {
-  (area, day, count) = (areas[rng.below(2)], 1 + rng.below(5), 1 + rng.below(12))
+fn Model.new() -> Model {
+  for area in areas { _ = add_area(area) }
+  Model { people: [grower("gil"), dealer("dee"), dealer("dan"), dealer("dot")] }
+}
+
+// Returns the new lot's id.
+fn Model.tag(edit self, area: Text, day: Int, count: Int) -> Text {
   lot = @people[0].tag(area, february(day), count).text_at("id")
   for _ in 0..count {
     @oysters.push(Oyster { area, day, lot, holder: @people[0].id })
   }
+
+  lot
 }
 
-fn Model.close(edit self, edit rng: random.Rng) {
-  (area, first) = (areas[rng.below(2)], 1 + rng.below(5))
-  last: Int? = if rng.below(2) == 0 { none } else { first + rng.below(2) }
+fn Model.close(edit self, area: Text, first: Int, last: Int?) {
   last_day = last.map(day => february(day))
   id = close(area, february(first), last_day).text_at("closure.id")
   @bans.push(Ban { id, area, first, last })
 }
 
-fn Model.end_closure(edit self, edit rng: random.Rng) {
-  if @bans.is_empty() { return }
-  (at, last) = (rng.below(@bans.size), 1 + rng.below(5))
+fn Model.end_closure(edit self, at: Int, last: Int) {
   (ban, ended) = (@bans[at], Ban { ..@bans[at], last })
   is_allowed =
     last >= ban.first and @oysters.all(oyster => ended.has(oyster) or not ban.has(oyster))
@@ -59,55 +62,46 @@ fn agrees(reply: Reply, is_allowed: Bool) -> Bool {
   is_allowed
 }
 
-// Has someone try something with a lot. It's usually someone who has a part in that lot.
-fn Model.use_lot(edit self, edit rng: random.Rng) {
-  oyster = copy @oysters[rng.below(@oysters.size)]
-  lot = oyster.lot
-  size = @oysters.count(each => each.lot == lot)
-  count = if rng.below(3) == 0 { size } else { 1 + rng.below(size + 1) }
-  (anyone, other) = (@people[rng.below(4)].id, copy @people[rng.below(4)])
-  likely = if oyster.to != "" and rng.below(3) > 0 { oyster.to } else { oyster.holder }
-  id = if rng.below(6) == 0 { anyone } else { likely }
-  actor = copy @people.first_where(person => person.id == id) else panic("everyone is listed")
+type Verb = split | forward | sell | destroy | take_back | receive
 
+// Has `actor` try something with a lot. `other` is who it's forwarded to.
+fn Model.attempt(edit self, actor: Person, verb: Verb, lot: Text, count: Int, other: Person) {
+  oyster = copy @oysters.first_where(each => each.lot == lot) else panic("a lot is never empty")
+  size = @oysters.count(each => each.lot == lot)
   has_it = oyster.holder == actor.id and oyster.place == "held"
   is_safe = not @bans.any(ban => ban.has(oyster))
-  choice = if oyster.to != "" and rng.below(3) > 0 { 6 + rng.below(3) } else { rng.below(9) }
-  (reply, is_allowed, moved, after) = match choice {
-    0 | 1 => (actor.split(lot, count), has_it and count < size, count, oyster)
-    2 | 3 => (
+  (reply, is_allowed, moved, after) = match verb {
+    :split => (actor.split(lot, count), has_it and count < size, count, oyster)
+    :forward => (
       actor.forward(lot, other),
-      has_it and is_safe and other.id != actor.id and other.id != @people[0].id,
+      has_it and is_safe and other.id != actor.id and @people[1..].any(it => it.id == other.id),
       size,
       Oyster { ..oyster, place: "in_transit", to: other.id },
     )
-    4 => (
+    :sell => (
       actor.sell(lot, count),
       has_it and is_safe and count <= size,
       count,
       Oyster { ..oyster, place: "sold" },
     )
-    5 => (
+    :destroy => (
       actor.destroy(lot, count),
       has_it and count <= size,
       count,
       Oyster { ..oyster, place: "destroyed" },
     )
-    6 => (
+    :take_back => (
       actor.take_back(lot),
       oyster.holder == actor.id and oyster.place == "in_transit",
       size,
       Oyster { ..oyster, place: "held", to: "" },
     )
-    else => {
-      signed_for = if rng.below(4) == 0 { count } else { size }
-      (
-        actor.receive(lot, signed_for),
-        oyster.to == actor.id and signed_for == size,
-        size,
-        Oyster { ..oyster, place: "held", holder: actor.id, to: "" },
-      )
-    }
+    :receive => (
+      actor.receive(lot, count),
+      oyster.to == actor.id and count == size,
+      size,
+      Oyster { ..oyster, place: "held", holder: actor.id, to: "" },
+    )
   }
 
   if not agrees(reply, is_allowed) { return }
@@ -164,34 +158,131 @@ fn Model.check_report(self, ban: Ban) {
   expect listed(report, "sellers") == expected(oysters, ["sold"], it => it.holder)
 }
 
+fn Model.check(self) {
+  for ban in @bans { @check_report(ban) }
+}
+
+// The last check covers every oyster, however few the other closures caught.
+fn Model.finish(edit self) {
+  @check()
+  for area in areas { @close(area, 1, none) }
+  @check()
+}
+
+// A plain run tries few seeds, and those miss the rarer cases. So the next two tests leave nothing
+// to chance.
+test "the server agrees with the model on all that anyone can try with any kind of lot" {
+  set_time_limit(5m)
+  (verb, is_recalled) = (each(Verb.all), each(false, true))
+  earlier: Verb? = each(none, some(Verb.forward), some(Verb.sell), some(Verb.destroy))
+  with_server(() => {
+    var model = Model()
+    [gil, dee, dan, dot] = copy model.people else panic("there are four")
+    olive = Person { id: "olive", client: official() }
+
+    // Each attempt gets its own lot of 3, which Dee has had from Gil. If it's in transit, it's to
+    // Dan.
+    var attempts = List<(Person, Text, Int, Person)>()
+    for actor in [gil, dee, dan, dot, olive] {
+      for (count, other) in [(1, dot), (2, dee), (3, gil), (4, olive)] {
+        lot = model.tag("BAY", 2, 3)
+        model.attempt(gil, :forward, lot, 3, dee)
+        model.attempt(dee, :receive, lot, 3, dee)
+        if earlier is some(done) { model.attempt(dee, done, lot, 3, dan) }
+        attempts.push((actor, lot, count, other))
+      }
+    }
+
+    if is_recalled { model.close("BAY", 2, 2) }
+    for (actor, lot, count, other) in attempts { model.attempt(actor, verb, lot, count, other) }
+    model.finish()
+  })
+}
+
+// Each closure that starts on one of three days, and ends on one of them or never.
+fn each_period() -> (Int, Int?) {
+  (first, last) = each((2, 2), (2, 3), (2, 4), (3, 3), (3, 4), (4, 4), (2, 0), (3, 0), (4, 0))
+  (first, if last == 0 { none } else { last })
+}
+
+test "the server agrees with the model on every way that two closures can overlap and end" {
+  set_time_limit(5m)
+  periods = [each_period(), each_period()]
+  with_server(() => {
+    var model = Model()
+    gil = copy model.people[0]
+    lots = [model.tag("BAY-2", 3, 9)] + [3, 2, 4].map(day => model.tag("BAY", day, 9))
+    for (first, last) in periods { model.close("BAY", first, last) }
+    for last in 1..=5 {
+      model.end_closure(0, last)
+      for lot in lots { model.attempt(gil, :sell, lot, 1, gil) }
+      model.check()
+    }
+
+    model.finish()
+  })
+}
+
+fn Model.tag_at_random(edit self, edit rng: random.Rng) {
+  _ = @tag(areas[rng.below(2)], 1 + rng.below(5), 1 + rng.below(12))
+}
+
+// It's usually someone who has a part in the lot that tries something with it.
+fn Model.attempt_at_random(edit self, edit rng: random.Rng) {
+  oyster = copy @oysters[rng.below(@oysters.size)]
+  size = @oysters.count(each => each.lot == oyster.lot)
+  count = if rng.below(3) == 0 { size } else { 1 + rng.below(size + 1) }
+  (anyone, other) = (@people[rng.below(4)].id, copy @people[rng.below(4)])
+  likely = if oyster.to != "" and rng.below(3) > 0 { oyster.to } else { oyster.holder }
+  id = if rng.below(6) == 0 { anyone } else { likely }
+  actor = copy @people.first_where(person => person.id == id) else panic("everyone is listed")
+
+  verbs: List<Verb> = [
+    :split,
+    :split,
+    :forward,
+    :forward,
+    :sell,
+    :destroy,
+    :take_back,
+    :receive,
+    :receive,
+  ]
+  verb = verbs[if oyster.to != "" and rng.below(3) > 0 { 6 + rng.below(3) } else { rng.below(9) }]
+  @attempt(
+    actor,
+    verb,
+    oyster.lot,
+    if verb is :receive and rng.below(4) > 0 { size } else { count },
+    other,
+  )
+}
+
 test "the server agrees with a model that follows each oyster" (seed: u64) {
   set_time_limit(5m)
   with_server(() => {
-    for area in areas { _ = add_area(area) }
-    var rng = random.new(seed)
-    var model = Model { people: [grower("gil"), dealer("dee"), dealer("dan"), dealer("dot")] }
-    model.tag(edit rng)
+    var rng = random.new(seed), model = Model()
+    model.tag_at_random(edit rng)
     for step in 1..=60 {
       match rng.below(40) {
-        0..=3 => model.tag(edit rng)
-        4 | 5 => model.close(edit rng)
-        6 | 7 => model.end_closure(edit rng)
+        0..=3 => model.tag_at_random(edit rng)
+        4 | 5 => {
+          (area, first) = (areas[rng.below(2)], 1 + rng.below(5))
+          model.close(area, first, if rng.below(2) == 0 { none } else { first + rng.below(2) })
+        }
+        6 | 7 => if not model.bans.is_empty() {
+          model.end_closure(rng.below(model.bans.size), 1 + rng.below(5))
+        }
         8 => {
           kill()
           start([])
         }
-        else => model.use_lot(edit rng)
+        else => model.attempt_at_random(edit rng)
       }
 
-      if step % 10 == 0 {
-        for ban in model.bans { model.check_report(ban) }
-      }
+      if step % 10 == 0 { model.check() }
     }
 
-    // This covers every oyster, however few the other closures caught.
-    for area in areas {
-      id = close(area, february(1)).text_at("closure.id")
-      model.check_report(Ban { id, area, first: 1, last: none })
-    }
+    model.finish()
   })
 }
