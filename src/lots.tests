@@ -53,3 +53,23 @@ test "only its holder and officials see a lot" {
     expect refusal(dee.client.get("/lots?account={gil.id}")) == "403 not_yours"
   })
 }
+
+test "lots are listed a page at a time, with none left out or repeated" {
+  with_server(() => {
+    (gil, gus) = (grower("gil"), grower("gus"))
+    var held = List<Text>()
+    for _ in 0..3 {
+      held.push(tagged(gil, 5))
+      _ = (tagged(gus, 5), gil.sell(tagged(gil, 5), 5))
+    }
+
+    first = gil.client.get("/lots?status=held&limit=2")
+    last = gil.client.get("/lots?status=held&limit=2&cursor={first.text_at("next")}")
+    expect [first.text_at("items.0.id"), first.text_at("items.1.id"), last.text_at("items.0.id")]
+      == held
+    expect last.int_at("items.size") == 1 and not last.contains(`"next"`)
+
+    // Someone else's cursor doesn't lead to their lots.
+    expect not gus.client.get("/lots?cursor={first.text_at("next")}").contains(gil.id)
+  })
+}

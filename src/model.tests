@@ -8,7 +8,15 @@ import ./scenes { add_area, close, dealer, end_closure, grower, official, Person
 with scenarios
 
 // `day` is a day of February, and `holder` and `to` are accounts' ids.
-data Oyster { area: Text, day: Int, lot: Text, place: Text = "held", holder: Text, to: Text = "" }
+data Oyster {
+  harvest: Text,
+  area: Text,
+  day: Int,
+  lot: Text,
+  place: Text = "held",
+  holder: Text,
+  to: Text = "",
+}
 
 data Ban { id: Text, area: Text, first: Int, last: Int? }
 
@@ -17,7 +25,12 @@ fn Ban.has(self, oyster: Oyster) -> Bool {
 }
 
 // The first person is the only grower, and the others are dealers.
-type Model { people: List<Person>, oysters: List<Oyster> = [], bans: List<Ban> = [] }
+type Model {
+  people: List<Person>,
+  oysters: List<Oyster> = [],
+  bans: List<Ban> = [],
+  trails: Map<Text, List<Text>> = Map(),
+}
 
 const areas: List<Text> = ["BAY", "BAY-2"]
 
@@ -30,9 +43,11 @@ fn Model.new() -> Model {
 
 // Returns the new lot's id.
 fn Model.tag(edit self, area: Text, day: Int, count: Int) -> Text {
-  lot = @people[0].tag(area, february(day), count).text_at("id")
+  reply = @people[0].tag(area, february(day), count)
+  (lot, harvest) = (reply.text_at("id"), reply.text_at("harvest.id"))
+  @trails[harvest] = ["{@people[0].id} tagged {count} in {lot} from  to "]
   for _ in 0..count {
-    @oysters.push(Oyster { area, day, lot, holder: @people[0].id })
+    @oysters.push(Oyster { harvest, area, day, lot, holder: @people[0].id })
   }
 
   lot
@@ -62,7 +77,14 @@ fn agrees(reply: Reply, is_allowed: Bool) -> Bool {
   is_allowed
 }
 
-type Verb = split | forward | sell | destroy | take_back | receive
+table Verb  | in_trail: Str {
+  split     | "split"
+  forward   | "forwarded"
+  sell      | "sold"
+  destroy   | "destroyed"
+  take_back | "taken_back"
+  receive   | "received"
+}
 
 // Has `actor` try something with a lot. `other` is who it's forwarded to.
 fn Model.attempt(edit self, actor: Person, verb: Verb, lot: Text, count: Int, other: Person) {
@@ -105,10 +127,14 @@ fn Model.attempt(edit self, actor: Person, verb: Verb, lot: Text, count: Int, ot
   }
 
   if not agrees(reply, is_allowed) { return }
+  (now_in, source) = (reply.text_at("id"), if moved < size { copy lot } else { "" })
+  @trails[oyster.harvest].push(
+    "{actor.id} {verb.in_trail} {moved} in {now_in} from {source} to {after.to}"
+  )
   for _ in 0..moved {
     at = @oysters.find(oyster) else panic("the lot has that many")
     @oysters.remove(at)
-    @oysters.push(Oyster { ..after, lot: reply.text_at("id") })
+    @oysters.push(Oyster { ..after, lot: now_in })
   }
 }
 
@@ -158,13 +184,44 @@ fn Model.check_report(self, ban: Ban) {
   expect listed(report, "sellers") == expected(oysters, ["sold"], it => it.holder)
 }
 
+// A person's list has all that they answer for or are being sent, and nothing else.
+fn Model.check_list(self, person: Person) {
+  own = @oysters.filter(oyster => oyster.holder == person.id or oyster.to == person.id)
+  wanted = own.map(it => "{it.lot} {it.place} {it.holder} {@bans.any(ban => ban.has(it))}")
+  reply = person.client.get("/lots?limit=1000")
+  expect official().get("/lots?limit=1000&account={person.id}").body == reply.body
+
+  var found = List<Text>()
+  document = json.parse(reply.body)
+  for lot in document.at("items").items() {
+    (id, status, holder) = (lot.at("id").text(), lot.at("status").text(), lot.at("holder").text())
+    found.grow_by(lot.at("count").int(), "{id} {status} {holder} {lot.at("recalled").bool()}")
+  }
+
+  expect found.sorted() == wanted.sorted()
+}
+
+fn trail_of(harvest: Str) -> List<Text> {
+  var found = List<Text>()
+  document = json.parse(official().get("/harvests/{harvest}/trail").body)
+  for step in document.at("items").items() {
+    deed = "{step.at("account").text()} {step.at("action").text()} {step.at("count").int()}"
+    (source, to) = (step.at("cut_from").opt_text() else "", step.at("to").opt_text() else "")
+    found.push("{deed} in {step.at("lot").text()} from {source} to {to}")
+  }
+
+  found
+}
+
 fn Model.check(self) {
   for ban in @bans { @check_report(ban) }
+  for person in @people { @check_list(person) }
 }
 
 // The last check covers every oyster, however few the other closures caught.
 fn Model.finish(edit self) {
   @check()
+  for harvest, trail in @trails { expect trail_of(harvest) == trail }
   for area in areas { @close(area, 1, none) }
   @check()
 }
