@@ -1,5 +1,6 @@
-import server/scenarios { anonymous, kill, start }
-import ./scenes { dealer, grower, official, refusal, with_server }
+import tasks
+import server/scenarios { anonymous, kill, start, wait }
+import ./scenes { dealer, grower, official, Person, refusal, tagged, with_server }
 
 with scenarios
 
@@ -47,6 +48,25 @@ test "a new token replaces the old one" {
     expect dee.client.get("/dealers").status() == 401
     expect anonymous().with_login(reply, token_at: "token").get("/dealers").status() == 200
     expect refusal(official().post("/accounts/nobody/token", "")) == "404 not_found"
+  })
+}
+
+test "a request that's still arriving when its token is replaced saves nothing" {
+  // `check_caller` refuses the first. The server library refuses the second before it gets that
+  // far.
+  (delay, answer) = each((200ms, "401 token_replaced"), (10s, "503 unavailable"))
+  with_server(() => {
+    gil = grower("gil")
+    lot = tagged(gil, 100)
+    slow_gil = Person { ..gil, client: gil.client.with_slow_body(delay) }
+    replies = tasks.map_index(2, i => {
+      if i == 0 { return slow_gil.sell(lot, 100) }
+      wait(delay / 2)
+      official().post("/accounts/{gil.id}/token", "")
+    })
+
+    expect refusal(replies[0]) == answer and replies[1].status() == 200
+    expect official().get("/lots/{lot}").text_at("status") == "held"
   })
 }
 
