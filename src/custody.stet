@@ -226,6 +226,11 @@ pub fn destroy(edit state: State, edit tx: Tx, id: Str, count: Count) -> Text {
 // If it's only part of the lot that's gone, that part becomes a lot of its own.
 fn dispose(edit state: State, edit tx: Tx, action: Action, id: Str, lot: Lot, gone: Lot) -> Text {
   proved require state.lots.row(id) == lot and gone.harvest == lot.harvest
+  claim if succeeds {
+    every lot_id in [id, result] {
+      state.trail.sum_change((old state).trail, step => Int(step.names(lot_id))) == 1
+    }
+  }
 
   if gone.count > lot.count {
     fail error.conflict("The lot has only {lot.count} oysters.", code: "too_many")

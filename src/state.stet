@@ -296,7 +296,7 @@ pub State is saved_state.Stored {
     proved require kept_steps_are_true
 
     one_step_each = lots.all_changes(before.lots, (id, _, _) => {
-      trail.total_change(before.trail, step => Int(step.lot == id or step.cut_from == id)) == 1
+      trail.total_change(before.trail, step => Int(step.names(id))) == 1
     })
 
     kept_one_step_each = tx.keeps_rule("one new step names each lot that changes", one_step_each)

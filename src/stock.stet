@@ -37,6 +37,8 @@ pub data Step {
   to: Text?,
 }
 
+pub fn Step.names(self, lot_id: Str) -> Bool { @lot == lot_id or @cut_from == lot_id }
+
 // Whether this step says how its lot went from `was` to `now`, where none stands for no lot.
 pub fn Step.describes(self, was: Lot?, now: Lot) -> Bool {
   if @count != now.count or @to != now.recipient { return false }
