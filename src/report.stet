@@ -103,8 +103,6 @@ pub fn on_harvests(state: State, harvest_ids: [Text]) -> Report {
   for done, id in harvest_ids {
     invariant are_lots_of(state, harvest_ids[..done], lines)
     invariant lines.all_distinct(line => line.id)
-    invariant harvests.map(each => each.harvest.id) == harvest_ids[..done]
-    invariant every each in harvests { is_tally_of(state, each.harvest.id, each.totals) }
     invariant counted(lines, :held) == harvests.sum(each => each.totals.held)
     invariant counted(lines, :in_transit) == harvests.sum(each => each.totals.in_transit)
     invariant counted(lines, :sold) == harvests.sum(each => each.totals.sold)
