@@ -15,7 +15,8 @@
 
 ## What must always hold
 1. A recall report names everyone who now holds oysters from the closed waters, however often the
-   lots were split, and leaves every other harvest out.
+   lots were split, and leaves every other harvest out. Each of its lists has a person and a lot
+   once, and the people's counts add up to its totals.
 2. Every tagged oyster is counted exactly once, as held, in transit, sold or destroyed.
 3. Nobody but a lot's holder splits, forwards, sells or destroys it, and nobody becomes a holder
    without confirming that the lot arrived.
@@ -27,7 +28,8 @@
 
 ## Other rules
 - A closure includes its first day and its last. With no last day, it covers every later harvest.
-  Closures may overlap, and a harvest is recalled if any of them covers it.
+  Closures may overlap, and a harvest is recalled if any of them covers it. Once a closure is
+  declared, only its last day can change.
 - A harvest's date and a closure's first day can't be in the future. No time zone is set, so a date
   is accepted once it has begun anywhere on Earth.
 - A lot goes only to a dealer, and not to its own holder.

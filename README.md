@@ -66,15 +66,45 @@ The data is kept in memory and synced to disk before each reply. With a million 
 ## What's checked
 NOTES.md has the rules and the open questions.
 
-**Proved,** on the assumption that the store's library works as it says:
-- A report names the holder of every lot in stock or in transit from the closed area and dates, and the recipient of each one in transit. It names nobody as a holder for anything else.
+### Proved
+The proofs assume that the store's and the server's libraries work as they say. They're about requests that get an answer, and don't rule out a panic.
+
+**A report** (src/report.stet)
+- It names the holder of every lot in stock or in transit from the closed area and dates, the recipient of each one in transit, and the seller of each one sold. It names nobody for anything else.
+- Each list has a person once, with their saved name and contact, each of their lots once, and the sum of those lots.
 - It has each of those harvests once and no others. Its totals count each of their lots once, under its status, and add up to what was tagged.
-- No route makes or loses an oyster, changes a tag, or changes a lot that's sold or destroyed.
-- No route lets anyone but its holder change a lot, except for its recipient receiving it. Nobody can make someone else a holder.
-- No route forwards or sells a recalled lot, removes a closure, or changes one so that it releases a harvest.
-- Only an official changes accounts, areas and closures, and only a grower tags a harvest.
-- Each change to a lot adds to its harvest's trail, and no step is changed or removed.
+- The holders' counts add up to held plus in transit, the recipients' to in transit, and the sellers' to sold.
 
-The rules about changes are also checked before each one is saved.
+These stop at the report's value. That a route passes in the closure or harvest that was asked for, and the JSON that it sends, are only tested.
 
-**Only tested:** that a request which should work does, and saves the amounts that it was sent; signing in, and who may read what; what the trail's steps say; a report's `sellers`, its count for each person, that it has no extra `recipients`, and its JSON; the daily limit; and that races, crashes, disk faults and retries lose or repeat nothing. One test compares the server with a model that follows each oyster, and test/recall.py runs the built server.
+**Every change, by any route** (src/state.stet)
+- No oyster is made or lost, no tag changes, and a lot keeps its harvest for good. A lot that's sold or destroyed never changes.
+- Nobody but its holder changes a lot, except for its recipient receiving it. Nobody can make someone else a holder.
+- A lot goes only to another dealer who has an account. Once it's in transit, it can only be received or taken back, whole.
+- A recalled lot stays recalled, and is never forwarded or sold. No closure is removed, and only its last day changes.
+- Only an official changes accounts, areas and closures, and only an account's token changes. Only a grower tags a harvest. A tag or a closure has a known area.
+- Each lot that changes is named by exactly one new step in its harvest's trail. That step has the right person, time, action, count, recipient and lot that it was cut from. No step is changed or removed.
+
+These rules are also checked before each change is saved. They see only what a change edits, and so say nothing of data that was altered outside the server.
+
+**A valid request works** (src/custody.stet)
+- Tagging, splitting, forwarding, receiving, taking back, selling and destroying each succeed exactly when they should, and leave the lot as was asked.
+
+The daily limit, or a full disk, can still refuse such a change. That a route passes on the values that it was sent, and which dates count as the future, are only tested.
+
+**Who sees what** (src/main.stet, src/lots.stet and src/privacy.stet)
+- Every route is for officials alone, but for the health check and those in `trade_routes`, which need a token.
+- A lot is shown only to its holder, its recipient and officials, whether alone, in a list or after a change. It's shown as it's saved, with whether it's recalled.
+- Someone else's lot makes no difference to the reply to `GET /lots/:id`, or to whether and how a change to a lot is refused. Nor does it decide whether a list is refused.
+
+These trust each handler to pass on the real caller. That a list leaves nothing out, and that its order and cursor, a new id and the other routes give nothing away, are only tested. Nothing checks how long a reply takes.
+
+### Only checked as it runs
+The daily limit, and that a token wasn't replaced while its request was running.
+
+### Only tested
+Besides what's named above: signing in; that valid requests about accounts, areas and closures work; the order and the JSON of a trail; and that races, crashes, disk faults and retries lose or repeat nothing.
+- src/state.tests breaks each rule on purpose, since a rule that allowed too much would be proved too.
+- src/model.tests compares the server with a model that follows each oyster. Every run tries each action by each kind of person on each kind of lot, and each way that two closures overlap, as well as random requests.
+- src/privacy.tests plays a scene with and without someone's stock, and compares all that outsiders are sent.
+- test/recall.py runs the built server.
