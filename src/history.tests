@@ -1,0 +1,68 @@
+// Nothing is ever removed, so the tables only grow, and a request whose work grows with them would
+// one day be stopped for good. These tests give the server a long history, and limit that work.
+import tasks
+import time { Date }
+import ./report
+import ./state { Account, Area, State }
+import ./stock { Closure, Harvest, Lot }
+
+const history_size = 30_000
+const present = Moment.from_seconds(1_803_859_200)  // the start of 2027-03-01 in UTC
+
+fn february(day: Int) -> Date { Date { year: 2027, month: 2, day } }
+
+const harvest = Harvest { grower: "gil", area: "BAY", date: february(15), count: 100 }
+
+const closure = Closure {
+  area: "BAY",
+  first_day: february(10),
+  last_day: february(20),
+  reason: "",
+  official: "olive",
+  declared_at: present,
+}
+
+fn add_harvest(edit state: State, id: Str, tag: Harvest) {
+  state.harvests.put(id, tag)
+  state.lots.put(id, Lot { harvest: id, count: tag.count, holder: tag.grower })
+}
+
+// Gil holds the one harvest that the closure recalls.
+fn young_state() -> State {
+  var state = State {}
+  state.accounts.put("gil", Account { trade: :grower, name: "Gil", contact: "1", token_hash: "1" })
+  state.areas.put("BAY", Area { name: "A bay" })
+  state.closures.put("c", closure)
+  add_harvest(edit state, "recalled", harvest)
+  state
+}
+
+fn with_harvests_like(tag: Harvest) -> State {
+  var state = young_state()
+  for i in 0..history_size { add_harvest(edit state, "old {i}", tag) }
+  state
+}
+
+// The limits are over ten times what the job needs, and a fraction of what it takes to read the
+// history each time.
+fn is_cheaply_true(job: concurrent fn() -> Bool) -> Bool {
+  limits = tasks.Limits { cpu: :total(1s), memory: 500_000 }
+  tasks.isolated(limits, () => {
+    for _ in 0..500 {
+      if not job() { return false }
+    }
+
+    true
+  })
+}
+
+test "a report on one harvest is cheap in an area that has had many" {
+  state = with_harvests_like(Harvest { ..harvest, date: february(1) })
+  expect is_cheaply_true(() => report.on_closure(state, closure).totals.tagged == 100)
+}
+
+test "an area that has had many harvests is cheap to reopen" {
+  state = with_harvests_like(Harvest { ..harvest, date: february(1) })
+  ended = Closure { ..closure, last_day: february(15) }
+  expect is_cheaply_true(() => not state.would_release(closure, ended))
+}
