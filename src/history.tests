@@ -56,13 +56,27 @@ fn is_cheaply_true(job: concurrent fn() -> Bool) -> Bool {
   })
 }
 
-test "a report on one harvest is cheap in an area that has had many" {
-  state = with_harvests_like(Harvest { ..harvest, date: february(1) })
-  expect is_cheaply_true(() => report.on_closure(state, closure).totals.tagged == 100)
+// Each way that a harvest can be outside the closure.
+fn each_safe_harvest() -> Harvest {
+  each(
+    Harvest { ..harvest, date: february(9) },
+    Harvest { ..harvest, date: february(21) },
+    Harvest { ..harvest, area: "BAY-2" },
+  )
 }
 
-test "an area that has had many harvests is cheap to reopen" {
-  state = with_harvests_like(Harvest { ..harvest, date: february(1) })
-  ended = Closure { ..closure, last_day: february(15) }
-  expect is_cheaply_true(() => not state.would_release(closure, ended))
+test "a report is cheap, however many harvests it leaves out" {
+  state = with_harvests_like(each_safe_harvest())
+  expect is_cheaply_true(() => report.on_closure(state, closure).totals.tagged == 100)
+  expect is_cheaply_true(() => report.on_harvests(state, ["recalled"]).totals.tagged == 100)
+}
+
+// A change holds up every other write, so it mustn't even read all the harvests that are recalled.
+test "what a change asks about a closure is cheap, however many harvests there are" {
+  state = with_harvests_like(if each(false, true) { harvest } else { each_safe_harvest() })
+  expect is_cheaply_true(() => state.is_recalled(harvest))
+  for last_day in [14, 15, 28] {
+    changed = Closure { ..closure, last_day: february(last_day) }
+    expect is_cheaply_true(() => state.would_release(closure, changed) == (last_day < 15))
+  }
 }
