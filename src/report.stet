@@ -74,7 +74,7 @@ pub fn on_closure(state: State, closure: Closure) -> Report {
   // The people's counts agree with those totals.
   claim people_add_up(result)
 
-  on_harvests(state, recalled_by(state, closure))
+  on_harvests(state, state.recalled_by(closure))
 }
 
 pub fn on_harvests(state: State, harvest_ids: [Text]) -> Report {
@@ -125,14 +125,6 @@ pub fn on_harvests(state: State, harvest_ids: [Text]) -> Report {
     recipients: parties(state, lines, :recipient),
     sellers: parties(state, lines, :seller),
   }
-}
-
-fn recalled_by(state: State, closure: Closure) -> List<Text> {
-  claim every id: Text { result.has(id) == recalls(state, closure, id) }
-  claim result.all_distinct(id => id)
-
-  harvests = state.harvests.all_with_key(it => it.area, closure.area).to_list()
-  harvests.filter(((_, harvest)) => closure.covers(harvest)).map(((id, _)) => id)
 }
 
 fn lines_of(state: State, harvest_id: Str) -> List<Line> {

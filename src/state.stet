@@ -31,10 +31,13 @@ pub AccountIndexes is store.Indexes<Text, Account> {
   }
 }
 
-pub data HarvestIndexes { area: store.Index<Text> }
+// It has a day's number, since proofs can't follow a range of dates.
+pub data HarvestIndexes { area_and_day: store.Index<(Text, Int)> }
 
 pub HarvestIndexes is store.Indexes<Text, Harvest> {
-  fn add_keys(edit self, _id: Text, harvest: Harvest) { @area.add(harvest.area) }
+  fn add_keys(edit self, _id: Text, harvest: Harvest) {
+    @area_and_day.add((harvest.area, harvest.date.day_number()))
+  }
 }
 
 pub data LotIndexes { harvest: store.Index<Text>, party: store.Index<Text> }
@@ -93,14 +96,70 @@ pub fn State.is_recalled(self, harvest: Harvest) -> Bool {
   closures.any(closure => closure.covers(harvest))
 }
 
+// The ids of the harvests that `closure` covers, oldest tag first. It reads none of the others.
+pub fn State.recalled_by(self, closure: Closure) -> List<Text> {
+  claim every id: Text {
+    result.has(id) == (@harvests.row(id) is some(harvest) and closure.covers(harvest))
+  }
+
+  claim result.all_distinct(id => id)
+
+  (first, last) = closure.days()
+  var ids = @harvests_between(closure.area, first, last)
+  ids.sort()
+  ids.dedup()  // None is repeated, but a proof doesn't know that of a range.
+  ids
+}
+
+spec fn State.is_between(self, id: Text, area: Text, first: Int, last: Int) -> Bool {
+  @harvests.row(id) is some(harvest)
+    and harvest.area == area
+    and first <= harvest.date.day_number() <= last
+}
+
+fn State.harvests_between(self, area: Text, first: Int, last: Int) -> List<Text> {
+  claim every id: Text {
+    if result.has(id) { @is_between(id, area, first, last) }
+  }
+
+  // No proof of this is found if it calls `is_between`.
+  claim every id: Text {
+    if @harvests.row(id) is some(harvest)
+        and harvest.area == area
+        and first <= harvest.date.day_number() <= last {
+      result.has(id)
+    }
+  }
+
+  @harvests.all_by(it => it.area_and_day).from((area, first)).through((area, last)).keys()
+}
+
+fn State.has_harvest_between(self, area: Text, first: Int, last: Int) -> Bool {
+  claim result == any id: Text { @is_between(id, area, first, last) }
+
+  by_day = @harvests.all_by(it => it.area_and_day)
+  ids = by_day.from((area, first)).through((area, last)).limit(1).keys()
+  prove every id: Text {
+    if ids.has(id) { @is_between(id, area, first, last) }
+  }
+
+  prove every id: Text {
+    if @is_between(id, area, first, last) { ids.size > 0 }
+  }
+
+  ids.size > 0
+}
+
 // Whether some harvest that `closure` recalls is outside `changed`.
 pub fn State.would_release(self, closure: Closure, changed: Closure) -> Bool {
   claim result == any id: Text {
     @harvests.row(id) is some(harvest) and closure.covers(harvest) and not changed.covers(harvest)
   }
 
-  harvests = @harvests.all_with_key(it => it.area, closure.area).values()
-  harvests.any(harvest => closure.covers(harvest) and not changed.covers(harvest))
+  ((first, last), (new_first, new_last)) = (closure.days(), changed.days())
+  if changed.area != closure.area { return @has_harvest_between(closure.area, first, last) }
+  @has_harvest_between(closure.area, first, min(last, new_first - 1))
+    or @has_harvest_between(closure.area, max(first, new_last + 1), last)
 }
 
 // Each harvest's lots hold exactly as many oysters as its tag says. A new server starts out so, and

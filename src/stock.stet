@@ -90,6 +90,13 @@ pub fn Closure.covers(self, harvest: Harvest) -> Bool {
   harvest.area == @area and harvest.date >= @first_day
 }
 
+const latest_date = Date { year: 9999, month: 12, day: 31 }
+
+// The numbers of its first day and its last.
+pub fn Closure.days(self) -> (Int, Int) {
+  (@first_day.day_number(), (@last_day else latest_date).day_number())
+}
+
 // Dates are local to the waters, whose time zone isn't known, so a date has come once it's that day
 // anywhere. The first zone is 14 hours ahead of UTC.
 pub fn has_come(date: Date, now: Moment) -> Bool { date <= time.date(now + 14h) }
