@@ -1,6 +1,5 @@
 // Who may see and do what. A route that's only for officials says so by taking a `Staff`.
 import error
-import server/http { SignedIn }
 import server/saved_state { Tx }
 import ./state { official_role, State }
 import ./stock { Lot }
@@ -43,8 +42,8 @@ pub fn incoming_lot(state: State, tx: Tx, id: Str) -> Lot {
   lot
 }
 
-pub fn permit_listing_lots(caller: SignedIn<Text>, account: Str) {
-  if account != caller.id and caller.role < official_role {
+pub fn permit_listing_lots(user: Str, role: Int, account: Str) {
+  if account != user and role < official_role {
     fail error.forbidden("Only an official can list someone else's lots.", code: "not_yours")
   }
 }

@@ -2,6 +2,7 @@
 // one day be stopped for good. These tests give the server a long history, and limit that work.
 import tasks
 import time { Date }
+import ./lots { WantedLots }
 import ./report
 import ./state { Account, Area, State }
 import ./stock { Closure, Harvest, Lot }
@@ -79,4 +80,15 @@ test "what a change asks about a closure is cheap, however many harvests there a
     changed = Closure { ..closure, last_day: february(last_day) }
     expect is_cheaply_true(() => state.would_release(closure, changed) == (last_day < 15))
   }
+}
+
+test "it's cheap to list what's in stock, after many sales" {
+  var state = young_state()
+  state.harvests.put("old", Harvest { ..harvest, count: history_size })
+  for i in 0..history_size {
+    state.lots.put("old {i}", Lot { harvest: "old", count: 1, holder: "gil", status: :sold })
+  }
+
+  wanted = WantedLots { account: none, status: :held }
+  expect is_cheaply_true(() => lots.page_of_lots(state, "gil", 0, wanted).items.size == 1)
 }

@@ -93,7 +93,7 @@ fn get(caller: SignedIn<Text>, request: Request, id: Str) -> LotJson {
   database.read(request, state => view(state, caller.id, caller.role, id))
 }
 
-data WantedLots is http.Query {
+pub data WantedLots is http.Query {
   account: Text?,
   status: Status?,
   cursor: Text = "",
@@ -101,16 +101,14 @@ data WantedLots is http.Query {
 }
 
 fn list(caller: SignedIn<Text>, request: Request, wanted: WantedLots) -> Listing<LotJson> {
-  database.read(request, state => page_of_lots(state, caller, wanted))
+  database.read(request, state => page_of_lots(state, caller.id, caller.role, wanted))
 }
 
 // Lists the lots that an account answers for, and those that are on their way to it.
-fn page_of_lots(state: State, caller: SignedIn<Text>, wanted: WantedLots) -> Listing<LotJson> {
+pub fn page_of_lots(state: State, user: Text, role: Int, wanted: WantedLots) -> Listing<LotJson> {
   // Nobody but an official is shown a lot that they have no part in.
-  claim if succeeds and caller.role < official_role {
-    every item in result.items {
-      state.lots.row(item.id) is some(lot) and is_party(caller.id, lot)
-    }
+  claim if succeeds and role < official_role {
+    every item in result.items { state.lots.row(item.id) is some(lot) and is_party(user, lot) }
   }
 
   claim if succeeds {
@@ -120,12 +118,11 @@ fn page_of_lots(state: State, caller: SignedIn<Text>, wanted: WantedLots) -> Lis
   // Whether it's refused doesn't depend on anyone's stock.
   claim succeeds == match wanted.account {
     none => true
-    some(id) =>
-      state.accounts.row(id) is not none and (id == caller.id or caller.role >= official_role)
+    some(id) => state.accounts.row(id) is not none and (id == user or role >= official_role)
   }
 
-  account = wanted.account else caller.id
-  access.permit_listing_lots(caller, account)
+  account = wanted.account else user
+  access.permit_listing_lots(user, role, account)
   if wanted.account is not none and not state.accounts.has(account) { fail error.not_found() }
   lots = state.lots.all_with_key(it => it.party, account)
   page = lots.page(wanted.cursor, wanted.limit, (id, lot) => {
