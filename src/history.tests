@@ -5,7 +5,7 @@ import time { Date }
 import ./lots { WantedLots }
 import ./report
 import ./state { Account, Area, State }
-import ./stock { Closure, Harvest, Lot }
+import ./stock { Closure, Harvest, Lot, Status }
 
 const history_size = 30_000
 const present = Moment.from_seconds(1_803_859_200)  // the start of 2027-03-01 in UTC
@@ -82,13 +82,34 @@ test "what a change asks about a closure is cheap, however many harvests there a
   }
 }
 
-test "it's cheap to list what's in stock, after many sales" {
-  var state = young_state()
-  state.harvests.put("old", Harvest { ..harvest, count: history_size })
-  for i in 0..history_size {
-    state.lots.put("old {i}", Lot { harvest: "old", count: 1, holder: "gil", status: :sold })
+// A lot of Gil's with this status. If it's in transit, it's on its way to Dee.
+fn lot_that_is(status: Status) -> Lot {
+  recipient: Text? = if status is :in_transit { "dee" } else { none }
+  Lot { harvest: "old", count: 1, holder: "gil", status, recipient }
+}
+
+test "a page of lots is cheap, however many lots it leaves out" {
+  common = each(Status.all)
+  var state = State {}
+  state.harvests.put("old", Harvest { ..harvest, count: history_size + Status.all.size - 1 })
+  for i in 0..history_size { state.lots.put("old {i}", lot_that_is(common)) }
+  for status in Status.all.filter(it => it != common) {
+    state.lots.put("rare {status}", lot_that_is(status))
   }
 
-  wanted = WantedLots { account: none, status: :held }
-  expect is_cheaply_true(() => lots.page_of_lots(state, "gil", 0, wanted).items.size == 1)
+  for user in ["gil", "dee", "dan"] {
+    for status in Status.all {
+      has_some = user == "gil" or (user == "dee" and status is :in_transit)
+      expected: List<Status> = if has_some { [status] } else { [] }
+      wanted = WantedLots { account: none, status, limit: 1 }
+      expect is_cheaply_true(() => {
+        lots.page_of_lots(state, user, 0, wanted).items.map(it => it.status) == expected
+      })
+    }
+
+    any_status = WantedLots { account: none, status: none, limit: 1 }
+    expect is_cheaply_true(() => {
+      lots.page_of_lots(state, user, 0, any_status).items.size == Int(user != "dan")
+    })
+  }
 }
