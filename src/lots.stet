@@ -115,6 +115,15 @@ pub fn page_of_lots(state: State, user: Text, role: Int, wanted: WantedLots) -> 
     every item in result.items { is_as_saved(state, item) }
   }
 
+  // Each is of the account and the status that were asked for.
+  claim if succeeds {
+    every item in result.items {
+      state.lots.row(item.id) is some(lot)
+        and is_party(wanted.account else user, lot)
+        and lot.status == (wanted.status else lot.status)
+    }
+  }
+
   // Whether it's refused doesn't depend on anyone's stock.
   claim succeeds == match wanted.account {
     none => true
@@ -124,12 +133,12 @@ pub fn page_of_lots(state: State, user: Text, role: Int, wanted: WantedLots) -> 
   account = wanted.account else user
   access.permit_listing_lots(user, role, account)
   if wanted.account is not none and not state.accounts.has(account) { fail error.not_found() }
-  lots = state.lots.all_with_key(it => it.party, account)
-  page = lots.page(wanted.cursor, wanted.limit, (id, lot) => {
-    if wanted.status is some(status) and lot.status != status { return none }
-    some((id, lot))
-  })
+  lots = match wanted.status {
+    none => state.lots.all_with_key(it => it.party, account)
+    some(status) => state.lots.all_with_key(it => it.party_and_status, (account, status.name))
+  }
 
+  page = lots.page(wanted.cursor, wanted.limit, (id, lot) => (id, lot))
   Listing { items: page.items.map(((id, lot)) => show(state, id, lot)), next: page.next }
 }
 

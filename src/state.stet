@@ -40,13 +40,21 @@ pub HarvestIndexes is store.Indexes<Text, Harvest> {
   }
 }
 
-pub data LotIndexes { harvest: store.Index<Text>, party: store.Index<Text> }
+pub data LotIndexes {
+  harvest: store.Index<Text>,
+  party: store.Index<Text>,
+  party_and_status: store.Index<(Text, Text)>,
+}
 
 pub LotIndexes is store.Indexes<Text, Lot> {
   fn add_keys(edit self, _id: Text, lot: Lot) {
     @harvest.add(lot.harvest)
     @party.add(lot.holder)
-    if lot.recipient is some(recipient) { @party.add(recipient) }
+    @party_and_status.add((lot.holder, lot.status.name))
+    if lot.recipient is some(recipient) {
+      @party.add(recipient)
+      @party_and_status.add((recipient, lot.status.name))
+    }
   }
 }
 
