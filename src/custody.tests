@@ -95,6 +95,16 @@ test "a lot in transit can only be received or taken back" {
   })
 }
 
+test "asking to take back part of a shipment doesn't take back all of it" {
+  with_server(() => {
+    (gil, dee) = (grower("gil"), dealer("dee"))
+    lot = tagged(gil, 100)
+    _ = gil.forward(lot, dee)
+    expect gil.client.post("/lots/{lot}/take-back", `{"count":3}`).status() == 400
+    expect dee.receive(lot, 100).status() == 200
+  })
+}
+
 test "when a lot is received and taken back at once, just one of them has it" {
   with_server(() => {
     (gil, dee) = (grower("gil"), dealer("dee"))
