@@ -4,7 +4,7 @@ import server/access_test { Customer }
 import server/request_search
 import server/scenarios { Reply }
 import ./scenes {
-  add_area, close, dealer, end_closure, grower, official, Person, tagged, with_server,
+  add_area, close, dealer, end_closure, grower, official, Person, refusal, tagged, with_server,
 }
 
 with scenarios
@@ -58,6 +58,47 @@ test "whatever fails, an acknowledged closure stops sales and a retry gets its r
 
     expect olive.post("/closures", body).int_at("totals.held") == 100
     expect olive.get("/closures").int_at("items.size") == 1
+  })
+}
+
+// Every route that saves, with the fields of a request that works, in an order that works.
+fn writes(dealer_id: Str) -> List<(Text, Text)> {
+  [
+    ("POST /areas", `"code":"COVE","name":"A cove"`),
+    ("POST /accounts", `"trade":"dealer","name":"x","contact":"x"`),
+    ("POST /harvests", `"area":"BAY","date":"2027-02-20","count":5`),
+    ("POST /lots/:id/split", `"count":10`),
+    ("POST /lots/:id/sell", `"count":10`),
+    ("POST /lots/:id/destroy", `"count":10`),
+    ("POST /lots/:id/forward", `"to":"` + dealer_id + `"`),
+    ("POST /lots/:id/take-back", ""),
+    ("POST /lots/:id/forward", `"to":"` + dealer_id + `"`),
+    ("POST /lots/:id/receive", `"count":70`),
+    ("POST /closures", `"area":"BAY","first_day":"2027-02-01"`),
+    ("PUT /closures/:id/last-day", `"last_day":"2027-01-20"`),
+    ("POST /accounts/:id/token", ""),
+  ]
+}
+
+expect trade_routes.all(route => route.starts_with("GET") or writes("").any(it => it.0 == route))
+
+test "no route saves anything for a request that it only partly understands" {
+  with_server(() => {
+    (gil, dee) = (grower("gil"), dealer("dee"))
+    lot = tagged(gil, 100)
+    closure = close("BAY", "2027-01-01", "2027-01-10").text_at("closure.id")
+    for (route, fields) in writes(dee.id) {
+      [method, pattern] = route.words().list() else panic("a route has two words")
+      path = pattern
+        .replace("lots/:id", "lots/{lot}")
+        .replace("closures/:id", "closures/{closure}")
+        .replace("accounts/:id", "accounts/{dee.id}")
+      person = if route.ends_with("receive") { dee } else { gil }
+      client = if trade_routes.has(route) { person.client } else { official() }
+      extra = if fields.is_empty() { `"only":3` } else { fields + `,"only":3` }
+      expect refusal(client.call(method, path, "\{{extra}}")) == "400 unknown_name"
+      expect client.call(method, path, "\{{fields}}").status() is 200 | 201
+    }
   })
 }
 
