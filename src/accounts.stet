@@ -6,6 +6,7 @@ import json { Json }
 import server/auth
 import server/http { Created, Reply, Request, Response, SignedIn, Staff }
 import server/verbs { Verbs }
+import ./inputs { NoFields }
 import ./paging { Listing, Wanted }
 import ./state { Account, database, Name, Trade }
 
@@ -39,7 +40,14 @@ fn add(official: Staff<Text>, request: Request, new: NewAccount) -> Response {
 }
 
 // The old token stops working. The account keeps its lots, and its place in any report.
-fn replace_token(official: Staff<Text>, request: Request, id: Str) -> Response {
+fn replace_token(
+  official: Staff<Text>,
+  request: Request,
+  id: Str,
+  body: http.Body,
+  fields: http.Later<NoFields>,
+) -> Response {
+  inputs.refuse_fields(body, fields)
   token = auth.new_token()
   response = database.write(request, official, (state, _) => {
     var account = error.found(state.accounts.get(id))

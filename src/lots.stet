@@ -7,6 +7,7 @@ import server/saved_state { Tx }
 import server/verbs { Verbs }
 import ./access
 import ./custody
+import ./inputs { NoFields }
 import ./paging { Listing, PageSize }
 import ./state { AreaCode, database, official_role, State }
 import ./stock { Count, Harvest, Lot, Status }
@@ -172,7 +173,14 @@ fn receive(caller: SignedIn<Text>, request: Request, id: Str, body: Counted) -> 
   })
 }
 
-fn take_back(caller: SignedIn<Text>, request: Request, id: Str) -> Response {
+fn take_back(
+  caller: SignedIn<Text>,
+  request: Request,
+  id: Str,
+  body: http.Body,
+  fields: http.Later<NoFields>,
+) -> Response {
+  inputs.refuse_fields(body, fields)
   database.write(request, caller, (state, tx) => {
     custody.take_back(edit state, edit tx, id)
     changed_lot(state, tx, id)
