@@ -113,3 +113,17 @@ test "a page of lots is cheap, however many lots it leaves out" {
     })
   }
 }
+
+// It's a tenth of what it takes to list every lot in the history.
+const little_memory = tasks.Limits { memory: 500_000 }
+
+test "a report names the holder in little memory, however often the lot was split" {
+  var state = young_state()
+  state.harvests.put("split", Harvest { ..harvest, count: history_size })
+  for i in 0..history_size {
+    state.lots.put("piece {i}", Lot { harvest: "split", count: 1, holder: "gil" })
+  }
+
+  holders = tasks.isolated(little_memory, () => report.on_closure(state, closure).holders)
+  expect holders.map(it => "{it.account.id} {it.count}") == ["gil {history_size + 100}"]
+}
