@@ -3,7 +3,7 @@
 import tasks
 import time { Date }
 import ./lots { WantedLots }
-import ./report
+import ./report { Party, Tally }
 import ./state { Account, Area, State }
 import ./stock { Closure, Harvest, Lot, Status }
 
@@ -117,13 +117,38 @@ test "a page of lots is cheap, however many lots it leaves out" {
 // It's a tenth of what it takes to list every lot in the history.
 const little_memory = tasks.Limits { memory: 500_000 }
 
-test "a report names the holder in little memory, however often the lot was split" {
+// Splits, shipments, sales and destructions each leave a lot behind, and so does a mix of them.
+fn each_mix() -> List<Status> {
+  if each(false, true) { copy Status.all } else { [each(Status.all)] }
+}
+
+fn counts(parties: [Party]) -> List<Text> { parties.map(it => "{it.account.id} {it.count}") }
+
+fn only(account: Str, count: Int) -> List<Text> {
+  if count == 0 { [] } else { ["{account} {count}"] }
+}
+
+test "a report names everyone in little memory, however often the lots were split" {
+  (mix, harvests) = (each_mix(), each(1, 25))
   var state = young_state()
-  state.harvests.put("split", Harvest { ..harvest, count: history_size })
+  state.accounts.put("dee", Account { trade: :dealer, name: "Dee", contact: "2", token_hash: "2" })
   for i in 0..history_size {
-    state.lots.put("piece {i}", Lot { harvest: "split", count: 1, holder: "gil" })
+    id = "split {i % harvests}"
+    state.harvests.put(id, Harvest { ..harvest, count: history_size / harvests })
+    state.lots.put("piece {i}", Lot { ..lot_that_is(mix[i % mix.size]), harvest: id })
   }
 
-  holders = tasks.isolated(little_memory, () => report.on_closure(state, closure).holders)
-  expect holders.map(it => "{it.account.id} {it.count}") == ["gil {history_size + 100}"]
+  [held, in_transit, sold, destroyed] =
+    Status.all.map(it => Int(mix.has(it)) * history_size / mix.size) else panic("there are four")
+  found = tasks.isolated(little_memory, () => report.on_closure(state, closure))
+  expect found.totals
+    == Tally { tagged: history_size + 100, held: held + 100, in_transit, sold, destroyed }
+  expect counts(found.holders) == only("gil", held + 100 + in_transit)
+  expect counts(found.recipients) == only("dee", in_transit)
+  expect counts(found.sellers) == only("gil", sold)
+
+  if harvests == 1 {
+    traced = tasks.isolated(little_memory, () => report.on_harvests(state, ["split 0"]))
+    expect counts(traced.holders) == only("gil", held + in_transit)
+  }
 }
