@@ -49,7 +49,7 @@ The report's totals are `{"tagged":1000,"held":940,"in_transit":0,"sold":60,"des
 | `POST /lots/:id/take-back` | holder | | Ends a shipment that wasn't received |
 | `POST /lots/:id/sell`, `/destroy` | holder | `count` | Returns the lot that's gone, which is a new one if it was only a part |
 | `POST /closures` | official | `area`, `first_day`, and optionally `last_day` and `reason` | Closes an area, and returns the recall report |
-| `GET /closures/:id/report` | official | | The report as it stands now |
+| `GET /closures/:id/report` | official | | The report as it stands now. Takes `?detail=` |
 | `PUT /closures/:id/last-day` | official | `last_day` | Reopens the area after that day |
 | `GET /harvests/:id/report`, `/trail` | official | | The same report for one harvest, or each step that was taken with it |
 | `GET /healthz` | anyone | | Says whether the server is ready |
@@ -59,9 +59,11 @@ A list is `{"items": […], "next": "…"}`, and takes `?limit=` and `?cursor=` 
 A report is never paged. It has the `closure`, its `totals`, the totals of each of its `harvests`, and three lists of people, each with their contact, their lots and a count:
 - `holders` have recalled oysters in stock, or have sent some that aren't yet received.
 - `recipients` have recalled oysters on their way to them.
-- `sellers` sold some before the closure was declared.
+- `sellers` sold some before they were recalled.
 
-The data is kept in memory and synced to disk before each reply. With a million lots, the server took about 430 MB, and a report on all of them took 5 seconds and 350 MB more.
+A report's `detail` is `lots` if it lists each lot. If it covers over 20,000, that's `sums`: lots with the same harvest, status, holder and recipient are added up in one line, which has no `id`. The people and the counts are the same either way. To choose, ask for the report with `?detail=lots` or `?detail=sums`.
+
+The data is kept in memory and synced to disk before each reply. With a million lots, the server took about 450 MB. A report on all of them took a second and almost no more memory, or with `?detail=lots`, 2 seconds and 640 MB.
 
 ## What's checked
 NOTES.md has the rules and the open questions.
@@ -71,7 +73,7 @@ The proofs assume that the store's and the server's libraries work as they say. 
 
 **A report** (src/report.stet)
 - It names the holder of every lot in stock or in transit from the closed area and dates, the recipient of each one in transit, and the seller of each one sold. It names nobody for anything else.
-- Each list has a person once, with their saved name and contact, each of their lots once, and the sum of those lots.
+- Each list has a person once, with their saved name and contact, each of their lots once, whether by itself or in a sum, and the total of those lots.
 - It has each of those harvests once and no others. Its totals count each of their lots once, under its status, and add up to what was tagged.
 - The holders' counts add up to held plus in transit, the recipients' to in transit, and the sellers' to sold.
 

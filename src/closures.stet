@@ -6,7 +6,7 @@ import time { Date }
 import server/http { Created, Reply, Request, Response, SignedIn, Staff }
 import server/verbs { Verbs }
 import ./paging { Listing, Wanted }
-import ./report { Report }
+import ./report { Detail, Report, WantedReport }
 import ./state { AreaCode, database }
 import ./stock { Closure, Reason }
 
@@ -46,7 +46,7 @@ fn declare(official: Staff<Text>, request: Request, new: NewClosure) -> Response
   body = saved.bytes()?.utf8() else panic("the response is JSON")
   closure =
     json.try_decode<ClosureJson>(body) else panic("the response to a saved closure is that closure")
-  recall_report(request, closure.id, status: 201)
+  recall_report(request, closure.id, detail: none, status: 201)
 }
 
 fn save(official: Staff<Text>, request: Request, new: NewClosure) -> Response {
@@ -104,17 +104,17 @@ fn set_last_day(official: Staff<Text>, request: Request, id: Str, ending: Ending
   })
 }
 
-fn get_report(_: Staff<Text>, request: Request, id: Str) -> Response {
-  recall_report(request, id, status: 200)
+fn get_report(_: Staff<Text>, request: Request, id: Str, wanted: WantedReport) -> Response {
+  recall_report(request, id, wanted.detail, status: 200)
 }
 
 data RecallReport is Json { closure: ClosureJson, report: Flat<Report> }
 
 // One read sees the data at one moment, so the report adds up even while lots are moving.
-fn recall_report(request: Request, id: Str, status: u16) -> Response {
+fn recall_report(request: Request, id: Str, detail: Detail?, status: u16) -> Response {
   database.read(request, state => {
     closure = error.found(state.closures.get(id))
-    found = report.on_closure(state, closure)
+    found = report.on_closure(state, closure, detail)
     http.json_of(status, RecallReport { closure: show(id, closure), report: Flat(found) })
   })
 }

@@ -3,7 +3,7 @@
 import tasks
 import time { Date }
 import ./lots { WantedLots }
-import ./report { Party, Tally }
+import ./report { Detail, Party, Tally }
 import ./state { Account, Area, State }
 import ./stock { Closure, Harvest, Lot, Status }
 
@@ -151,4 +151,15 @@ test "a report names everyone in little memory, however often the lots were spli
     traced = tasks.isolated(little_memory, () => report.on_harvests(state, ["split 0"]))
     expect counts(traced.holders) == only("gil", held + in_transit)
   }
+}
+
+test "a report lists up to 20,000 lots, and more only if it's asked to" {
+  var state = young_state()
+  for i in 1..20_000 { add_harvest(edit state, "old {i}", harvest) }
+  expect report.on_closure(state, closure).detail is :lots
+
+  add_harvest(edit state, "one more", harvest)
+  expect report.on_closure(state, closure).detail is :sums
+  listed = report.on_closure(state, closure, Detail.lots)
+  expect listed.holders[0].lots.count(line => line.id is not none) == 20_001
 }

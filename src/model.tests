@@ -138,16 +138,16 @@ fn Model.attempt(edit self, actor: Person, verb: Verb, lot: Text, count: Int, ot
   }
 }
 
-// One "account lot place" for each oyster in one of a report's lists of people.
+// One "account lot harvest place holder to" for each oyster in one of a report's lists of people.
 fn listed(report: json.Node, list: Str) -> List<Text> {
   var found = List<Text>()
   for party in report.at(list).items() {
     size_before = found.size
     account = party.at("account").at("id").text()
     for lot in party.at("lots").items() {
-      for _ in 0..lot.at("count").int() {
-        found.push("{account} {lot.at("id").text()} {lot.at("status").text()}")
-      }
+      fields = ["id", "harvest", "status", "holder", "recipient"]
+      facts = fields.map(field => "{lot.at(field).opt_text() else ""}")
+      found.grow_by(lot.at("count").int(), "{account} {facts.join(" ")}")
     }
 
     expect party.at("count").int() == found.size - size_before and found.size > size_before
@@ -159,12 +159,16 @@ fn listed(report: json.Node, list: Str) -> List<Text> {
 // The same for the model's oysters that are in one of `places`.
 fn expected(oysters: [Oyster], places: [Str], account: fn(Oyster) -> Text) -> List<Text> {
   found = oysters.filter(oyster => places.has(oyster.place))
-  found.map(oyster => "{account(oyster)} {oyster.lot} {oyster.place}").sorted()
+  found.map(it => "{account(it)} {it.lot} {it.harvest} {it.place} {it.holder} {it.to}").sorted()
 }
 
-fn Model.check_report(self, ban: Ban) {
-  oysters = @oysters.filter(oyster => ban.has(oyster))
-  document = json.parse(official().get("/closures/{ban.id}/report").body)
+fn Model.check_report(self, ban: Ban, detail: Str) {
+  var oysters = @oysters.filter(oyster => ban.has(oyster))
+  if detail == "sums" {
+    for edit oyster in oysters { oyster.lot = "" }
+  }
+
+  document = json.parse(official().get("/closures/{ban.id}/report?detail={detail}").body)
   report = document.root()
   expect report.at("totals").at("tagged").int() == oysters.size
   for place in ["held", "in_transit", "sold", "destroyed"] {
@@ -214,7 +218,10 @@ fn trail_of(harvest: Str) -> List<Text> {
 }
 
 fn Model.check(self) {
-  for ban in @bans { @check_report(ban) }
+  for ban in @bans {
+    for detail in ["lots", "sums"] { @check_report(ban, detail) }
+  }
+
   for person in @people { @check_list(person) }
 }
 

@@ -11,7 +11,17 @@ import ./stock { Closure, Lot, Status }
 // A report is never cut short or sent in pages, so its routes get more time and memory than others.
 pub const limits = http.Options { time_limit: 120s, cpu: 10s, memory: 4 << 30 }
 
+// Whether a report has a line for each lot, or one for the sum of all the lots that are alike but
+// for their counts. No split can add to the sums, so it can't make a report too large for memory.
+pub type Detail = lots | sums
+
+// A report on more lots than this gives sums, unless it's asked for the lots.
+const max_listed_lots = 20_000
+
+pub data WantedReport is http.Query { detail: Detail? }
+
 pub data Report is Json {
+  detail: Detail,
   totals: Tally,
   harvests: List<HarvestTally>,
   holders: List<Party>,
@@ -27,8 +37,9 @@ pub data HarvestTally is Json { harvest: HarvestJson, totals: Tally }
 // Someone to contact, with the lots to ask about and how many oysters are in them.
 pub data Party is Json { account: AccountJson, count: Int, lots: List<Line> }
 
+// A lot, or with no id, a sum of lots.
 pub data Line is Json {
-  id: Text,
+  id: Text?,
   harvest: Text,
   count: Int,
   status: Status,
@@ -36,7 +47,9 @@ pub data Line is Json {
   recipient: Text?,
 }
 
-pub fn on_closure(state: State, closure: Closure) -> Report {
+pub fn on_closure(state: State, closure: Closure, wanted: Detail? = none) -> Report {
+  claim result.detail == (wanted else result.detail)
+
   // It has each recalled harvest once, and no others.
   claim every id: Text {
     result.harvests.any(each => each.harvest.id == id) == recalls(state, closure, id)
@@ -55,7 +68,7 @@ pub fn on_closure(state: State, closure: Closure) -> Report {
   // Nobody is named for anything else.
   claim every party in result.holders + result.recipients + result.sellers {
     every line in party.lots {
-      is_saved(state, line) and recalls(state, closure, line.harvest)
+      is_saved(state, result.detail, line) and recalls(state, closure, line.harvest)
     }
   }
 
@@ -74,11 +87,12 @@ pub fn on_closure(state: State, closure: Closure) -> Report {
   // The people's counts agree with those totals.
   claim people_add_up(result)
 
-  on_harvests(state, state.recalled_by(closure))
+  on_harvests(state, state.recalled_by(closure), wanted)
 }
 
-pub fn on_harvests(state: State, harvest_ids: [Text]) -> Report {
+pub fn on_harvests(state: State, harvest_ids: [Text], wanted: Detail? = none) -> Report {
   proved require harvest_ids.all_distinct(id => id)
+  claim result.detail == (wanted else result.detail)
   claim result.harvests.map(each => each.harvest.id) == harvest_ids
   claim every id: Text {
     if state.lots.row(id) is some(lot) and harvest_ids.has(lot.harvest) {
@@ -87,7 +101,9 @@ pub fn on_harvests(state: State, harvest_ids: [Text]) -> Report {
   }
 
   claim every party in result.holders + result.recipients + result.sellers {
-    every line in party.lots { is_saved(state, line) and harvest_ids.has(line.harvest) }
+    every line in party.lots {
+      is_saved(state, result.detail, line) and harvest_ids.has(line.harvest)
+    }
   }
 
   claim has_each_in_their_part(result)
@@ -99,10 +115,11 @@ pub fn on_harvests(state: State, harvest_ids: [Text]) -> Report {
   claim if state.is_balanced() { adds_up(result.totals) }
   claim people_add_up(result)
 
+  detail = wanted else usual_detail(state, harvest_ids)
   var lines = List<Line>(), harvests = List<HarvestTally>()
   for done, id in harvest_ids {
-    invariant are_lots_of(state, harvest_ids[..done], lines)
-    invariant lines.all_distinct(line => line.id)
+    invariant are_lots_of(state, harvest_ids[..done], detail, lines)
+    invariant lines.all_distinct(line => subject(line))
     invariant counted(lines, :held) == harvests.sum(each => each.totals.held)
     invariant counted(lines, :in_transit) == harvests.sum(each => each.totals.in_transit)
     invariant counted(lines, :sold) == harvests.sum(each => each.totals.sold)
@@ -111,7 +128,7 @@ pub fn on_harvests(state: State, harvest_ids: [Text]) -> Report {
     }
 
     harvest = state.harvests.get(id) else panic("the ids are of saved harvests")
-    own_lines = lines_of(state, id)
+    own_lines = if detail is :lots { lines_of(state, id) } else { sums_of(state, id) }
     totals = tally(harvest.count, own_lines)
     proof statuses_cover(state.lots.entries(), id)
     harvests.push(HarvestTally { harvest: lots.show_harvest(id, harvest), totals })
@@ -119,6 +136,7 @@ pub fn on_harvests(state: State, harvest_ids: [Text]) -> Report {
   }
 
   Report {
+    detail,
     totals: total(harvests),
     harvests,
     holders: parties(state, lines, :holder),
@@ -127,12 +145,22 @@ pub fn on_harvests(state: State, harvest_ids: [Text]) -> Report {
   }
 }
 
+fn usual_detail(state: State, harvest_ids: [Text]) -> Detail {
+  var lot_count = 0
+  for id in harvest_ids {
+    lot_count += state.lots.count_by(it => it.harvest, id)
+    if lot_count > max_listed_lots { return :sums }
+  }
+
+  :lots
+}
+
 fn lines_of(state: State, harvest_id: Str) -> List<Line> {
-  claim every line in result { is_saved(state, line) and line.harvest == harvest_id }
-  claim result.all_distinct(line => line.id)
+  claim every line in result { is_saved(state, :lots, line) and line.harvest == harvest_id }
+  claim result.all_distinct(line => subject(line))
   claim every id: Text {
     if state.lots.row(id) is some(lot) and lot.harvest == harvest_id {
-      result.has(line_for(id, lot))
+      any line in result { stands_for(line, id, lot) }
     }
   }
 
@@ -154,6 +182,75 @@ fn lines_of(state: State, harvest_id: Str) -> List<Line> {
 fn line_for(id: Str, lot: Lot) -> Line {
   Lot { harvest, count, status, holder, recipient } = lot
   Line { id, harvest, count, status, holder, recipient }
+}
+
+// All that's saved of a lot, but for its count.
+data Kind { harvest: Text, status: Status, holder: Text, recipient: Text? }
+
+fn kind_of(lot: Lot) -> Kind {
+  Kind { harvest: lot.harvest, status: lot.status, holder: lot.holder, recipient: lot.recipient }
+}
+
+fn sums_of(state: State, harvest_id: Str) -> List<Line> {
+  claim every line in result { is_saved(state, :sums, line) and line.harvest == harvest_id }
+  claim result.all_distinct(line => subject(line))
+  claim every id: Text {
+    if state.lots.row(id) is some(lot) and lot.harvest == harvest_id {
+      any line in result { stands_for(line, id, lot) }
+    }
+  }
+
+  claim every status: Status {
+    result.sum(line => if line.status == status { line.count } else { 0 })
+      == oysters(state.lots.entries(), harvest_id, status)
+  }
+
+  counts = counts_by_kind(state, harvest_id)
+  sums = counts.map((kind, count) => sum_for(kind, count))
+  prove every kind, count in counts { sums.has(sum_for(kind, count)) }
+  prove every status: Status { counted(sums, status) == with_status(counts, status) }
+  prove every id: Text {
+    if state.lots.row(id) is some(lot) and lot.harvest == harvest_id {
+      counts.get(kind_of(lot)) is some(count) and sums.has(sum_for(kind_of(lot), count))
+    }
+  }
+
+  sums
+}
+
+fn sum_for(kind: Kind, count: Int) -> Line {
+  Kind { harvest, status, holder, recipient } = kind
+  Line { id: none, harvest, count, status, holder, recipient }
+}
+
+// It holds only one lot at a time.
+fn counts_by_kind(state: State, harvest_id: Str) -> Map<Kind, Int> {
+  spec rows = state.lots.entries().filter(((_, lot)) => lot.harvest == harvest_id)
+  claim are_counts_of(rows, result)
+  claim every id: Text {
+    if state.lots.row(id) is some(lot) and lot.harvest == harvest_id { result.has(kind_of(lot)) }
+  }
+
+  claim every status: Status {
+    with_status(result, status) == oysters(state.lots.entries(), harvest_id, status)
+  }
+
+  var counts = Map<Kind, Int>()
+  spec var seen: [(Text, Lot)] = []
+  for row in state.lots.all_with_key(it => it.harvest, harvest_id) {
+    invariant is_divided_into(state, harvest_id, seen, _rest.rows_left())
+    invariant are_counts_of(seen, counts)
+
+    (id, lot) = (row.key(), row.value())
+    counts.get_or_insert(kind_of(lot), 0) += lot.count
+    spec seen = seen + [(id, lot)]
+  }
+
+  prove rows.all_distinct(row => row.0)
+  prove every row in seen { rows.has(row) }
+  prove every row in rows { seen.has(row) }
+  proof same_rows_in_any_order(seen, rows)
+  counts
 }
 
 fn tally(tagged: Int, lines: [Line]) -> Tally {
@@ -204,7 +301,7 @@ fn parties(state: State, lines: [Line], part: Part) -> List<Party> {
       and every line in party.lots { lines.has(line) and line.party(part) == party.account.id }
   }
 
-  claim if lines.all_distinct(line => line.id) { is_roll(state, result) }
+  claim if lines.all_distinct(line => subject(line)) { is_roll(state, result) }
   claim result.sum(party => party.count)
     == lines.sum(line => if line.party(part) is none { 0 } else { line.count })
 

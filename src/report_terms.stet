@@ -5,17 +5,41 @@ spec fn recalls(state: State, closure: Closure, harvest_id: Text) -> Bool {
   state.harvests.row(harvest_id) is some(harvest) and closure.covers(harvest)
 }
 
-spec fn is_saved(state: State, line: Line) -> Bool {
-  state.lots.row(line.id) is some(lot)
-    and (line.harvest, line.count, line.status) == (lot.harvest, lot.count, lot.status)
+spec fn is_like(line: Line, lot: Lot) -> Bool {
+  (line.harvest, line.status) == (lot.harvest, lot.status)
     and (line.holder, line.recipient) == (lot.holder, lot.recipient)
 }
 
-spec fn are_lots_of(state: State, harvest_ids: [Text], lines: [Line]) -> Bool {
-  (every line in lines { is_saved(state, line) and harvest_ids.has(line.harvest) })
+// The line is this lot, or the sum that it belongs in.
+spec fn stands_for(line: Line, id: Text, lot: Lot) -> Bool {
+  is_like(line, lot) and (line.id is none or line.id == id)
+}
+
+// Two lines with the same subject would count the same oysters.
+spec fn subject(line: Line) -> Line { Line { ..line, count: 0 } }
+
+// The line is one saved lot, or the sum of all those that are like it.
+spec fn is_saved(state: State, detail: Detail, line: Line) -> Bool {
+  match detail {
+    :lots => line.id is some(id)
+      and state.lots.row(id) is some(lot)
+      and is_like(line, lot)
+      and line.count == lot.count
+    :sums => line.id is none
+      and line.count > 0
+      and (line.status is :in_transit) == (line.recipient is not none)
+      and line.count
+        == state.lots.entries().sum(((_, lot)) => if is_like(line, lot) { lot.count } else { 0 })
+  }
+}
+
+spec fn are_lots_of(state: State, harvest_ids: [Text], detail: Detail, lines: [Line]) -> Bool {
+  (every line in lines {
+    is_saved(state, detail, line) and harvest_ids.has(line.harvest)
+  })
     and every id: Text {
       if state.lots.row(id) is some(lot) and harvest_ids.has(lot.harvest) {
-        lines.has(line_for(id, lot))
+        any line in lines { stands_for(line, id, lot) }
       }
     }
 }
@@ -24,12 +48,17 @@ spec fn names(parties: [Party], account: Text, line: Line) -> Bool {
   any party in parties { party.account.id == account and party.lots.has(line) }
 }
 
+spec fn lists(parties: [Party], account: Text, id: Text, lot: Lot) -> Bool {
+  any party in parties {
+    party.account.id == account and any line in party.lots { stands_for(line, id, lot) }
+  }
+}
+
 // The lot is listed under each person that an official would have to ask about it.
 spec fn is_named(report: Report, id: Text, lot: Lot) -> Bool {
-  line = line_for(id, lot)
-  (if lot.status is :held | :in_transit { names(report.holders, lot.holder, line) })
-    and (if lot.recipient is some(to) { names(report.recipients, to, line) })
-    and if lot.status is :sold { names(report.sellers, lot.holder, line) }
+  (if lot.status is :held | :in_transit { lists(report.holders, lot.holder, id, lot) })
+    and (if lot.recipient is some(to) { lists(report.recipients, to, id, lot) })
+    and if lot.status is :sold { lists(report.sellers, lot.holder, id, lot) }
 }
 
 // Each lot is under the right person, in the right list. This doesn't call `Line.party`, so that it
@@ -57,7 +86,7 @@ spec fn is_roll(state: State, parties: [Party]) -> Bool {
       and party.account.name == account.name
       and party.account.contact == account.contact
       and party.lots.size > 0
-      and party.lots.all_distinct(line => line.id)
+      and party.lots.all_distinct(line => subject(line))
       and party.count == party.lots.sum(line => line.count)
   }
 }
@@ -69,6 +98,44 @@ spec fn oysters(rows: [(Text, Lot)], harvest_id: Text, status: Status) -> Int {
   } else {
     0
   })
+}
+
+// Each of the harvest's lots is either in `seen`, once, or in `left`, and they have no others.
+spec fn is_divided_into(
+  state: State,
+  harvest_id: Text,
+  seen: [(Text, Lot)],
+  left: SpecMap<Text, Lot>,
+) -> Bool {
+  seen.all_distinct(row => row.0)
+    and (every (id, lot) in seen {
+      state.lots.row(id) == lot and lot.harvest == harvest_id and not left.has(id)
+    })
+    and (every id: Text {
+      if left.get(id) is some(lot) { state.lots.row(id) == lot and lot.harvest == harvest_id }
+    })
+    and every id: Text {
+      if state.lots.row(id) is some(lot) and lot.harvest == harvest_id {
+        left.has(id) or seen.has((id, lot))
+      }
+    }
+}
+
+spec fn with_status(counts: Map<Kind, Int>, status: Status) -> Int {
+  counts.entry_list().sum(entry => if entry.key.status == status { entry.value } else { 0 })
+}
+
+spec fn are_counts_of(rows: [(Text, Lot)], counts: Map<Kind, Int>) -> Bool {
+  (every (_, lot) in rows { counts.has(kind_of(lot)) })
+    and (every kind, count in counts {
+      count > 0
+        and (any (_, lot) in rows { kind_of(lot) == kind })
+        and count == rows.sum(((_, lot)) => if kind_of(lot) == kind { lot.count } else { 0 })
+    })
+    and every status: Status {
+      with_status(counts, status)
+        == rows.sum(((_, lot)) => if lot.status == status { lot.count } else { 0 })
+    }
 }
 
 spec fn is_tally_of(state: State, harvest_id: Text, tally: Tally) -> Bool {

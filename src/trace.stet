@@ -4,7 +4,7 @@ import json { Json }
 import server/http { Request, Response, Staff }
 import server/verbs { Verbs }
 import ./paging { Listing, Wanted }
-import ./report
+import ./report { WantedReport }
 import ./state { database }
 import ./stock { Action, Step }
 
@@ -35,9 +35,9 @@ fn get_trail(_: Staff<Text>, request: Request, id: Str, wanted: Wanted) -> Listi
   })
 }
 
-fn get_report(_: Staff<Text>, request: Request, id: Str) -> Response {
+fn get_report(_: Staff<Text>, request: Request, id: Str, wanted: WantedReport) -> Response {
   database.read(request, state => {
     if not state.harvests.has(id) { fail error.not_found() }
-    http.json_of(200, report.on_harvests(state, [id]))
+    http.json_of(200, report.on_harvests(state, [id], wanted.detail))
   })
 }

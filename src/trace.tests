@@ -46,6 +46,7 @@ test "an official sees where the rest of a harvest went, and nobody else does" {
     expect official().get("/harvests/{harvest}/report").json_at("totals")
       == `{"tagged":100,"held":88,"in_transit":0,"sold":12,"destroyed":0}`
 
+    expect official().get("/harvests/{harvest}/report?detail=sums").text_at("detail") == "sums"
     for page in ["report", "trail"] {
       expect gil.client.get("/harvests/{harvest}/{page}").status() == 403
       expect official().get("/harvests/nothing/{page}").status() == 404

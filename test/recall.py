@@ -13,7 +13,7 @@ import sys
 import time
 from concurrent.futures import ThreadPoolExecutor
 
-DEALERS, SPLITS = map(int, sys.argv[1:] or (8, 2_000))
+DEALERS, SPLITS = map(int, sys.argv[1:] or (8, 2_600))
 LARGEST_HARVEST = 1_000_000_000
 OFFICIAL = "an-official-token-for-tests"
 
@@ -74,14 +74,21 @@ try:
     assert report["totals"] == dict(
         tagged=tagged, held=tagged - sold, in_transit=0, sold=sold, destroyed=0
     )
-    lots_by_holder = {each["account"]["id"]: len(each["lots"]) for each in report["holders"]}
+    assert report["detail"] == "sums"
+    counts = {each["account"]["id"]: each["count"] for each in report["holders"]}
+    assert counts == {dealer["id"]: LARGEST_HARVEST - 12 for dealer in dealers}
+
+    path = f"/closures/{report['closure']['id']}/report"
+    listed = Client(OFFICIAL).call("GET", path + "?detail=lots", 200)
+    assert listed["totals"] == report["totals"]
+    lots_by_holder = {each["account"]["id"]: len(each["lots"]) for each in listed["holders"]}
     assert lots_by_holder == {dealer["id"]: SPLITS + 1 for dealer in dealers}
 
     server.kill()
     server.wait()
     server = start()
-    path = f"/closures/{report['closure']['id']}/report"
     assert Client(OFFICIAL).call("GET", path, 200) == report
+    assert Client(OFFICIAL).call("GET", path + "?detail=lots", 200) == listed
     for dealer, piece in zip(dealers, last_pieces):
         refusal = Client(dealer["token"]).post(f"/lots/{piece}/sell", 409, count=1)
         assert refusal["error"] == "recalled"
