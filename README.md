@@ -74,7 +74,7 @@ The proofs assume that the store's and the server's libraries work as they say. 
 **A report** (src/report.stet)
 - It names the holder of every lot in stock or in transit from the closed area and dates, the recipient of each one in transit, and the seller of each one sold. It names nobody for anything else.
 - Each list has a person once, with their saved name and contact, each of their lots once, whether by itself or in a sum, and the total of those lots.
-- It has each of those harvests once and no others. Its totals count each of their lots once, under its status, and add up to what was tagged.
+- It has each of those harvests once, with its tag as it was saved, and no others. Its totals count each of their lots once, under its status, and add up to what was tagged.
 - The holders' counts add up to held plus in transit, the recipients' to in transit, and the sellers' to sold.
 
 These stop at the report's value. That a route passes in the closure or harvest that was asked for, and the JSON that it sends, are only tested.
@@ -90,7 +90,7 @@ These stop at the report's value. That a route passes in the closure or harvest 
 These rules are also checked before each change is saved. They see only what a change edits, and so say nothing of data that was altered outside the server.
 
 **A valid request works** (src/custody.stet)
-- Tagging, splitting, forwarding, receiving, taking back, selling and destroying each succeed exactly when they should, and leave the lot as was asked.
+- Tagging, splitting, forwarding, receiving, taking back, selling and destroying each succeed exactly when they should, leave the lot as was asked, and change no other lot.
 
 The daily limit, or a full disk, can still refuse such a change. That a route passes on the values that it was sent, and which dates count as the future, are only tested.
 

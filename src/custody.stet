@@ -31,6 +31,13 @@ spec fn has_part(
     }
 }
 
+// No lot has changed but `id` and `part_id`, which is new if it's another.
+spec fn changes_only(before: State, after: State, id: Text, part_id: Text) -> Bool {
+  (part_id == id or before.lots.row(part_id) is none) and every other: Text {
+    other == id or other == part_id or after.lots.row(other) == before.lots.row(other)
+  }
+}
+
 // Returns a lot that the user holds and has in stock.
 fn lot_in_stock(state: State, tx: Tx, id: Str) -> Lot {
   lot = access.own_lot(state, tx, id)
@@ -102,6 +109,8 @@ pub fn tag(edit state: State, edit tx: Tx, area: Str, date: Date, count: Count) 
       and state.harvests.row(lot.harvest) == Harvest { grower: tx.user_id, area, date, count }
   }
 
+  claim if succeeds { changes_only(old state, state, result, result) }
+
   access.permit_tagging(state, tx.user_id)
   if not state.areas.has(area) {
     fail error.bad_request("No area has that code.", code: "unknown_area")
@@ -127,6 +136,8 @@ pub fn split(edit state: State, edit tx: Tx, id: Str, count: Count) -> Text {
     saved is some(was) and has_part(state, id, was, result, count, :held)
   }
 
+  claim if succeeds { changes_only(old state, state, id, result) }
+
   lot = lot_in_stock(state, tx, id)
   if count >= lot.count {
     fail error.conflict("A piece must be smaller than the lot's {lot.count}.", code: "too_many")
@@ -150,6 +161,8 @@ pub fn forward(edit state: State, edit tx: Tx, id: Str, dealer: Str) {
       and state.lots.row(id) == Lot { ..was, status: :in_transit, recipient: dealer }
   }
 
+  claim if succeeds { changes_only(old state, state, id, id) }
+
   lot = lot_in_stock(state, tx, id)
   refuse_if_recalled(state, lot)
   if dealer == tx.user_id or state.accounts.get(dealer)?.trade != :dealer {
@@ -168,6 +181,8 @@ pub fn receive(edit state: State, edit tx: Tx, id: Str, count: Count) {
       and state.lots.row(id) == Lot { harvest: was.harvest, count, holder: tx.user_id }
   }
 
+  claim if succeeds { changes_only(old state, state, id, id) }
+
   lot = access.incoming_lot(state, tx, id)
   if count != lot.count {
     fail error.conflict("The lot was sent with {lot.count} oysters.", code: "wrong_count")
@@ -184,6 +199,8 @@ pub fn take_back(edit state: State, edit tx: Tx, id: Str) {
   claim if succeeds {
     saved is some(was) and has_part(state, id, was, id, was.count, :held)
   }
+
+  claim if succeeds { changes_only(old state, state, id, id) }
 
   lot = access.own_lot(state, tx, id)
   if lot.status is not :in_transit {
@@ -206,6 +223,8 @@ pub fn sell(edit state: State, edit tx: Tx, id: Str, count: Count) -> Text {
     saved is some(was) and has_part(state, id, was, result, count, :sold)
   }
 
+  claim if succeeds { changes_only(old state, state, id, result) }
+
   lot = lot_in_stock(state, tx, id)
   refuse_if_recalled(state, lot)
   dispose(edit state, edit tx, :sold, id, lot, Lot { ..lot, count, status: :sold })
@@ -218,6 +237,8 @@ pub fn destroy(edit state: State, edit tx: Tx, id: Str, count: Count) -> Text {
   claim if succeeds {
     saved is some(was) and has_part(state, id, was, result, count, :destroyed)
   }
+
+  claim if succeeds { changes_only(old state, state, id, result) }
 
   lot = lot_in_stock(state, tx, id)
   dispose(edit state, edit tx, :destroyed, id, lot, Lot { ..lot, count, status: :destroyed })

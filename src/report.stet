@@ -50,12 +50,13 @@ pub data Line is Json {
 pub fn on_closure(state: State, closure: Closure, wanted: Detail? = none) -> Report {
   claim result.detail == (wanted else result.detail)
 
-  // It has each recalled harvest once, and no others.
+  // It has each recalled harvest once, with its own tag, and no others.
   claim every id: Text {
     result.harvests.any(each => each.harvest.id == id) == recalls(state, closure, id)
   }
 
   claim result.harvests.all_distinct(each => each.harvest.id)
+  claim every each in result.harvests { is_saved_tag(state, each.harvest) }
 
   // Whoever holds a recalled lot is named, along with that lot, and so is any dealer that it's on
   // its way to, and whoever sold one.
@@ -94,6 +95,7 @@ pub fn on_harvests(state: State, harvest_ids: [Text], wanted: Detail? = none) ->
   proved require harvest_ids.all_distinct(id => id)
   claim result.detail == (wanted else result.detail)
   claim result.harvests.map(each => each.harvest.id) == harvest_ids
+  claim every each in result.harvests { is_saved_tag(state, each.harvest) }
   claim every id: Text {
     if state.lots.row(id) is some(lot) and harvest_ids.has(lot.harvest) {
       is_named(result, id, lot)

@@ -138,6 +138,12 @@ spec fn are_counts_of(rows: [(Text, Lot)], counts: Map<Kind, Int>) -> Bool {
     }
 }
 
+spec fn is_saved_tag(state: State, shown: HarvestJson) -> Bool {
+  state.harvests.row(shown.id) is some(tag)
+    and (shown.grower, shown.area) == (tag.grower, tag.area)
+    and (shown.date, shown.count) == (tag.date, tag.count)
+}
+
 spec fn is_tally_of(state: State, harvest_id: Text, tally: Tally) -> Bool {
   rows = state.lots.entries()
   state.harvests.row(harvest_id)?.count == tally.tagged
