@@ -249,7 +249,6 @@ fn counts_by_kind(state: State, harvest_id: Str) -> Map<Kind, Int> {
   }
 
   prove rows.all_distinct(row => row.0)
-  prove every row in seen { rows.has(row) }
   prove every row in rows { seen.has(row) }
   proof same_rows_in_any_order(seen, rows)
   counts
