@@ -2,7 +2,9 @@
 
 ## Open questions about the spec
 - **Can a closure be withdrawn?** The spec doesn't say, so it can't, and no change to its dates may
-  release a harvest that it has recalled. A start date that was typed too early can't be undone.
+  release a harvest that it has recalled. A first day that was typed too early can't be undone, nor
+  can a last day that was too late, once it covers a harvest. The alternative is to let an official
+  correct one, on the record.
 - **What about a sale that was made before a closure, but not yet recorded?** It's refused like any
   other sale of a recalled lot, so the report shows those oysters as still held.
 - **May a harvest be tagged in waters that are already closed?** It may, and it's recalled at once.
@@ -11,7 +13,14 @@
   grower's own stock has to be accounted for too.
 - **May a sender take back a recalled shipment?** It may, since a returned one has to be destroyed
   by someone. That's taken on the sender's word, and the dealer that it was sent to then leaves the
-  report's `recipients`, though the trail still names them.
+  report's `recipients`, though the trail still names them. If the oysters did arrive, the report
+  misses their real holder. The alternative is to have the recipient confirm a return.
+- **Can a wrong tag be corrected?** It can't, and any past date is accepted, even 0026-12-30. A slip
+  in the date or the area keeps that harvest out of its recall. The alternatives are to limit how
+  old a new tag's date may be, or to let an official correct a tag, on the record.
+- **Should the daily limit stop a recall's own steps?** The spec has no limit. This one stops every
+  step, so an account that has reached it can't record a receipt or a destruction until the next
+  day. The alternative is to exempt those that take a whole lot.
 
 ## What must always hold
 1. A recall report names everyone who now holds oysters from the closed waters, however often the
@@ -43,6 +52,10 @@
 - Accounts, areas and tags can't be edited or removed. To shut someone out, replace their token.
 - If a closure is saved but its report can't be made, the closure still holds. `GET /closures`
   shows it, and its report can be asked for again.
+- A write gets 400 if its body has a field that its route doesn't take, such as a count for
+  `take-back`. Unknown fields in a query are ignored.
+- A repeat of a request that issued a token gets 409, since a token is shown only once. If the first
+  reply was lost, replace the token.
 - A count is 1 to 1,000,000,000. An area's code is 1 to 40 capital letters, digits or hyphens. A
   name or a contact has up to 200 characters, and a reason up to 2,000.
 - An account may record 20,000 steps in a UTC day, and gets 409 after that.

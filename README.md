@@ -6,7 +6,7 @@ An HTTP service that traces tagged oyster harvests through dealers. When an offi
     stet build
     OFFICIAL_TOKENS=olive:replace-this-with-a-long-secret tmp/main
 
-`OFFICIAL_TOKENS` is a comma-separated list of `name:token`, one for each official. Officials issue the growers' and dealers' tokens. `HOST`, `PORT` and `DATA` say where it listens and keeps its data, and default to 127.0.0.1, 8080 and data/. Behind a proxy, set `HOSTS` to the server's names.
+`OFFICIAL_TOKENS` is a comma-separated list of `name:token`, one for each official. Don't use an account's id as a name, or that official could act for that account. Officials issue the growers' and dealers' tokens. `HOST`, `PORT` and `DATA` say where it listens and keeps its data, and default to 127.0.0.1, 8080 and data/. Behind a proxy, set `HOSTS` to the server's names.
 
 This tags a harvest, sends part of it to a dealer, and recalls it:
 
@@ -63,7 +63,7 @@ A report is never paged. It has the `closure`, its `totals`, the totals of each 
 
 A report's `detail` is `lots` if it lists each lot. If it covers over 20,000, that's `sums`: lots with the same harvest, status, holder and recipient are added up in one line, which has no `id`. The people and the counts are the same either way. To choose, ask for the report with `?detail=lots` or `?detail=sums`.
 
-The data is kept in memory and synced to disk before each reply. With a million lots, the server took about 450 MB. A report on all of them took a second and almost no more memory, or with `?detail=lots`, 2 seconds and 640 MB.
+The data is kept in memory and synced to disk before each reply. With a million lots, the server took about 450 MB. A report on all of them took a second and almost no more memory, or with `?detail=lots`, 2 seconds and 640 MB. A report still grows with the harvests that it covers: a server with 256 MB reported on 120,000, and gave 507 for 160,000. A page of lots slows with its areas' closures: 1,000 lots took 0.7 seconds in an area with 1,000 closures.
 
 ## What's checked
 NOTES.md has the rules and the open questions.
@@ -77,7 +77,7 @@ The proofs assume that the store's and the server's libraries work as they say. 
 - It has each of those harvests once, with its tag as it was saved, and no others. Its totals count each of their lots once, under its status, and add up to what was tagged.
 - The holders' counts add up to held plus in transit, the recipients' to in transit, and the sellers' to sold.
 
-These stop at the report's value. That a route passes in the closure or harvest that was asked for, and the JSON that it sends, are only tested.
+These stop at the report's value. That a route passes in the closure or harvest that was asked for, when it gives sums unasked, and the JSON that it sends, are only tested.
 
 **Every change, by any route** (src/state.stet)
 - No oyster is made or lost, no tag changes, and a lot keeps its harvest for good. A lot that's sold or destroyed never changes.
@@ -97,9 +97,10 @@ The daily limit, or a full disk, can still refuse such a change. That a route pa
 **Who sees what** (src/main.stet, src/lots.stet and src/privacy.stet)
 - Every route is for officials alone, but for the health check and those in `trade_routes`, which need a token.
 - A lot is shown only to its holder, its recipient and officials, whether alone, in a list or after a change. It's shown as it's saved, with whether it's recalled.
+- A list of lots has only those of the account and the status that were asked for.
 - Someone else's lot makes no difference to the reply to `GET /lots/:id`, or to whether and how a change to a lot is refused. Nor does it decide whether a list is refused.
 
-These trust each handler to pass on the real caller. That a list leaves nothing out, and that its order and cursor, a new id and the other routes give nothing away, are only tested. Nothing checks how long a reply takes.
+These trust each handler to pass on the real caller. That a list leaves nothing out, and that its order and cursor, a new id and the other routes give nothing away, are only tested. Nothing checks whether a reply's timing gives something away.
 
 ### Only checked as it runs
 The daily limit, and that a token wasn't replaced while its request was running.
@@ -108,5 +109,6 @@ The daily limit, and that a token wasn't replaced while its request was running.
 Besides what's named above: signing in; that valid requests about accounts, areas and closures work; the order and the JSON of a trail; and that races, crashes, disk faults and retries lose or repeat nothing.
 - src/state.tests breaks each rule on purpose, since a rule that allowed too much would be proved too.
 - src/model.tests compares the server with a model that follows each oyster. Every run tries each action by each kind of person on each kind of lot, and each way that two closures overlap, as well as random requests.
+- src/history.tests limits the time or memory of a report, a page of lots and a closure's checks, among many harvests and lots.
 - src/privacy.tests plays a scene with and without someone's stock, and compares all that outsiders are sent.
 - test/recall.py runs the built server.
