@@ -1,16 +1,6 @@
 # Notes
 
 ## Open questions about the spec
-- **Can a closure be withdrawn?** The spec doesn't say, so it can't, and no change to its dates may
-  release a harvest that it has recalled. A first day that was typed too early can't be undone, nor
-  can a last day that was too late, once it covers a harvest. The alternative is to let an official
-  correct one, on the record.
-- **What about a sale that was made before a closure, but not yet recorded?** It's refused like any
-  other sale of a recalled lot, so the report shows those oysters as still held.
-- **May a harvest be tagged in waters that are already closed?** It may, and it's recalled at once.
-  Refusing it would keep oysters that are already out of the water out of the report.
-- **May a grower sell or destroy oysters?** The spec names only dealers. Any holder may, since a
-  grower's own stock has to be accounted for too.
 - **May a sender take back a recalled shipment?** It may, since a returned one has to be destroyed
   by someone. That's taken on the sender's word, and the dealer that it was sent to then leaves the
   report's `recipients`, though the trail still names them. If the oysters did arrive, the report
@@ -39,6 +29,11 @@
 - A closure includes its first day and its last. With no last day, it covers every later harvest.
   Closures may overlap, and a harvest is recalled if any of them covers it. Once a closure is
   declared, only its last day can change.
+- A closure can't be withdrawn, or changed so as to release a harvest, even if it was mistyped.
+- A sale that's recorded after the closure is refused, even if it was made before. The report shows
+  those oysters as still held.
+- A tag in closed waters is accepted, and recalled at once.
+- Growers may sell and destroy what they hold, as dealers may.
 - A harvest's date and a closure's first day can't be in the future. No time zone is set, so a date
   is accepted once it has begun anywhere on Earth.
 - A lot goes only to a dealer, and not to its own holder.
