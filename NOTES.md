@@ -24,6 +24,7 @@
 5. The past is never rewritten: a tag, a sale, a destruction and the trail stay as they were
    recorded, even through a crash. Each change to a lot is in the trail once, as it happened.
 6. Only an official closes waters, lets someone in, or sees other people's stock.
+7. A refusal moves no oysters: it changes no lot's holder, count or status.
 
 ## Other rules
 - A closure includes its first day and its last. With no last day, it covers every later harvest.
@@ -37,10 +38,11 @@
 - A harvest's date and a closure's first day can't be in the future. No time zone is set, so a date
   is accepted once it has begun anywhere on Earth.
 - A lot goes only to a dealer, and not to its own holder.
-- The sender holds a lot until it's received. A recipient refuses one by not receiving it. If it
-  arrives short, the recipient either signs for what was sent and records the missing oysters as
-  destroyed, or leaves it for the sender to take back.
-- A lot in transit can only be received or taken back. Both still work once it's recalled.
+- The sender holds a lot until it's received. If it arrives short, the recipient either signs for
+  what was sent and records the missing oysters as destroyed, or refuses it.
+- A lot in transit can only be received, refused or taken back. Each still works once it's recalled.
+- A refusal can't be withdrawn, but the recipient can still receive the lot. Its step in the trail
+  has no `to`, which only a forwarding has.
 - A recalled lot can be split and destroyed, and its pieces are recalled too.
 - Once a lot is received, its sender can no longer see it. Someone else's lot gets 404.
 - Officials hold no oysters, and can't act on a lot.

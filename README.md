@@ -42,10 +42,11 @@ The report's totals are `{"tagged":1000,"held":940,"in_transit":0,"sold":60,"des
 | `GET /areas`, `/dealers`, `/closures` | anyone signed in | | Lists them |
 | `POST /harvests` | grower | `area`, `date`, `count` | Tags a harvest, and returns its one lot |
 | `GET /lots` | anyone signed in | | Lists your lots and those on their way to you. Takes `?status=`, and from an official `?account=` |
-| `GET /lots/:id` | holder, recipient, official | | Shows a lot, its tag, and whether it's `recalled` |
+| `GET /lots/:id` | holder, recipient, official | | Shows a lot, its tag, whether it's `recalled`, and whether its present shipment is `refused` |
 | `POST /lots/:id/split` | holder | `count` | Returns a new lot of that many. The rest keeps its id |
 | `POST /lots/:id/forward` | holder | `to` | Puts the whole lot in transit to that dealer |
 | `POST /lots/:id/receive` | recipient | `count` | Confirms receipt, if the count is what was sent |
+| `POST /lots/:id/refuse` | recipient | | Says that they don't have the lot, or have sent it back. It stays in transit |
 | `POST /lots/:id/take-back` | holder | | Ends a shipment that wasn't received |
 | `POST /lots/:id/sell`, `/destroy` | holder | `count` | Returns the lot that's gone, which is a new one if it was only a part |
 | `POST /closures` | official | `area`, `first_day`, and optionally `last_day` and `reason` | Closes an area, and returns the recall report |
@@ -54,7 +55,7 @@ The report's totals are `{"tagged":1000,"held":940,"in_transit":0,"sold":60,"des
 | `GET /harvests/:id/report`, `/trail` | official | | The same report for one harvest, or each step that was taken with it |
 | `GET /healthz` | anyone | | Says whether the server is ready |
 
-A list is `{"items": […], "next": "…"}`, and takes `?limit=` and `?cursor=` with the last page's `next`. A refusal is `{"error": "recalled", "message": "…"}`. Send an `Idempotency-Key` header with a write, so that it's safe to retry for a day.
+A list is `{"items": […], "next": "…"}`, and takes `?limit=` and `?cursor=` with the last page's `next`. An error is `{"error": "recalled", "message": "…"}`. Send an `Idempotency-Key` header with a write, so that it's safe to retry for a day.
 
 A report is never paged. It has the `closure`, its `totals`, the totals of each of its `harvests`, and three lists of people, each with their contact, their lots and a count:
 - `holders` have recalled oysters in stock, or have sent some that aren't yet received.

@@ -64,7 +64,8 @@ fn record(
   cut_from: Text? = none,
 ) {
   Lot { harvest, count, recipient, .. } = lot
-  step = Step { at: tx.now, account: tx.user_id, action, lot: id, count, cut_from, to: recipient }
+  to = if action is :forwarded { recipient } else { none }
+  step = Step { at: tx.now, account: tx.user_id, action, lot: id, count, cut_from, to }
   state.trail.insert((harvest, tx.new_id()), step)
 }
 
@@ -188,8 +189,32 @@ pub fn receive(edit state: State, edit tx: Tx, id: Str, count: Count) {
     fail error.conflict("The lot was sent with {lot.count} oysters.", code: "wrong_count")
   }
 
-  received = Lot { ..lot, holder: tx.user_id, status: :held, recipient: none }
+  received = Lot { ..lot, holder: tx.user_id, status: :held, recipient: none, refused: false }
   change(edit state, edit tx, :received, id, received)
+}
+
+// The recipient says that they don't have the lot, or have sent it back. It stays in transit.
+pub fn refuse(edit state: State, edit tx: Tx, id: Str) {
+  spec saved = (old state).lots.row(id)
+  claim succeeds == (saved is some(was) and was.recipient == tx.user_id and not was.refused)
+  claim if succeeds { state.lots.row(id)?.refused == true }
+
+  // It moves no oysters.
+  claim if succeeds {
+    saved is some(was)
+      and state.lots.row(id) is some(now)
+      and (now.holder, now.count, now.status) == (was.holder, was.count, was.status)
+      and (now.harvest, now.recipient) == (was.harvest, was.recipient)
+  }
+
+  claim if succeeds { changes_only(old state, state, id, id) }
+
+  lot = access.incoming_lot(state, tx, id)
+  if lot.refused {
+    fail error.conflict("You've already refused the lot.", code: "already_refused")
+  }
+
+  change(edit state, edit tx, :refused, id, Lot { ..lot, refused: true })
 }
 
 // Ends a shipment that was refused, lost or sent by mistake.
@@ -207,7 +232,8 @@ pub fn take_back(edit state: State, edit tx: Tx, id: Str) {
     fail error.conflict("The lot is {lot.status}.", code: "not_in_transit")
   }
 
-  change(edit state, edit tx, :taken_back, id, Lot { ..lot, status: :held, recipient: none })
+  returned = Lot { ..lot, status: :held, recipient: none, refused: false }
+  change(edit state, edit tx, :taken_back, id, returned)
 }
 
 // Returns the id of the lot that has the sold oysters.

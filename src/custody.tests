@@ -74,7 +74,7 @@ test "a lot goes only to another dealer" {
   })
 }
 
-test "a lot in transit can only be received or taken back" {
+test "a lot in transit can only be received, refused or taken back" {
   with_server(() => {
     (gil, dee, dan) = (grower("gil"), dealer("dee"), dealer("dan"))
     lot = tagged(gil, 100)

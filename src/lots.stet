@@ -19,6 +19,7 @@ pub fn add_routes(edit router: http.Router<Text>) {
   router.write("POST /lots/:id/split", split)
   router.write("POST /lots/:id/forward", forward)
   router.write("POST /lots/:id/receive", receive)
+  router.write("POST /lots/:id/refuse", refuse)
   router.write("POST /lots/:id/take-back", take_back)
   router.write("POST /lots/:id/sell", sell)
   router.write("POST /lots/:id/destroy", destroy)
@@ -36,13 +37,14 @@ pub data LotJson is Json {
   count: Int,
   status: Status,
   recalled: Bool,
+  refused: Bool,
   holder: Text,
   recipient: Text?,
   harvest: HarvestJson,
 }
 
 fn show(state: State, id: Str, lot: Lot) -> LotJson {
-  Lot { count, status, holder, recipient, .. } = lot
+  Lot { count, status, holder, recipient, refused, .. } = lot
   harvest = state.harvest_of(lot)
   recalled = state.is_recalled(harvest)
   LotJson {
@@ -50,6 +52,7 @@ fn show(state: State, id: Str, lot: Lot) -> LotJson {
     count,
     status,
     recalled,
+    refused,
     holder,
     recipient,
     harvest: show_harvest(lot.harvest, harvest),
@@ -73,7 +76,7 @@ spec fn is_party(account: Str, lot: Lot) -> Bool {
 spec fn is_as_saved(state: State, shown: LotJson) -> Bool {
   state.lots.row(shown.id) is some(lot)
     and state.harvests.row(lot.harvest) is some(tag)
-    and (shown.count, shown.status) == (lot.count, lot.status)
+    and (shown.count, shown.status, shown.refused) == (lot.count, lot.status, lot.refused)
     and (shown.holder, shown.recipient) == (lot.holder, lot.recipient)
     and (shown.harvest.id, shown.harvest.grower) == (lot.harvest, tag.grower)
     and (shown.harvest.area, shown.harvest.date, shown.harvest.count)
@@ -169,6 +172,20 @@ fn forward(caller: SignedIn<Text>, request: Request, id: Str, body: Shipment) ->
 fn receive(caller: SignedIn<Text>, request: Request, id: Str, body: Counted) -> Response {
   database.write(request, caller, (state, tx) => {
     custody.receive(edit state, edit tx, id, body.count)
+    changed_lot(state, tx, id)
+  })
+}
+
+fn refuse(
+  caller: SignedIn<Text>,
+  request: Request,
+  id: Str,
+  body: http.Body,
+  fields: http.Later<NoFields>,
+) -> Response {
+  inputs.refuse_fields(body, fields)
+  database.write(request, caller, (state, tx) => {
+    custody.refuse(edit state, edit tx, id)
     changed_lot(state, tx, id)
   })
 }

@@ -27,6 +27,7 @@ const trade_routes: List<Text> = [
   "POST /lots/:id/split",
   "POST /lots/:id/forward",
   "POST /lots/:id/receive",
+  "POST /lots/:id/refuse",
   "POST /lots/:id/take-back",
   "POST /lots/:id/sell",
   "POST /lots/:id/destroy",

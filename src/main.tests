@@ -71,6 +71,7 @@ fn writes(dealer_id: Str) -> List<(Text, Text)> {
     ("POST /lots/:id/sell", `"count":10`),
     ("POST /lots/:id/destroy", `"count":10`),
     ("POST /lots/:id/forward", `"to":"` + dealer_id + `"`),
+    ("POST /lots/:id/refuse", ""),
     ("POST /lots/:id/take-back", ""),
     ("POST /lots/:id/forward", `"to":"` + dealer_id + `"`),
     ("POST /lots/:id/receive", `"count":70`),
@@ -93,7 +94,7 @@ test "no route saves anything for a request that it only partly understands" {
         .replace("lots/:id", "lots/{lot}")
         .replace("closures/:id", "closures/{closure}")
         .replace("accounts/:id", "accounts/{dee.id}")
-      person = if route.ends_with("receive") { dee } else { gil }
+      person = if route.ends_with("receive") or route.ends_with("refuse") { dee } else { gil }
       client = if trade_routes.has(route) { person.client } else { official() }
       extra = if fields.is_empty() { `"only":3` } else { fields + `,"only":3` }
       expect refusal(client.call(method, path, "\{{extra}}")) == "400 unknown_name"
@@ -119,7 +120,7 @@ fn set_up_customer(name: Str) -> Customer {
   farm.hand_over(pieces[0], shop)
   _ = (shop.sell(pieces[0], 1), shop.destroy(pieces[0], 1))
   for piece in pieces[1..] { _ = farm.forward(piece, shop) }
-  _ = farm.take_back(pieces[1])
+  _ = (shop.refuse(pieces[1]), farm.take_back(pieces[1]))
 
   _ = farm.tag("BAY", "2027-01-10", 10)
   _ = end_closure(close("BAY", "2027-01-01", "2027-01-20").text_at("closure.id"), "2027-01-31")

@@ -16,6 +16,7 @@ data Oyster {
   place: Text = "held",
   holder: Text,
   to: Text = "",
+  is_refused: Bool = false,
 }
 
 data Ban { id: Text, area: Text, first: Int, last: Int? }
@@ -84,6 +85,7 @@ table Verb  | in_trail: Str {
   destroy   | "destroyed"
   take_back | "taken_back"
   receive   | "received"
+  refuse    | "refused"
 }
 
 // Has `actor` try something with a lot. `other` is who it's forwarded to.
@@ -116,20 +118,27 @@ fn Model.attempt(edit self, actor: Person, verb: Verb, lot: Text, count: Int, ot
       actor.take_back(lot),
       oyster.holder == actor.id and oyster.place == "in_transit",
       size,
-      Oyster { ..oyster, place: "held", to: "" },
+      Oyster { ..oyster, place: "held", to: "", is_refused: false },
     )
     :receive => (
       actor.receive(lot, count),
       oyster.to == actor.id and count == size,
       size,
-      Oyster { ..oyster, place: "held", holder: actor.id, to: "" },
+      Oyster { ..oyster, place: "held", holder: actor.id, to: "", is_refused: false },
+    )
+    :refuse => (
+      actor.refuse(lot),
+      oyster.to == actor.id and not oyster.is_refused,
+      size,
+      Oyster { ..oyster, is_refused: true },
     )
   }
 
   if not agrees(reply, is_allowed) { return }
   (now_in, source) = (reply.text_at("id"), if moved < size { copy lot } else { "" })
+  to = if verb is :forward { copy other.id } else { "" }
   @trails[oyster.harvest].push(
-    "{actor.id} {verb.in_trail} {moved} in {now_in} from {source} to {after.to}"
+    "{actor.id} {verb.in_trail} {moved} in {now_in} from {source} to {to}"
   )
   for _ in 0..moved {
     at = @oysters.find(oyster) else panic("the lot has that many")
@@ -191,7 +200,10 @@ fn Model.check_report(self, ban: Ban, detail: Str) {
 // A person's list has all that they answer for or are being sent, and nothing else.
 fn Model.check_list(self, person: Person) {
   own = @oysters.filter(oyster => oyster.holder == person.id or oyster.to == person.id)
-  wanted = own.map(it => "{it.lot} {it.place} {it.holder} {@bans.any(ban => ban.has(it))}")
+  wanted = own.map(it => {
+    "{it.lot} {it.place} {it.holder} {@bans.any(ban => ban.has(it))} {it.is_refused}"
+  })
+
   reply = person.client.get("/lots?limit=1000")
   expect official().get("/lots?limit=1000&account={person.id}").body == reply.body
 
@@ -199,7 +211,8 @@ fn Model.check_list(self, person: Person) {
   document = json.parse(reply.body)
   for lot in document.at("items").items() {
     (id, status, holder) = (lot.at("id").text(), lot.at("status").text(), lot.at("holder").text())
-    found.grow_by(lot.at("count").int(), "{id} {status} {holder} {lot.at("recalled").bool()}")
+    (recalled, refused) = (lot.at("recalled").bool(), lot.at("refused").bool())
+    found.grow_by(lot.at("count").int(), "{id} {status} {holder} {recalled} {refused}")
   }
 
   expect found.sorted() == wanted.sorted()
@@ -238,7 +251,8 @@ fn Model.finish(edit self) {
 test "the server agrees with the model on all that anyone can try with any kind of lot" {
   set_time_limit(5m)
   (verb, is_recalled) = (each(Verb.all), each(false, true))
-  earlier: Verb? = each(none, some(Verb.forward), some(Verb.sell), some(Verb.destroy))
+  pasts: List<List<Verb>> = [[], [:forward], [:forward, :refuse], [:sell], [:destroy]]
+  earlier = each(pasts)
   with_server(() => {
     var model = Model()
     [gil, dee, dan, dot] = copy model.people else panic("there are four")
@@ -252,7 +266,10 @@ test "the server agrees with the model on all that anyone can try with any kind 
         lot = model.tag("BAY", 2, 3)
         model.attempt(gil, :forward, lot, 3, dee)
         model.attempt(dee, :receive, lot, 3, dee)
-        if earlier is some(done) { model.attempt(dee, done, lot, 3, dan) }
+        for done in earlier {
+          model.attempt(if done is :refuse { dan } else { dee }, done, lot, 3, dan)
+        }
+
         attempts.push((actor, lot, count, other))
       }
     }
@@ -311,8 +328,9 @@ fn Model.attempt_at_random(edit self, edit rng: random.Rng) {
     :take_back,
     :receive,
     :receive,
+    :refuse,
   ]
-  verb = verbs[if oyster.to != "" and rng.below(3) > 0 { 6 + rng.below(3) } else { rng.below(9) }]
+  verb = verbs[if oyster.to != "" and rng.below(3) > 0 { 6 + rng.below(4) } else { rng.below(10) }]
   @attempt(
     actor,
     verb,

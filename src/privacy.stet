@@ -13,6 +13,7 @@ pub type LotRequest =
   | split(Count)
   | forward(dealer: Text)
   | receive(Count)
+  | refuse
   | take_back
   | sell(Count)
   | destroy(Count)
@@ -27,6 +28,7 @@ fn carry_out(edit state: State, edit tx: Tx, id: Text, request: LotRequest) -> O
     :split(count) => _ = custody.split(edit state, edit tx, id, count)
     :forward(dealer) => custody.forward(edit state, edit tx, id, dealer)
     :receive(count) => custody.receive(edit state, edit tx, id, count)
+    :refuse => custody.refuse(edit state, edit tx, id)
     :take_back => custody.take_back(edit state, edit tx, id)
     :sell(count) => _ = custody.sell(edit state, edit tx, id, count)
     :destroy(count) => _ = custody.destroy(edit state, edit tx, id, count)

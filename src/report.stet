@@ -182,11 +182,11 @@ fn lines_of(state: State, harvest_id: Str) -> List<Line> {
 }
 
 fn line_for(id: Str, lot: Lot) -> Line {
-  Lot { harvest, count, status, holder, recipient } = lot
+  Lot { harvest, count, status, holder, recipient, .. } = lot
   Line { id, harvest, count, status, holder, recipient }
 }
 
-// All that's saved of a lot, but for its count.
+// All that a report says of a lot, but for its id and its count.
 data Kind { harvest: Text, status: Status, holder: Text, recipient: Text? }
 
 fn kind_of(lot: Lot) -> Kind {

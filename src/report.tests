@@ -1,17 +1,7 @@
-import server/scenarios { Reply, kill, start }
-import ./scenes { add_area, close, dealer, grower, official, tagged, with_server }
+import server/scenarios { kill, start }
+import ./scenes { add_area, close, dealer, grower, named, official, tagged, with_server }
 
 with scenarios
-
-// A list of the report's people and their counts, as in "dee 30, dan 5".
-fn named(reply: Reply, list: Str) -> Text {
-  var people = List<Text>()
-  for i in 0..reply.int_at("{list}.size") {
-    people.push("{reply.text_at("{list}.{i}.account.name")} {reply.int_at("{list}.{i}.count")}")
-  }
-
-  people.sorted().join(", ")
-}
 
 test "closing an area reports where all of its oysters are, and leaves other harvests out" {
   with_server(() => {

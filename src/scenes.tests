@@ -50,6 +50,8 @@ pub fn Person.receive(self, lot: Str, count: Int) -> Reply {
   @post_count("/lots/{lot}/receive", count)
 }
 
+pub fn Person.refuse(self, lot: Str) -> Reply { @client.post("/lots/{lot}/refuse", "") }
+
 pub fn Person.take_back(self, lot: Str) -> Reply { @client.post("/lots/{lot}/take-back", "") }
 
 pub fn Person.sell(self, lot: Str, count: Int) -> Reply { @post_count("/lots/{lot}/sell", count) }
@@ -78,3 +80,13 @@ pub fn end_closure(id: Str, last_day: Str) -> Reply {
 
 // The status and the error's code, as in "409 recalled".
 pub fn refusal(reply: Reply) -> Text { "{reply.status()} {reply.text_at("error")}" }
+
+// A list of the report's people and their counts, as in "dee 30, dan 5".
+pub fn named(reply: Reply, list: Str) -> Text {
+  var people = List<Text>()
+  for i in 0..reply.int_at("{list}.size") {
+    people.push("{reply.text_at("{list}.{i}.account.name")} {reply.int_at("{list}.{i}.count")}")
+  }
+
+  people.sorted().join(", ")
+}

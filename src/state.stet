@@ -188,13 +188,13 @@ pub spec fn State.is_unsafe(self, lot: Lot) -> Bool {
   }
 }
 
-// A lot that was unsafe is unsafe still, and if it has changed, it's in stock or destroyed.
+// A lot that was unsafe is unsafe still, and if it has moved, it's in stock or destroyed.
 spec fn contains_recalls(before: State, after: State) -> Bool {
   every id: Text {
     if before.lots.row(id) is some(was) and before.is_unsafe(was) {
       after.lots.row(id) is some(now)
         and after.is_unsafe(now)
-        and (now == was or now.status is :held | :destroyed)
+        and (now == was or stock.is_refusal(was, now) or now.status is :held | :destroyed)
     }
   }
 }
@@ -275,9 +275,18 @@ pub State is saved_state.Stored {
     kept_harvest_is_fixed = tx.keeps_rule("a lot keeps its harvest for good", harvest_is_fixed)
     proved require kept_harvest_is_fixed
 
+    // A sender who could mark a lot as refused would be giving the recipient's word for them.
+    only_recipient_refuses = lots.all_changes(before.lots, (_, was, now) => {
+      now?.refused != true or (was?.recipient == tx.user_id and stock.is_refusal(was, now))
+    })
+
+    kept_only_recipient_refuses =
+      tx.keeps_rule("only its recipient refuses a lot, which moves nothing", only_recipient_refuses)
+    proved require kept_only_recipient_refuses
+
     only_holder = lots.all_changes(before.lots, (_, was, now) => may_change(tx.user_id, was, now))
     kept_only_holder =
-      tx.keeps_rule("only its holder changes a lot, until its recipient receives it", only_holder)
+      tx.keeps_rule("only its holder changes a lot, but for a receipt or a refusal", only_holder)
     proved require kept_only_holder
 
     gone_is_final = lots.all_old_rows(before.lots, lot => lot.status is :held | :in_transit)
@@ -286,11 +295,15 @@ pub State is saved_state.Stored {
     proved require kept_gone_is_final
 
     shipments_stay_whole = lots.all_changes(before.lots, (_, was, now) => {
-      was?.status != :in_transit or (now?.status == :held and now?.count == was?.count)
+      was?.status != :in_transit
+        or stock.is_refusal(was, now)
+        or (now?.status == :held and now?.count == was?.count)
     })
 
-    kept_shipments_stay_whole =
-      tx.keeps_rule("a lot in transit is only received or taken back", shipments_stay_whole)
+    kept_shipments_stay_whole = tx.keeps_rule(
+      "a lot in transit is only received, refused or taken back",
+      shipments_stay_whole,
+    )
     proved require kept_shipments_stay_whole
 
     sent_to_dealers = lots.all_changes(before.lots, (_, _, now) => {
@@ -301,9 +314,10 @@ pub State is saved_state.Stored {
     kept_sent_to_dealers = tx.keeps_rule("a lot goes only to another dealer", sent_to_dealers)
     proved require kept_sent_to_dealers
 
-    recalled_stay_put = lots.all_changes(before.lots, (_, _, now) => {
+    recalled_stay_put = lots.all_changes(before.lots, (_, was, now) => {
       lot = now else return true
       lot.status is :held | :destroyed
+        or stock.is_refusal(was, now)
         or (harvests.get(lot.harvest) is some(harvest) and not after.is_recalled(harvest))
     })
 
@@ -383,6 +397,7 @@ pub State is saved_state.Stored {
 fn may_change(user: Str, was: Lot?, now: Lot?) -> Bool {
   after = now else return false
   before = was else return after.holder == user
+  if stock.is_refusal(was, now) { return before.recipient == user }
   is_receipt = before.recipient == user and after.status is :held and after.count == before.count
   after.holder == user and (before.holder == user or is_receipt)
 }

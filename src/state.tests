@@ -8,6 +8,7 @@ const day = Date { year: 2027, month: 2, day: 20 }
 const harvest = Harvest { grower: "gil", area: "BAY", date: day, count: 100 }
 const held = Lot { harvest: "h", count: 100, holder: "gil" }
 const sent = Lot { ..held, status: :in_transit, recipient: "dee" }
+const refused = Lot { ..sent, refused: true }
 
 fn account(trade: Trade, token_hash: Str) -> Account {
   Account { trade, name: "A name", contact: "A number", token_hash }
@@ -25,10 +26,11 @@ fn state_with(lot: Lot) -> State {
   state
 }
 
-// A step by its holder that leaves the whole of "l" as `lot`.
+// A step that leaves the whole of "l" as `lot`. It's by its holder, or if it's a refusal, by Dee.
 fn step_to(action: Action, lot: Lot) -> Step {
   Lot { holder, count, recipient, .. } = lot
-  Step { at: present, account: holder, action, lot: "l", count, cut_from: none, to: recipient }
+  step = Step { at: present, account: holder, action, lot: "l", count, cut_from: none, to: none }
+  if action is :refused { Step { ..step, account: "dee" } } else { Step { ..step, to: recipient } }
 }
 
 // A step by its holder that cuts `piece` from "l".
@@ -120,7 +122,7 @@ fn split(edit state: State, piece: Lot) {
 
 test "only its holder changes a lot" {
   before = state_with(held)
-  rule = "only its holder changes a lot, until its recipient receives it"
+  rule = "only its holder changes a lot, but for a receipt or a refusal"
   expect broken_with(before, step_by("gil"), it => split(edit it, Lot { ..held, count: 1 })) == ""
   expect broken_rule(before, "dee", it => split(edit it, Lot { ..held, count: 1 })) == rule
   expect broken_rule(before, "olive", it => split(edit it, Lot { ..held, count: 1 })) == rule
@@ -133,7 +135,7 @@ test "only its holder changes a lot" {
 
 test "only its recipient receives a lot, and does nothing else with it first" {
   before = state_with(sent)
-  rule = "only its holder changes a lot, until its recipient receives it"
+  rule = "only its holder changes a lot, but for a receipt or a refusal"
   received = Lot { ..held, holder: "dee" }
   expect broken_with(before, step_to(:received, received), it => it.lots.put("l", received)) == ""
   expect broken_rule(before, "gil", it => it.lots.put("l", received)) == rule
@@ -143,6 +145,26 @@ test "only its recipient receives a lot, and does nothing else with it first" {
   expect broken_rule(before, "dee", it => split(edit it, Lot { ..received, count: 1 })) == rule
 }
 
+test "only its recipient refuses a lot, which moves nothing" {
+  before = state_with(sent)
+  rule = "only its recipient refuses a lot, which moves nothing"
+  expect broken_with(before, step_to(:refused, refused), it => it.lots.put("l", refused)) == ""
+  for user in ["gil", "dan", "olive"] {
+    expect broken_rule(before, user, it => it.lots.put("l", refused)) == rule
+  }
+
+  for moved in [Lot { ..refused, holder: "dan" }, Lot { ..refused, recipient: "dan" }] {
+    expect broken_rule(before, "dee", it => it.lots.put("l", moved)) == rule
+  }
+
+  expect broken_rule(before, "dee", it => split(edit it, Lot { ..refused, count: 1 })) == rule
+
+  // Nor may its sender ship it as already refused, or undo a refusal.
+  expect broken_rule(state_with(held), "gil", it => it.lots.put("l", refused)) == rule
+  expect broken_rule(state_with(refused), "gil", it => it.lots.put("l", sent))
+    == "a lot in transit is only received, refused or taken back"
+}
+
 test "a lot that's sold or destroyed never changes" {
   before = state_with(Lot { ..held, status: each(Status.sold, Status.destroyed) })
   rule = "a lot that's sold or destroyed never changes"
@@ -150,9 +172,9 @@ test "a lot that's sold or destroyed never changes" {
   expect broken_rule(before, "gil", it => split(edit it, Lot { ..held, count: 1 })) == rule
 }
 
-test "a lot in transit is only received or taken back" {
+test "a lot in transit is only received, refused or taken back" {
   before = state_with(sent)
-  rule = "a lot in transit is only received or taken back"
+  rule = "a lot in transit is only received, refused or taken back"
   expect broken_with(before, step_to(:taken_back, held), it => it.lots.put("l", held)) == ""
 
   (sold, destroyed) = (Lot { ..held, status: :sold }, Lot { ..held, status: :destroyed })
@@ -281,6 +303,9 @@ fn each_deed() -> (State, State, Step) {
     (held, Action.forwarded, sent),
     (sent, Action.received, Lot { ..held, holder: "dee" }),
     (sent, Action.taken_back, held),
+    (sent, Action.refused, refused),
+    (refused, Action.received, Lot { ..held, holder: "dee" }),
+    (refused, Action.taken_back, held),
     (held, Action.sold, sold),
     (held, Action.sold, Lot { ..sold, count: 40 }),
     (held, Action.destroyed, destroyed),

@@ -15,15 +15,26 @@ pub type Status = held | in_transit | sold | destroyed
 //
 // `holder` is who answers for it. That's the sender while it's in transit to `recipient`, and
 // whoever sold or destroyed it afterward.
+//
+// `refused` is the recipient's word that they don't have it, or have sent it back. It lasts only as
+// long as that shipment.
 pub data Lot {
   harvest: Text,
   count: Count,
   holder: Text,
   status: Status = :held,
   recipient: Text? = none,
-} where (status is :in_transit) == (recipient is not none)
+  refused: Bool = false,
+}
+  where (status is :in_transit) == (recipient is not none)
+    and (status is :in_transit or not refused)
 
-pub type Action = tagged | split | forwarded | received | taken_back | sold | destroyed
+// Whether `now` is `was` with a refusal and no other change, where none stands for no lot.
+pub fn is_refusal(was: Lot?, now: Lot?) -> Bool {
+  now is some(lot) and lot.refused and was == Lot { ..lot, refused: false }
+}
+
+pub type Action = tagged | split | forwarded | received | refused | taken_back | sold | destroyed
 
 // One step in a harvest's trail. `cut_from` is the lot that `lot` was part of until this step, and
 // `to` is the dealer that it was forwarded to.
@@ -41,7 +52,8 @@ pub fn Step.names(self, lot_id: Str) -> Bool { @lot == lot_id or @cut_from == lo
 
 // Whether this step says how its lot went from `was` to `now`, where none stands for no lot.
 pub fn Step.describes(self, was: Lot?, now: Lot) -> Bool {
-  if @count != now.count or @to != now.recipient { return false }
+  sent_to = if @action is :forwarded { now.recipient } else { none }
+  if @count != now.count or @to != sent_to { return false }
 
   is_piece = @cut_from is not none and was is none
   is_whole = @cut_from is none and was?.count == now.count
@@ -52,6 +64,7 @@ pub fn Step.describes(self, was: Lot?, now: Lot) -> Bool {
     :split => is_piece and now.status is :held
     :forwarded => is_from_stock and now.status is :in_transit
     :received => has_arrived and was?.recipient == now.holder
+    :refused => is_whole and is_refusal(was, now)
     :taken_back => has_arrived and was?.holder == now.holder
     :sold => is_from_stock and now.status is :sold
     :destroyed => is_from_stock and now.status is :destroyed

@@ -1,0 +1,75 @@
+// How a shipment ends, and who a recall names until it has.
+import tasks
+import server/scenarios { Reply, kill, start }
+import ./scenes { close, dealer, grower, named, official, Person, refusal, tagged, with_server }
+
+with scenarios
+
+// Gil has tagged 1,000 oysters. `piece` has 400 and is on its way to Dee, and `rest` has the
+// others.
+data Shipment { gil: Person, dee: Person, harvest: Text, piece: Text, rest: Text }
+
+fn ship() -> Shipment {
+  (gil, dee) = (grower("gil"), dealer("dee"))
+  rest = tagged(gil, 1000, "BAY-1", "2027-02-28")
+  piece = gil.split(rest, 400).text_at("id")
+  harvest = gil.forward(piece, dee).text_at("harvest.id")
+  Shipment { gil, dee, harvest, piece, rest }
+}
+
+// Returns the closure's id.
+fn recall() -> Text { close("BAY-1", "2027-02-26").text_at("closure.id") }
+
+fn report_on(closure: Str) -> Reply { official().get("/closures/{closure}/report") }
+
+fn actions(harvest: Str) -> Text {
+  trail = official().get("/harvests/{harvest}/trail")
+  List.filled_by(trail.int_at("items.size"), i => trail.text_at("items.{i}.action")).join(" ")
+}
+
+test "a refusal is in the trail, outlasts a restart and changes no report" {
+  with_server(() => {
+    Shipment { gil, dee, harvest, piece, .. } = ship()
+    closure = recall()
+    earlier = report_on(closure)
+    reply = dee.refuse(piece)
+    expect reply.status() == 200 and reply.text_at("status") == "in_transit"
+    expect reply.json_at("refused") == "true"
+    expect report_on(closure).body == earlier.body
+
+    kill()
+    start([])
+    expect refusal(dee.refuse(piece)) == "409 already_refused"
+    back = gil.take_back(piece)
+    expect back.status() == 200 and back.text_at("status") == "held"
+    expect back.json_at("recalled") == "true" and back.json_at("refused") == "false"
+
+    report = report_on(closure)
+    expect report.int_at("totals.held") == 1000
+    expect named(report, "holders") == "gil 1000" and named(report, "recipients") == ""
+    expect actions(harvest) == "tagged split forwarded refused taken_back"
+    trail = official().get("/harvests/{harvest}/trail")
+    expect trail.text_at("items.3.account") == dee.id and trail.int_at("items.3.count") == 400
+  })
+}
+
+test "only its recipient refuses a lot, and one that isn't recalled comes back without that" {
+  with_server(() => {
+    Shipment { gil, dee, harvest, piece, .. } = ship()
+    expect refusal(gil.refuse(piece)) == "403 not_recipient"
+    expect refusal(official().post("/lots/{piece}/refuse", "")) == "403 not_recipient"
+    expect refusal(dealer("eve").refuse(piece)) == "404 not_found"
+    expect dee.client.post("/lots/{piece}/refuse", `{"count": 3}`).status() == 400
+    expect actions(harvest) == "tagged split forwarded"
+    expect gil.take_back(piece).status() == 200
+  })
+}
+
+test "of two refusals at once, just one is recorded" {
+  with_server(() => {
+    Shipment { dee, harvest, piece, .. } = ship()
+    statuses = simulate(only: [], () => tasks.map_index(2, _ => dee.refuse(piece).status()))
+    expect statuses.sorted() == [200, 409]
+    expect actions(harvest) == "tagged split forwarded refused"
+  })
+}
