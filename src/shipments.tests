@@ -73,3 +73,18 @@ test "of two refusals at once, just one is recorded" {
     expect actions(harvest) == "tagged split forwarded refused"
   })
 }
+
+test "a sender can't drop a dealer from a recall by taking the shipment back" {
+  with_server(() => {
+    Shipment { gil, dee, harvest, piece, .. } = ship()
+    closure = recall()
+    expect refusal(gil.take_back(piece)) == "409 not_refused"
+    expect actions(harvest) == "tagged split forwarded"
+
+    report = report_on(closure)
+    expect report.int_at("totals.held") == 600 and report.int_at("totals.in_transit") == 400
+    expect named(report, "holders") == "gil 1000" and named(report, "recipients") == "dee 400"
+    seen = dee.client.get("/lots/{piece}")
+    expect seen.json_at("recalled") == "true" and seen.json_at("refused") == "false"
+  })
+}
