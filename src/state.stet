@@ -325,6 +325,21 @@ pub State is saved_state.Stored {
       tx.keeps_rule("recalled oysters aren't forwarded or sold", recalled_stay_put)
     proved require kept_recalled_stay_put
 
+    // A report names a lot's holder and its recipient. A dealer who may have recalled oysters stays
+    // one or the other, unless they've said that they don't have them.
+    dealers_stay_named = lots.all_changes(before.lots, (_, was, now) => {
+      lot = was else return true
+      dealer = lot.recipient else return true
+      now?.recipient == dealer
+        or now?.holder == dealer
+        or (lot.refused and now?.holder == lot.holder and tx.user_id == lot.holder)
+        or (harvests.get(lot.harvest) is some(harvest) and not after.is_recalled(harvest))
+    })
+
+    kept_dealers_stay_named =
+      tx.keeps_rule("a recalled shipment comes back only once it's refused", dealers_stay_named)
+    proved require kept_dealers_stay_named
+
     closures_stay = closures.all_changes(before.closures, (_, was, now) => {
       changed = now else return false
       is_official and not (was is some(closure) and after.would_release(closure, changed))

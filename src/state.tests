@@ -214,8 +214,8 @@ const closure = Closure {
   declared_at: present,
 }
 
-fn closed_state() -> State {
-  var state = state_with(held)
+fn closed_state(lot: Lot = held) -> State {
+  var state = state_with(lot)
   state.closures.put("c", closure)
   state
 }
@@ -226,6 +226,18 @@ test "recalled oysters aren't forwarded or sold" {
     expect broken_with(state_with(held), step_to(action, lot), it => it.lots.put("l", lot)) == ""
     expect broken_rule(closed_state(), "gil", it => it.lots.put("l", lot)) == rule
     expect broken_rule(closed_state(), "gil", it => split(edit it, Lot { ..lot, count: 1 })) == rule
+  }
+}
+
+test "a recalled shipment comes back only once it's refused" {
+  back = step_to(:taken_back, held)
+  expect broken_with(closed_state(sent), back, it => it.lots.put("l", held))
+    == "a recalled shipment comes back only once it's refused"
+  expect broken_with(closed_state(refused), back, it => it.lots.put("l", held)) == ""
+
+  received = Lot { ..held, holder: "dee" }
+  for (action, lot) in [(Action.received, received), (Action.refused, refused)] {
+    expect broken_with(closed_state(sent), step_to(action, lot), it => it.lots.put("l", lot)) == ""
   }
 }
 
