@@ -1,10 +1,6 @@
 # Notes
 
 ## Open questions about the spec
-- **May a sender take back a recalled shipment?** It may, since a returned one has to be destroyed
-  by someone. That's taken on the sender's word, and the dealer that it was sent to then leaves the
-  report's `recipients`, though the trail still names them. If the oysters did arrive, the report
-  misses their real holder. The alternative is to have the recipient confirm a return.
 - **Can a wrong tag be corrected?** It can't, and any past date is accepted, even 0026-12-30. A slip
   in the date or the area keeps that harvest out of its recall. The alternatives are to limit how
   old a new tag's date may be, or to let an official correct a tag, on the record.
@@ -25,6 +21,8 @@
    recorded, even through a crash. Each change to a lot is in the trail once, as it happened.
 6. Only an official closes waters, lets someone in, or sees other people's stock.
 7. A refusal moves no oysters: it changes no lot's holder, count or status.
+8. A dealer to whom a recalled lot is on its way stays in the report for that lot until they've
+   received it, or until they've refused it and its sender has taken it back.
 
 ## Other rules
 - A closure includes its first day and its last. With no last day, it covers every later harvest.
@@ -40,7 +38,8 @@
 - A lot goes only to a dealer, and not to its own holder.
 - The sender holds a lot until it's received. If it arrives short, the recipient either signs for
   what was sent and records the missing oysters as destroyed, or refuses it.
-- A lot in transit can only be received, refused or taken back. Each still works once it's recalled.
+- A lot in transit can only be received, refused or taken back. Once it's recalled, taking it back
+  needs a refusal, from before the closure or after.
 - A refusal can't be withdrawn, but the recipient can still receive the lot. Its step in the trail
   has no `to`, which only a forwarding has.
 - A recalled lot can be split and destroyed, and its pieces are recalled too.

@@ -47,7 +47,7 @@ The report's totals are `{"tagged":1000,"held":940,"in_transit":0,"sold":60,"des
 | `POST /lots/:id/forward` | holder | `to` | Puts the whole lot in transit to that dealer |
 | `POST /lots/:id/receive` | recipient | `count` | Confirms receipt, if the count is what was sent |
 | `POST /lots/:id/refuse` | recipient | | Says that they don't have the lot, or have sent it back. It stays in transit |
-| `POST /lots/:id/take-back` | holder | | Ends a shipment that wasn't received |
+| `POST /lots/:id/take-back` | holder | | Ends a shipment that wasn't received. If it's recalled, it has to have been refused |
 | `POST /lots/:id/sell`, `/destroy` | holder | `count` | Returns the lot that's gone, which is a new one if it was only a part |
 | `POST /closures` | official | `area`, `first_day`, and optionally `last_day` and `reason` | Closes an area, and returns the recall report |
 | `GET /closures/:id/report` | official | | The report as it stands now. Takes `?detail=` |
@@ -65,6 +65,9 @@ A report is never paged. It has the `closure`, its `totals`, the totals of each 
 A report's `detail` is `lots` if it lists each lot. If it covers over 20,000, that's `sums`: lots with the same harvest, status, holder and recipient are added up in one line, which has no `id`. The people and the counts are the same either way. To choose, ask for the report with `?detail=lots` or `?detail=sums`.
 
 The data is kept in memory and synced to disk before each reply. With a million lots, the server took about 450 MB. A report on all of them took a second and almost no more memory, or with `?detail=lots`, 2 seconds and 640 MB. A report still grows with the harvests that it covers: a server with 256 MB reported on 120,000, and gave 507 for 160,000. A page of lots slows with its areas' closures: 1,000 lots took 0.7 seconds in an area with 1,000 closures.
+
+## What a recall can miss
+- A shipment that isn't recalled can be taken back on its sender's word alone. If it had really arrived, and its waters are closed later, the report names the sender and not the dealer who has it. The harvest's trail still shows who it was sent to.
 
 ## What's checked
 NOTES.md has the rules and the open questions.

@@ -32,7 +32,7 @@ test "a recalled lot and its pieces can be split and destroyed, but not forwarde
   })
 }
 
-test "a lot that's recalled on its way can be received or taken back, and goes no further" {
+test "a lot that's recalled on its way can be received or returned, and goes no further" {
   with_server(() => {
     (gil, dee) = (grower("gil"), dealer("dee"))
     (arrives, returns) = (tagged(gil, 10), tagged(gil, 10))
@@ -41,7 +41,7 @@ test "a lot that's recalled on its way can be received or taken back, and goes n
 
     expect dee.receive(arrives, 10).json_at("recalled") == "true"
     expect refusal(dee.sell(arrives, 1)) == "409 recalled"
-    expect gil.take_back(returns).status() == 200
+    expect dee.refuse(returns).status() == 200 and gil.take_back(returns).status() == 200
     expect refusal(gil.forward(returns, dee)) == "409 recalled"
   })
 }

@@ -217,10 +217,16 @@ pub fn refuse(edit state: State, edit tx: Tx, id: Str) {
   change(edit state, edit tx, :refused, id, Lot { ..lot, refused: true })
 }
 
-// Ends a shipment that was refused, lost or sent by mistake.
+// Ends a shipment that was refused, lost or sent by mistake. If it's recalled, that takes its
+// recipient out of the report, so it needs their word too.
 pub fn take_back(edit state: State, edit tx: Tx, id: Str) {
   spec saved = (old state).lots.row(id)
-  claim succeeds == (saved is some(was) and was.holder == tx.user_id and was.status is :in_transit)
+  claim succeeds
+    == (saved is some(was)
+      and was.holder == tx.user_id
+      and was.status is :in_transit
+      and (was.refused or not (old state).is_unsafe(was)))
+
   claim if succeeds {
     saved is some(was) and has_part(state, id, was, id, was.count, :held)
   }
@@ -230,6 +236,13 @@ pub fn take_back(edit state: State, edit tx: Tx, id: Str) {
   lot = access.own_lot(state, tx, id)
   if lot.status is not :in_transit {
     fail error.conflict("The lot is {lot.status}.", code: "not_in_transit")
+  }
+
+  if not lot.refused and state.is_recalled(state.harvest_of(lot)) {
+    fail error.conflict(
+      "The lot is recalled, so its recipient has to refuse it first.",
+      code: "not_refused",
+    )
   }
 
   returned = Lot { ..lot, status: :held, recipient: none, refused: false }

@@ -116,7 +116,7 @@ fn Model.attempt(edit self, actor: Person, verb: Verb, lot: Text, count: Int, ot
     )
     :take_back => (
       actor.take_back(lot),
-      oyster.holder == actor.id and oyster.place == "in_transit",
+      oyster.holder == actor.id and oyster.place == "in_transit" and (is_safe or oyster.is_refused),
       size,
       Oyster { ..oyster, place: "held", to: "", is_refused: false },
     )

@@ -88,3 +88,59 @@ test "a sender can't drop a dealer from a recall by taking the shipment back" {
     expect seen.json_at("recalled") == "true" and seen.json_at("refused") == "false"
   })
 }
+
+test "a refusal from before the closure counts" {
+  with_server(() => {
+    Shipment { gil, dee, piece, .. } = ship()
+    _ = (dee.refuse(piece), recall())
+    expect gil.take_back(piece).status() == 200
+  })
+}
+
+test "a refusal ends with its shipment, and doesn't stop a receipt" {
+  with_server(() => {
+    Shipment { gil, dee, piece, .. } = ship()
+    for reply in [dee.refuse(piece), gil.take_back(piece), gil.forward(piece, dee)] {
+      expect reply.status() == 200
+    }
+
+    closure = recall()
+    expect refusal(gil.take_back(piece)) == "409 not_refused"
+    expect dee.refuse(piece).status() == 200
+    received = dee.receive(piece, 400)
+    expect received.text_at("holder") == dee.id and received.json_at("refused") == "false"
+    expect named(report_on(closure), "holders") == "dee 400, gil 600"
+  })
+}
+
+test "a take-back that races a closure fails just when the report names its recipient" {
+  with_server(() => {
+    Shipment { gil, piece, .. } = ship()
+    replies = simulate(only: [], () => tasks.map_index(2, i => {
+      if i == 0 { close("BAY-1", "2027-02-26") } else { gil.take_back(piece) }
+    }))
+
+    expect (named(replies[0], "recipients"), replies[1].status()) is ("dee 400", 409) | ("", 200)
+  })
+}
+
+test "when a recalled lot is refused, received and taken back at once, just one of them has it" {
+  with_server(() => {
+    Shipment { gil, dee, harvest, piece, .. } = ship()
+    closure = recall()
+    statuses = simulate(only: [], () => tasks.map_index(3, i => match i {
+      0 => dee.refuse(piece).status()
+      1 => dee.receive(piece, 400).status()
+      else => gil.take_back(piece).status()
+    }))
+
+    (trail, holders) = (actions(harvest), named(report_on(closure), "holders"))
+    if statuses[2] == 200 {
+      expect statuses == [200, 404, 200] and trail.ends_with("forwarded refused taken_back")
+      expect holders == "gil 1000"
+    } else {
+      expect statuses is [200 | 403, 200, 404 | 409] and trail.ends_with("received")
+      expect holders == "dee 400, gil 600"
+    }
+  })
+}
