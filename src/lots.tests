@@ -1,5 +1,5 @@
 import server/scenarios { move_clock }
-import ./scenes { add_area, dealer, grower, official, refusal, tagged, with_server }
+import ./scenes { add_area, close, dealer, grower, official, refusal, tagged, with_server }
 
 with scenarios
 
@@ -71,5 +71,15 @@ test "lots are listed a page at a time, with none left out or repeated" {
 
     // Someone else's cursor doesn't lead to their lots.
     expect not gus.client.get("/lots?cursor={first.text_at("next")}").contains(gil.id)
+  })
+}
+
+test "a slip in a tag's year doesn't keep it out of a recall" {
+  with_server(() => {
+    gil = grower("gil")
+    _ = (add_area("BAY"), close("BAY", "2027-02-26"))
+    for date in ["2026-02-28", "0027-02-28"] {
+      expect refusal(gil.tag("BAY", date, 5)) == "400 old_date"
+    }
   })
 }
