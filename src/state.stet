@@ -253,6 +253,13 @@ pub State is saved_state.Stored {
       tx.keeps_rule("a tag has a known area, and a date that has come", tags_make_sense)
     proved require kept_tags_make_sense
 
+    tags_are_recent = harvests.all_changes(before.harvests, (_, _, now) => {
+      now is some(harvest) and stock.is_recent(harvest.date, tx.now)
+    })
+
+    kept_tags_are_recent = tx.keeps_rule("a new tag's date is recent", tags_are_recent)
+    proved require kept_tags_are_recent
+
     lots_add_up = lots.totals_match(
       before.lots,
       key: lot => lot.harvest,

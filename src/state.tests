@@ -104,6 +104,14 @@ test "a tag has a known area, and a date that has come" {
   }
 }
 
+test "a new tag's date is recent" {
+  for date in [Date { ..day, day: 7 }, Date { ..day, year: 2026 }, Date { ..day, year: 27 }] {
+    tag = Harvest { ..harvest, date }
+    expect broken_rule(state_with(held), "gil", it => it.harvests.put("new", tag))
+      == "a new tag's date is recent"
+  }
+}
+
 test "no oyster appears or vanishes" {
   before = state_with(held)
   rule = "a harvest's lots add up to its tag"

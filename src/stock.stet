@@ -113,3 +113,11 @@ pub fn Closure.days(self) -> (Int, Int) {
 // Dates are local to the waters, whose time zone isn't known, so a date has come once it's that day
 // anywhere. The first zone is 14 hours ahead of UTC.
 pub fn has_come(date: Date, now: Moment) -> Bool { date <= time.date(now + 14h) }
+
+pub const max_tag_age_days = 21
+
+// Whether a new tag may have a date this early. An older one is likely to be a slip, which would
+// keep the harvest out of its recall.
+pub fn is_recent(date: Date, now: Moment) -> Bool {
+  time.date(now).day_number() - date.day_number() <= max_tag_age_days
+}
