@@ -1,9 +1,6 @@
 # Notes
 
 ## Open questions about the spec
-- **Can a wrong tag be corrected?** It can't, and any past date is accepted, even 0026-12-30. A slip
-  in the date or the area keeps that harvest out of its recall. The alternatives are to limit how
-  old a new tag's date may be, or to let an official correct a tag, on the record.
 - **Should the daily limit stop a recall's own steps?** The spec has no limit. This one stops every
   step, so an account that has reached it can't record a receipt or a destruction until the next
   day. The alternative is to exempt those that take a whole lot.
@@ -35,6 +32,8 @@
 - Growers may sell and destroy what they hold, as dealers may.
 - A harvest's date and a closure's first day can't be in the future. No time zone is set, so a date
   is accepted once it has begun anywhere on Earth.
+- A new tag dated more than 21 days before today's UTC date gets 400 `old_date`. A saved tag never
+  grows too old, and a closure may start on any past day.
 - A lot goes only to a dealer, and not to its own holder.
 - The sender holds a lot until it's received. If it arrives short, the recipient either signs for
   what was sent and records the missing oysters as destroyed, or refuses it.

@@ -13,6 +13,7 @@ This tags a harvest, sends part of it to a dealer, and recalls it:
 ```sh
 post() { curl -s "127.0.0.1:${PORT:-8080}$2" -H "Authorization: Bearer $1" --json "$3"; }
 field() { python3 -c "import json, sys; print(json.load(sys.stdin)['$1'])"; }
+days_ago() { python3 -c "from datetime import *; print(date.today() - timedelta($1))"; }
 olive=replace-this-with-a-long-secret
 
 post $olive /areas '{"code": "BAY-1", "name": "North Bay"}'
@@ -20,13 +21,13 @@ gil=$(post $olive /accounts '{"trade": "grower", "name": "Gil", "contact": "555-
 account=$(post $olive /accounts '{"trade": "dealer", "name": "Dee", "contact": "555-0102"}')
 dee=$(echo "$account" | field token) dee_id=$(echo "$account" | field id)
 
-lot=$(post $gil /harvests '{"area": "BAY-1", "date": "2026-12-30", "count": 1000}' | field id)
+lot=$(post $gil /harvests '{"area": "BAY-1", "date": "'$(days_ago 1)'", "count": 1000}' | field id)
 piece=$(post $gil /lots/$lot/split '{"count": 400}' | field id)
 post $gil /lots/$piece/forward "{\"to\": \"$dee_id\"}"
 post $dee /lots/$piece/receive '{"count": 400}'
 post $dee /lots/$piece/sell '{"count": 60}'
 
-post $olive /closures '{"area": "BAY-1", "first_day": "2026-12-28", "reason": "Norovirus"}'
+post $olive /closures '{"area": "BAY-1", "first_day": "'$(days_ago 3)'", "reason": "Norovirus"}'
 post $dee /lots/$piece/sell '{"count": 12}'   # refused: 409 "recalled"
 ```
 
@@ -40,7 +41,7 @@ The report's totals are `{"tagged":1000,"held":940,"in_transit":0,"sold":60,"des
 | `POST /accounts/:id/token` | official | | Issues a new token, and revokes the old one |
 | `GET /accounts` | official | | Lists the accounts |
 | `GET /areas`, `/dealers`, `/closures` | anyone signed in | | Lists them |
-| `POST /harvests` | grower | `area`, `date`, `count` | Tags a harvest, and returns its one lot |
+| `POST /harvests` | grower | `area`, `date`, `count` | Tags a harvest from at most 21 days ago, and returns its one lot |
 | `GET /lots` | anyone signed in | | Lists your lots and those on their way to you. Takes `?status=`, and from an official `?account=` |
 | `GET /lots/:id` | holder, recipient, official | | Shows a lot, its tag, whether it's `recalled`, and whether its present shipment is `refused` |
 | `POST /lots/:id/split` | holder | `count` | Returns a new lot of that many. The rest keeps its id |
@@ -68,6 +69,7 @@ The data is kept in memory and synced to disk before each reply. With a million 
 
 ## What a recall can miss
 - A shipment that isn't recalled can be taken back on its sender's word alone. If it had really arrived, and its waters are closed later, the report names the sender and not the dealer who has it. The harvest's trail still shows who it was sent to.
+- A tag with a wrong area, or with a wrong date within the 21 days that are allowed, is neither caught nor correctable. That harvest is recalled by what its tag says.
 
 ## What's checked
 NOTES.md has the rules and the open questions.

@@ -102,7 +102,8 @@ pub fn tag(edit state: State, edit tx: Tx, area: Str, date: Date, count: Count) 
   claim succeeds
     == ((old state).accounts.row(tx.user_id)?.trade == :grower
       and (old state).areas.row(area) is not none
-      and stock.has_come(date, tx.now))
+      and stock.has_come(date, tx.now)
+      and stock.is_recent(date, tx.now))
 
   claim if succeeds {
     state.lots.row(result) is some(lot)
@@ -119,6 +120,13 @@ pub fn tag(edit state: State, edit tx: Tx, area: Str, date: Date, count: Count) 
 
   if not stock.has_come(date, tx.now) {
     fail error.bad_request("A harvest's date can't be in the future.", code: "future_date")
+  }
+
+  if not stock.is_recent(date, tx.now) {
+    fail error.bad_request(
+      "A harvest's date can't be more than {stock.max_tag_age_days} days ago.",
+      code: "old_date",
+    )
   }
 
   (harvest_id, id) = (tx.new_id(), tx.new_id())

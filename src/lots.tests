@@ -83,3 +83,30 @@ test "a slip in a tag's year doesn't keep it out of a recall" {
     }
   })
 }
+
+test "a new tag's date may be 21 days old, from the start of a UTC day to its end" {
+  time_of_day = each(0h, 10h, 23h + 59m)
+  with_server(() => {
+    move_clock(24h * -54 - 9h + time_of_day)  // to 2027-01-06
+    gil = grower("gil")
+    _ = add_area("BAY")
+    for date in ["2026-12-15", "2026-01-05", "0026-12-30", "0000-01-01"] {
+      expect refusal(gil.tag("BAY", date, 5)) == "400 old_date"
+    }
+
+    expect gil.tag("BAY", "2026-12-16", 5).status() == 201
+    expect gil.client.get("/lots").int_at("items.size") == 1
+  })
+}
+
+test "a saved tag doesn't grow too old to be split or recalled" {
+  with_server(() => {
+    move_clock(24h * -54)  // to 2027-01-06
+    gil = grower("gil")
+    lot = tagged(gil, 5, date: "2026-12-16")
+    move_clock(24h * 60)
+    expect gil.split(lot, 1).status() == 201
+    expect close("BAY", "2026-01-01").int_at("totals.held") == 5
+    expect gil.client.get("/lots/{lot}").json_at("recalled") == "true"
+  })
+}

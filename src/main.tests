@@ -122,8 +122,8 @@ fn set_up_customer(name: Str) -> Customer {
   for piece in pieces[1..] { _ = farm.forward(piece, shop) }
   _ = (shop.refuse(pieces[1]), farm.take_back(pieces[1]))
 
-  _ = farm.tag("BAY", "2027-01-10", 10)
-  _ = end_closure(close("BAY", "2027-01-01", "2027-01-20").text_at("closure.id"), "2027-01-31")
+  _ = farm.tag("BAY", "2027-02-10", 10)
+  _ = end_closure(close("BAY", "2027-01-01", "2027-02-12").text_at("closure.id"), "2027-02-15")
 
   Customer {
     people: [farm.client, shop.client],

@@ -2,7 +2,7 @@
 // model is written from SPEC.md and NOTES.md, and uses none of the server's code.
 import json
 import random
-import server/scenarios { Reply, kill, start }
+import server/scenarios { Reply, kill, move_clock, start }
 import ./scenes { add_area, close, dealer, end_closure, grower, official, Person, with_server }
 
 with scenarios
@@ -38,6 +38,7 @@ const areas: List<Text> = ["BAY", "BAY-2"]
 fn february(day: Int) -> Text { "2027-02-{day.zero_pad(2)}" }
 
 fn Model.new() -> Model {
+  move_clock(24h * -7)  // to February 22, the last day on which a tag can be dated February 1
   for area in areas { _ = add_area(area) }
   Model { people: [grower("gil"), dealer("dee"), dealer("dan"), dealer("dot")] }
 }

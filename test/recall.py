@@ -12,10 +12,12 @@ import subprocess
 import sys
 import time
 from concurrent.futures import ThreadPoolExecutor
+from datetime import date, timedelta
 
 DEALERS, SPLITS = map(int, sys.argv[1:] or (8, 2_600))
 LARGEST_HARVEST = 1_000_000_000
 OFFICIAL = "an-official-token-for-tests"
+YESTERDAY = str(date.today() - timedelta(1))
 
 
 class Client:
@@ -51,7 +53,7 @@ def add_account(trade):
 def trade(grower, dealer):
     """Has the dealer take a harvest and split it over and over, and returns the last piece."""
     farm, shop = Client(grower["token"]), Client(dealer["token"])
-    lot = farm.post("/harvests", 201, area="BAY", date="2020-06-01", count=LARGEST_HARVEST)
+    lot = farm.post("/harvests", 201, area="BAY", date=YESTERDAY, count=LARGEST_HARVEST)
     farm.post(f"/lots/{lot['id']}/forward", 200, to=dealer["id"])
     shop.post(f"/lots/{lot['id']}/receive", 200, count=LARGEST_HARVEST)
     for _ in range(SPLITS):
@@ -68,7 +70,7 @@ try:
         last_pieces = list(pool.map(lambda dealer: trade(grower, dealer), dealers))
 
     began = time.monotonic()
-    report = Client(OFFICIAL).post("/closures", 201, area="BAY", first_day="2020-06-01")
+    report = Client(OFFICIAL).post("/closures", 201, area="BAY", first_day=YESTERDAY)
     print(f"a report on {DEALERS * (SPLITS + 2)} lots took {time.monotonic() - began:.2f} s")
     tagged, sold = DEALERS * LARGEST_HARVEST, DEALERS * 12
     assert report["totals"] == dict(
