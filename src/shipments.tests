@@ -144,3 +144,21 @@ test "when a recalled lot is refused, received and taken back at once, just one 
     }
   })
 }
+
+test "the daily limit doesn't stop a dealer from doing their part in a recall" {
+  set_time_limit(5m)
+  with_server(() => {
+    Shipment { gil, dee, piece, rest, .. } = ship()
+    _ = gil.forward(rest, dee)
+    other = tagged(gil, 20_000, "COVE")
+    gil.hand_over(other, dee)
+    for _ in 1..20_000 { expect dee.sell(other, 1).status() == 200 }
+
+    closure = recall()
+    expect dee.receive(piece, 400).status() == 200
+    expect dee.split(piece, 1).status() == 409 and dee.destroy(piece, 1).status() == 409
+    expect dee.destroy(piece, 400).status() == 200 and dee.refuse(rest).status() == 200
+    expect report_on(closure).json_at("totals")
+      == `{"tagged":1000,"held":0,"in_transit":600,"sold":0,"destroyed":400}`
+  })
+}
