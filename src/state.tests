@@ -404,6 +404,8 @@ test "one lot's step doesn't cover another's change" {
   }) == "a step says what happened, and when"
 }
 
+const limit_message = "This account has recorded as much as it may today."
+
 test "an account takes at most 20,000 steps a day" {
   var before = state_with(held)
   before.trail.put(("h", "yesterday"), Step { ..step_by("gil"), at: present - 1s })
@@ -412,9 +414,32 @@ test "an account takes at most 20,000 steps a day" {
 
   before.trail.put(("h", "last"), step_by("gil"))
   expect broken_with(before, step_to(:forwarded, sent), it => it.lots.put("l", sent))
-    == "This account has recorded as much as it may today."
+    == limit_message
 
   before.lots.put("l", sent)
   received = Lot { ..held, holder: "dee" }
   expect broken_with(before, step_to(:received, received), it => it.lots.put("l", received)) == ""
+}
+
+test "past the daily limit, an account can just answer or end a shipment, or destroy a whole lot" {
+  set_time_limit(2m)
+  (idle, done, step) = each_deed()
+  var before = copy idle
+  if step.action is not :forwarded | :sold and each(false, true) {
+    before.closures.put("c", closure)
+  }
+
+  // The earlier steps are of the same kind, so each kind has to count.
+  for i in 0..20_000 { before.trail.put(("h", "{i}"), step) }
+  is_allowed = idle.lots.get("l")?.status == :in_transit or done.lots.get("l")?.status == :destroyed
+  expect broken_with(before, step, it => {
+    it.harvests.put("h", harvest)
+    for (id, lot) in done.lots.all().to_list() { it.lots.put(id, lot) }
+  }) == if is_allowed { "" } else { limit_message }
+
+  own = Lot { ..held, holder: step.account }
+  before.harvests.put("h", harvest)
+  before.lots.put("l", own)
+  expect broken_with(before, step_by(step.account), it => split(edit it, Lot { ..own, count: 1 }))
+    == limit_message
 }
