@@ -1,9 +1,7 @@
 # Notes
 
 ## Open questions about the spec
-- **Should the daily limit stop a recall's own steps?** The spec has no limit. This one stops every
-  step, so an account that has reached it can't record a receipt or a destruction until the next
-  day. The alternative is to exempt those that take a whole lot.
+None.
 
 ## What must always hold
 1. A recall report names everyone who now holds oysters from the closed waters, however often the
@@ -20,6 +18,7 @@
 7. A refusal moves no oysters: it changes no lot's holder, count or status.
 8. A dealer to whom a recalled lot is on its way stays in the report for that lot until they've
    received it, or until they've refused it and its sender has taken it back.
+9. However busy an account has been, it can sign for a recalled lot and destroy all of it.
 
 ## Other rules
 - A closure includes its first day and its last. With no last day, it covers every later harvest.
@@ -53,4 +52,6 @@
   reply was lost, replace the token.
 - A count is 1 to 1,000,000,000. An area's code is 1 to 40 capital letters, digits or hyphens. A
   name or a contact has up to 200 characters, and a reason up to 2,000.
-- An account may record 20,000 steps in a UTC day, and gets 409 after that.
+- An account may record 20,000 steps in a UTC day, and gets 409 after that. Receiving, refusing,
+  taking back and destroying a whole lot count toward the limit, but it never stops them, whether
+  or not the lot is recalled.

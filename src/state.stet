@@ -407,11 +407,23 @@ pub State is saved_state.Stored {
 
     // A request may break this rule, so it has a message, and the client gets that with a 409.
     steps_today = trail.count_by(it => it.account_and_day, (tx.user_id, time.date(tx.now)))
+    are_exempt =
+      trail.all_changes(before.trail, (_, _, now) => now is some(step) and is_exempt(step))
     tx.guard_rule(
       "an account takes a limited number of steps a day",
-      steps_today <= max_daily_steps,
+      are_exempt or steps_today <= max_daily_steps,
       message: "This account has recorded as much as it may today.",
     )
+  }
+}
+
+// The daily limit never stops a step that a recall needs. These can't fill the server, since a
+// shipment allows just two and a lot one, and making either of those is limited.
+fn is_exempt(step: Step) -> Bool {
+  match step.action {
+    :received | :refused | :taken_back => true
+    :destroyed => step.cut_from is none
+    :tagged | :split | :forwarded | :sold => false
   }
 }
 

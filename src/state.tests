@@ -419,15 +419,20 @@ test "an account takes at most 20,000 steps a day" {
   before.lots.put("l", sent)
   received = Lot { ..held, holder: "dee" }
   expect broken_with(before, step_to(:received, received), it => it.lots.put("l", received)) == ""
+
+  // Gil's steps don't count against Dee.
+  before.lots.put("l", received)
+  piece = Lot { ..received, count: 1 }
+  expect broken_with(before, step_by("dee"), it => split(edit it, piece)) == ""
 }
 
 test "past the daily limit, an account can just answer or end a shipment, or destroy a whole lot" {
   set_time_limit(2m)
   (idle, done, step) = each_deed()
   var before = copy idle
-  if step.action is not :forwarded | :sold and each(false, true) {
-    before.closures.put("c", closure)
-  }
+  needs_safe_lot =
+    step.action is :forwarded | :sold or (step.action is :taken_back and idle.lots.get("l") == sent)
+  if not needs_safe_lot and each(false, true) { before.closures.put("c", closure) }
 
   // The earlier steps are of the same kind, so each kind has to count.
   for i in 0..20_000 { before.trail.put(("h", "{i}"), step) }
