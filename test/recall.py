@@ -5,49 +5,14 @@ Each dealer gets the largest harvest that can be tagged, and splits each new pie
 last is thousands of splits from its tag. For a larger run, pass the number of dealers and the
 number of splits by each.
 """
-import http.client
-import json
-import os
-import subprocess
 import sys
 import time
 from concurrent.futures import ThreadPoolExecutor
-from datetime import date, timedelta
+
+from harness import OFFICIAL, YESTERDAY, Client, add_account, start
 
 DEALERS, SPLITS = map(int, sys.argv[1:] or (8, 2_600))
 LARGEST_HARVEST = 1_000_000_000
-OFFICIAL = "an-official-token-for-tests"
-YESTERDAY = str(date.today() - timedelta(1))
-
-
-class Client:
-    def __init__(self, token):
-        self.headers = {"authorization": f"Bearer {token}", "content-type": "application/json"}
-        self.connection = http.client.HTTPConnection("127.0.0.1", int(os.environ["PORT"]))
-
-    def call(self, method, path, status, body=None):
-        self.connection.request(method, path, body and json.dumps(body), self.headers)
-        reply = self.connection.getresponse()
-        text = reply.read()
-        assert reply.status == status, (method, path, reply.status, text[:200])
-        return json.loads(text)
-
-    def post(self, path, status, **body):
-        return self.call("POST", path, status, body)
-
-
-def start():
-    """Starts the server, and waits for the line that says it's ready."""
-    env = {**os.environ, "OFFICIAL_TOKENS": f"olive:{OFFICIAL}"}
-    with open("server.log", "a") as log:
-        server = subprocess.Popen(os.environ["PROGRAM"], env=env, stdout=subprocess.PIPE, stderr=log)
-    assert server.stdout.readline(), open("server.log").read()[-2000:]
-    return server
-
-
-def add_account(trade):
-    """Adds an account with the longest name and contact that are allowed."""
-    return Client(OFFICIAL).post("/accounts", 201, trade=trade, name="🦪" * 200, contact="9" * 200)
 
 
 def trade(grower, dealer):
