@@ -61,6 +61,10 @@ fn sign_in(officials: config.Tokens, request: http.SignInRequest) -> auth.SignIn
   })
 }
 
+// The daily limit already bounds an account's keys. A limit of their own would stop a busy dealer
+// from signing for a recalled lot.
+const store_options = saved_state.Options { max_idempotency_keys_per_caller: system.no_limit }
+
 fn main() {
   system.private_file_modes()  // so that this machine's other users can't read what it saves
   host = settings.host("HOST") else "127.0.0.1"
@@ -70,7 +74,7 @@ fn main() {
 
   // Check the settings first, since opening the data may upgrade it, and that can't be undone.
   http_config.validate(host)
-  with saved_state.Store = database.open() {
+  with saved_state.Store = database.open(store_options) {
     cores.each(config.core_count(port), _ => {
       http.serve(
         host,
