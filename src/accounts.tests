@@ -1,6 +1,6 @@
 import tasks
-import server/scenarios { anonymous, kill, start, wait }
-import ./scenes { dealer, grower, official, Person, refusal, tagged, with_server }
+import server/scenarios { anonymous, kill, send_sigterm, start, start_command, wait }
+import ./scenes { dealer, grower, official, official_token, Person, refusal, tagged, with_server }
 
 with scenarios
 
@@ -77,5 +77,29 @@ test "accounts are listed a page at a time" {
     expect first.int_at("items.size") == 2 and first.text_at("items.0.contact") == "gil@example.com"
     last = official().get("/accounts?limit=2&cursor={first.text_at("next")}")
     expect last.text_at("items.0.name") == "dan" and not last.contains(`"next"`)
+  })
+}
+
+const second_token = "a-second-token-for-tests"
+
+// Stops the server, and expects it not to start with these officials, because of `name`.
+fn expect_no_start(officials: Str, name: Str) {
+  send_sigterm()
+  server = start_command("OFFICIAL_TOKENS='{officials}'")
+  expect server.wait_for_exit(10s) == 2
+  output = server.stdout() + server.stderr()
+  expect output.contains(name)
+  expect not output.contains(official_token) and not output.contains(second_token)
+}
+
+test "the server doesn't start with an official who could act as a grower" {
+  with_server(() => {
+    gil = grower("gil")
+    _ = gil.forward(gil.split(tagged(gil, 1000), 400).text_at("id"), dealer("dee"))
+    lots = gil.client.get("/lots")
+    expect_no_start("olive:{official_token},{gil.id}:{second_token}", gil.id)
+
+    start([])
+    expect gil.client.get("/lots").body == lots.body and lots.int_at("items.size") == 2
   })
 }

@@ -3,7 +3,7 @@ import json
 import server/scenarios { Reply, TestClient, as_user }
 import ./main
 
-const official_token = "an-official-token-for-tests"
+pub const official_token = "an-official-token-for-tests"
 
 // A scene begins on 2027-03-01, just after 09:00 UTC.
 pub fn with_server(scene: fn()) {
