@@ -1,3 +1,4 @@
+import json
 import tasks
 import server/scenarios { anonymous, kill, send_sigterm, start, start_command, wait }
 import ./scenes { dealer, grower, official, official_token, Person, refusal, tagged, with_server }
@@ -101,5 +102,24 @@ test "the server doesn't start with an official who could act as a grower" {
 
     start([])
     expect gil.client.get("/lots").body == lots.body and lots.int_at("items.size") == 2
+  })
+}
+
+test "no official shares a name with any account, however the officials are listed" {
+  with_server(() => {
+    for Person { id, .. } in [grower("gil"), dealer("dee"), dealer("dan")] {
+      for officials in [
+        "{id}:{second_token}",
+        "{id}:{second_token},olive:{official_token}",
+        "olive:{official_token}, {id}:{second_token}",
+        json.object().put(official_token, "olive").put(second_token, id).finish(),
+      ] {
+        expect_no_start(officials, id)
+      }
+    }
+
+    // An account's name isn't what it signs in as.
+    start(["OFFICIAL_TOKENS=gil:{official_token}"])
+    expect official().get("/accounts").status() == 200
   })
 }
