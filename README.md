@@ -6,7 +6,7 @@ An HTTP service that traces tagged oyster harvests through dealers. When an offi
     stet build
     OFFICIAL_TOKENS=olive:replace-this-with-a-long-secret tmp/main
 
-`OFFICIAL_TOKENS` is a comma-separated list of `name:token`, one for each official. Don't use an account's id as a name, or that official could act for that account. Officials issue the growers' and dealers' tokens. `HOST`, `PORT` and `DATA` say where it listens and keeps its data, and default to 127.0.0.1, 8080 and data/. Behind a proxy, set `HOSTS` to the server's names.
+`OFFICIAL_TOKENS` is a comma-separated list of `name:token`, one for each official. If a name is an account's id, the server says which and exits with status 2, since that official could act for that account. Officials issue the growers' and dealers' tokens. `HOST`, `PORT` and `DATA` say where it listens and keeps its data, and default to 127.0.0.1, 8080 and data/. Behind a proxy, set `HOSTS` to the server's names.
 
 This tags a harvest, sends part of it to a dealer, and recalls it:
 

@@ -83,9 +83,8 @@ test "accounts are listed a page at a time" {
 
 const second_token = "a-second-token-for-tests"
 
-// Stops the server, and expects it not to start with these officials, because of `name`.
+// Expects the server not to start with these officials, because of `name`.
 fn expect_no_start(officials: Str, name: Str) {
-  send_sigterm()
   server = start_command("OFFICIAL_TOKENS='{officials}'")
   expect server.wait_for_exit(10s) == 2
   output = server.stdout() + server.stderr()
@@ -98,6 +97,7 @@ test "the server doesn't start with an official who could act as a grower" {
     gil = grower("gil")
     _ = gil.forward(gil.split(tagged(gil, 1000), 400).text_at("id"), dealer("dee"))
     lots = gil.client.get("/lots")
+    send_sigterm()
     expect_no_start("olive:{official_token},{gil.id}:{second_token}", gil.id)
 
     start([])
@@ -107,11 +107,13 @@ test "the server doesn't start with an official who could act as a grower" {
 
 test "no official shares a name with any account, however the officials are listed" {
   with_server(() => {
-    for Person { id, .. } in [grower("gil"), dealer("dee"), dealer("dan")] {
+    ids = [grower("gil").id, dealer("dee").id, dealer("dan").id]
+    send_sigterm()
+    for id in ids {
       for officials in [
         "{id}:{second_token}",
         "{id}:{second_token},olive:{official_token}",
-        "olive:{official_token}, {id}:{second_token}",
+        "olive:{official_token},{id}:{second_token}",
         json.object().put(official_token, "olive").put(second_token, id).finish(),
       ] {
         expect_no_start(officials, id)

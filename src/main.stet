@@ -61,6 +61,16 @@ fn sign_in(officials: config.Tokens, request: http.SignInRequest) -> auth.SignIn
   })
 }
 
+// The rules know a caller by name, so an official who had an account's id could act for it. A new
+// account's id is random, so it's enough to check those that are saved.
+fn check_names(officials: config.Tokens) {
+  for name in officials.names() {
+    if database.state().accounts.has(name) {
+      fail settings.invalid("OFFICIAL_TOKENS", "has the name {name}, which is an account's id")
+    }
+  }
+}
+
 // The daily limit already bounds an account's keys. A limit of their own would stop a busy dealer
 // from signing for a recalled lot.
 const store_options = saved_state.Options { max_idempotency_keys_per_caller: system.no_limit }
@@ -75,6 +85,7 @@ fn main() {
   // Check the settings first, since opening the data may upgrade it, and that can't be undone.
   http_config.validate(host)
   with saved_state.Store = database.open(store_options) {
+    check_names(officials)
     cores.each(config.core_count(port), _ => {
       http.serve(
         host,
