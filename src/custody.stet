@@ -74,6 +74,15 @@ fn change(edit state: State, edit tx: Tx, action: Action, id: Str, changed: Lot)
   record(edit state, edit tx, action, id, changed)
 }
 
+fn add_lot(edit state: State, id: Str, lot: Lot) {
+  claim every harvest: Text {
+    state.oysters_of(harvest)
+      == (old state).oysters_of(harvest) + if harvest == lot.harvest { lot.count } else { 0 }
+  }
+
+  state.lots.insert(id, lot)
+}
+
 // Takes `piece` out of a larger lot and returns its new id. The rest keeps the lot's id.
 fn cut_off(edit state: State, edit tx: Tx, action: Action, id: Str, lot: Lot, piece: Lot) -> Text {
   proved require state.lots.row(id) == lot and piece.harvest == lot.harvest
@@ -86,13 +95,7 @@ fn cut_off(edit state: State, edit tx: Tx, action: Action, id: Str, lot: Lot, pi
       == (old state).oysters_of(harvest) - if harvest == lot.harvest { piece.count } else { 0 }
   }
 
-  spec without_piece = state
-  state.lots.insert(piece_id, piece)
-  prove every harvest: Text {
-    state.oysters_of(harvest)
-      == without_piece.oysters_of(harvest) + if harvest == piece.harvest { piece.count } else { 0 }
-  }
-
+  add_lot(edit state, piece_id, piece)
   record(edit state, edit tx, action, piece_id, piece, cut_from: id)
   piece_id
 }
@@ -132,7 +135,7 @@ pub fn tag(edit state: State, edit tx: Tx, area: Str, date: Date, count: Count) 
   (harvest_id, id) = (tx.new_id(), tx.new_id())
   lot = Lot { harvest: harvest_id, count, holder: tx.user_id }
   state.harvests.insert(harvest_id, Harvest { grower: tx.user_id, area, date, count })
-  state.lots.insert(id, lot)
+  add_lot(edit state, id, lot)
   record(edit state, edit tx, :tagged, id, lot)
   id
 }

@@ -313,8 +313,9 @@ pub State is saved_state.Stored {
     )
     proved require kept_shipments_stay_whole
 
-    sent_to_dealers = lots.all_changes(before.lots, (_, _, now) => {
+    sent_to_dealers = lots.all_changes(before.lots, (_, was, now) => {
       recipient = now?.recipient else return true
+      if stock.is_refusal(was, now) { return true }  // It sends nothing.
       accounts.get(recipient)?.trade == :dealer and now?.holder != recipient
     })
 
