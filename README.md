@@ -33,6 +33,23 @@ post $dee /lots/$piece/sell '{"count": 12}'   # refused: 409 "recalled"
 
 The report's totals are `{"tagged":1000,"held":940,"in_transit":0,"sold":60,"destroyed":0}`, and its holders are Gil with 600 and Dee with 340.
 
+## Backing up and restoring
+All that the server saves is in its `DATA` folder. To back it up, stop the server with Ctrl-C or SIGTERM, and wait until it has exited, since a copy of a running server's files may not be whole. Then run this, and start the server again:
+
+```sh
+(umask 077 && tar -czf backup.tar.gz -C "${DATA:-data}" .)
+```
+
+Move the file to another machine, under a name with the date, and keep it private, since it has everyone's contacts and stock. `OFFICIAL_TOKENS` isn't in it, so keep that too. Take a backup before each upgrade, as an older build may not open what a newer one has saved. The server can't see these backups, so its log still warns that it knows of none.
+
+To restore one, stop the server, unpack the backup into a new folder, and from then on start the server with `DATA=restored`:
+
+```sh
+mkdir -m 700 restored && tar -xzf backup.tar.gz -C restored
+```
+
+Everything that was saved after the backup is lost. So before you let growers and dealers back in, declare any later closures again, repeat any change to a closure's last day, and replace any token that had been replaced, since the old one works again. Later areas, accounts and steps have to be entered again too.
+
 ## Routes
 | Route | Who | Body | What it does |
 |-|-|-|-|

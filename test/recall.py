@@ -5,6 +5,8 @@ Each dealer gets the largest harvest that can be tagged, and splits each new pie
 last is thousands of splits from its tag. For a larger run, pass the number of dealers and the
 number of splits by each.
 """
+import os
+import subprocess
 import sys
 import time
 from concurrent.futures import ThreadPoolExecutor
@@ -19,6 +21,9 @@ def trade(grower, dealer):
     """Has the dealer take a harvest and split it over and over, and returns the last piece."""
     farm, shop = Client(grower["token"]), Client(dealer["token"])
     lot = farm.post("/harvests", 201, area="BAY", date=YESTERDAY, count=LARGEST_HARVEST)
+    farm.post(f"/lots/{lot['id']}/forward", 200, to=dealer["id"])
+    shop.post(f"/lots/{lot['id']}/refuse", 200)
+    farm.post(f"/lots/{lot['id']}/take-back", 200)
     farm.post(f"/lots/{lot['id']}/forward", 200, to=dealer["id"])
     shop.post(f"/lots/{lot['id']}/receive", 200, count=LARGEST_HARVEST)
     for _ in range(SPLITS):
@@ -62,5 +67,16 @@ try:
 
     server.terminate()
     assert server.wait(30) == 0
+
+    # These are README.md's commands for a backup and a restore.
+    for command in (
+        '(umask 077 && tar -czf backup.tar.gz -C "${DATA:-data}" .)',
+        "mkdir -m 700 restored && tar -xzf backup.tar.gz -C restored",
+    ):
+        subprocess.run(command, shell=True, check=True)
+    os.environ["DATA"] = "restored"
+    server = start()
+    assert Client(OFFICIAL).call("GET", path + "?detail=lots", 200) == listed
+    Client(dealers[0]["token"]).post(f"/lots/{last_pieces[0]}/destroy", 200, count=1)
 finally:
     server.kill()
