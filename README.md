@@ -89,7 +89,7 @@ The data is kept in memory and synced to disk before each reply. With a million 
 - A tag with a wrong area, or with a wrong date within the 21 days that are allowed, is neither caught nor correctable. That harvest is recalled by what its tag says.
 
 ## What's checked
-NOTES.md has the rules and the open questions.
+NOTES.md has the rules.
 
 ### Proved
 The proofs assume that the store's and the server's libraries work as they say. They're about requests that get an answer, and don't rule out a panic.
@@ -104,22 +104,24 @@ These stop at the report's value. That a route passes in the closure or harvest 
 
 **Every change, by any route** (src/state.stet)
 - No oyster is made or lost, no tag changes, and a lot keeps its harvest for good. A lot that's sold or destroyed never changes.
-- Nobody but its holder changes a lot, except for its recipient receiving it. Nobody can make someone else a holder.
-- A lot goes only to another dealer who has an account. Once it's in transit, it can only be received or taken back, whole.
+- Nobody but its holder changes a lot, except for its recipient receiving or refusing it. Nobody can make someone else a holder.
+- A lot goes only to another dealer who has an account. Once it's in transit, it can only be received, refused or taken back, whole.
+- Only its recipient refuses a lot, and that changes nothing else about it. No shipment starts out refused.
+- A dealer to whom a recalled lot is on its way stays its recipient, and so in the report, until they receive it, or until they've refused it and its sender takes it back.
 - A recalled lot stays recalled, and is never forwarded or sold. No closure is removed, and only its last day changes.
-- Only an official changes accounts, areas and closures, and only an account's token changes. Only a grower tags a harvest. A tag or a closure has a known area.
+- Only an official changes accounts, areas and closures, and only an account's token changes. Only a grower tags a harvest. A tag or a closure has a known area, and no new tag is dated too long ago.
 - Each lot that changes is named by exactly one new step in its harvest's trail. That step has the right person, time, action, count, recipient and lot that it was cut from. No step is changed or removed.
 
 These rules are also checked before each change is saved. They see only what a change edits, and so say nothing of data that was altered outside the server.
 
 **A valid request works** (src/custody.stet)
-- Tagging, splitting, forwarding, receiving, taking back, selling and destroying each succeed exactly when they should, leave the lot as was asked, and change no other lot.
+- Tagging, splitting, forwarding, receiving, refusing, taking back, selling and destroying each succeed exactly when they should, leave the lot as was asked, and change no other lot.
 
-The daily limit, or a full disk, can still refuse such a change. That a route passes on the values that it was sent, and which dates count as the future, are only tested.
+The daily limit, or a full disk or memory, can still refuse such a change. That a route passes on the values that it was sent, and which dates count as the future or as too long ago, are only tested.
 
 **Who sees what** (src/main.stet, src/lots.stet and src/privacy.stet)
 - Every route is for officials alone, but for the health check and those in `trade_routes`, which need a token.
-- A lot is shown only to its holder, its recipient and officials, whether alone, in a list or after a change. It's shown as it's saved, with whether it's recalled.
+- A lot is shown only to its holder, its recipient and officials, whether alone, in a list or after a change. It's shown as it's saved, with whether it's recalled or refused.
 - A list of lots has only those of the account and the status that were asked for.
 - Someone else's lot makes no difference to the reply to `GET /lots/:id`, or to whether and how a change to a lot is refused. Nor does it decide whether a list is refused.
 
@@ -129,9 +131,10 @@ These trust each handler to pass on the real caller. That a list leaves nothing 
 The daily limit, and that a token wasn't replaced while its request was running.
 
 ### Only tested
-Besides what's named above: signing in; that valid requests about accounts, areas and closures work; the order and the JSON of a trail; and that races, crashes, disk faults and retries lose or repeat nothing.
+Besides what's named above: signing in; that the server won't start with an account's id as an official's name; that a busy account can still receive, refuse, take back and destroy a whole lot; that a refusal leaves a report the same; that valid requests about accounts, areas and closures work; the order and the JSON of a trail; and that races, crashes, disk faults and retries lose or repeat nothing.
 - src/state.tests breaks each rule on purpose, since a rule that allowed too much would be proved too.
 - src/model.tests compares the server with a model that follows each oyster. Every run tries each action by each kind of person on each kind of lot, and each way that two closures overlap, as well as random requests.
 - src/history.tests limits the time or memory of a report, a page of lots and a closure's checks, among many harvests and lots.
 - src/privacy.tests plays a scene with and without someone's stock, and compares all that outsiders are sent.
-- test/recall.py runs the built server.
+- test/recall.py runs the built server, and restores a backup of its data.
+- slow/busy.py has one dealer take 120,000 steps in a recall. It takes over a minute, so it's run by hand.
