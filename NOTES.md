@@ -1,7 +1,10 @@
 # Notes
 
 ## Open questions about the spec
-None.
+- **Should a recall's own steps work on a full server?** They pass the daily limit, but like other
+  steps they get 507 once the disk is full or the memory is 75% full. From 70%, so does one with a
+  new `Idempotency-Key` from an account that has 1,000, though it works without the key. They could
+  use the store's small reserve, but might then leave none of it for declaring a closure.
 
 ## What must always hold
 1. A recall report names everyone who now holds oysters from the closed waters, however often the
