@@ -1,10 +1,7 @@
 # Notes
 
 ## Open questions about the spec
-- **Should a recall's own steps work on a full server?** They pass the daily limit, but like other
-  steps they get 507 once the disk is full or the memory is 75% full. From 70%, so does one with a
-  new `Idempotency-Key` from an account that has 1,000, though it works without the key. They could
-  use the store's small reserve, but might then leave none of it for declaring a closure.
+None.
 
 ## What must always hold
 1. A recall report names everyone who now holds oysters from the closed waters, however often the
@@ -13,15 +10,18 @@
 2. Every tagged oyster is counted exactly once, as held, in transit, sold or destroyed.
 3. Nobody but a lot's holder splits, forwards, sells or destroys it, and nobody becomes a holder
    without confirming that the lot arrived.
-4. Recalled oysters are never forwarded or sold, and they stay recalled. A lot keeps its harvest for
-   good.
+4. Recalled oysters are never forwarded or sold, and they stay recalled. They move only back the way
+   they came, one supplier at a time. A lot keeps its harvest for good.
 5. The past is never rewritten: a tag, a sale, a destruction and the trail stay as they were
    recorded, even through a crash. Each change to a lot is in the trail once, as it happened.
 6. Only an official closes waters, lets someone in, or sees other people's stock.
 7. A refusal moves no oysters: it changes no lot's holder, count or status.
-8. A dealer to whom a recalled lot is on its way stays in the report for that lot until they've
-   received it, or until they've refused it and its sender has taken it back.
+8. Whoever a recalled lot is on its way to stays in the report for that lot until they've received
+   it, or until they've refused it and its sender has taken it back.
 9. However busy an account has been, it can sign for a recalled lot and destroy all of it.
+10. Only the account itself can acknowledge a closure, and a lapsed acknowledgement never counts.
+11. A notice shows nobody else's stock. Progress agrees with each notice, and its counts add up to
+    the report's totals.
 
 ## Other rules
 - A closure includes its first day and its last. With no last day, it covers every later harvest.
@@ -36,16 +36,30 @@
   is accepted once it has begun anywhere on Earth.
 - A new tag dated more than 21 days before today's UTC date gets 400 `old_date`. A saved tag never
   grows too old, and a closure may start on any past day.
-- A lot goes only to a dealer, and not to its own holder.
+- A lot is forwarded only to a dealer, and not to its own holder.
+- A recalled lot that's in stock can be returned, whole, to its supplier: whoever forwarded those
+  oysters to its holder, even a grower. A piece has the supplier that its lot had when it was cut. A
+  shipment that was taken back doesn't count, and a return that's received undoes one forwarding.
 - The sender holds a lot until it's received. If it arrives short, the recipient either signs for
   what was sent and records the missing oysters as destroyed, or refuses it.
 - A lot in transit can only be received, refused or taken back. Once it's recalled, taking it back
   needs a refusal, from before the closure or after.
 - A refusal can't be withdrawn, but the recipient can still receive the lot. Its step in the trail
-  has no `to`, which only a forwarding has.
+  has no `to`, which only a forwarding or a return has.
 - A recalled lot can be split and destroyed, and its pieces are recalled too.
 - Once a lot is received, its sender can no longer see it. Someone else's lot gets 404.
-- Officials hold no oysters, and can't act on a lot.
+- An account has a notice of a closure while it's the holder or recipient of a lot that the closure
+  covers, even one that's sold or destroyed.
+- Each closure is acknowledged separately, and only with a notice. Without one, an account gets 409
+  `no_notice` even if it had acknowledged. An acknowledgement isn't a step, and is never limited.
+- An acknowledgement lapses when its account tags a harvest that the closure covers or is sent a
+  return that it covers, or when the closure's last day moves later. Nothing else lapses it, not
+  even setting a last day where there was none. Taking the return back doesn't restore it.
+- An acknowledgement that's repeated under its `Idempotency-Key` gets the first reply and saves
+  nothing, so one that has lapsed has to be given again under a new key.
+- A recall is `complete` while nothing is held or in transit, and everyone who sold some has a
+  standing acknowledgement. So a closure that covers nothing is complete, and a late tag undoes that.
+- Officials hold no oysters, have no notices, and can't act on a lot or acknowledge.
 - Accounts, areas and tags can't be edited or removed. To shut someone out, replace their token.
 - If a closure is saved but its report can't be made, the closure still holds. `GET /closures`
   shows it, and its report can be asked for again.
@@ -57,4 +71,6 @@
   name or a contact has up to 200 characters, and a reason up to 2,000.
 - An account may record 20,000 steps in a UTC day, and gets 409 after that. Receiving, refusing,
   taking back and destroying a whole lot count toward the limit, but it never stops them, whether
-  or not the lot is recalled.
+  or not the lot is recalled. It stops a return as it does a forwarding.
+- A full server may refuse a recall's steps and acknowledgements with 507, since its reserve is kept
+  for closures.
