@@ -10,7 +10,7 @@ import ./custody
 import ./inputs { NoFields }
 import ./paging { Listing, PageSize }
 import ./state { AreaCode, database, official_role, State }
-import ./stock { Count, Harvest, Lot, Status }
+import ./stock { Closure, Count, Harvest, Lot, Status }
 
 pub fn add_routes(edit router: http.Router<Text>) {
   router.write("POST /harvests", tag)
@@ -104,12 +104,30 @@ pub data WantedLots is http.Query {
   limit: PageSize = 100,
 }
 
-fn list(caller: SignedIn<Text>, request: Request, wanted: WantedLots) -> Listing<LotJson> {
-  database.read(request, state => page_of_lots(state, caller.id, caller.role, wanted))
+type TrueOrFalse = Text where it == "true" or it == "false", "must be true or false"
+
+// This isn't part of `WantedLots`, where an empty value is accepted and filters nothing.
+data RecallFilter { recalled: TrueOrFalse? }
+RecallFilter is http.Query { null_is_none = false }
+
+fn list(
+  caller: SignedIn<Text>,
+  request: Request,
+  wanted: WantedLots,
+  filter: RecallFilter,
+) -> Listing<LotJson> {
+  recalled = filter.recalled.map(word => word == "true")
+  database.read(request, state => page_of_lots(state, caller.id, caller.role, wanted, recalled))
 }
 
 // Lists the lots that an account answers for, and those that are on their way to it.
-pub fn page_of_lots(state: State, user: Text, role: Int, wanted: WantedLots) -> Listing<LotJson> {
+pub fn page_of_lots(
+  state: State,
+  user: Text,
+  role: Int,
+  wanted: WantedLots,
+  recalled: Bool? = none,
+) -> Listing<LotJson> {
   // Nobody but an official is shown a lot that they have no part in.
   claim if succeeds and role < official_role {
     every item in result.items { state.lots.row(item.id) is some(lot) and is_party(user, lot) }
@@ -128,6 +146,10 @@ pub fn page_of_lots(state: State, user: Text, role: Int, wanted: WantedLots) -> 
     }
   }
 
+  claim if succeeds {
+    every item in result.items { item.recalled == (recalled else item.recalled) }
+  }
+
   // Whether it's refused doesn't depend on anyone's stock.
   claim succeeds == match wanted.account {
     none => true
@@ -142,8 +164,21 @@ pub fn page_of_lots(state: State, user: Text, role: Int, wanted: WantedLots) -> 
     some(status) => state.lots.all_with_key(it => it.party_and_status, (account, status.name))
   }
 
-  page = lots.page(wanted.cursor, wanted.limit, (id, lot) => (id, lot))
+  page = if recalled is some(is_wanted) {
+    // A page may pass over many lots, so the closures are read just once.
+    by_area = state.closures.all().values().group_by(closure => closure.area)
+    lots.page<(Text, Lot)>(wanted.cursor, wanted.limit, (id, lot) => {
+      if is_covered(by_area, state.harvest_of(lot)) == is_wanted { (id, lot) } else { none }
+    })
+  } else {
+    lots.page(wanted.cursor, wanted.limit, (id, lot) => (id, lot))
+  }
+
   Listing { items: page.items.map(((id, lot)) => show(state, id, lot)), next: page.next }
+}
+
+fn is_covered(by_area: Map<Text, List<Closure>>, harvest: Harvest) -> Bool {
+  by_area.get(harvest.area) is some(closures) and closures.any(closure => closure.covers(harvest))
 }
 
 // The response to a change, which shows the lot as that has left it.

@@ -1,5 +1,7 @@
 import server/scenarios { move_clock }
-import ./scenes { add_area, close, dealer, grower, official, refusal, tagged, with_server }
+import ./scenes {
+  add_area, Chain, close, column, dealer, grower, official, recall, refusal, tagged, with_server,
+}
 
 with scenarios
 
@@ -108,5 +110,36 @@ test "a saved tag doesn't grow too old to be split or recalled" {
     expect gil.split(lot, 1).status() == 201
     expect close("BAY", "2026-01-01").int_at("totals.held") == 5
     expect gil.client.get("/lots/{lot}").json_at("recalled") == "true"
+  })
+}
+
+test "a list of lots can have just those that are recalled, or just the others" {
+  with_server(() => {
+    Chain { gil, eve, .. } = Chain()
+    _ = (tagged(gil, 70, "COVE", "2027-02-28"), recall())
+    expect column(gil.client.get("/lots?recalled=true"), "count") == "600"
+    expect column(gil.client.get("/lots?recalled=false"), "count") == "70"
+    expect column(eve.client.get("/lots?recalled=true&status=held"), "count") == "100"
+    expect column(official().get("/lots?recalled=true&account={eve.id}"), "count") == "100 50"
+    for word in ["maybe", "", "1", "on", "True"] {
+      expect eve.client.get("/lots?recalled={word}").status() == 400
+    }
+
+    expect column(gil.client.get("/lots?status=&account="), "count") == "600 70"
+  })
+}
+
+test "a page of recalled lots is filled from beyond those that it leaves out" {
+  with_server(() => {
+    gil = grower("gil")
+    for count in 1..=11 {
+      _ = tagged(gil, count, "BAY-1", if count % 3 == 0 { "2027-02-26" } else { "2027-02-25" })
+    }
+
+    _ = recall()
+    first = gil.client.get("/lots?recalled=true&limit=2")
+    last = gil.client.get("/lots?recalled=true&limit=2&cursor={first.text_at("next")}")
+    expect column(first, "count") == "3 6" and column(last, "count") == "9"
+    expect not last.contains(`"next"`)
   })
 }

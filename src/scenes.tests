@@ -90,3 +90,35 @@ pub fn named(reply: Reply, list: Str) -> Text {
 
   people.sorted().join(", ")
 }
+
+// Gil has tagged 1,000 oysters from BAY-1, dated yesterday. Dee had 400 from him, Eve had 150 of
+// those from her, and Eve has sold 50. That leaves 600 in `gils`, 250 in `dees` and 100 in `eves`.
+pub data Chain {
+  gil: Person,
+  dee: Person,
+  eve: Person,
+  fay: Person,
+  harvest: Text,
+  gils: Text,
+  dees: Text,
+  eves: Text,
+}
+
+pub fn Chain.new() -> Chain {
+  (gil, dee, eve, fay) = (grower("gil"), dealer("dee"), dealer("eve"), dealer("fay"))
+  gils = tagged(gil, 1000, "BAY-1", "2027-02-28")
+  dees = gil.split(gils, 400).text_at("id")
+  gil.hand_over(dees, dee)
+  eves = dee.split(dees, 150).text_at("id")
+  dee.hand_over(eves, eve)
+  harvest = eve.sell(eves, 50).text_at("harvest.id")
+  Chain { gil, dee, eve, fay, harvest, gils, dees, eves }
+}
+
+// Closes BAY-1 from three days ago, and returns the closure's id.
+pub fn recall() -> Text { close("BAY-1", "2027-02-26").text_at("closure.id") }
+
+// One field of each item in a list, as in "600 70".
+pub fn column(reply: Reply, field: Str, list: Str = "items") -> Text {
+  List.filled_by(reply.int_at("{list}.size"), i => reply.text_at("{list}.{i}.{field}")).join(" ")
+}

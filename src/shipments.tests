@@ -1,7 +1,9 @@
 // How a shipment ends, and who a recall names until it has.
 import tasks
 import server/scenarios { Reply, kill, start }
-import ./scenes { close, dealer, grower, named, official, Person, refusal, tagged, with_server }
+import ./scenes {
+  close, dealer, grower, named, official, Person, recall, refusal, tagged, with_server,
+}
 
 with scenarios
 
@@ -16,9 +18,6 @@ fn ship() -> Shipment {
   harvest = gil.forward(piece, dee).text_at("harvest.id")
   Shipment { gil, dee, harvest, piece, rest }
 }
-
-// Returns the closure's id.
-fn recall() -> Text { close("BAY-1", "2027-02-26").text_at("closure.id") }
 
 fn report_on(closure: Str) -> Reply { official().get("/closures/{closure}/report") }
 
