@@ -8,6 +8,7 @@ import server/saved_state { Tx }
 import ./access
 import ./state { State }
 import ./stock { Action, Count, Harvest, Lot, Status, Step }
+import ./supply
 
 spec fn has_in_stock(user: Text, lot: Lot) -> Bool { lot.holder == user and lot.status is :held }
 
@@ -64,7 +65,7 @@ fn record(
   cut_from: Text? = none,
 ) {
   Lot { harvest, count, recipient, .. } = lot
-  to = if action is :forwarded { recipient } else { none }
+  to = if action is :forwarded | :returned { recipient } else { none }
   step = Step { at: tx.now, account: tx.user_id, action, lot: id, count, cut_from, to }
   state.trail.insert((harvest, tx.new_id()), step)
 }
@@ -184,6 +185,34 @@ pub fn forward(edit state: State, edit tx: Tx, id: Str, dealer: Str) {
   change(edit state, edit tx, :forwarded, id, Lot { ..lot, status: :in_transit, recipient: dealer })
 }
 
+// Sends a recalled lot back to its supplier. From then on it's a shipment like any other.
+pub fn return_lot(edit state: State, edit tx: Tx, id: Str) {
+  spec saved = (old state).lots.row(id)
+  claim succeeds
+    == (saved is some(was)
+      and has_in_stock(tx.user_id, was)
+      and (old state).is_unsafe(was)
+      and supply.supplier_of((old state).trail, id) is not none)
+
+  claim if succeeds {
+    saved is some(was)
+      and supply.supplier_of((old state).trail, id) is some(to)
+      and state.lots.row(id) == Lot { ..was, status: :in_transit, recipient: to }
+  }
+
+  claim if succeeds { changes_only(old state, state, id, id) }
+
+  lot = lot_in_stock(state, tx, id)
+  if not state.is_recalled(state.harvest_of(lot)) {
+    fail error.conflict("Only a recalled lot can be returned.", code: "not_recalled")
+  }
+
+  supplier = supply.supplier_of(state.trail, id)
+    else fail error.conflict("The lot has no supplier to go back to.", code: "no_supplier")
+  sent = Lot { ..lot, status: :in_transit, recipient: supplier }
+  change(edit state, edit tx, :returned, id, sent)
+}
+
 // The recipient says how many arrived, so that nobody signs for oysters that they don't have.
 pub fn receive(edit state: State, edit tx: Tx, id: Str, count: Count) {
   spec saved = (old state).lots.row(id)
@@ -256,8 +285,8 @@ pub fn take_back(edit state: State, edit tx: Tx, id: Str) {
     )
   }
 
-  returned = Lot { ..lot, status: :held, recipient: none, refused: false }
-  change(edit state, edit tx, :taken_back, id, returned)
+  in_stock = Lot { ..lot, status: :held, recipient: none, refused: false }
+  change(edit state, edit tx, :taken_back, id, in_stock)
 }
 
 // Returns the id of the lot that has the sold oysters.

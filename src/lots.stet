@@ -18,6 +18,7 @@ pub fn add_routes(edit router: http.Router<Text>) {
   router.read("GET /lots/:id", get)
   router.write("POST /lots/:id/split", split)
   router.write("POST /lots/:id/forward", forward)
+  router.write("POST /lots/:id/return", return_lot)
   router.write("POST /lots/:id/receive", receive)
   router.write("POST /lots/:id/refuse", refuse)
   router.write("POST /lots/:id/take-back", take_back)
@@ -200,6 +201,20 @@ data Shipment is Json { to: Text }
 fn forward(caller: SignedIn<Text>, request: Request, id: Str, body: Shipment) -> Response {
   database.write(request, caller, (state, tx) => {
     custody.forward(edit state, edit tx, id, body.to)
+    changed_lot(state, tx, id)
+  })
+}
+
+fn return_lot(
+  caller: SignedIn<Text>,
+  request: Request,
+  id: Str,
+  body: http.Body,
+  fields: http.Later<NoFields>,
+) -> Response {
+  inputs.refuse_fields(body, fields)
+  database.write(request, caller, (state, tx) => {
+    custody.return_lot(edit state, edit tx, id)
     changed_lot(state, tx, id)
   })
 }

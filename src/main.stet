@@ -26,6 +26,7 @@ const trade_routes: List<Text> = [
   "GET /lots/:id",
   "POST /lots/:id/split",
   "POST /lots/:id/forward",
+  "POST /lots/:id/return",
   "POST /lots/:id/receive",
   "POST /lots/:id/refuse",
   "POST /lots/:id/take-back",

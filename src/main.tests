@@ -76,6 +76,7 @@ fn writes(dealer_id: Str) -> List<(Text, Text)> {
     ("POST /lots/:id/forward", `"to":"` + dealer_id + `"`),
     ("POST /lots/:id/receive", `"count":70`),
     ("POST /closures", `"area":"BAY","first_day":"2027-02-01"`),
+    ("POST /lots/:id/return", ""),
     ("PUT /closures/:id/last-day", `"last_day":"2027-01-20"`),
     ("POST /accounts/:id/token", ""),
   ]
@@ -94,7 +95,12 @@ test "no route saves anything for a request that it only partly understands" {
         .replace("lots/:id", "lots/{lot}")
         .replace("closures/:id", "closures/{closure}")
         .replace("accounts/:id", "accounts/{dee.id}")
-      person = if route.ends_with("receive") or route.ends_with("refuse") { dee } else { gil }
+      person = if ["receive", "refuse", "return"].any(it => route.ends_with(it)) {
+        dee
+      } else {
+        gil
+      }
+
       client = if trade_routes.has(route) { person.client } else { official() }
       extra = if fields.is_empty() { `"only":3` } else { fields + `,"only":3` }
       expect refusal(client.call(method, path, "\{{extra}}")) == "400 unknown_name"
@@ -124,6 +130,16 @@ fn set_up_customer(name: Str) -> Customer {
 
   _ = farm.tag("BAY", "2027-02-10", 10)
   _ = end_closure(close("BAY", "2027-01-01", "2027-02-12").text_at("closure.id"), "2027-02-15")
+
+  // A lot has to be forwarded before it's recalled, so these are from waters that nobody has
+  // closed.
+  cove = "COVE-{official().get("/areas").int_at("items.size")}"
+  recalled = tagged(farm, 10, cove)
+  farm.hand_over(farm.split(recalled, 2).text_at("id"), shop)
+  returned = farm.split(recalled, 2).text_at("id")
+  farm.hand_over(returned, shop)
+  _ = close(cove, "2027-02-01")
+  _ = shop.return_lot(returned)
 
   Customer {
     people: [farm.client, shop.client],

@@ -12,6 +12,7 @@ pub type LotRequest =
   | get
   | split(Count)
   | forward(dealer: Text)
+  | return_lot
   | receive(Count)
   | refuse
   | take_back
@@ -27,6 +28,7 @@ fn carry_out(edit state: State, edit tx: Tx, id: Text, request: LotRequest) -> O
     :get => return :shown(lots.view(state, tx.user_id, tx.role, id))
     :split(count) => _ = custody.split(edit state, edit tx, id, count)
     :forward(dealer) => custody.forward(edit state, edit tx, id, dealer)
+    :return_lot => custody.return_lot(edit state, edit tx, id)
     :receive(count) => custody.receive(edit state, edit tx, id, count)
     :refuse => custody.refuse(edit state, edit tx, id)
     :take_back => custody.take_back(edit state, edit tx, id)

@@ -10,7 +10,7 @@ const lists: List<Text> = ["/lots?limit=1", "/lots?status=held", "/lots?status=s
 
 // Tries every change on a lot, with the count that it has or had.
 fn pry(outsider: Person, lot: Str, count: Int, to: Person) {
-  _ = outsider.refuse(lot)
+  _ = (outsider.refuse(lot), outsider.return_lot(lot))
   _ = (outsider.take_back(lot), outsider.receive(lot, count), outsider.forward(lot, to))
   _ = (outsider.split(lot, count - 1), outsider.sell(lot, count), outsider.destroy(lot, count))
 }

@@ -50,6 +50,8 @@ pub fn Person.receive(self, lot: Str, count: Int) -> Reply {
   @post_count("/lots/{lot}/receive", count)
 }
 
+pub fn Person.return_lot(self, lot: Str) -> Reply { @client.post("/lots/{lot}/return", "") }
+
 pub fn Person.refuse(self, lot: Str) -> Reply { @client.post("/lots/{lot}/refuse", "") }
 
 pub fn Person.take_back(self, lot: Str) -> Reply { @client.post("/lots/{lot}/take-back", "") }
@@ -62,6 +64,13 @@ pub fn Person.destroy(self, lot: Str, count: Int) -> Reply {
 
 pub fn Person.hand_over(self, lot: Str, to: Person) {
   expect to.receive(lot, @forward(lot, to).int_at("count")).status() == 200
+}
+
+// Returns a lot, which has to go to `to`, who receives it.
+pub fn Person.hand_back(self, lot: Str, to: Person) {
+  sent = @return_lot(lot)
+  expect sent.text_at("recipient") == to.id
+  expect to.receive(lot, sent.int_at("count")).status() == 200
 }
 
 fn Person.post_count(self, path: Str, count: Int) -> Reply {
@@ -117,6 +126,8 @@ pub fn Chain.new() -> Chain {
 
 // Closes BAY-1 from three days ago, and returns the closure's id.
 pub fn recall() -> Text { close("BAY-1", "2027-02-26").text_at("closure.id") }
+
+pub fn report_on(closure: Str) -> Reply { official().get("/closures/{closure}/report") }
 
 // One field of each item in a list, as in "600 70".
 pub fn column(reply: Reply, field: Str, list: Str = "items") -> Text {

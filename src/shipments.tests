@@ -2,7 +2,7 @@
 import tasks
 import server/scenarios { Reply, kill, start }
 import ./scenes {
-  close, dealer, grower, named, official, Person, recall, refusal, tagged, with_server,
+  close, dealer, grower, named, official, Person, recall, refusal, report_on, tagged, with_server,
 }
 
 with scenarios
@@ -18,8 +18,6 @@ fn ship() -> Shipment {
   harvest = gil.forward(piece, dee).text_at("harvest.id")
   Shipment { gil, dee, harvest, piece, rest }
 }
-
-fn report_on(closure: Str) -> Reply { official().get("/closures/{closure}/report") }
 
 fn actions(harvest: Str) -> Text {
   trail = official().get("/harvests/{harvest}/trail")

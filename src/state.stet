@@ -4,6 +4,7 @@ import time { Date }
 import server/saved_state { Tx }
 import server/store
 import ./stock { Closure, Harvest, Lot, Step }
+import ./supply
 
 pub const official_role = 1
 
@@ -64,13 +65,18 @@ pub ClosureIndexes is store.Indexes<Text, Closure> {
   fn add_keys(edit self, _id: Text, closure: Closure) { @area.add(closure.area) }
 }
 
-pub data StepIndexes { account_and_day: store.Index<(Text, Date)> }
+// `journey` has the steps that say how a lot reached its holder, by the lot's id.
+pub data StepIndexes { account_and_day: store.Index<(Text, Date)>, journey: store.Index<Text> }
 
 pub StepIndexes is store.Indexes<(Text, Text), Step> {
   fn add_keys(edit self, _key: (Text, Text), step: Step) {
     @account_and_day.add((step.account, time.date(step.at)))
+    if step.action is :split | :forwarded | :returned | :received { @journey.add(step.lot) }
   }
 }
+
+// By harvest, and then by an id that keeps the steps in order.
+pub type Trail = store.Table<(Text, Text), Step, store.InMemory, StepIndexes>
 
 pub type State {
   pub accounts: store.Table<Text, Account, store.InMemory, AccountIndexes> = store.Table(),
@@ -78,9 +84,7 @@ pub type State {
   pub harvests: store.Table<Text, Harvest, store.InMemory, HarvestIndexes> = store.Table(),
   pub lots: store.Table<Text, Lot, store.InMemory, LotIndexes> = store.Table(),
   pub closures: store.Table<Text, Closure, store.InMemory, ClosureIndexes> = store.Table(),
-
-  // By harvest, and then by an id that keeps the steps in order.
-  pub trail: store.Table<(Text, Text), Step, store.InMemory, StepIndexes> = store.Table(),
+  pub trail: Trail = store.Table(),
 }
 
 pub State is store.Tables
@@ -102,6 +106,10 @@ pub fn State.is_recalled(self, harvest: Harvest) -> Bool {
 
   closures = @closures.all_with_key(it => it.area, harvest.area).values()
   closures.any(closure => closure.covers(harvest))
+}
+
+fn State.is_recalled_lot(self, lot: Lot) -> Bool {
+  @harvests.get(lot.harvest) is some(harvest) and @is_recalled(harvest)
 }
 
 // The ids of the harvests that `closure` covers, oldest tag first. It reads none of the others.
@@ -188,13 +196,17 @@ pub spec fn State.is_unsafe(self, lot: Lot) -> Bool {
   }
 }
 
-// A lot that was unsafe is unsafe still, and if it has moved, it's in stock or destroyed.
+// A lot that was unsafe is unsafe still, and if it has moved, it's in stock, destroyed or on its
+// way back to its supplier.
 spec fn contains_recalls(before: State, after: State) -> Bool {
   every id: Text {
     if before.lots.row(id) is some(was) and before.is_unsafe(was) {
       after.lots.row(id) is some(now)
         and after.is_unsafe(now)
-        and (now == was or stock.is_refusal(was, now) or now.status is :held | :destroyed)
+        and (now == was
+          or stock.is_refusal(was, now)
+          or now.status is :held | :destroyed
+          or is_return(before, id, now))
     }
   }
 }
@@ -316,37 +328,39 @@ pub State is saved_state.Stored {
     sent_to_dealers = lots.all_changes(before.lots, (_, was, now) => {
       recipient = now?.recipient else return true
       if stock.is_refusal(was, now) { return true }  // It sends nothing.
-      accounts.get(recipient)?.trade == :dealer and now?.holder != recipient
+      (accounts.get(recipient)?.trade == :dealer and now?.holder != recipient)
+        or (now is some(lot) and after.is_recalled_lot(lot))  // The next rule says where it may go.
     })
 
     kept_sent_to_dealers = tx.keeps_rule("a lot goes only to another dealer", sent_to_dealers)
     proved require kept_sent_to_dealers
 
-    recalled_stay_put = lots.all_changes(before.lots, (_, was, now) => {
+    recalled_stay_put = lots.all_changes(before.lots, (id, was, now) => {
       lot = now else return true
       lot.status is :held | :destroyed
         or stock.is_refusal(was, now)
         or (harvests.get(lot.harvest) is some(harvest) and not after.is_recalled(harvest))
+        or is_return(before, id, lot)
     })
 
     kept_recalled_stay_put =
       tx.keeps_rule("recalled oysters aren't forwarded or sold", recalled_stay_put)
     proved require kept_recalled_stay_put
 
-    // A report names a lot's holder and its recipient. A dealer who may have recalled oysters stays
+    // A report names a lot's holder and its recipient. Anyone who may have recalled oysters stays
     // one or the other, unless they've said that they don't have them.
-    dealers_stay_named = lots.all_changes(before.lots, (_, was, now) => {
+    recipients_stay_named = lots.all_changes(before.lots, (_, was, now) => {
       lot = was else return true
-      dealer = lot.recipient else return true
-      now?.recipient == dealer
-        or now?.holder == dealer
+      recipient = lot.recipient else return true
+      now?.recipient == recipient
+        or now?.holder == recipient
         or (lot.refused and now?.holder == lot.holder and tx.user_id == lot.holder)
         or (harvests.get(lot.harvest) is some(harvest) and not after.is_recalled(harvest))
     })
 
-    kept_dealers_stay_named =
-      tx.keeps_rule("a recalled shipment comes back only once it's refused", dealers_stay_named)
-    proved require kept_dealers_stay_named
+    kept_recipients_stay_named =
+      tx.keeps_rule("a recalled shipment comes back only once it's refused", recipients_stay_named)
+    proved require kept_recipients_stay_named
 
     closures_stay = closures.all_changes(before.closures, (_, was, now) => {
       changed = now else return false
@@ -424,7 +438,7 @@ fn is_exempt(step: Step) -> Bool {
   match step.action {
     :received | :refused | :taken_back => true
     :destroyed => step.cut_from is none
-    :tagged | :split | :forwarded | :sold => false
+    :tagged | :split | :forwarded | :returned | :sold => false
   }
 }
 
@@ -437,10 +451,22 @@ fn may_change(user: Str, was: Lot?, now: Lot?) -> Bool {
   after.holder == user and (before.holder == user or is_receipt)
 }
 
+// Whether `now` is all of a lot that was in stock, on its way to its supplier.
+fn is_return(before: State, id: Str, now: Lot) -> Bool {
+  was = before.lots.get(id) else return false
+  supplier = supply.supplier_of(before.trail, id) else return false
+  was.status is :held and now == Lot { ..was, status: :in_transit, recipient: supplier }
+}
+
 // Whether `step` belongs in this harvest's trail, and says what a change did to the lots it names.
 fn is_true_step(before: State, after: State, harvest_id: Str, step: Step) -> Bool {
   lot = after.lots.get(step.lot) else return false
   if lot.harvest != harvest_id or not step.describes(before.lots.get(step.lot), lot) {
+    return false
+  }
+
+  // A shipment is a return just if it's recalled as it leaves.
+  if step.to is not none and (step.action is :returned) != after.is_recalled_lot(lot) {
     return false
   }
 

@@ -237,6 +237,41 @@ test "recalled oysters aren't forwarded or sold" {
   }
 }
 
+const with_dee = Lot { ..held, holder: "dee" }
+const going_back = Lot { ..with_dee, status: :in_transit, recipient: "gil" }
+
+// Adds the steps by which "l" went from one holder to the next.
+fn add_delivery(edit state: State, from: Str, to: Str) {
+  forwarded = step_to(:forwarded, Lot { ..sent, holder: from, recipient: to })
+  for step in [forwarded, step_to(:received, Lot { ..held, holder: to })] {
+    state.trail.put(("h", "delivery {state.trail.size()}"), Step { ..step, at: present - 1s })
+  }
+}
+
+test "recalled oysters go back only to their supplier, and whole" {
+  dans = Lot { ..held, holder: "dan" }
+  var before = closed_state(dans)
+  before.accounts.put("dot", account(:dealer, "4"))
+  add_delivery(edit before, "gil", "dee")
+  add_delivery(edit before, "dee", "dan")
+  back = Lot { ..dans, status: :in_transit, recipient: "dee" }
+  expect broken_with(before, step_to(:returned, back), it => it.lots.put("l", back)) == ""
+
+  rule = "recalled oysters aren't forwarded or sold"
+  for recipient in ["gil", "dan", "dot", "olive", "nobody"] {
+    expect broken_rule(before, "dan", it => it.lots.put("l", Lot { ..back, recipient })) == rule
+  }
+
+  expect broken_rule(before, "dan", it => split(edit it, Lot { ..back, count: 1 })) == rule
+}
+
+test "oysters that aren't recalled don't go back to their grower" {
+  var before = state_with(with_dee)
+  add_delivery(edit before, "gil", "dee")
+  expect broken_rule(before, "dee", it => it.lots.put("l", going_back))
+    == "a lot goes only to another dealer"
+}
+
 test "a recalled shipment comes back only once it's refused" {
   back = step_to(:taken_back, held)
   expect broken_with(closed_state(sent), back, it => it.lots.put("l", held))
@@ -321,6 +356,7 @@ fn each_deed() -> (State, State, Step) {
     (held, Action.tagged, held),
     (held, Action.split, Lot { ..held, count: 40 }),
     (held, Action.forwarded, sent),
+    (with_dee, Action.returned, going_back),
     (sent, Action.received, Lot { ..held, holder: "dee" }),
     (sent, Action.taken_back, held),
     (sent, Action.refused, refused),
@@ -338,6 +374,11 @@ fn each_deed() -> (State, State, Step) {
   if action is :tagged {
     before.harvests.remove("h")
     before.lots.remove("l")
+  }
+
+  if action is :returned {
+    before.closures.put("c", closure)
+    add_delivery(edit before, "gil", "dee")
   }
 
   var after = copy before

@@ -34,10 +34,19 @@ pub fn is_refusal(was: Lot?, now: Lot?) -> Bool {
   now is some(lot) and lot.refused and was == Lot { ..lot, refused: false }
 }
 
-pub type Action = tagged | split | forwarded | received | refused | taken_back | sold | destroyed
+pub type Action =
+  | tagged
+  | split
+  | forwarded
+  | received
+  | refused
+  | taken_back
+  | sold
+  | destroyed
+  | returned
 
 // One step in a harvest's trail. `cut_from` is the lot that `lot` was part of until this step, and
-// `to` is the dealer that it was forwarded to.
+// `to` is whoever it was forwarded or returned to.
 pub data Step {
   at: Moment,
   account: Text,
@@ -52,7 +61,7 @@ pub fn Step.names(self, lot_id: Str) -> Bool { @lot == lot_id or @cut_from == lo
 
 // Whether this step says how its lot went from `was` to `now`, where none stands for no lot.
 pub fn Step.describes(self, was: Lot?, now: Lot) -> Bool {
-  sent_to = if @action is :forwarded { now.recipient } else { none }
+  sent_to = if @action is :forwarded | :returned { now.recipient } else { none }
   if @count != now.count or @to != sent_to { return false }
 
   is_piece = @cut_from is not none and was is none
@@ -62,7 +71,7 @@ pub fn Step.describes(self, was: Lot?, now: Lot) -> Bool {
   match @action {
     :tagged => @cut_from is none and was is none and now.status is :held
     :split => is_piece and now.status is :held
-    :forwarded => is_from_stock and now.status is :in_transit
+    :forwarded | :returned => is_from_stock and now.status is :in_transit
     :received => has_arrived and was?.recipient == now.holder
     :refused => is_whole and is_refusal(was, now)
     :taken_back => has_arrived and was?.holder == now.holder
