@@ -5,7 +5,8 @@ import time { Date }
 import ./lots { WantedLots }
 import ./report { Detail, Party, Tally }
 import ./state { Account, Area, State }
-import ./stock { Closure, Harvest, Lot, Status }
+import ./stock { Closure, Harvest, Lot, Status, Step }
+import ./supply
 
 const history_size = 30_000
 const present = Moment.from_seconds(1_803_859_200)  // the start of 2027-03-01 in UTC
@@ -111,6 +112,35 @@ test "a page of lots is cheap, however many lots it leaves out" {
     expect is_cheaply_true(() => {
       lots.page_of_lots(state, user, 0, any_status).items.size == Int(user != "dan")
     })
+  }
+}
+
+test "finding a supplier is cheap, however much else was done with the harvest" {
+  step = Step {
+    at: present,
+    account: "gil",
+    action: :forwarded,
+    lot: "l",
+    count: 1,
+    cut_from: none,
+    to: "dee",
+  }
+
+  by_dee = Step { ..step, account: "dee", action: :received, to: none }
+  var state = young_state()
+  state.trail.put(("recalled", "1"), step)
+  state.trail.put(("recalled", "2"), by_dee)
+  for i in 0..history_size {
+    state.trail.put(("recalled", "3 {i}"), Step {
+      ..by_dee,
+      action: :split,
+      lot: "{i}",
+      cut_from: "l",
+    })
+  }
+
+  for lot in ["l", "7"] {
+    expect is_cheaply_true(() => supply.supplier_of(state.trail, lot) == "gil")
   }
 }
 

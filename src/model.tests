@@ -7,7 +7,8 @@ import ./scenes { add_area, close, dealer, end_closure, grower, official, Person
 
 with scenarios
 
-// `day` is a day of February, and `holder` and `to` are accounts' ids.
+// `day` is a day of February, and `holder` and `to` are accounts' ids. `suppliers` are those that
+// it came through to reach its holder, from the grower on.
 data Oyster {
   harvest: Text,
   area: Text,
@@ -17,6 +18,18 @@ data Oyster {
   holder: Text,
   to: Text = "",
   is_refused: Bool = false,
+  is_going_back: Bool = false,
+  suppliers: List<Text> = [],
+}
+
+fn Oyster.in_stock(self) -> Oyster {
+  Oyster { ..self, place: "held", to: "", is_refused: false, is_going_back: false }
+}
+
+fn Oyster.received(self) -> Oyster {
+  var suppliers = copy @suppliers
+  if @is_going_back { _ = suppliers.pop() } else { suppliers.push(@holder) }
+  Oyster { ..@in_stock(), holder: @to, suppliers }
 }
 
 data Ban { id: Text, area: Text, first: Int, last: Int? }
@@ -87,12 +100,13 @@ table Verb  | in_trail: Str {
   take_back | "taken_back"
   receive   | "received"
   refuse    | "refused"
+  send_back | "returned"
 }
 
 // Has `actor` try something with a lot. `other` is who it's forwarded to.
 fn Model.attempt(edit self, actor: Person, verb: Verb, lot: Text, count: Int, other: Person) {
   oyster = copy @oysters.first_where(each => each.lot == lot) else panic("a lot is never empty")
-  size = @oysters.count(each => each.lot == lot)
+  size = @size_of(lot)
   has_it = oyster.holder == actor.id and oyster.place == "held"
   is_safe = not @bans.any(ban => ban.has(oyster))
   (reply, is_allowed, moved, after) = match verb {
@@ -119,25 +133,32 @@ fn Model.attempt(edit self, actor: Person, verb: Verb, lot: Text, count: Int, ot
       actor.take_back(lot),
       oyster.holder == actor.id and oyster.place == "in_transit" and (is_safe or oyster.is_refused),
       size,
-      Oyster { ..oyster, place: "held", to: "", is_refused: false },
+      oyster.in_stock(),
     )
-    :receive => (
-      actor.receive(lot, count),
-      oyster.to == actor.id and count == size,
-      size,
-      Oyster { ..oyster, place: "held", holder: actor.id, to: "", is_refused: false },
-    )
+    :receive =>
+      (actor.receive(lot, count), oyster.to == actor.id and count == size, size, oyster.received())
     :refuse => (
       actor.refuse(lot),
       oyster.to == actor.id and not oyster.is_refused,
       size,
       Oyster { ..oyster, is_refused: true },
     )
+    :send_back => (
+      actor.return_lot(lot),
+      has_it and not is_safe and not oyster.suppliers.is_empty(),
+      size,
+      Oyster {
+        ..oyster,
+        place: "in_transit",
+        to: oyster.suppliers.last() else "",
+        is_going_back: true,
+      },
+    )
   }
 
   if not agrees(reply, is_allowed) { return }
   (now_in, source) = (reply.text_at("id"), if moved < size { copy lot } else { "" })
-  to = if verb is :forward { copy other.id } else { "" }
+  to = if verb is :forward | :send_back { copy after.to } else { "" }
   @trails[oyster.harvest].push(
     "{actor.id} {verb.in_trail} {moved} in {now_in} from {source} to {to}"
   )
@@ -146,6 +167,17 @@ fn Model.attempt(edit self, actor: Person, verb: Verb, lot: Text, count: Int, ot
     @oysters.remove(at)
     @oysters.push(Oyster { ..after, lot: now_in })
   }
+}
+
+fn Model.size_of(self, lot: Str) -> Int { @oysters.count(each => each.lot == lot) }
+
+fn Model.person(self, id: Str) -> Person {
+  copy @people.first_where(person => person.id == id) else panic("everyone is listed")
+}
+
+fn Model.hand_over(edit self, lot: Text, from: Person, to: Person) {
+  @attempt(from, :forward, lot, @size_of(lot), to)
+  @attempt(to, :receive, lot, @size_of(lot), to)
 }
 
 // One "account lot harvest place holder to" for each oyster in one of a report's lists of people.
@@ -221,7 +253,7 @@ fn Model.check_list(self, person: Person) {
 
 fn trail_of(harvest: Str) -> List<Text> {
   var found = List<Text>()
-  document = json.parse(official().get("/harvests/{harvest}/trail").body)
+  document = json.parse(official().get("/harvests/{harvest}/trail?limit=1000").body)
   for step in document.at("items").items() {
     deed = "{step.at("account").text()} {step.at("action").text()} {step.at("count").int()}"
     (source, to) = (step.at("cut_from").opt_text() else "", step.at("to").opt_text() else "")
@@ -247,8 +279,8 @@ fn Model.finish(edit self) {
   @check()
 }
 
-// A plain run tries few seeds, and those miss the rarer cases. So the next two tests leave nothing
-// to chance.
+// A plain run tries few seeds, and those miss the rarer cases. So the next three tests leave
+// nothing to chance.
 test "the server agrees with the model on all that anyone can try with any kind of lot" {
   set_time_limit(5m)
   (verb, is_recalled) = (each(Verb.all), each(false, true))
@@ -265,8 +297,7 @@ test "the server agrees with the model on all that anyone can try with any kind 
     for actor in [gil, dee, dan, dot, olive] {
       for (count, other) in [(1, dot), (2, dee), (3, gil), (4, olive)] {
         lot = model.tag("BAY", 2, 3)
-        model.attempt(gil, :forward, lot, 3, dee)
-        model.attempt(dee, :receive, lot, 3, dee)
+        model.hand_over(lot, gil, dee)
         for done in earlier {
           model.attempt(if done is :refuse { dan } else { dee }, done, lot, 3, dan)
         }
@@ -277,6 +308,32 @@ test "the server agrees with the model on all that anyone can try with any kind 
 
     if is_recalled { model.close("BAY", 2, 2) }
     for (actor, lot, count, other) in attempts { model.attempt(actor, verb, lot, count, other) }
+    model.finish()
+  })
+}
+
+test "the server agrees with the model on all that anyone can try with a return" {
+  set_time_limit(5m)
+  pasts: List<List<Verb>> = [[], [:refuse], [:receive]]
+  (verb, earlier) = (each(Verb.all), each(pasts))
+  with_server(() => {
+    var model = Model()
+    [gil, dee, dan, dot] = copy model.people else panic("there are four")
+
+    // Each person gets their own lot of 3 to try, which Dan is returning to Dee.
+    attempts = [gil, dee, dan, dot].map(actor => (actor, model.tag("BAY", 2, 3)))
+    for (_, lot) in attempts {
+      model.hand_over(lot, gil, dee)
+      model.hand_over(lot, dee, dan)
+    }
+
+    model.close("BAY", 2, 2)
+    for (actor, lot) in attempts {
+      model.attempt(dan, :send_back, lot, 3, dot)
+      for done in earlier { model.attempt(dee, done, lot, 3, dot) }
+      model.attempt(actor, verb, lot, 3, dot)
+    }
+
     model.finish()
   })
 }
@@ -312,12 +369,12 @@ fn Model.tag_at_random(edit self, edit rng: random.Rng) {
 // It's usually someone who has a part in the lot that tries something with it.
 fn Model.attempt_at_random(edit self, edit rng: random.Rng) {
   oyster = copy @oysters[rng.below(@oysters.size)]
-  size = @oysters.count(each => each.lot == oyster.lot)
+  size = @size_of(oyster.lot)
   count = if rng.below(3) == 0 { size } else { 1 + rng.below(size + 1) }
   (anyone, other) = (@people[rng.below(4)].id, copy @people[rng.below(4)])
   likely = if oyster.to != "" and rng.below(3) > 0 { oyster.to } else { oyster.holder }
   id = if rng.below(6) == 0 { anyone } else { likely }
-  actor = copy @people.first_where(person => person.id == id) else panic("everyone is listed")
+  actor = @person(id)
 
   verbs: List<Verb> = [
     :split,
@@ -326,12 +383,13 @@ fn Model.attempt_at_random(edit self, edit rng: random.Rng) {
     :forward,
     :sell,
     :destroy,
+    :send_back,
     :take_back,
     :receive,
     :receive,
     :refuse,
   ]
-  verb = verbs[if oyster.to != "" and rng.below(3) > 0 { 6 + rng.below(4) } else { rng.below(10) }]
+  verb = verbs[if oyster.to != "" and rng.below(3) > 0 { 7 + rng.below(4) } else { rng.below(11) }]
   @attempt(
     actor,
     verb,
@@ -366,6 +424,36 @@ test "the server agrees with a model that follows each oyster" (seed: u64) {
       if step % 10 == 0 { model.check() }
     }
 
+    model.finish()
+  })
+}
+
+// Moves all or part of some lot by one shipment, which is usually received.
+fn Model.ship_at_random(edit self, edit rng: random.Rng, verb: Verb) {
+  Oyster { lot, holder, suppliers, .. } = copy @oysters[rng.below(@oysters.size)]
+  from = @person(holder)
+  to = @person(
+    if verb is :forward { @people[1 + rng.below(3)].id } else { suppliers.last() else holder }
+  )
+  if rng.below(3) == 0 {
+    @attempt(from, :split, lot, 1 + rng.below(@size_of(lot)), to)
+  }
+
+  size = @size_of(lot)
+  @attempt(from, verb, lot, size, to)
+  if rng.below(3) == 0 { @attempt(to, :refuse, lot, size, to) }
+  if rng.below(4) == 0 { @attempt(from, :take_back, lot, size, to) }
+  @attempt(to, :receive, lot, size, to)
+}
+
+test "the server agrees with the model on the way back from a long journey" (seed: u64) {
+  set_time_limit(5m)
+  with_server(() => {
+    var rng = random.new(seed), model = Model()
+    _ = model.tag("BAY", 2, 12)
+    for _ in 0..15 { model.ship_at_random(edit rng, :forward) }
+    model.close("BAY", 2, none)
+    for _ in 0..25 { model.ship_at_random(edit rng, :send_back) }
     model.finish()
   })
 }
