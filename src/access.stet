@@ -47,3 +47,9 @@ pub fn permit_listing_lots(user: Str, role: Int, account: Str) {
     fail error.forbidden("Only an official can list someone else's lots.", code: "not_yours")
   }
 }
+
+pub fn permit_notices(role: Int) {
+  if role >= official_role {
+    fail error.forbidden("Only a grower or a dealer has notices.", code: "no_account")
+  }
+}

@@ -19,7 +19,7 @@ pub fn add_routes(edit router: http.Router<Text>) {
   })
 }
 
-data ClosureJson is Json {
+pub data ClosureJson is Json {
   id: Text,
   area: Text,
   first_day: Date,
@@ -29,7 +29,7 @@ data ClosureJson is Json {
   declared_at: Moment,
 }
 
-fn show(id: Str, closure: Closure) -> ClosureJson {
+pub fn show(id: Str, closure: Closure) -> ClosureJson {
   Closure { area, first_day, last_day, reason, official, declared_at } = closure
   ClosureJson { id, area, first_day, last_day, reason, official, declared_at }
 }

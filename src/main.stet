@@ -12,6 +12,7 @@ import ./accounts
 import ./areas
 import ./closures
 import ./lots
+import ./notices
 import ./privacy
 import ./state { database, official_role }
 import ./trace
@@ -32,6 +33,7 @@ const trade_routes: List<Text> = [
   "POST /lots/:id/take-back",
   "POST /lots/:id/sell",
   "POST /lots/:id/destroy",
+  "GET /notices",
 ]
 
 fn add_routes(edit router: http.Router<Text>) {
@@ -46,6 +48,7 @@ fn add_routes(edit router: http.Router<Text>) {
   areas.add_routes(edit router)
   lots.add_routes(edit router)
   closures.add_routes(edit router)
+  notices.add_routes(edit router)
   trace.add_routes(edit router)
   router.health("/healthz", () => true)
 }

@@ -128,11 +128,10 @@ fn set_up_customer(name: Str) -> Customer {
   for piece in pieces[1..] { _ = farm.forward(piece, shop) }
   _ = (shop.refuse(pieces[1]), farm.take_back(pieces[1]))
 
-  _ = farm.tag("BAY", "2027-02-10", 10)
   _ = end_closure(close("BAY", "2027-01-01", "2027-02-12").text_at("closure.id"), "2027-02-15")
 
-  // A lot has to be forwarded before it's recalled, so these are from waters that nobody has
-  // closed.
+  // Their recalled lots are from waters of their own. Another customer's closure would stop these
+  // being forwarded, and its id in a notice would be taken for a leak.
   cove = "COVE-{official().get("/areas").int_at("items.size")}"
   recalled = tagged(farm, 10, cove)
   farm.hand_over(farm.split(recalled, 2).text_at("id"), shop)

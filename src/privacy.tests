@@ -6,7 +6,10 @@ import ./scenes { close, dealer, grower, Person, tagged, with_server }
 
 with scenarios
 
-const lists: List<Text> = ["/lots?limit=1", "/lots?status=held", "/lots?status=sold"]
+const lists: List<Text> = [
+  "/lots?limit=1", "/lots?status=held", "/lots?status=sold", "/lots?recalled=true&limit=1",
+  "/notices?limit=1",
+]
 
 // Tries every change on a lot, with the count that it has or had.
 fn pry(outsider: Person, lot: Str, count: Int, to: Person) {
@@ -49,7 +52,7 @@ test "others with the same harvest can't tell what a dealer did with its part" {
     )
 
     for outsider in [gil, dan] { pry(outsider, dees, 30, to: dot) }
-    _ = gil.split(lot, 5)
+    _ = (gil.split(lot, 5), close("BAY", "2027-02-20"))
     worlds.also_get(lists + ["/lots?account={dee.id}"])
   })
 }

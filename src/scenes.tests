@@ -133,3 +133,16 @@ pub fn report_on(closure: Str) -> Reply { official().get("/closures/{closure}/re
 pub fn column(reply: Reply, field: Str, list: Str = "items") -> Text {
   List.filled_by(reply.int_at("{list}.size"), i => reply.text_at("{list}.{i}.{field}")).join(" ")
 }
+
+// A notice's counts, as in "100/0/0/50/0", or if it's acknowledged, "100/0/0/50/0 acknowledged".
+pub fn summary(notice: json.Node) -> Text {
+  counts = ["held", "outgoing", "incoming", "sold", "destroyed"].map(it => "{notice.at(it).int()}")
+  counts.join("/")
+    + if notice.at("acknowledged_at").opt_text() is none { "" } else { " acknowledged" }
+}
+
+// The summary of each of their notices, with commas between.
+pub fn Person.notices(self) -> Text {
+  document = json.parse(@client.get("/notices").body)
+  document.at("items").items().map(notice => summary(notice)).join(", ")
+}
