@@ -34,6 +34,7 @@ const trade_routes: List<Text> = [
   "POST /lots/:id/sell",
   "POST /lots/:id/destroy",
   "GET /notices",
+  "POST /closures/:id/acknowledge",
 ]
 
 fn add_routes(edit router: http.Router<Text>) {

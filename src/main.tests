@@ -77,7 +77,8 @@ fn writes(dealer_id: Str) -> List<(Text, Text)> {
     ("POST /lots/:id/receive", `"count":70`),
     ("POST /closures", `"area":"BAY","first_day":"2027-02-01"`),
     ("POST /lots/:id/return", ""),
-    ("PUT /closures/:id/last-day", `"last_day":"2027-01-20"`),
+    ("PUT /closures/:id/last-day", `"last_day":"2027-02-20"`),
+    ("POST /closures/:id/acknowledge", ""),
     ("POST /accounts/:id/token", ""),
   ]
 }
@@ -137,7 +138,7 @@ fn set_up_customer(name: Str) -> Customer {
   farm.hand_over(farm.split(recalled, 2).text_at("id"), shop)
   returned = farm.split(recalled, 2).text_at("id")
   farm.hand_over(returned, shop)
-  _ = close(cove, "2027-02-01")
+  _ = shop.acknowledge(close(cove, "2027-02-01").text_at("closure.id"))
   _ = shop.return_lot(returned)
 
   Customer {
@@ -147,7 +148,8 @@ fn set_up_customer(name: Str) -> Customer {
       "/accounts/*",
       "POST /areas",
       "POST /closures",
-      "/closures/:id/*",
+      "/closures/:id/report",
+      "/closures/:id/last-day",
       "/harvests/:id/*",
     ],
     refused: [(shop.client, "POST /harvests")],

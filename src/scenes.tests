@@ -62,6 +62,10 @@ pub fn Person.destroy(self, lot: Str, count: Int) -> Reply {
   @post_count("/lots/{lot}/destroy", count)
 }
 
+pub fn Person.acknowledge(self, closure: Str) -> Reply {
+  @client.post("/closures/{closure}/acknowledge", "")
+}
+
 pub fn Person.hand_over(self, lot: Str, to: Person) {
   expect to.receive(lot, @forward(lot, to).int_at("count")).status() == 200
 }

@@ -78,6 +78,9 @@ pub StepIndexes is store.Indexes<(Text, Text), Step> {
 // By harvest, and then by an id that keeps the steps in order.
 pub type Trail = store.Table<(Text, Text), Step, store.InMemory, StepIndexes>
 
+// An account's word that it has heard of a closure.
+pub data Acknowledgement { at: Moment }
+
 pub type State {
   pub accounts: store.Table<Text, Account, store.InMemory, AccountIndexes> = store.Table(),
   pub areas: store.Table<Text, Area> = store.Table(),  // by code
@@ -85,6 +88,9 @@ pub type State {
   pub lots: store.Table<Text, Lot, store.InMemory, LotIndexes> = store.Table(),
   pub closures: store.Table<Text, Closure, store.InMemory, ClosureIndexes> = store.Table(),
   pub trail: Trail = store.Table(),
+
+  // By closure, and then by account.
+  pub acknowledgements: store.Table<(Text, Text), Acknowledgement> = store.Table(),
 }
 
 pub State is store.Tables
@@ -221,7 +227,7 @@ pub State is saved_state.Stored {
   // This runs after every change, whichever route made it. If a rule is broken, nothing is saved.
   fn rules(before: State, after: State, edit tx: Tx) {
     // A new table won't compile until it's listed here.
-    State { accounts, areas, harvests, lots, closures, trail } = after
+    State { accounts, areas, harvests, lots, closures, trail, acknowledgements } = after
 
     is_official = tx.role >= official_role
     accounts_stay =
@@ -419,6 +425,18 @@ pub State is saved_state.Stored {
 
     kept_one_step_each = tx.keeps_rule("one new step names each lot that changes", one_step_each)
     proved require kept_one_step_each
+
+    own_word = acknowledgements.all_changes(before.acknowledgements, (key, was, now) => {
+      given = now else return true
+      was is none
+        and closures.has(key.0)
+        and key.1 == tx.user_id
+        and not is_official
+        and given.at == tx.now
+    })
+
+    kept_own_word = tx.keeps_rule("only the account itself acknowledges, and says when", own_word)
+    proved require kept_own_word
 
     // A request may break this rule, so it has a message, and the client gets that with a 409.
     steps_today = trail.count_by(it => it.account_and_day, (tx.user_id, time.date(tx.now)))
