@@ -1,7 +1,9 @@
 // Acknowledging a closure, and what lapses that.
 import tasks
 import server/scenarios { kill, start }
-import ./scenes { Chain, official, recall, refusal, with_server }
+import ./scenes {
+  Chain, close, column, end_closure, official, Person, recall, refusal, tagged, with_server,
+}
 
 with scenarios
 
@@ -44,5 +46,94 @@ test "of two acknowledgements at once, just one is recorded" {
     (gil, closure) = (Chain().gil, recall())
     statuses = simulate(only: [], () => tasks.map_index(2, _ => gil.acknowledge(closure).status()))
     expect statuses.sorted() == [200, 409]
+  })
+}
+
+test "a return lapses its recipient's acknowledgement when it's sent, and not when it arrives" {
+  with_server(() => {
+    Chain { gil, dee, eve, eves, .. } = Chain()
+    closure = recall()
+    for person in [gil, dee, eve] { _ = person.acknowledge(closure) }
+    _ = eve.return_lot(eves)
+    expect eve.notices() == "0/100/0/50/0 acknowledged" and dee.notices() == "250/0/100/0/0"
+    expect gil.notices() == "600/0/0/0/0 acknowledged"
+
+    _ = (
+      dee.acknowledge(closure),
+      dee.receive(eves, 100),
+      dee.split(eves, 30),
+      dee.destroy(eves, 5),
+    )
+    expect dee.notices() == "345/0/0/0/5 acknowledged"
+  })
+}
+
+test "taking a return back doesn't restore the acknowledgement that it lapsed, and nor does a retry" {
+  with_server(() => {
+    Chain { gil, dee, dees, .. } = Chain()
+    closure = recall()
+    with_key = Person { ..gil, client: gil.client.with_header("idempotency-key", "k") }
+    first = with_key.acknowledge(closure)
+    _ = (dee.return_lot(dees), gil.refuse(dees), dee.take_back(dees))
+    expect gil.notices() == "600/0/0/0/0"
+    expect with_key.acknowledge(closure).body == first.body and gil.notices() == "600/0/0/0/0"
+  })
+}
+
+test "a tag or a later last day lapses only the acknowledgements of the closure that it adds to" {
+  with_server(() => {
+    Chain { gil, dee, eve, .. } = Chain()
+    a = close("BAY-1", "2027-02-26", "2027-02-28").text_at("closure.id")
+    b = close("BAY-1", "2027-02-27").text_at("closure.id")
+    expect column(gil.client.get("/notices"), "closure.id") == "{b} {a}"
+    for person in [gil, dee, eve] {
+      for closure in [a, b] { expect person.acknowledge(closure).status() == 200 }
+    }
+
+    _ = (tagged(gil, 10, "BAY-1", "2027-03-01"), tagged(gil, 70, "COVE", "2027-02-28"))
+    expect gil.notices() == "610/0/0/0/0, 600/0/0/0/0 acknowledged"
+    expect gil.acknowledge(b).status() == 200 and end_closure(b, "2027-03-01").status() == 200
+    expect gil.notices() == "610/0/0/0/0 acknowledged, 600/0/0/0/0 acknowledged"
+    expect dee.notices() == "250/0/0/0/0 acknowledged, 250/0/0/0/0 acknowledged"
+
+    expect end_closure(a, "2027-03-01").status() == 200
+    expect gil.notices() == "610/0/0/0/0 acknowledged, 610/0/0/0/0"
+    expect dee.notices() == "250/0/0/0/0 acknowledged, 250/0/0/0/0"
+    expect eve.notices() == "100/0/0/50/0 acknowledged, 100/0/0/50/0"
+  })
+}
+
+test "a last day that stays or moves earlier neither lapses an acknowledgement nor restores one" {
+  with_server(() => {
+    gil = Chain().gil
+    closure = close("BAY-1", "2027-02-26", "2027-03-05").text_at("closure.id")
+    _ = gil.acknowledge(closure)
+    for (day, stands) in [(5, true), (3, true), (4, false), (3, false)] {
+      expect end_closure(closure, "2027-03-0{day}").status() == 200
+      expect gil.notices().ends_with("acknowledged") == stands
+    }
+  })
+}
+
+test "an acknowledgement that races a return stands only if its notice showed that return" {
+  with_server(() => {
+    Chain { dee, eve, eves, .. } = Chain()
+    closure = recall()
+    replies = simulate(only: [], () => tasks.map_index(2, i => {
+      if i == 0 { dee.acknowledge(closure) } else { eve.return_lot(eves) }
+    }))
+
+    expect (replies[0].int_at("incoming"), dee.notices()) is (100, "250/0/100/0/0 acknowledged")
+      | (0, "250/0/100/0/0")
+  })
+}
+
+test "whatever fails, a return and the lapse that it causes are saved together" {
+  with_server(() => {
+    Chain { dee, eve, eves, .. } = Chain()
+    _ = dee.acknowledge(recall())
+    reply = simulate(() => eve.return_lot(eves))
+    expect dee.notices() == "250/0/100/0/0"
+      or (dee.notices() == "250/0/0/0/0 acknowledged" and reply.end is not :status(200))
   })
 }

@@ -86,7 +86,8 @@ fn check_order(first_day: Date, last_day: Date) {
 
 data Ending is Json { last_day: Date }
 
-// Reopens the area for harvests after that day. It can also extend a closure that had an end.
+// Reopens the area for harvests after that day. It can also extend a closure that had an end, which
+// everyone then has to acknowledge again.
 fn set_last_day(official: Staff<Text>, request: Request, id: Str, ending: Ending) -> Response {
   database.write(request, official, (state, _) => {
     closure = error.found(state.closures.get(id))
@@ -100,6 +101,7 @@ fn set_last_day(official: Staff<Text>, request: Request, id: Str, ending: Ending
     }
 
     state.closures.put(id, changed)
+    if stock.is_extension(closure, changed) { _ = state.acknowledgements.remove_range(:under(id)) }
     http.json_of(200, show(id, changed))
   })
 }

@@ -135,7 +135,9 @@ pub fn tag(edit state: State, edit tx: Tx, area: Str, date: Date, count: Count) 
 
   (harvest_id, id) = (tx.new_id(), tx.new_id())
   lot = Lot { harvest: harvest_id, count, holder: tx.user_id }
-  state.harvests.insert(harvest_id, Harvest { grower: tx.user_id, area, date, count })
+  harvest = Harvest { grower: tx.user_id, area, date, count }
+  state.lapse_acknowledgements(tx.user_id, harvest)
+  state.harvests.insert(harvest_id, harvest)
   add_lot(edit state, id, lot)
   record(edit state, edit tx, :tagged, id, lot)
   id
@@ -203,12 +205,14 @@ pub fn return_lot(edit state: State, edit tx: Tx, id: Str) {
   claim if succeeds { changes_only(old state, state, id, id) }
 
   lot = lot_in_stock(state, tx, id)
-  if not state.is_recalled(state.harvest_of(lot)) {
+  harvest = state.harvest_of(lot)
+  if not state.is_recalled(harvest) {
     fail error.conflict("Only a recalled lot can be returned.", code: "not_recalled")
   }
 
   supplier = supply.supplier_of(state.trail, id)
     else fail error.conflict("The lot has no supplier to go back to.", code: "no_supplier")
+  state.lapse_acknowledgements(supplier, harvest)
   sent = Lot { ..lot, status: :in_transit, recipient: supplier }
   change(edit state, edit tx, :returned, id, sent)
 }

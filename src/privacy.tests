@@ -18,6 +18,11 @@ fn pry(outsider: Person, lot: Str, count: Int, to: Person) {
   _ = (outsider.split(lot, count - 1), outsider.sell(lot, count), outsider.destroy(lot, count))
 }
 
+fn acknowledge_recall(outsiders: [Person]) {
+  closure = close("BAY", "2027-02-20").text_at("closure.id")
+  for outsider in outsiders { _ = outsider.acknowledge(closure) }
+}
+
 test "nobody else can tell that a grower has tagged a harvest" {
   set_time_limit(5m)
   two_worlds.run(with_server, worlds => {
@@ -32,6 +37,7 @@ test "nobody else can tell that a grower has tagged a harvest" {
 
     for outsider in [gus, dee] { pry(outsider, secret.text_at("id"), 100, to: dee) }
     _ = tagged(gus, 30)
+    acknowledge_recall([gus, dee])
     worlds.also_get(lists + ["/lots?account={gil.id}"])
   })
 }
@@ -52,7 +58,8 @@ test "others with the same harvest can't tell what a dealer did with its part" {
     )
 
     for outsider in [gil, dan] { pry(outsider, dees, 30, to: dot) }
-    _ = (gil.split(lot, 5), close("BAY", "2027-02-20"))
+    _ = gil.split(lot, 5)
+    acknowledge_recall([gil, dan])
     worlds.also_get(lists + ["/lots?account={dee.id}"])
   })
 }

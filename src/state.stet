@@ -89,7 +89,7 @@ pub type State {
   pub closures: store.Table<Text, Closure, store.InMemory, ClosureIndexes> = store.Table(),
   pub trail: Trail = store.Table(),
 
-  // By closure, and then by account.
+  // By closure, and then by account. One that lapses is removed, so it can never count.
   pub acknowledgements: store.Table<(Text, Text), Acknowledgement> = store.Table(),
 }
 
@@ -112,6 +112,20 @@ pub fn State.is_recalled(self, harvest: Harvest) -> Bool {
 
   closures = @closures.all_with_key(it => it.area, harvest.area).values()
   closures.any(closure => closure.covers(harvest))
+}
+
+fn State.closures_covering(self, harvest: Harvest) -> List<Text> {
+  claim every id: Text {
+    result.has(id) == (@closures.row(id) is some(closure) and closure.covers(harvest))
+  }
+
+  in_area = @closures.all_with_key(it => it.area, harvest.area).to_list()
+  in_area.filter(((_, closure)) => closure.covers(harvest)).map(((id, _)) => id)
+}
+
+// Lapses an account's acknowledgement of each closure that covers this harvest.
+pub fn State.lapse_acknowledgements(edit self, account: Str, harvest: Harvest) {
+  for id in @closures_covering(harvest) { @acknowledgements.remove((id, account)) }
 }
 
 fn State.is_recalled_lot(self, lot: Lot) -> Bool {
@@ -438,6 +452,31 @@ pub State is saved_state.Stored {
     kept_own_word = tx.keeps_rule("only the account itself acknowledges, and says when", own_word)
     proved require kept_own_word
 
+    steps_lapse = trail.all_changes(before.trail, (key, _, now) => {
+      step = now else return true
+      account = step.lapses_for() else return true
+      harvests.get(key.0) is some(harvest)
+        and after.closures_covering(harvest).all(id => not acknowledgements.has((id, account)))
+    })
+
+    kept_steps_lapse = tx.keeps_rule("a tag or a return lapses acknowledgements", steps_lapse)
+    proved require kept_steps_lapse
+
+    extensions_lapse = closures.all_changes(before.closures, (id, was, now) => {
+      not stock.is_extension(was, now) or acknowledgements.count_under(id) == 0
+    })
+
+    kept_extensions_lapse =
+      tx.keeps_rule("a later last day lapses acknowledgements", extensions_lapse)
+    proved require kept_extensions_lapse
+
+    others_stand = acknowledgements.all_changes(before.acknowledgements, (key, _, now) => {
+      now is not none or has_cause_to_lapse(before, after, key.0, key.1)
+    })
+
+    kept_others_stand = tx.keeps_rule("nothing else lapses an acknowledgement", others_stand)
+    proved require kept_others_stand
+
     // A request may break this rule, so it has a message, and the client gets that with a 409.
     steps_today = trail.count_by(it => it.account_and_day, (tx.user_id, time.date(tx.now)))
     are_exempt =
@@ -448,6 +487,18 @@ pub State is saved_state.Stored {
       message: "This account has recorded as much as it may today.",
     )
   }
+}
+
+// Whether a change did something that lapses this account's acknowledgement of this closure.
+fn has_cause_to_lapse(before: State, after: State, closure_id: Str, account: Str) -> Bool {
+  closure = after.closures.get(closure_id) else return false
+  if stock.is_extension(before.closures.get(closure_id), closure) { return true }
+  are_steps_unrelated = after.trail.all_changes(before.trail, (key, _, now) => {
+    (some(step), some(harvest)) = (now, after.harvests.get(key.0)) else return true
+    step.lapses_for() != account or not closure.covers(harvest)
+  })
+
+  not are_steps_unrelated
 }
 
 // The daily limit never stops a step that a recall needs. These can't fill the server, since a

@@ -392,6 +392,16 @@ fn each_deed() -> (State, State, Step) {
   (before, after, step_to(action, now))
 }
 
+// Does a deed again, in a state that has other rows too.
+fn copy_stock(edit state: State, done: State) {
+  state.harvests.put("h", harvest)
+  for (id, lot) in done.lots.all().to_list() { state.lots.put(id, lot) }
+}
+
+fn needs_safe_lot(before: State, step: Step) -> Bool {
+  step.action is :forwarded | :sold or (step.action is :taken_back and before.lots.get("l") == sent)
+}
+
 test "a step says what happened to its lot, and nothing else will do" {
   (before, after, step) = each_deed()
   expect broken_with(before, step, it => it = copy after) == ""
@@ -445,6 +455,72 @@ test "one lot's step doesn't cover another's change" {
   }) == "a step says what happened, and when"
 }
 
+const heard = Acknowledgement { at: present }
+
+test "only the account itself acknowledges, and says when" {
+  var before = closed_state()
+  rule = "only the account itself acknowledges, and says when"
+  expect broken_rule(before, "gil", it => it.acknowledgements.put(("c", "gil"), heard)) == ""
+  for (user, id, whose) in [
+    ("dee", "c", "gil"),
+    ("olive", "c", "gil"),
+    ("olive", "c", "olive"),
+    ("gil", "nothing", "gil"),
+  ] {
+    expect broken_rule(before, user, it => it.acknowledgements.put((id, whose), heard)) == rule
+  }
+
+  earlier = Acknowledgement { at: present - 1s }
+  expect broken_rule(before, "gil", it => it.acknowledgements.put(("c", "gil"), earlier)) == rule
+  before.acknowledgements.put(("c", "gil"), earlier)
+  expect broken_rule(before, "gil", it => it.acknowledgements.put(("c", "gil"), heard)) == rule
+}
+
+const needless_lapse = "nothing else lapses an acknowledgement"
+
+test "a tag or a return lapses just the acknowledgement that it should, and no other step does" {
+  (idle, done, step) = each_deed()
+  keys: List<(Text, Text)> = [("c", "gil"), ("c", "dee"), ("elsewhere", "gil")]
+  var before = copy idle
+  before.closures.put("c", Closure {
+    ..closure,
+    area: if needs_safe_lot(idle, step) { "COVE" } else { "BAY" },
+  })
+
+  before.closures.put("elsewhere", Closure { ..closure, area: "COVE" })
+  for key in keys { before.acknowledgements.put(key, heard) }
+
+  is_due = step.action is :tagged | :returned
+  expect broken_with(before, step, it => copy_stock(edit it, done))
+    == if is_due { "a tag or a return lapses acknowledgements" } else { "" }
+  for key in keys {
+    expect broken_with(before, step, it => {
+      copy_stock(edit it, done)
+      if is_due { it.acknowledgements.remove(keys[0]) }
+      it.acknowledgements.remove(key)
+    }) == if is_due and key == keys[0] { "" } else { needless_lapse }
+  }
+}
+
+test "a closure's acknowledgements lapse just if its last day moves later" {
+  (last_day, is_later) = each<(Date?, Bool)>(
+    (none, false),
+    (day, true),
+    (day.plus_days(1), false),
+    (day.plus_days(2), false),
+  )
+  var before = state_with(held)
+  before.closures.put("c", Closure { ..closure, last_day })
+  before.acknowledgements.put(("c", "gil"), heard)
+  changed = Closure { ..closure, last_day: day.plus_days(1) }
+  expect broken_rule(before, "olive", it => it.closures.put("c", changed))
+    == if is_later { "a later last day lapses acknowledgements" } else { "" }
+  expect broken_rule(before, "olive", it => {
+    it.closures.put("c", changed)
+    it.acknowledgements.remove(("c", "gil"))
+  }) == if is_later { "" } else { needless_lapse }
+}
+
 const limit_message = "This account has recorded as much as it may today."
 
 test "an account takes at most 20,000 steps a day" {
@@ -471,17 +547,13 @@ test "past the daily limit, an account can just answer or end a shipment, or des
   set_time_limit(2m)
   (idle, done, step) = each_deed()
   var before = copy idle
-  needs_safe_lot =
-    step.action is :forwarded | :sold or (step.action is :taken_back and idle.lots.get("l") == sent)
-  if not needs_safe_lot and each(false, true) { before.closures.put("c", closure) }
+  if not needs_safe_lot(idle, step) and each(false, true) { before.closures.put("c", closure) }
 
   // The earlier steps are of the same kind, so each kind has to count.
   for i in 0..20_000 { before.trail.put(("h", "{i}"), step) }
   is_allowed = idle.lots.get("l")?.status == :in_transit or done.lots.get("l")?.status == :destroyed
-  expect broken_with(before, step, it => {
-    it.harvests.put("h", harvest)
-    for (id, lot) in done.lots.all().to_list() { it.lots.put(id, lot) }
-  }) == if is_allowed { "" } else { limit_message }
+  expect broken_with(before, step, it => copy_stock(edit it, done))
+    == if is_allowed { "" } else { limit_message }
 
   own = Lot { ..held, holder: step.account }
   before.harvests.put("h", harvest)

@@ -59,6 +59,15 @@ pub data Step {
 
 pub fn Step.names(self, lot_id: Str) -> Bool { @lot == lot_id or @cut_from == lot_id }
 
+// Whose acknowledgements this step lapses, of the closures that cover its harvest.
+pub fn Step.lapses_for(self) -> Text? {
+  match @action {
+    :tagged => @account
+    :returned => @to
+    :split | :forwarded | :received | :refused | :taken_back | :sold | :destroyed => none
+  }
+}
+
 // Whether this step says how its lot went from `was` to `now`, where none stands for no lot.
 pub fn Step.describes(self, was: Lot?, now: Lot) -> Bool {
   sent_to = if @action is :forwarded | :returned { now.recipient } else { none }
@@ -110,6 +119,11 @@ pub fn Closure.covers(self, harvest: Harvest) -> Bool {
 
   if @last_day is some(last_day) and harvest.date > last_day { return false }
   harvest.area == @area and harvest.date >= @first_day
+}
+
+// Whether a closure's last day has moved later. Setting one where there was none doesn't count.
+pub fn is_extension(was: Closure?, now: Closure?) -> Bool {
+  was?.last_day is some(earlier) and now?.last_day is some(later) and earlier < later
 }
 
 const latest_date = Date { year: 9999, month: 12, day: 31 }
