@@ -19,16 +19,22 @@ fn Holding.plus(self, other: Holding) -> Holding {
   }
 }
 
-// What one lot adds to an account's holding.
-fn share_of(account: Str, lot: Lot) -> Holding {
-  own: Int = if lot.holder == account { lot.count } else { 0 }
-  incoming: Int = if lot.recipient == account { lot.count } else { 0 }
+fn holders_share(lot: Lot) -> Holding {
   match lot.status {
-    :held => Holding { ..nothing, held: own }
-    :in_transit => Holding { ..nothing, outgoing: own, incoming }
-    :sold => Holding { ..nothing, sold: own }
-    :destroyed => Holding { ..nothing, destroyed: own }
+    :held => Holding { ..nothing, held: lot.count }
+    :in_transit => Holding { ..nothing, outgoing: lot.count }
+    :sold => Holding { ..nothing, sold: lot.count }
+    :destroyed => Holding { ..nothing, destroyed: lot.count }
   }
+}
+
+fn recipients_share(lot: Lot) -> Holding { Holding { ..nothing, incoming: lot.count } }
+
+fn add<K: Key + Copy>(edit totals: Map<K, Holding>, key: K, share: Holding) {
+  from key
+
+  edit total = totals.get_or_insert(key, nothing)
+  total = total.plus(share)
 }
 
 // All that an account has, by tag. With this, its lots are read once for any number of closures.
@@ -36,8 +42,9 @@ pub fn by_tag(state: State, account: Text) -> Map<Harvest, Holding> {
   var found = Map<Harvest, Holding>()
   for row in state.lots.all_with_key(it => it.party, account) {
     lot = row.value()
-    edit holding = found.get_or_insert(state.harvest_of(lot), nothing)
-    holding = holding.plus(share_of(account, lot))
+    tag = state.harvest_of(lot)
+    if lot.holder == account { add(edit found, tag, holders_share(lot)) }
+    if lot.recipient == account { add(edit found, tag, recipients_share(lot)) }
   }
 
   found
@@ -51,4 +58,18 @@ pub fn under(closure: Closure, own: Map<Harvest, Holding>) -> Holding {
   }
 
   total
+}
+
+// What each account has under a closure. It reads no other lots.
+pub fn by_account(state: State, closure: Closure) -> Map<Text, Holding> {
+  var found = Map<Text, Holding>()
+  for harvest_id in state.recalled_by(closure) {
+    for row in state.lots.all_with_key(it => it.harvest, harvest_id) {
+      lot = row.value()
+      add(edit found, lot.holder, holders_share(lot))
+      if lot.recipient is some(recipient) { add(edit found, recipient, recipients_share(lot)) }
+    }
+  }
+
+  found
 }

@@ -14,6 +14,7 @@ import ./closures
 import ./lots
 import ./notices
 import ./privacy
+import ./progress
 import ./state { database, official_role }
 import ./trace
 
@@ -50,6 +51,7 @@ fn add_routes(edit router: http.Router<Text>) {
   lots.add_routes(edit router)
   closures.add_routes(edit router)
   notices.add_routes(edit router)
+  progress.add_routes(edit router)
   trace.add_routes(edit router)
   router.health("/healthz", () => true)
 }

@@ -149,6 +149,7 @@ fn set_up_customer(name: Str) -> Customer {
       "POST /areas",
       "POST /closures",
       "/closures/:id/report",
+      "/closures/:id/progress",
       "/closures/:id/last-day",
       "/harvests/:id/*",
     ],
