@@ -3,7 +3,9 @@
 import json
 import random
 import server/scenarios { Reply, kill, move_clock, start }
-import ./scenes { add_area, close, dealer, end_closure, grower, official, Person, with_server }
+import ./scenes {
+  add_area, close, column, dealer, end_closure, grower, official, Person, summary, with_server,
+}
 
 with scenarios
 
@@ -44,6 +46,7 @@ type Model {
   oysters: List<Oyster> = [],
   bans: List<Ban> = [],
   trails: Map<Text, List<Text>> = Map(),
+  heard: Set<(Text, Text)> = Set(),  // the ban and the account of each standing acknowledgement
 }
 
 const areas: List<Text> = ["BAY", "BAY-2"]
@@ -56,15 +59,18 @@ fn Model.new() -> Model {
   Model { people: [grower("gil"), dealer("dee"), dealer("dan"), dealer("dot")] }
 }
 
+fn Model.lapse(edit self, account: Text, oyster: Oyster) {
+  for ban in @bans.filter(it => it.has(oyster)) { _ = @heard.swap_remove((ban.id, account)) }
+}
+
 // Returns the new lot's id.
 fn Model.tag(edit self, area: Text, day: Int, count: Int) -> Text {
   reply = @people[0].tag(area, february(day), count)
   (lot, harvest) = (reply.text_at("id"), reply.text_at("harvest.id"))
   @trails[harvest] = ["{@people[0].id} tagged {count} in {lot} from  to "]
-  for _ in 0..count {
-    @oysters.push(Oyster { harvest, area, day, lot, holder: @people[0].id })
-  }
-
+  oyster = Oyster { harvest, area, day, lot, holder: @people[0].id }
+  @oysters.grow_by(count, oyster)
+  @lapse(oyster.holder, oyster)
   lot
 }
 
@@ -78,7 +84,37 @@ fn Model.end_closure(edit self, at: Int, last: Int) {
   (ban, ended) = (@bans[at], Ban { ..@bans[at], last })
   is_allowed =
     last >= ban.first and @oysters.all(oyster => ended.has(oyster) or not ban.has(oyster))
-  if agrees(end_closure(ban.id, february(last)), is_allowed) { @bans[at] = ended }
+  if not agrees(end_closure(ban.id, february(last)), is_allowed) { return }
+  if last > (ban.last else last) { @heard.retain(it => it.0 != ban.id) }
+  @bans[at] = ended
+}
+
+fn Model.acknowledge(edit self, actor: Person, ban: Ban) {
+  is_allowed = @notice(ban, actor.id)?.is_acknowledged == false
+  reply = actor.acknowledge(ban.id)
+  if not agrees(reply, is_allowed) { return }
+  @heard.add((ban.id, actor.id))
+  expect @notice(ban, actor.id)?.summary == summary(json.parse(reply.body).root())
+}
+
+fn Model.acknowledge_all(edit self) {
+  for ban in copy @bans {
+    for person in copy @people { @acknowledge(person, ban) }
+  }
+}
+
+data Notice { account: Text, is_acknowledged: Bool, held: Int, summary: Text }
+
+fn Model.notice(self, ban: Ban, account: Text) -> Notice? {
+  own = @oysters.filter(it => ban.has(it) and (it.holder == account or it.to == account))
+  if own.is_empty() { return none }
+  places = own.map(it => if it.to == account { "incoming" } else { copy it.place })
+  counts = ["held", "in_transit", "incoming", "sold", "destroyed"].map(
+    place => places.count(it => it == place)
+  )
+  is_acknowledged = @heard.has((ban.id, account))
+  text = counts.map(it => "{it}").join("/") + if is_acknowledged { " acknowledged" } else { "" }
+  Notice { account, is_acknowledged, held: counts[0], summary: text }
 }
 
 // Expects a success if the model allows the request, and else a refusal.
@@ -157,6 +193,7 @@ fn Model.attempt(edit self, actor: Person, verb: Verb, lot: Text, count: Int, ot
   }
 
   if not agrees(reply, is_allowed) { return }
+  if verb is :send_back { @lapse(after.to, after) }
   (now_in, source) = (reply.text_at("id"), if moved < size { copy lot } else { "" })
   to = if verb is :forward | :send_back { copy after.to } else { "" }
   @trails[oyster.harvest].push(
@@ -249,6 +286,30 @@ fn Model.check_list(self, person: Person) {
   }
 
   expect found.sorted() == wanted.sorted()
+
+  for is_recalled in [false, true] {
+    lots = own.filter(it => @bans.any(ban => ban.has(it)) == is_recalled).map(it => it.lot)
+    expect column(person.client.get("/lots?limit=1000&recalled={is_recalled}"), "id")
+      == Set.of(lots).keys().sorted().join(" ")
+  }
+}
+
+fn Model.check_notices(self, person: Person) {
+  wanted = @bans.reversed().filter_map(ban => @notice(ban, person.id))
+  expect person.notices() == wanted.map(it => it.summary).join(", ")
+}
+
+fn Model.check_progress(self, ban: Ban) {
+  notices = @people.filter_map(person => @notice(ban, person.id))
+  wanted = notices.sorted_by(it => (Int(it.is_acknowledged), -it.held, it.account))
+  document = json.parse(official().get("/closures/{ban.id}/progress").body)
+  expect document.at("accounts")
+      .items()
+      .map(it => "{it.at("account").at("id").text()} {summary(it)}")
+    == wanted.map(it => "{it.account} {it.summary}")
+  expect document.at("complete").bool() == @oysters.filter(it => ban.has(it)).all(it => {
+    it.place == "destroyed" or (it.place == "sold" and @heard.has((ban.id, it.holder)))
+  })
 }
 
 fn trail_of(harvest: Str) -> List<Text> {
@@ -266,9 +327,13 @@ fn trail_of(harvest: Str) -> List<Text> {
 fn Model.check(self) {
   for ban in @bans {
     for detail in ["lots", "sums"] { @check_report(ban, detail) }
+    @check_progress(ban)
   }
 
-  for person in @people { @check_list(person) }
+  for person in @people {
+    @check_list(person)
+    @check_notices(person)
+  }
 }
 
 // The last check covers every oyster, however few the other closures caught.
@@ -307,6 +372,7 @@ test "the server agrees with the model on all that anyone can try with any kind 
     }
 
     if is_recalled { model.close("BAY", 2, 2) }
+    model.acknowledge_all()
     for (actor, lot, count, other) in attempts { model.attempt(actor, verb, lot, count, other) }
     model.finish()
   })
@@ -331,7 +397,9 @@ test "the server agrees with the model on all that anyone can try with a return"
     for (actor, lot) in attempts {
       model.attempt(dan, :send_back, lot, 3, dot)
       for done in earlier { model.attempt(dee, done, lot, 3, dot) }
+      model.acknowledge_all()
       model.attempt(actor, verb, lot, 3, dot)
+      model.check()
     }
 
     model.finish()
@@ -353,6 +421,7 @@ test "the server agrees with the model on every way that two closures can overla
     lots = [model.tag("BAY-2", 3, 9)] + [3, 2, 4].map(day => model.tag("BAY", day, 9))
     for (first, last) in periods { model.close("BAY", first, last) }
     for last in 1..=5 {
+      model.acknowledge_all()
       model.end_closure(0, last)
       for lot in lots { model.attempt(gil, :sell, lot, 1, gil) }
       model.check()
@@ -404,8 +473,8 @@ test "the server agrees with a model that follows each oyster" (seed: u64) {
   with_server(() => {
     var rng = random.new(seed), model = Model()
     model.tag_at_random(edit rng)
-    for step in 1..=60 {
-      match rng.below(40) {
+    for step in 1..=70 {
+      match rng.below(46) {
         0..=3 => model.tag_at_random(edit rng)
         4 | 5 => {
           (area, first) = (areas[rng.below(2)], 1 + rng.below(5))
@@ -417,6 +486,9 @@ test "the server agrees with a model that follows each oyster" (seed: u64) {
         8 => {
           kill()
           start([])
+        }
+        9..=14 => if not model.bans.is_empty() {
+          model.acknowledge(model.people[rng.below(4)], model.bans[rng.below(model.bans.size)])
         }
         else => model.attempt_at_random(edit rng)
       }
@@ -453,7 +525,12 @@ test "the server agrees with the model on the way back from a long journey" (see
     _ = model.tag("BAY", 2, 12)
     for _ in 0..15 { model.ship_at_random(edit rng, :forward) }
     model.close("BAY", 2, none)
-    for _ in 0..25 { model.ship_at_random(edit rng, :send_back) }
+    for _ in 0..25 {
+      model.acknowledge_all()
+      model.ship_at_random(edit rng, :send_back)
+      model.check_progress(model.bans[0])
+    }
+
     model.finish()
   })
 }

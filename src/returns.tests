@@ -75,6 +75,7 @@ test "returns pass through the same dealer twice, and skip a shipment that was t
       kill()
       start([])
       from.hand_back(eves, to)
+      expect fay.notices() == ""
     }
   })
 }
