@@ -2,7 +2,8 @@
 import tasks
 import server/scenarios { Reply, kill, start }
 import ./scenes {
-  close, dealer, grower, named, official, Person, recall, refusal, report_on, tagged, with_server,
+  Chain, close, dealer, grower, named, official, Person, recall, refusal, report_on, tagged,
+  with_server,
 }
 
 with scenarios
@@ -157,5 +158,20 @@ test "the daily limit doesn't stop a dealer from doing their part in a recall" {
     expect dee.destroy(piece, 400).status() == 200 and dee.refuse(rest).status() == 200
     expect report_on(closure).json_at("totals")
       == `{"tagged":1000,"held":0,"in_transit":600,"sold":0,"destroyed":400}`
+  })
+}
+
+test "the daily limit stops a return, but not its receipt or an acknowledgement" {
+  set_time_limit(5m)
+  with_server(() => {
+    Chain { gil, dee, eve, dees, eves, .. } = Chain()
+    other = tagged(gil, 20_000, "COVE")
+    gil.hand_over(other, dee)
+    for _ in 4..20_000 { expect dee.sell(other, 1).status() == 200 }
+
+    closure = recall()
+    expect dee.return_lot(dees).status() == 409 and dee.acknowledge(closure).status() == 200
+    eve.hand_back(eves, dee)
+    expect dee.destroy(eves, 100).status() == 200 and dee.notices() == "250/0/0/0/100"
   })
 }
