@@ -165,21 +165,44 @@ pub fn page_of_lots(
     some(status) => state.lots.all_with_key(it => it.party_and_status, (account, status.name))
   }
 
-  page = if recalled is some(is_wanted) {
-    // A page may pass over many lots, so the closures are read just once.
-    by_area = state.closures.all().values().group_by(closure => closure.area)
-    lots.page<(Text, Lot)>(wanted.cursor, wanted.limit, (id, lot) => {
-      if is_covered(by_area, state.harvest_of(lot)) == is_wanted { (id, lot) } else { none }
-    })
-  } else {
-    lots.page(wanted.cursor, wanted.limit, (id, lot) => (id, lot))
-  }
+  // A filtered page may pass over many lots, so the closures are read just once.
+  by_area = if recalled is none { Map<Text, List<Closure>>() } else { closures_by_area(state) }
+  page = lots.page<(Text, Lot)>(wanted.cursor, wanted.limit, (id, lot) => {
+    is_wanted = recalled is none or recalled == is_covered(state, by_area, lot)
+    if is_wanted { (id, lot) } else { none }
+  })
 
   Listing { items: page.items.map(((id, lot)) => show(state, id, lot)), next: page.next }
 }
 
-fn is_covered(by_area: Map<Text, List<Closure>>, harvest: Harvest) -> Bool {
-  by_area.get(harvest.area) is some(closures) and closures.any(closure => closure.covers(harvest))
+fn closures_by_area(state: State) -> Map<Text, List<Closure>> {
+  claim every lot: Lot { is_covered(state, result, lot) == state.is_unsafe(lot) }
+
+  closures = state.closures.all().values()
+  by_area = closures.group_by(closure => closure.area)
+  prove every _, group in by_area {
+    every closure in group { closures.has(closure) }
+  }
+
+  prove every closure in closures {
+    any id: Text { state.closures.row(id) == closure }
+  }
+
+  prove every closure in closures {
+    by_area.get(closure.area) is some(group) and group.has(closure)
+  }
+
+  prove every id: Text {
+    if state.closures.row(id) is some(closure) { closures.has(closure) }
+  }
+
+  by_area
+}
+
+fn is_covered(state: State, by_area: Map<Text, List<Closure>>, lot: Lot) -> Bool {
+  state.harvests.get(lot.harvest) is some(harvest)
+    and by_area.get(harvest.area) is some(closures)
+    and closures.any(closure => closure.covers(harvest))
 }
 
 // The response to a change, which shows the lot as that has left it.

@@ -51,7 +51,6 @@ fn acknowledge(
   body: http.Body,
   fields: http.Later<NoFields>,
 ) -> Response {
-  access.permit_notices(caller.role)
   inputs.refuse_fields(body, fields)
   database.write(request, caller, (state, tx) => {
     http.json_of(200, add_acknowledgement(edit state, tx, id))
@@ -60,6 +59,7 @@ fn acknowledge(
 
 // Acknowledges a closure for `tx.user_id`, and returns their notice of it.
 fn add_acknowledgement(edit state: State, tx: Tx, id: Str) -> Notice {
+  access.permit_notices(tx.role)
   closure = error.found(state.closures.get(id))
   holding = holdings.under(closure, holdings.by_tag(state, tx.user_id))
   if holding == holdings.nothing {

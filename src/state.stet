@@ -124,8 +124,24 @@ fn State.closures_covering(self, harvest: Harvest) -> List<Text> {
 }
 
 // Lapses an account's acknowledgement of each closure that covers this harvest.
-pub fn State.lapse_acknowledgements(edit self, account: Str, harvest: Harvest) {
-  for id in @closures_covering(harvest) { @acknowledgements.remove((id, account)) }
+pub fn State.lapse_acknowledgements(edit self, account: Text, harvest: Harvest) {
+  claim identical(self, State { ..old self, acknowledgements: @acknowledgements })
+  claim every id: Text, whose: Text {
+    is_due = whose == account and @closures.row(id) is some(closure) and closure.covers(harvest)
+    @acknowledgements.row((id, whose))
+      == if is_due { none } else { (old @acknowledgements).row((id, whose)) }
+  }
+
+  ids = @closures_covering(harvest)
+  for done, closure_id in ids {
+    invariant every id: Text, whose: Text {
+      is_done = whose == account and ids[..done].has(id)
+      @acknowledgements.row((id, whose))
+        == if is_done { none } else { (old @acknowledgements).row((id, whose)) }
+    }
+
+    @acknowledgements.remove((closure_id, account))
+  }
 }
 
 fn State.is_recalled_lot(self, lot: Lot) -> Bool {
