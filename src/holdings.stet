@@ -1,5 +1,8 @@
 // Counts the oysters that an account has under a closure.
+part holding_terms
+
 import json { Json }
+import ./report
 import ./state { State }
 import ./stock { Closure, Harvest, Lot }
 
@@ -39,19 +42,37 @@ fn add<K: Key + Copy>(edit totals: Map<K, Holding>, key: K, share: Holding) {
 
 // All that an account has, by tag. With this, its lots are read once for any number of closures.
 pub fn by_tag(state: State, account: Text) -> Map<Harvest, Holding> {
+  claim every closure: Closure, place: Place {
+    covered(closure, result, place)
+      == shares_under(state, closure, state.lots.entries(), account, place)
+  }
+
   var found = Map<Harvest, Holding>()
+  spec var seen: [(Text, Lot)] = []
   for row in state.lots.all_with_key(it => it.party, account) {
-    lot = row.value()
+    invariant is_divided_into(state, account, seen, _rest.rows_left())
+    invariant every closure: Closure, place: Place {
+      covered(closure, found, place) == shares_under(state, closure, seen, account, place)
+    }
+
+    (id, lot) = (row.key(), row.value())
     tag = state.harvest_of(lot)
     if lot.holder == account { add(edit found, tag, holders_share(lot)) }
     if lot.recipient == account { add(edit found, tag, recipients_share(lot)) }
+    spec seen = seen + [(id, lot)]
   }
 
+  spec rows = state.lots.entries().filter(((_, lot)) => is_party(account, lot))
+  prove rows.all_distinct(row => row.0)
+  prove every row in rows { seen.has(row) }
+  proof report.same_rows_in_any_order(seen, rows)
   found
 }
 
 // The part of what `by_tag` found that a closure covers.
 pub fn under(closure: Closure, own: Map<Harvest, Holding>) -> Holding {
+  claim every place: Place { result.at(place) == covered(closure, own, place) }
+
   var total = nothing
   for tag, holding in own {
     if closure.covers(tag) { total = total.plus(holding) }

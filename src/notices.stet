@@ -13,7 +13,7 @@ import ./closures { ClosureJson }
 import ./holdings { Holding }
 import ./inputs { NoFields }
 import ./paging { Listing, Wanted }
-import ./state { Acknowledgement, database, State }
+import ./state { Acknowledgement, database, official_role, State }
 import ./stock { Closure }
 
 pub fn add_routes(edit router: http.Router<Text>) {
@@ -28,6 +28,13 @@ fn show(state: State, account: Str, id: Str, closure: Closure, holding: Holding)
   Notice { closure: closures.show(id, closure), holding: Flat(holding), acknowledged_at }
 }
 
+// It has this account's own oysters under one saved closure, and their own acknowledgement.
+spec fn is_notice_of(state: State, account: Text, notice: Notice) -> Bool {
+  state.closures.row(notice.closure.id) is some(closure)
+    and holdings.is_holding_of(state, closure, account, notice.holding.value)
+    and notice.acknowledged_at == state.acknowledgements.row((notice.closure.id, account))?.at
+}
+
 fn list(caller: SignedIn<Text>, request: Request, wanted: Wanted) -> Listing<Notice> {
   access.permit_notices(caller.role)
   database.read(request, state => page_of_notices(state, caller.id, wanted))
@@ -35,13 +42,19 @@ fn list(caller: SignedIn<Text>, request: Request, wanted: Wanted) -> Listing<Not
 
 // Lists an account's notices, newest closure first.
 pub fn page_of_notices(state: State, account: Text, wanted: Wanted) -> Listing<Notice> {
+  claim every notice in result.items { is_notice_of(state, account, notice) }
+
   own = holdings.by_tag(state, account)
   newest_first = state.closures.all().reversed()
-  Listing(newest_first.page<Notice>(wanted.cursor, wanted.limit, (id, closure) => {
-    holding = holdings.under(closure, own)
-    if holding == holdings.nothing { return none }
-    show(state, account, id, closure, holding)
-  }))
+  page = newest_first.page<(Text, Closure)>(wanted.cursor, wanted.limit, (id, closure) => {
+    if own.any((tag, _) => closure.covers(tag)) { (id, closure) } else { none }
+  })
+
+  items = page.items.map(((id, closure)) => {
+    show(state, account, id, closure, holdings.under(closure, own))
+  })
+
+  Listing { items, next: page.next }
 }
 
 fn acknowledge(
@@ -59,6 +72,18 @@ fn acknowledge(
 
 // Acknowledges a closure for `tx.user_id`, and returns their notice of it.
 fn add_acknowledgement(edit state: State, tx: Tx, id: Str) -> Notice {
+  claim succeeds
+    == (tx.role < official_role
+      and (old state).closures.row(id) is some(closure)
+      and not holdings.is_holding_of(old state, closure, tx.user_id, holdings.nothing)
+      and (old state).acknowledgements.row((id, tx.user_id)) is none)
+
+  claim if succeeds {
+    result.closure.id == id
+      and result.acknowledged_at == tx.now
+      and is_notice_of(state, tx.user_id, result)
+  }
+
   access.permit_notices(tx.role)
   closure = error.found(state.closures.get(id))
   holding = holdings.under(closure, holdings.by_tag(state, tx.user_id))

@@ -183,7 +183,7 @@ proof fn statuses_cover(rows: [(Text, Lot)], harvest_id: Text) {
       + oysters(rows, harvest_id, :destroyed)
 }
 
-proof fn same_rows_in_any_order(a: [(Text, Lot)], b: [(Text, Lot)]) {
+pub proof fn same_rows_in_any_order(a: [(Text, Lot)], b: [(Text, Lot)]) {
   require a.all_distinct(row => row.0), b.all_distinct(row => row.0)
   require every row in a { b.has(row) }, every row in b { a.has(row) }
   claim is_permutation(a, b)

@@ -1,0 +1,77 @@
+// The terms that the claims about notices and progress use.
+part of holdings
+
+pub type Place = held | outgoing | incoming | sold | destroyed
+
+pub spec fn Holding.at(self, place: Place) -> Int {
+  match place {
+    :held => @held
+    :outgoing => @outgoing
+    :incoming => @incoming
+    :sold => @sold
+    :destroyed => @destroyed
+  }
+}
+
+// How many of a lot's oysters this account has in this place.
+spec fn share(lot: Lot, account: Text, place: Place) -> Int {
+  is_theirs = match place {
+    :held => lot.holder == account and lot.status is :held
+    :outgoing => lot.holder == account and lot.status is :in_transit
+    :incoming => lot.recipient == account
+    :sold => lot.holder == account and lot.status is :sold
+    :destroyed => lot.holder == account and lot.status is :destroyed
+  }
+
+  if is_theirs { lot.count } else { 0 }
+}
+
+pub spec fn is_under(state: State, closure: Closure, lot: Lot) -> Bool {
+  state.harvests.row(lot.harvest) is some(tag) and closure.covers(tag)
+}
+
+spec fn shares_under(
+  state: State,
+  closure: Closure,
+  rows: [(Text, Lot)],
+  account: Text,
+  place: Place,
+) -> Int {
+  rows.sum(((_, lot)) => if is_under(state, closure, lot) { share(lot, account, place) } else { 0 })
+}
+
+// It has all that this account has under the closure, each in its place, and nothing else.
+pub spec fn is_holding_of(state: State, closure: Closure, account: Text, holding: Holding) -> Bool {
+  every place: Place {
+    holding.at(place) == shares_under(state, closure, state.lots.entries(), account, place)
+  }
+}
+
+spec fn covered(closure: Closure, own: Map<Harvest, Holding>, place: Place) -> Int {
+  own.entry_list().sum(entry => if closure.covers(entry.key) { entry.value.at(place) } else { 0 })
+}
+
+pub spec fn is_party(account: Text, lot: Lot) -> Bool {
+  lot.holder == account or lot.recipient == account
+}
+
+// Each of the account's lots is either in `seen`, once, or in `left`, and they have no others.
+spec fn is_divided_into(
+  state: State,
+  account: Text,
+  seen: [(Text, Lot)],
+  left: SpecMap<Text, Lot>,
+) -> Bool {
+  seen.all_distinct(row => row.0)
+    and (every (id, lot) in seen {
+      state.lots.row(id) == lot and is_party(account, lot) and not left.has(id)
+    })
+    and (every id: Text {
+      if left.get(id) is some(lot) { state.lots.row(id) == lot and is_party(account, lot) }
+    })
+    and every id: Text {
+      if state.lots.row(id) is some(lot) and is_party(account, lot) {
+        left.has(id) or seen.has((id, lot))
+      }
+    }
+}
