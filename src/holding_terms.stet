@@ -75,3 +75,60 @@ spec fn is_divided_into(
       }
     }
 }
+
+// It has some oysters, and no count is negative.
+pub spec fn is_some(holding: Holding) -> Bool {
+  Holding { held, outgoing, incoming, sold, destroyed } = holding
+  held >= 0
+    and outgoing >= 0
+    and incoming >= 0
+    and sold >= 0
+    and destroyed >= 0
+    and holding != nothing
+}
+
+pub spec fn status_in(place: Place) -> Status {
+  match place {
+    :held => :held
+    :outgoing | :incoming => :in_transit
+    :sold => :sold
+    :destroyed => :destroyed
+  }
+}
+
+spec fn own_part(found: Map<Text, Holding>, account: Text, place: Place) -> Int {
+  found.get(account)?.at(place) else 0
+}
+
+pub spec fn all_parts(found: Map<Text, Holding>, place: Place) -> Int {
+  found.entry_list().sum(entry => entry.value.at(place))
+}
+
+// It has at least this lot's oysters, in their place.
+pub spec fn includes(holding: Holding, lot: Lot) -> Bool {
+  lot.count <= match lot.status {
+    :held => holding.held
+    :in_transit => holding.outgoing
+    :sold => holding.sold
+    :destroyed => holding.destroyed
+  }
+}
+
+pub proof fn holder_has_lot(state: State, closure: Closure, id: Text) {
+  claim every holding: Holding {
+    if state.lots.row(id) is some(lot)
+        and is_under(state, closure, lot)
+        and is_holding_of(state, closure, lot.holder, holding) {
+      includes(holding, lot)
+    }
+  }
+
+  lot = state.lots.row(id) else return
+  prove state.lots.entries().has((id, lot))
+  prove every place: Place {
+    if is_under(state, closure, lot) {
+      shares_under(state, closure, state.lots.entries(), lot.holder, place)
+        >= share(lot, lot.holder, place)
+    }
+  }
+}

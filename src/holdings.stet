@@ -4,7 +4,7 @@ part holding_terms
 import json { Json }
 import ./report
 import ./state { State }
-import ./stock { Closure, Harvest, Lot }
+import ./stock { Closure, Harvest, Lot, Status }
 
 // `held` is what's in stock. A lot in transit is `outgoing` for its holder, and `incoming` for its
 // recipient.
@@ -83,14 +83,91 @@ pub fn under(closure: Closure, own: Map<Harvest, Holding>) -> Holding {
 
 // What each account has under a closure. It reads no other lots.
 pub fn by_account(state: State, closure: Closure) -> Map<Text, Holding> {
+  claim every account: Text {
+    is_holding_of(state, closure, account, result.get(account) else nothing)
+  }
+
+  claim every _, holding in result { is_some(holding) }
+  claim every place: Place {
+    all_parts(result, place) == state.recalled_by(closure)
+      .sum(id => { report.oysters(state.lots.entries(), id, status_in(place)) })
+  }
+
   var found = Map<Text, Holding>()
-  for harvest_id in state.recalled_by(closure) {
-    for row in state.lots.all_with_key(it => it.harvest, harvest_id) {
-      lot = row.value()
-      add(edit found, lot.holder, holders_share(lot))
-      if lot.recipient is some(recipient) { add(edit found, recipient, recipients_share(lot)) }
+  ids = state.recalled_by(closure)
+  for done, harvest_id in ids {
+    invariant every _, holding in found { is_some(holding) }
+    invariant every account: Text, place: Place {
+      own_part(found, account, place) == state.lots.entries().sum(((_, lot)) => {
+        if ids[..done].has(lot.harvest) { share(lot, account, place) } else { 0 }
+      })
     }
+
+    invariant every place: Place {
+      all_parts(found, place)
+        == ids[..done].sum(id => report.oysters(state.lots.entries(), id, status_in(place)))
+    }
+
+    add_harvest(edit found, state, harvest_id)
   }
 
   found
+}
+
+fn add_harvest(edit found: Map<Text, Holding>, state: State, harvest_id: Text) {
+  proved require every _, holding in found { is_some(holding) }
+  claim every _, holding in found { is_some(holding) }
+  claim every account: Text, place: Place {
+    own_part(found, account, place)
+      == own_part(old found, account, place) + state.lots.entries().sum(((_, lot)) => {
+        if lot.harvest == harvest_id { share(lot, account, place) } else { 0 }
+      })
+  }
+
+  claim every place: Place {
+    all_parts(found, place)
+      == all_parts(old found, place)
+        + report.oysters(state.lots.entries(), harvest_id, status_in(place))
+  }
+
+  spec var seen: [(Text, Lot)] = []
+  for row in state.lots.all_with_key(it => it.harvest, harvest_id) {
+    invariant report.is_divided_into(state, harvest_id, seen, _rest.rows_left())
+    invariant every _, holding in found { is_some(holding) }
+    invariant every account: Text, place: Place {
+      own_part(found, account, place)
+        == own_part(old found, account, place) + seen.sum(((_, lot)) => share(lot, account, place))
+    }
+
+    invariant every place: Place {
+      all_parts(found, place)
+        == all_parts(old found, place) + report.oysters(seen, harvest_id, status_in(place))
+    }
+
+    (id, lot) = (row.key(), row.value())
+    add_lot(edit found, lot)
+    spec seen = seen + [(id, lot)]
+  }
+
+  spec rows = state.lots.entries().filter(((_, lot)) => lot.harvest == harvest_id)
+  prove rows.all_distinct(row => row.0)
+  prove every row in rows { seen.has(row) }
+  proof report.same_rows_in_any_order(seen, rows)
+}
+
+fn add_lot(edit found: Map<Text, Holding>, lot: Lot) {
+  proved require every _, holding in found { is_some(holding) }
+  claim every _, holding in found { is_some(holding) }
+  claim every account: Text, place: Place {
+    own_part(found, account, place)
+      == own_part(old found, account, place) + share(lot, account, place)
+  }
+
+  claim every place: Place {
+    all_parts(found, place)
+      == all_parts(old found, place) + if lot.status == status_in(place) { lot.count } else { 0 }
+  }
+
+  add(edit found, lot.holder, holders_share(lot))
+  if lot.recipient is some(recipient) { add(edit found, recipient, recipients_share(lot)) }
 }

@@ -92,7 +92,7 @@ spec fn is_roll(state: State, parties: [Party]) -> Bool {
 }
 
 // How many of a harvest's oysters are in lots with this status.
-spec fn oysters(rows: [(Text, Lot)], harvest_id: Text, status: Status) -> Int {
+pub spec fn oysters(rows: [(Text, Lot)], harvest_id: Text, status: Status) -> Int {
   rows.sum(((_, lot)) => if lot.harvest == harvest_id and lot.status == status {
     lot.count
   } else {
@@ -101,7 +101,7 @@ spec fn oysters(rows: [(Text, Lot)], harvest_id: Text, status: Status) -> Int {
 }
 
 // Each of the harvest's lots is either in `seen`, once, or in `left`, and they have no others.
-spec fn is_divided_into(
+pub spec fn is_divided_into(
   state: State,
   harvest_id: Text,
   seen: [(Text, Lot)],
