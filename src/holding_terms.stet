@@ -124,7 +124,6 @@ pub proof fn holder_has_lot(state: State, closure: Closure, id: Text) {
   }
 
   lot = state.lots.row(id) else return
-  prove state.lots.entries().has((id, lot))
   prove every place: Place {
     if is_under(state, closure, lot) {
       shares_under(state, closure, state.lots.entries(), lot.holder, place)

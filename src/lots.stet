@@ -192,10 +192,6 @@ fn closures_by_area(state: State) -> Map<Text, List<Closure>> {
     by_area.get(closure.area) is some(group) and group.has(closure)
   }
 
-  prove every id: Text {
-    if state.closures.row(id) is some(closure) { closures.has(closure) }
-  }
-
   by_area
 }
 
