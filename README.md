@@ -1,6 +1,6 @@
 # Harvest tag and recall service
 
-An HTTP service that traces tagged oyster harvests through dealers. When an official closes a growing area, even from a date in the past, it stops those oysters being forwarded or sold, names everyone who holds them, and accounts for every one.
+An HTTP service that traces tagged oyster harvests through dealers. When an official closes a growing area, even from a date in the past, it stops those oysters being forwarded or sold, names everyone who holds them, and accounts for every one. Each holder then has a notice to acknowledge, and can return the oysters to their supplier, while the official follows the recall's progress.
 
 ## Running it
     stet build
@@ -48,7 +48,7 @@ To restore one, stop the server, unpack the backup into a new folder, and from t
 mkdir -m 700 restored && tar -xzf backup.tar.gz -C restored
 ```
 
-Everything that was saved after the backup is lost. So before you let growers and dealers back in, declare any later closures again, repeat any change to a closure's last day, and replace any token that had been replaced, since the old one works again. Later areas, accounts and steps have to be entered again too.
+Everything that was saved after the backup is lost. So before you let growers and dealers back in, declare any later closures again, repeat any change to a closure's last day, and replace any token that had been replaced, since the old one works again. Later areas, accounts, steps and acknowledgements have to be entered again too.
 
 ## Routes
 | Route | Who | Body | What it does |
@@ -59,17 +59,21 @@ Everything that was saved after the backup is lost. So before you let growers an
 | `GET /accounts` | official | | Lists the accounts |
 | `GET /areas`, `/dealers`, `/closures` | anyone signed in | | Lists them |
 | `POST /harvests` | grower | `area`, `date`, `count` | Tags a harvest from at most 21 days ago, and returns its one lot |
-| `GET /lots` | anyone signed in | | Lists your lots and those on their way to you. Takes `?status=`, and from an official `?account=` |
+| `GET /lots` | anyone signed in | | Lists your lots and those on their way to you. Takes `?status=`, `?recalled=true` or `false`, and from an official `?account=` |
 | `GET /lots/:id` | holder, recipient, official | | Shows a lot, its tag, whether it's `recalled`, and whether its present shipment is `refused` |
 | `POST /lots/:id/split` | holder | `count` | Returns a new lot of that many. The rest keeps its id |
 | `POST /lots/:id/forward` | holder | `to` | Puts the whole lot in transit to that dealer |
+| `POST /lots/:id/return` | holder | | Puts the whole of a recalled lot in transit to its supplier |
 | `POST /lots/:id/receive` | recipient | `count` | Confirms receipt, if the count is what was sent |
 | `POST /lots/:id/refuse` | recipient | | Says that they don't have the lot, or have sent it back. It stays in transit |
 | `POST /lots/:id/take-back` | holder | | Ends a shipment that wasn't received. If it's recalled, it has to have been refused |
 | `POST /lots/:id/sell`, `/destroy` | holder | `count` | Returns the lot that's gone, which is a new one if it was only a part |
 | `POST /closures` | official | `area`, `first_day`, and optionally `last_day` and `reason` | Closes an area, and returns the recall report |
 | `GET /closures/:id/report` | official | | The report as it stands now. Takes `?detail=` |
-| `PUT /closures/:id/last-day` | official | `last_day` | Reopens the area after that day |
+| `GET /closures/:id/progress` | official | | Shows how far the recall has got, and who hasn't acknowledged it |
+| `PUT /closures/:id/last-day` | official | `last_day` | Reopens the area after that day. Moving it later lapses the closure's acknowledgements |
+| `GET /notices` | grower, dealer | | Lists the closures that cover any of your lots, newest first |
+| `POST /closures/:id/acknowledge` | grower, dealer | | Records that you've heard of the closure, and returns your notice |
 | `GET /harvests/:id/report`, `/trail` | official | | The same report for one harvest, or each step that was taken with it |
 | `GET /healthz` | anyone | | Says whether the server is ready |
 
@@ -82,9 +86,16 @@ A report is never paged. It has the `closure`, its `totals`, the totals of each 
 
 A report's `detail` is `lots` if it lists each lot. If it covers over 20,000, that's `sums`: lots with the same harvest, status, holder and recipient are added up in one line, which has no `id`. The people and the counts are the same either way. To choose, ask for the report with `?detail=lots` or `?detail=sums`.
 
+A notice has the `closure`, and counts your oysters under it as `held` (in stock), `outgoing`, `incoming`, `sold` and `destroyed`. It has `acknowledged_at` while your acknowledgement stands. That lapses if you tag a harvest that the closure covers, if you're sent a return that it covers, or if its last day moves later.
+
+Progress is never paged. It has the `closure`, the report's `totals`, `complete`, and `accounts`, which lists everyone who has a notice, with their `account`, their five counts and any `acknowledged_at`. Those who haven't acknowledged come first, and within each group, those who hold the most, and then by id. It's `complete` when nothing is held or in transit, and everyone who sold some has a standing acknowledgement.
+
 The data is kept in memory and synced to disk before each reply. With a million lots, the server took about 450 MB. A report on all of them took a second and almost no more memory, or with `?detail=lots`, 2 seconds and 640 MB. A report still grows with the harvests that it covers: a server with 256 MB reported on 120,000, and gave 507 for 160,000. A page of lots slows with its areas' closures: 1,000 lots took 0.7 seconds in an area with 1,000 closures.
 
+With 4,000 harvests, 50,000 lots and 400 closures, notices, an acknowledgement, progress and a filtered page of lots each took about 0.1 seconds or less. Notices and an acknowledgement read all of an account's lots, even those that are sold. A return reads back through the lots that its own was cut from, and took 0.15 seconds for a piece that was 46,000 splits deep. A write is stopped after about a second, so at those rates an acknowledgement would fail for an account with over a million lots, and a return at about 300,000 splits deep.
+
 ## What a recall can miss
+- Nothing is sent to anyone. An account only sees its notices when it asks for them.
 - A shipment that isn't recalled can be taken back on its sender's word alone. If it had really arrived, and its waters are closed later, the report names the sender and not the dealer who has it. The harvest's trail still shows who it was sent to.
 - A tag with a wrong area, or with a wrong date within the 21 days that are allowed, is neither caught nor correctable. That harvest is recalled by what its tag says.
 
@@ -102,27 +113,37 @@ The proofs assume that the store's and the server's libraries work as they say. 
 
 These stop at the report's value. That a route passes in the closure or harvest that was asked for, when it gives sums unasked, and the JSON that it sends, are only tested.
 
+**Notices and progress** (src/notices.stet, src/progress.stet and src/holdings.stet)
+- A notice counts all of its account's oysters under that closure, each in its place, and nobody else's. Its `acknowledged_at` is that account's own.
+- Acknowledging succeeds exactly when the caller isn't an official, has oysters under the closure, and has no standing acknowledgement of it.
+- Progress lists everyone who has oysters under the closure, once, and nobody else, with the counts and the acknowledgement that their notice would have. Those counts add up to its totals, which are worked out as a report's are.
+- It's never `complete` while a recalled lot is in stock or in transit, or while someone who sold one has no standing acknowledgement.
+
+That it's `complete` otherwise, which closures are in a list of notices, the order of both lists, that a route passes in the real caller and the right closure, and the JSON are only tested.
+
 **Every change, by any route** (src/state.stet)
 - No oyster is made or lost, no tag changes, and a lot keeps its harvest for good. A lot that's sold or destroyed never changes.
 - Nobody but its holder changes a lot, except for its recipient receiving or refusing it. Nobody can make someone else a holder.
-- A lot goes only to another dealer who has an account. Once it's in transit, it can only be received, refused or taken back, whole.
+- A lot that isn't recalled goes only to another dealer who has an account. Once a lot is in transit, it can only be received, refused or taken back, whole.
 - Only its recipient refuses a lot, and that changes nothing else about it. No shipment starts out refused.
-- A dealer to whom a recalled lot is on its way stays its recipient, and so in the report, until they receive it, or until they've refused it and its sender takes it back.
-- A recalled lot stays recalled, and is never forwarded or sold. No closure is removed, and only its last day changes.
+- Whoever a recalled lot is on its way to stays its recipient, and so in the report, until they receive it, or until they've refused it and its sender takes it back.
+- A recalled lot stays recalled, and is never sold. It's only ever sent whole, from stock, to the supplier that was found for it. Finding that supplier is only tested.
+- No closure is removed, and only its last day changes.
+- An acknowledgement is recorded only by its own account, never by an official, and with the time that it was given. A covered tag, a covered return and a later last day each remove the acknowledgements that they lapse, and nothing else removes or changes one.
 - Only an official changes accounts, areas and closures, and only an account's token changes. Only a grower tags a harvest. A tag or a closure has a known area, and no new tag is dated too long ago.
 - Each lot that changes is named by exactly one new step in its harvest's trail. That step has the right person, time, action, count, recipient and lot that it was cut from. No step is changed or removed.
 
 These rules are also checked before each change is saved. They see only what a change edits, and so say nothing of data that was altered outside the server.
 
 **A valid request works** (src/custody.stet)
-- Tagging, splitting, forwarding, receiving, refusing, taking back, selling and destroying each succeed exactly when they should, leave the lot as was asked, and change no other lot.
+- Tagging, splitting, forwarding, returning, receiving, refusing, taking back, selling and destroying each succeed exactly when they should, leave the lot as was asked, and change no other lot.
 
-The daily limit, or a full disk or memory, can still refuse such a change. That a route passes on the values that it was sent, and which dates count as the future or as too long ago, are only tested.
+The daily limit, or a full disk or memory, can still refuse such a change. That a route passes on the values that it was sent, who a lot's supplier is, and which dates count as the future or as too long ago, are only tested.
 
 **Who sees what** (src/main.stet, src/lots.stet and src/privacy.stet)
 - Every route is for officials alone, but for the health check and those in `trade_routes`, which need a token.
 - A lot is shown only to its holder, its recipient and officials, whether alone, in a list or after a change. It's shown as it's saved, with whether it's recalled or refused.
-- A list of lots has only those of the account and the status that were asked for.
+- A list of lots has only those of the account and the status that were asked for, and with `?recalled=`, only those that are recalled or only those that aren't.
 - Someone else's lot makes no difference to the reply to `GET /lots/:id`, or to whether and how a change to a lot is refused. Nor does it decide whether a list is refused.
 
 These trust each handler to pass on the real caller. That a list leaves nothing out, and that its order and cursor, a new id and the other routes give nothing away, are only tested. Nothing checks whether a reply's timing gives something away.
@@ -131,10 +152,12 @@ These trust each handler to pass on the real caller. That a list leaves nothing 
 The daily limit, and that a token wasn't replaced while its request was running.
 
 ### Only tested
-Besides what's named above: signing in; that the server won't start with an account's id as an official's name; that a busy account can still receive, refuse, take back and destroy a whole lot; that a refusal leaves a report the same; that valid requests about accounts, areas and closures work; the order and the JSON of a trail; and that races, crashes, disk faults and retries lose or repeat nothing.
+Besides what's named above: signing in; that the server won't start with an account's id as an official's name; that a busy account can still receive, refuse, take back and destroy a whole lot, and acknowledge; that returns retrace the oysters' path, one supplier at a time; that a refusal leaves a report the same; that valid requests about accounts, areas and closures work; the order and the JSON of a trail; and that races, crashes, disk faults and retries lose or repeat nothing.
 - src/state.tests breaks each rule on purpose, since a rule that allowed too much would be proved too.
-- src/model.tests compares the server with a model that follows each oyster. Every run tries each action by each kind of person on each kind of lot, and each way that two closures overlap, as well as random requests.
-- src/history.tests limits the time or memory of a report, a page of lots and a closure's checks, among many harvests and lots.
+- src/model.tests compares the server with a model that follows each oyster, its suppliers and each acknowledgement. Every run tries each action by each kind of person on each kind of lot, and each way that two closures overlap, as well as random requests.
+- src/history.tests limits the time or memory of a report, a page of lots, finding a supplier and a closure's checks, among many harvests and lots.
 - src/privacy.tests plays a scene with and without someone's stock, and compares all that outsiders are sent.
 - test/recall.py runs the built server, and restores a backup of its data.
+- test/follow_up.py follows a recall of 4,000 harvests and 50,000 lots through, and prints how long each request took.
+- test/upgrade.py returns a lot that was saved before the server had returns.
 - slow/busy.py has one dealer take 120,000 steps in a recall. It takes over a minute, so it's run by hand.
