@@ -1,7 +1,12 @@
 # Notes
 
 ## Open questions about the spec
-None.
+Should a withdrawal be able to free oysters that are already recalled? The ticket on withdrawals
+lets an official withdraw any closure, but doesn't lift rule 4, that recalled oysters stay recalled.
+So rule 4 is kept: a withdrawal gets 409 `would_release` if the closure covers a harvest that no
+other standing closure does. That means that a closure of the wrong area can't be withdrawn once it
+has caught a harvest. To allow that, the owner would have to change rule 4, and say what becomes of
+returns that are under way.
 
 ## What must always hold
 1. A recall report names everyone who now holds oysters from the closed waters, however often the
@@ -22,12 +27,24 @@ None.
 10. Only the account itself can acknowledge a closure, and a lapsed acknowledgement never counts.
 11. A notice shows nobody else's stock. Progress agrees with each notice, and its counts add up to
     the report's totals.
+12. Only an official withdraws a closure, and the record of who declared it and who withdrew it is
+    never lost or changed.
+13. Withdrawing a closure leaves every other closure's report, progress and acknowledgements as they
+    were.
 
 ## Other rules
 - A closure includes its first day and its last. With no last day, it covers every later harvest.
   Closures may overlap, and a harvest is recalled if any of them covers it. Once a closure is
-  declared, only its last day can change.
-- A closure can't be withdrawn, or changed so as to release a harvest, even if it was mistyped.
+  declared, it can only have its last day changed, or be withdrawn.
+- A closure's last day can't be set so as to leave out a harvest that it covers.
+- Any official may withdraw a closure, if each harvest that it covers is also covered by another
+  that stands. That goes even for a harvest that's all sold or destroyed.
+- A withdrawn closure covers nothing and never changes, but the same waters can be closed again. Its
+  acknowledgements don't pass to any other. A withdrawal isn't a step.
+- A withdrawn closure's report, progress, acknowledgement, last day and withdrawal get 409
+  `withdrawn`. That comes after the checks on the caller and the request's form, and before any
+  other, even `ends_too_early`. A repeat of its declaration under the same `Idempotency-Key` asks
+  for its report, and so gets that too.
 - A sale that's recorded after the closure is refused, even if it was made before. The report shows
   those oysters as still held.
 - A tag in closed waters is accepted, and recalled at once.
@@ -72,5 +89,5 @@ None.
 - An account may record 20,000 steps in a UTC day, and gets 409 after that. Receiving, refusing,
   taking back and destroying a whole lot count toward the limit, but it never stops them, whether
   or not the lot is recalled. It stops a return as it does a forwarding.
-- A full server may refuse a recall's steps and acknowledgements with 507, since its reserve is kept
-  for closures.
+- A full server may refuse a recall's steps, acknowledgements and withdrawals with 507, since its
+  reserve is kept for declaring closures.
