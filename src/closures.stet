@@ -1,18 +1,21 @@
-// The routes for closing and reopening an area, and for its recall report.
+// The routes for closing and reopening an area, for withdrawing a closure, and for its report.
 import error
 import format { Flat }
 import json { Json }
 import time { Date }
 import server/http { Created, Reply, Request, Response, SignedIn, Staff }
+import server/saved_state { Tx }
 import server/verbs { Verbs }
+import ./inputs { NoFields }
 import ./paging { Listing, Wanted }
 import ./report { Detail, Report, WantedReport }
-import ./state { AreaCode, database }
-import ./stock { Closure, Reason }
+import ./state { AreaCode, database, State }
+import ./stock { Closure, Reason, Withdrawal }
 
 pub fn add_routes(edit router: http.Router<Text>) {
   router.read("GET /closures", list)
   router.write("PUT /closures/:id/last-day", set_last_day)
+  router.write("POST /closures/:id/withdraw", withdraw)
   router.with(report.limits, group => {
     group.write("POST /closures", declare)
     group.read("GET /closures/:id/report", get_report)
@@ -27,11 +30,33 @@ pub data ClosureJson is Json {
   reason: Text,
   official: Text,
   declared_at: Moment,
+  withdrawn_at: Moment?,
+  withdrawn_by: Text?,
 }
 
 pub fn show(id: Str, closure: Closure) -> ClosureJson {
-  Closure { area, first_day, last_day, reason, official, declared_at } = closure
-  ClosureJson { id, area, first_day, last_day, reason, official, declared_at }
+  Closure { area, first_day, last_day, reason, official, declared_at, withdrawal } = closure
+  ClosureJson {
+    id,
+    area,
+    first_day,
+    last_day,
+    reason,
+    official,
+    declared_at,
+    withdrawn_at: withdrawal?.at,
+    withdrawn_by: withdrawal?.official,
+  }
+}
+
+// Every route under /closures/:id finds its closure here, since a withdrawn one can only be listed.
+pub fn standing(state: State, id: Str) -> Closure {
+  closure = error.found(state.closures.get(id))
+  if closure.is_withdrawn() {
+    fail error.conflict("The closure has been withdrawn.", code: "withdrawn")
+  }
+
+  closure
 }
 
 data NewClosure is Json { area: AreaCode, first_day: Date, last_day: Date?, reason: Reason = "" }
@@ -90,7 +115,7 @@ data Ending is Json { last_day: Date }
 // everyone then has to acknowledge again.
 fn set_last_day(official: Staff<Text>, request: Request, id: Str, ending: Ending) -> Response {
   database.write(request, official, (state, _) => {
-    closure = error.found(state.closures.get(id))
+    closure = standing(state, id)
     check_order(closure.first_day, ending.last_day)
     changed = Closure { ..closure, last_day: ending.last_day }
     if state.would_release(closure, changed) {
@@ -106,6 +131,31 @@ fn set_last_day(official: Staff<Text>, request: Request, id: Str, ending: Ending
   })
 }
 
+fn withdraw(
+  official: Staff<Text>,
+  request: Request,
+  id: Str,
+  body: http.Body,
+  fields: http.Later<NoFields>,
+) -> Response {
+  inputs.refuse_fields(body, fields)
+  database.write(request, official, (state, tx) => {
+    http.json_of(200, add_withdrawal(edit state, tx, id))
+  })
+}
+
+// Withdraws a closure for `tx.user_id`, and returns it as that leaves it.
+fn add_withdrawal(edit state: State, tx: Tx, id: Str) -> ClosureJson {
+  closure = standing(state, id)
+  withdrawn = Closure { ..closure, withdrawal: Withdrawal { official: tx.user_id, at: tx.now } }
+  if state.would_release(closure, withdrawn) {
+    fail error.conflict("The closure has recalled a harvest.", code: "would_release")
+  }
+
+  state.closures.put(id, withdrawn)
+  show(id, withdrawn)
+}
+
 fn get_report(_: Staff<Text>, request: Request, id: Str, wanted: WantedReport) -> Response {
   recall_report(request, id, wanted.detail, status: 200)
 }
@@ -115,7 +165,7 @@ data RecallReport is Json { closure: ClosureJson, report: Flat<Report> }
 // One read sees the data at one moment, so the report adds up even while lots are moving.
 fn recall_report(request: Request, id: Str, detail: Detail?, status: u16) -> Response {
   database.read(request, state => {
-    closure = error.found(state.closures.get(id))
+    closure = standing(state, id)
     found = report.on_closure(state, closure, detail)
     http.json_of(status, RecallReport { closure: show(id, closure), report: Flat(found) })
   })

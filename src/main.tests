@@ -5,6 +5,7 @@ import server/request_search
 import server/scenarios { Reply }
 import ./scenes {
   add_area, close, dealer, end_closure, grower, official, Person, refusal, tagged, with_server,
+  withdraw,
 }
 
 with scenarios
@@ -79,6 +80,7 @@ fn writes(dealer_id: Str) -> List<(Text, Text)> {
     ("POST /lots/:id/return", ""),
     ("PUT /closures/:id/last-day", `"last_day":"2027-02-20"`),
     ("POST /closures/:id/acknowledge", ""),
+    ("POST /closures/:id/withdraw", ""),
     ("POST /accounts/:id/token", ""),
   ]
 }
@@ -90,10 +92,12 @@ test "no route saves anything for a request that it only partly understands" {
     (gil, dee) = (grower("gil"), dealer("dee"))
     lot = tagged(gil, 100)
     closure = close("BAY", "2027-01-01", "2027-01-10").text_at("closure.id")
+    mistake = close("BAY", "2027-01-01", "2027-01-10").text_at("closure.id")
     for (route, fields) in writes(dee.id) {
       [method, pattern] = route.words().list() else panic("a route has two words")
       path = pattern
         .replace("lots/:id", "lots/{lot}")
+        .replace(":id/withdraw", "{mistake}/withdraw")
         .replace("closures/:id", "closures/{closure}")
         .replace("accounts/:id", "accounts/{dee.id}")
       person = if ["receive", "refuse", "return"].any(it => route.ends_with(it)) {
@@ -130,6 +134,7 @@ fn set_up_customer(name: Str) -> Customer {
   _ = (shop.refuse(pieces[1]), farm.take_back(pieces[1]))
 
   _ = end_closure(close("BAY", "2027-01-01", "2027-02-12").text_at("closure.id"), "2027-02-15")
+  _ = withdraw(close("BAY", "2027-01-01", "2027-01-10").text_at("closure.id"))
 
   // Their recalled lots are from waters of their own. Another customer's closure would stop these
   // being forwarded, and its id in a notice would be taken for a leak.
@@ -151,6 +156,7 @@ fn set_up_customer(name: Str) -> Customer {
       "/closures/:id/report",
       "/closures/:id/progress",
       "/closures/:id/last-day",
+      "/closures/:id/withdraw",
       "/harvests/:id/*",
     ],
     refused: [(shop.client, "POST /harvests")],

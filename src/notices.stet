@@ -75,6 +75,7 @@ fn add_acknowledgement(edit state: State, tx: Tx, id: Str) -> Notice {
   claim succeeds
     == (tx.role < official_role
       and (old state).closures.row(id) is some(closure)
+      and closure.withdrawal is none
       and not holdings.is_holding_of(old state, closure, tx.user_id, holdings.nothing)
       and (old state).acknowledgements.row((id, tx.user_id)) is none)
 
@@ -85,7 +86,7 @@ fn add_acknowledgement(edit state: State, tx: Tx, id: Str) -> Notice {
   }
 
   access.permit_notices(tx.role)
-  closure = error.found(state.closures.get(id))
+  closure = closures.standing(state, id)
   holding = holdings.under(closure, holdings.by_tag(state, tx.user_id))
   if holding == holdings.nothing {
     fail error.conflict("The closure covers none of your lots.", code: "no_notice")

@@ -1,5 +1,4 @@
 // The route by which an official sees how far a recall has got, and who hasn't answered.
-import error
 import format { Flat }
 import json { Json }
 import server/http { Request, Response, Staff }
@@ -22,7 +21,7 @@ data Entry is Json { account: AccountJson, holding: Flat<Holding>, acknowledged_
 
 fn get(_: Staff<Text>, request: Request, id: Str) -> Response {
   database.read(request, state => {
-    http.json_of(200, progress_of(state, id, error.found(state.closures.get(id))))
+    http.json_of(200, progress_of(state, id, closures.standing(state, id)))
   })
 }
 

@@ -1,12 +1,11 @@
 import json
-import server/scenarios { Reply, kill, start }
+import server/scenarios { kill, start }
 import ./scenes {
-  Chain, close, column, official, recall, refusal, report_on, summary, tagged, with_server,
+  Chain, close, column, official, progress_on, recall, refusal, report_on, summary, tagged,
+  with_server,
 }
 
 with scenarios
-
-fn progress_on(closure: Str) -> Reply { official().get("/closures/{closure}/progress") }
 
 // As in "dee 250/0/0/0/0, gil 600/0/0/0/0 acknowledged".
 fn roll(closure: Str) -> Text {

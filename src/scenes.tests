@@ -4,14 +4,24 @@ import server/scenarios { Reply, TestClient, as_user }
 import ./main
 
 pub const official_token = "an-official-token-for-tests"
+const ottos_token = "another-official-token-for-tests"
 
 // A scene begins on 2027-03-01, just after 09:00 UTC.
 pub fn with_server(scene: fn()) {
-  scenarios.run(main.main, settings: ["OFFICIAL_TOKENS=olive:{official_token}"], scene)
+  scenarios.run(
+    main.main,
+    settings: ["OFFICIAL_TOKENS=olive:{official_token},otto:{ottos_token}"],
+    scene,
+  )
 }
 
 pub fn official() -> TestClient {
   as_user("olive").with_header("authorization", "Bearer {official_token}")
+}
+
+// A second official.
+pub fn otto() -> TestClient {
+  as_user("otto").with_header("authorization", "Bearer {ottos_token}")
 }
 
 pub data Person { id: Text, client: TestClient }
@@ -91,6 +101,10 @@ pub fn end_closure(id: Str, last_day: Str) -> Reply {
   official().put("/closures/{id}/last-day", json.object().put("last_day", last_day).finish())
 }
 
+pub fn withdraw(id: Str, by: TestClient = official()) -> Reply {
+  by.post("/closures/{id}/withdraw", "")
+}
+
 // The status and the error's code, as in "409 recalled".
 pub fn refusal(reply: Reply) -> Text { "{reply.status()} {reply.text_at("error")}" }
 
@@ -132,6 +146,7 @@ pub fn Chain.new() -> Chain {
 pub fn recall() -> Text { close("BAY-1", "2027-02-26").text_at("closure.id") }
 
 pub fn report_on(closure: Str) -> Reply { official().get("/closures/{closure}/report") }
+pub fn progress_on(closure: Str) -> Reply { official().get("/closures/{closure}/progress") }
 
 // One field of each item in a list, as in "600 70".
 pub fn column(reply: Reply, field: Str, list: Str = "items") -> Text {

@@ -3,7 +3,7 @@ import error
 import time { Date }
 import server/saved_state { Tx }
 import server/store
-import ./stock { Closure, Harvest, Lot, Step }
+import ./stock { Closure, Harvest, Lot, Step, Withdrawal }
 import ./supply
 
 pub const official_role = 1
@@ -411,7 +411,8 @@ pub State is saved_state.Stored {
       closure = now else return true
       if closure.last_day is some(last_day) and last_day < closure.first_day { return false }
       if was is some(earlier) {
-        return closure == Closure { ..earlier, last_day: closure.last_day }
+        return closure
+          == Closure { ..earlier, last_day: closure.last_day, withdrawal: closure.withdrawal }
       }
 
       areas.has(closure.area)
@@ -421,8 +422,33 @@ pub State is saved_state.Stored {
     })
 
     kept_closures_are_true =
-      tx.keeps_rule("a closure makes sense, and only its last day changes", closures_are_true)
+      tx.keeps_rule("a closure makes sense, and is only ended or withdrawn", closures_are_true)
     proved require kept_closures_are_true
+
+    withdrawals_are_true = closures.all_changes(before.closures, (_, was, now) => {
+      if was?.withdrawal is not none { return false }
+      if now?.withdrawal is none { return true }
+      withdrawal = Withdrawal { official: tx.user_id, at: tx.now }
+      was is some(closure) and now == Closure { ..closure, withdrawal }
+    })
+
+    kept_withdrawals_are_true =
+      tx.keeps_rule("a withdrawal says who made it and when, and is final", withdrawals_are_true)
+    proved require kept_withdrawals_are_true
+
+    // So it leaves every other closure's report and progress as they were.
+    withdrawals_are_alone = closures.all_changes(before.closures, (id, _, now) => {
+      if now?.withdrawal is none { return true }
+      closures.all_changes(before.closures, (changed_id, _, _) => changed_id == id)
+        and accounts.all_changes(before.accounts, (_, _, _) => false)
+        and harvests.all_changes(before.harvests, (_, _, _) => false)
+        and lots.all_changes(before.lots, (_, _, _) => false)
+        and acknowledgements.all_changes(before.acknowledgements, (_, _, _) => false)
+    })
+
+    kept_withdrawals_are_alone =
+      tx.keeps_rule("a withdrawal changes nothing but its closure", withdrawals_are_alone)
+    proved require kept_withdrawals_are_alone
 
     // The rules above are meant to add up to this, and it would notice a gap between them.
     if not tx.skips_proof {
@@ -459,7 +485,7 @@ pub State is saved_state.Stored {
     own_word = acknowledgements.all_changes(before.acknowledgements, (key, was, now) => {
       given = now else return true
       was is none
-        and closures.has(key.0)
+        and closures.get(key.0)?.is_withdrawn() == false
         and key.1 == tx.user_id
         and not is_official
         and given.at == tx.now

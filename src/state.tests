@@ -312,9 +312,9 @@ test "only an official closes an area, and what's recalled stays so" {
     == rule
 }
 
-test "a closure makes sense, and only its last day changes" {
+test "a closure makes sense, and is only ended or withdrawn" {
   before = closed_state()
-  rule = "a closure makes sense, and only its last day changes"
+  rule = "a closure makes sense, and is only ended or withdrawn"
   (earlier, tomorrow) = (Date { ..day, day: 1 }, Date { year: 2027, month: 3, day: 2 })
   for new in [
     Closure { ..closure, area: "COVE" },
@@ -334,6 +334,60 @@ test "a closure makes sense, and only its last day changes" {
   ] {
     expect broken_rule(before, "olive", it => it.closures.put("c", changed)) == rule
   }
+}
+
+const withdrawal = Withdrawal { official: "olive", at: present }
+const withdrawn = Closure { ..closure, withdrawal }
+
+// It has the closure "c", and no harvest for that to recall.
+fn idle_state(saved: Closure = closure) -> State {
+  var state = State {}
+  state.areas.put("BAY", Area { name: "A bay" })
+  state.closures.put("c", saved)
+  state
+}
+
+test "only an official withdraws a closure, and what's recalled stays so" {
+  rule = "only an official closes an area, and what's recalled stays so"
+  expect broken_rule(idle_state(), "olive", it => it.closures.put("c", withdrawn)) == ""
+  expect broken_rule(closed_state(), "olive", it => it.closures.put("c", withdrawn)) == rule
+  expect broken_rule(idle_state(withdrawn), "olive", it => it.closures.remove("c")) == rule
+
+  by_gil = Closure { ..closure, withdrawal: Withdrawal { ..withdrawal, official: "gil" } }
+  expect broken_rule(idle_state(), "gil", it => it.closures.put("c", by_gil)) == rule
+}
+
+test "a withdrawal says who made it and when, and is final" {
+  rule = "a withdrawal says who made it and when, and is final"
+  lies: List<Closure> = [
+    Closure { ..closure, withdrawal: Withdrawal { ..withdrawal, official: "otto" } },
+    Closure { ..closure, withdrawal: Withdrawal { ..withdrawal, at: present - 1s } },
+    Closure { ..withdrawn, last_day: day },
+  ]
+
+  for lie in lies {
+    expect broken_rule(idle_state(), "olive", it => it.closures.put("c", lie)) == rule
+    for changed in [closure, withdrawn] {
+      expect broken_rule(idle_state(lie), "olive", it => it.closures.put("c", changed)) == rule
+    }
+  }
+
+  expect broken_rule(idle_state(), "olive", it => it.closures.put("new", withdrawn)) == rule
+}
+
+test "a withdrawal changes nothing but its closure" {
+  var before = closed_state()
+  before.closures.put("mistake", Closure { ..closure, area: "COVE" })
+  before.acknowledgements.put(("c", "gil"), heard)
+  extra = each(0..3)
+  expect broken_rule(before, "olive", it => {
+    it.closures.put("mistake", Closure { ..withdrawn, area: "COVE" })
+    match extra {
+      0 => it.closures.put("c", Closure { ..closure, last_day: day })
+      1 => it.accounts.put("dee", account(:dealer, "9"))
+      else => it.acknowledgements.remove(("c", "gil"))
+    }
+  }) == "a withdrawal changes nothing but its closure"
 }
 
 test "the trail misses no change, and is never rewritten" {
@@ -459,6 +513,7 @@ const heard = Acknowledgement { at: present }
 
 test "only the account itself acknowledges, and says when" {
   var before = closed_state()
+  before.closures.put("withdrawn", withdrawn)
   rule = "only the account itself acknowledges, and says when"
   expect broken_rule(before, "gil", it => it.acknowledgements.put(("c", "gil"), heard)) == ""
   for (user, id, whose) in [
@@ -466,6 +521,7 @@ test "only the account itself acknowledges, and says when" {
     ("olive", "c", "gil"),
     ("olive", "c", "olive"),
     ("gil", "nothing", "gil"),
+    ("gil", "withdrawn", "gil"),
   ] {
     expect broken_rule(before, user, it => it.acknowledgements.put((id, whose), heard)) == rule
   }

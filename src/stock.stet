@@ -99,6 +99,9 @@ pub fn Lot.is_cut_into(self, piece: Lot, rest: Lot) -> Bool {
 
 pub type Reason = Text where it.char_count() <= 2_000, "must have at most 2,000 characters"
 
+// An official's word that a closure was declared by mistake.
+pub data Withdrawal { official: Text, at: Moment }
+
 // Declares an area's oysters unsafe. With no last day, the area is closed until further notice.
 pub data Closure {
   area: Text,
@@ -107,16 +110,20 @@ pub data Closure {
   reason: Reason,
   official: Text,
   declared_at: Moment,
+  withdrawal: Withdrawal? = none,
 }
 
-// Both the first day and the last are part of the closure.
+pub fn Closure.is_withdrawn(self) -> Bool { @withdrawal is not none }
+
+// Both the first day and the last are part of the closure. A withdrawn one covers nothing.
 pub fn Closure.covers(self, harvest: Harvest) -> Bool {
   // The rules and the report all rest on this function, so only these would notice a slip in it.
-  claim if harvest.area != @area { not result }
-  claim if harvest.area == @area {
+  claim if harvest.area != @area or @withdrawal is not none { not result }
+  claim if harvest.area == @area and @withdrawal is none {
     result == (@first_day <= harvest.date <= (@last_day else harvest.date))
   }
 
+  if @is_withdrawn() { return false }
   if @last_day is some(last_day) and harvest.date > last_day { return false }
   harvest.area == @area and harvest.date >= @first_day
 }
@@ -128,9 +135,10 @@ pub fn is_extension(was: Closure?, now: Closure?) -> Bool {
 
 const latest_date = Date { year: 9999, month: 12, day: 31 }
 
-// The numbers of its first day and its last.
+// The numbers of the first day that it covers and the last. If it's withdrawn, that range is empty.
 pub fn Closure.days(self) -> (Int, Int) {
-  (@first_day.day_number(), (@last_day else latest_date).day_number())
+  first = @first_day.day_number()
+  (first, if @is_withdrawn() { first - 1 } else { (@last_day else latest_date).day_number() })
 }
 
 // Dates are local to the waters, whose time zone isn't known, so a date has come once it's that day

@@ -1,0 +1,156 @@
+// Withdrawing a closure that was declared by mistake.
+import json
+import tasks
+import server/scenarios { TestClient, anonymous, kill, start }
+import ./scenes {
+  add_area, close, column, dealer, end_closure, grower, official, otto, Person, progress_on, recall,
+  refusal, report_on, tagged, with_server, withdraw,
+}
+
+with scenarios
+
+const today = "2027-03-01"
+const yesterday = "2027-02-28"
+const three_days_ago = "2027-02-26"
+
+// Gil has tagged 1,000 oysters from BAY-1, dated yesterday, and Dee has received 400 of them. Olive
+// has declared `a`, of BAY-1 from three days ago. Nothing has been tagged in COVE.
+data Outbreak { gil: Person, dee: Person, harvest: Text, gils: Text, dees: Text, a: Text }
+
+fn Outbreak.new() -> Outbreak {
+  (gil, dee) = (grower("gil"), dealer("dee"))
+  _ = add_area("COVE")
+  gils = tagged(gil, 1000, "BAY-1", yesterday)
+  piece = gil.split(gils, 400)
+  (dees, harvest) = (piece.text_at("id"), piece.text_at("harvest.id"))
+  gil.hand_over(dees, dee)
+  Outbreak { gil, dee, harvest, gils, dees, a: recall() }
+}
+
+// Closes an area with no last day, and returns the closure's id.
+fn declared(by: TestClient, area: Str, first_day: Str) -> Text {
+  body = json.object().put("area", area).put("first_day", first_day).finish()
+  by.post("/closures", body).text_at("closure.id")
+}
+
+// The ids of the closures that they have notices of.
+fn noticed(person: Person) -> Text { column(person.client.get("/notices"), "closure.id") }
+
+test "a withdrawn closure doesn't cover a later tag, and its waters can be closed again" {
+  with_server(() => {
+    Outbreak { gil, a, .. } = Outbreak()
+    expect withdraw(declared(official(), "COVE", three_days_ago)).status() == 200
+    lot = gil.tag("COVE", yesterday, 70)
+    expect lot.json_at("recalled") == "false" and gil.sell(lot.text_at("id"), 10).status() == 200
+    expect noticed(gil) == a
+
+    c = declared(official(), "COVE", three_days_ago)
+    expect report_on(c).json_at("totals")
+      == `{"tagged":70,"held":60,"in_transit":0,"sold":10,"destroyed":0}`
+    expect noticed(gil) == "{c} {a}"
+  })
+}
+
+test "a withdrawal needs an official, no fields and a known closure" {
+  with_server(() => {
+    Outbreak { gil, dee, .. } = Outbreak()
+    b = declared(otto(), "COVE", yesterday)
+    expect withdraw(b, gil.client).status() == 403 and withdraw(b, dee.client).status() == 403
+    expect withdraw(b, anonymous()).status() == 401
+    expect refusal(official().post("/closures/{b}/withdraw", `{"reason": "slip"}`))
+      == "400 unknown_name"
+    expect refusal(withdraw("nothing")) == "404 not_found"
+    expect not official().get("/closures").contains("withdrawn") and report_on(b).status() == 200
+  })
+}
+
+test "a withdrawn closure stays in the list, with who declared it and who withdrew it" {
+  with_server(() => {
+    Outbreak { dee, a, .. } = Outbreak()
+    b = declared(otto(), "COVE", yesterday)
+    declared_at = report_on(b).text_at("closure.declared_at")
+    scenarios.wait(1h)
+    reply = withdraw(b, otto())
+    expect reply.text_at("withdrawn_by") == "otto" and reply.text_at("declared_at") == declared_at
+    expect reply.text_at("withdrawn_at").starts_with("2027-03-01T10:")
+
+    kill()
+    start([])
+    listed = dee.client.get("/closures")
+    expect column(listed, "id") == "{b} {a}" and listed.json_at("items.0") == reply.body
+    expect not listed.json_at("items.1").contains("withdrawn")
+  })
+}
+
+test "a request about a withdrawn closure is checked for its caller and its form, and no more" {
+  with_server(() => {
+    dee = Outbreak().dee
+    b = declared(otto(), "COVE", yesterday)
+    _ = withdraw(b)
+    expect refusal(end_closure(b, three_days_ago)) == "409 withdrawn"  // and not ends_too_early
+    expect refusal(dee.acknowledge(b)) == "409 withdrawn"              // and not no_notice
+
+    expect refusal(official().post("/closures/{b}/acknowledge", "")) == "403 no_account"
+    expect withdraw(b, dee.client).status() == 403
+    for reply in [
+      end_closure(b, "soon"),
+      official().get("/closures/{b}/report?detail=all"),
+      official().post("/closures/{b}/withdraw", `{"reason":"slip"}`),
+      dee.client.post("/closures/{b}/acknowledge", `{"reason":"slip"}`),
+    ] {
+      expect reply.status() == 400
+    }
+  })
+}
+
+test "a closure isn't withdrawn if that would free its oysters, even if none are left" {
+  with_server(() => {
+    Outbreak { gil, dee, gils, dees, a, .. } = Outbreak()
+    _ = gil.acknowledge(a)
+    progress = progress_on(a).body
+    expect refusal(withdraw(a)) == "409 would_release" and progress_on(a).body == progress
+    expect refusal(dee.sell(dees, 1)) == "409 recalled"
+
+    _ = (gil.destroy(gils, 600), dee.destroy(dees, 400))
+    expect refusal(withdraw(a)) == "409 would_release"
+  })
+}
+
+test "a tag that races a withdrawal either stops it or is never recalled" {
+  with_server(() => {
+    gil = Outbreak().gil
+    b = declared(otto(), "COVE", yesterday)
+    replies = simulate(only: [], () => tasks.map_index(2, i => {
+      if i == 0 { withdraw(b) } else { gil.tag("COVE", today, 70) }
+    }))
+
+    is_recalled = json.decode<Bool>(replies[1].json_at("recalled"))
+    expect (replies[0].status(), is_recalled) is (200, false) | (409, true)
+  })
+}
+
+test "whatever fails, a withdrawal that was confirmed is kept, and a retry gets its reply" {
+  with_server(() => {
+    _ = add_area("COVE")
+    b = declared(otto(), "COVE", yesterday)
+    olive = official().with_header("idempotency-key", "k")
+    reply = simulate(() => withdraw(b, olive))
+    if reply.end is :status(200) {
+      expect olive.get("/closures").json_at("items.0") == reply.body
+    }
+
+    retry = withdraw(b, olive)
+    expect retry.status() == 200 and olive.get("/closures").json_at("items.0") == retry.body
+  })
+}
+
+test "repeating a withdrawn closure's declaration neither restores it nor gives an empty report" {
+  with_server(() => {
+    _ = add_area("COVE")
+    olive = official().with_header("idempotency-key", "k")
+    body = `{"area":"COVE","first_day":"2027-02-28"}`
+    _ = withdraw(olive.post("/closures", body).text_at("closure.id"), otto())
+    expect refusal(olive.post("/closures", body)) == "409 withdrawn"
+    expect column(olive.get("/closures"), "withdrawn_by") == "otto"
+  })
+}
