@@ -147,11 +147,14 @@ fn withdraw(
 // Withdraws a closure for `tx.user_id`, and returns it as that leaves it.
 fn add_withdrawal(edit state: State, tx: Tx, id: Str) -> ClosureJson {
   closure = standing(state, id)
-  withdrawn = Closure { ..closure, withdrawal: Withdrawal { official: tx.user_id, at: tx.now } }
-  if state.would_release(closure, withdrawn) {
-    fail error.conflict("The closure has recalled a harvest.", code: "would_release")
+  if state.recalls_alone(id, closure) {
+    fail error.conflict(
+      "The closure has recalled a harvest that no other closure covers.",
+      code: "would_release",
+    )
   }
 
+  withdrawn = Closure { ..closure, withdrawal: Withdrawal { official: tx.user_id, at: tx.now } }
   state.closures.put(id, withdrawn)
   show(id, withdrawn)
 }

@@ -83,6 +83,14 @@ test "what a change asks about a closure is cheap, however many harvests there a
   }
 }
 
+test "checking a withdrawal is cheap, however many harvests there are" {
+  var state = with_harvests_like(if each(false, true) { harvest } else { each_safe_harvest() })
+  for last_day in [14, 15, 28] {
+    state.closures.put("other", Closure { ..closure, last_day: february(last_day) })
+    expect is_cheaply_true(() => state.recalls_alone("c", closure) == (last_day < 15))
+  }
+}
+
 // A lot of Gil's with this status. If it's in transit, it's on its way to Dee.
 fn lot_that_is(status: Status) -> Lot {
   recipient: Text? = if status is :in_transit { "dee" } else { none }

@@ -214,6 +214,23 @@ pub fn State.would_release(self, closure: Closure, changed: Closure) -> Bool {
     or @has_harvest_between(closure.area, max(first, new_last + 1), last)
 }
 
+// Whether `closure` covers some harvest that no saved closure but `id` does. It looks only at the
+// days that the others leave open, and so reads no more than one harvest.
+pub fn State.recalls_alone(self, id: Str, closure: Closure) -> Bool {
+  in_area = @closures.all_with_key(it => it.area, closure.area).to_list()
+  var periods = in_area.filter(((other_id, _)) => other_id != id).map(((_, other)) => other.days())
+  periods.sort_by(period => period.0)
+
+  (first, last) = closure.days()
+  var next = first
+  for (start, end) in periods {
+    if @has_harvest_between(closure.area, next, min(last, start - 1)) { return true }
+    next = max(next, end + 1)
+  }
+
+  @has_harvest_between(closure.area, next, last)
+}
+
 // Each harvest's lots hold exactly as many oysters as its tag says. A new server starts out so, and
 // `rules` has every change keep it so.
 pub spec fn State.is_balanced(self) -> Bool {
@@ -398,9 +415,11 @@ pub State is saved_state.Stored {
       tx.keeps_rule("a recalled shipment comes back only once it's refused", recipients_stay_named)
     proved require kept_recipients_stay_named
 
-    closures_stay = closures.all_changes(before.closures, (_, was, now) => {
+    closures_stay = closures.all_changes(before.closures, (id, was, now) => {
       changed = now else return false
-      is_official and not (was is some(closure) and after.would_release(closure, changed))
+      closure = was else return is_official
+      if changed.is_withdrawn() { return is_official and not after.recalls_alone(id, closure) }
+      is_official and not after.would_release(closure, changed)
     })
 
     kept_closures_stay =

@@ -357,6 +357,25 @@ test "only an official withdraws a closure, and what's recalled stays so" {
   expect broken_rule(idle_state(), "gil", it => it.closures.put("c", by_gil)) == rule
 }
 
+test "another closure allows a withdrawal only if it stands, and covers the same harvests" {
+  (other, is_enough) = each(
+    (closure, true),
+    (Closure { ..closure, last_day: day }, true),
+    (Closure { ..closure, first_day: Date { ..day, day: 21 } }, false),
+    (Closure { ..closure, area: "COVE" }, false),
+    (withdrawn, false),
+  )
+
+  var before = closed_state()
+  before.closures.put("other", other)
+  expect broken_rule(before, "olive", it => it.closures.put("c", withdrawn))
+    == if is_enough {
+      ""
+    } else {
+      "only an official closes an area, and what's recalled stays so"
+    }
+}
+
 test "a withdrawal says who made it and when, and is final" {
   rule = "a withdrawal says who made it and when, and is final"
   lies: List<Closure> = [

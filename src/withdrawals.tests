@@ -3,8 +3,8 @@ import json
 import tasks
 import server/scenarios { TestClient, anonymous, kill, start }
 import ./scenes {
-  add_area, close, column, dealer, end_closure, grower, official, otto, Person, progress_on, recall,
-  refusal, report_on, tagged, with_server, withdraw,
+  add_area, close, column, dealer, end_closure, grower, named, official, otto, Person, progress_on,
+  recall, refusal, report_on, tagged, with_server, withdraw,
 }
 
 with scenarios
@@ -35,6 +35,59 @@ fn declared(by: TestClient, area: Str, first_day: Str) -> Text {
 
 // The ids of the closures that they have notices of.
 fn noticed(person: Person) -> Text { column(person.client.get("/notices"), "closure.id") }
+
+test "withdrawing a duplicate leaves the other closure and the trail as they were" {
+  with_server(() => {
+    Outbreak { gil, dee, harvest, a, .. } = Outbreak()
+    b = declared(otto(), "BAY-1", three_days_ago)
+    expect gil.acknowledge(a).status() == 200 and dee.acknowledge(b).status() == 200
+    paths = ["/closures/{a}/report", "/closures/{a}/progress", "/harvests/{harvest}/trail"]
+    before = paths.map(path => official().get(path).body)
+
+    reply = withdraw(b)
+    expect reply.status() == 200 and reply.text_at("withdrawn_at").starts_with(today)
+    expect reply.text_at("official") == "otto" and reply.text_at("withdrawn_by") == "olive"
+    expect noticed(gil) == a and gil.notices() == "600/0/0/0/0 acknowledged"
+    expect noticed(dee) == a and dee.notices() == "400/0/0/0/0"
+    expect paths.map(path => official().get(path).body) == before
+  })
+}
+
+test "a withdrawn closure can't be reported on, acknowledged, ended or withdrawn again" {
+  with_server(() => {
+    dee = Outbreak().dee
+    b = declared(otto(), "BAY-1", three_days_ago)
+    listed = withdraw(b, otto()).body
+    for reply in [
+      report_on(b),
+      progress_on(b),
+      end_closure(b, today),
+      withdraw(b),
+      dee.acknowledge(b),
+    ] {
+      expect refusal(reply) == "409 withdrawn"
+    }
+
+    expect dee.client.get("/closures/{b}/report").status() == 403
+    expect dee.client.get("/closures").json_at("items.0") == listed
+  })
+}
+
+test "a wider closure takes over a withdrawn one's recall, but not its acknowledgements" {
+  with_server(() => {
+    Outbreak { gil, dee, dees, a, .. } = Outbreak()
+    expect gil.acknowledge(a).status() == 200 and dee.acknowledge(a).status() == 200
+    b = declared(otto(), "BAY-1", "2027-02-19")
+    expect withdraw(a, otto()).status() == 200
+    expect noticed(gil) == b and gil.notices() == "600/0/0/0/0"
+    expect noticed(dee) == b and dee.notices() == "400/0/0/0/0"
+
+    report = report_on(b)
+    expect report.int_at("totals.held") == 1000 and named(report, "holders") == "dee 400, gil 600"
+    sent = dee.return_lot(dees)
+    expect sent.status() == 200 and sent.text_at("recipient") == gil.id
+  })
+}
 
 test "a withdrawn closure doesn't cover a later tag, and its waters can be closed again" {
   with_server(() => {
@@ -113,6 +166,32 @@ test "a closure isn't withdrawn if that would free its oysters, even if none are
 
     _ = (gil.destroy(gils, 600), dee.destroy(dees, 400))
     expect refusal(withdraw(a)) == "409 would_release"
+  })
+}
+
+test "several closures can take over one's harvests, with gaps where nothing was tagged" {
+  with_server(() => {
+    Outbreak { gil, a, .. } = Outbreak()
+    _ = tagged(gil, 5, "BAY-1", three_days_ago)
+    _ = close("BAY-1", yesterday, yesterday)
+    expect refusal(withdraw(a)) == "409 would_release"
+    _ = close("BAY-1", three_days_ago, three_days_ago)
+    expect withdraw(a).status() == 200
+    expect gil.tag("BAY-1", "2027-02-27", 5).json_at("recalled") == "false"
+  })
+}
+
+test "if two officials each withdraw one of two duplicates at once, one of them still stands" {
+  with_server(() => {
+    Outbreak { dee, dees, a, .. } = Outbreak()
+    b = declared(otto(), "BAY-1", three_days_ago)
+    replies = simulate(only: [], () => tasks.map_index(2, i => {
+      if i == 0 { withdraw(a) } else { withdraw(b, otto()) }
+    }))
+
+    (lost, left) = if replies[0].status() == 200 { (1, b) } else { (0, a) }
+    expect replies[1 - lost].status() == 200 and refusal(replies[lost]) == "409 would_release"
+    expect noticed(dee) == left and refusal(dee.sell(dees, 1)) == "409 recalled"
   })
 }
 
