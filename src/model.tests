@@ -4,7 +4,8 @@ import json
 import random
 import server/scenarios { Reply, kill, move_clock, start }
 import ./scenes {
-  add_area, close, column, dealer, end_closure, grower, official, Person, summary, with_server,
+  add_area, close, column, dealer, end_closure, grower, official, Person, progress_on, refusal,
+  report_on, summary, with_server, withdraw,
 }
 
 with scenarios
@@ -34,10 +35,10 @@ fn Oyster.received(self) -> Oyster {
   Oyster { ..@in_stock(), holder: @to, suppliers }
 }
 
-data Ban { id: Text, area: Text, first: Int, last: Int? }
+data Ban { id: Text, area: Text, first: Int, last: Int?, is_withdrawn: Bool = false }
 
 fn Ban.has(self, oyster: Oyster) -> Bool {
-  oyster.area == @area and @first <= oyster.day <= (@last else 28)
+  not @is_withdrawn and oyster.area == @area and @first <= oyster.day <= (@last else 28)
 }
 
 // The first person is the only grower, and the others are dealers.
@@ -82,11 +83,22 @@ fn Model.close(edit self, area: Text, first: Int, last: Int?) {
 
 fn Model.end_closure(edit self, at: Int, last: Int) {
   (ban, ended) = (@bans[at], Ban { ..@bans[at], last })
-  is_allowed =
-    last >= ban.first and @oysters.all(oyster => ended.has(oyster) or not ban.has(oyster))
+  is_allowed = not ban.is_withdrawn
+    and last >= ban.first
+    and @oysters.all(oyster => ended.has(oyster) or not ban.has(oyster))
   if not agrees(end_closure(ban.id, february(last)), is_allowed) { return }
   if last > (ban.last else last) { @heard.retain(it => it.0 != ban.id) }
   @bans[at] = ended
+}
+
+// Recalled oysters stay recalled, so each of its oysters has to be under another ban too.
+fn Model.withdraw(edit self, at: Int) {
+  ban = copy @bans[at]
+  is_allowed = not ban.is_withdrawn and @oysters.all(oyster => {
+    not ban.has(oyster) or @bans.any(other => other.id != ban.id and other.has(oyster))
+  })
+
+  if agrees(withdraw(ban.id), is_allowed) { @bans[at].is_withdrawn = true }
 }
 
 fn Model.acknowledge(edit self, actor: Person, ban: Ban) {
@@ -326,6 +338,14 @@ fn trail_of(harvest: Str) -> List<Text> {
 
 fn Model.check(self) {
   for ban in @bans {
+    if ban.is_withdrawn {
+      for reply in [report_on(ban.id), progress_on(ban.id)] {
+        expect refusal(reply) == "409 withdrawn"
+      }
+
+      continue
+    }
+
     for detail in ["lots", "sums"] { @check_report(ban, detail) }
     @check_progress(ban)
   }
@@ -344,7 +364,7 @@ fn Model.finish(edit self) {
   @check()
 }
 
-// A plain run tries few seeds, and those miss the rarer cases. So the next three tests leave
+// A plain run tries few seeds, and those miss the rarer cases. So the next four tests leave
 // nothing to chance.
 test "the server agrees with the model on all that anyone can try with any kind of lot" {
   set_time_limit(5m)
@@ -431,6 +451,25 @@ test "the server agrees with the model on every way that two closures can overla
   })
 }
 
+test "the server agrees with the model on every way that two closures can replace a third" {
+  set_time_limit(5m)
+  periods: List<(Int, Int?)> = [(2, none), each_period(), each_period()]
+  with_server(() => {
+    var model = Model()
+    for day in [2, 4] { _ = model.tag("BAY", day, 2) }
+    for (first, last) in periods { model.close("BAY", first, last) }
+    model.close("BAY-2", 1, none)
+    model.acknowledge_all()
+    for at in 0..model.bans.size {
+      model.withdraw(at)
+      model.check()
+    }
+
+    for day in 1..=5 { _ = model.tag("BAY", day, 1) }
+    model.finish()
+  })
+}
+
 fn Model.tag_at_random(edit self, edit rng: random.Rng) {
   _ = @tag(areas[rng.below(2)], 1 + rng.below(5), 1 + rng.below(12))
 }
@@ -474,7 +513,7 @@ test "the server agrees with a model that follows each oyster" (seed: u64) {
     var rng = random.new(seed), model = Model()
     model.tag_at_random(edit rng)
     for step in 1..=70 {
-      match rng.below(46) {
+      match rng.below(48) {
         0..=3 => model.tag_at_random(edit rng)
         4 | 5 => {
           (area, first) = (areas[rng.below(2)], 1 + rng.below(5))
@@ -490,6 +529,7 @@ test "the server agrees with a model that follows each oyster" (seed: u64) {
         9..=14 => if not model.bans.is_empty() {
           model.acknowledge(model.people[rng.below(4)], model.bans[rng.below(model.bans.size)])
         }
+        15 | 16 => if not model.bans.is_empty() { model.withdraw(rng.below(model.bans.size)) }
         else => model.attempt_at_random(edit rng)
       }
 
