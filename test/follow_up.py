@@ -7,11 +7,13 @@ return could have. For a larger run, pass the number of harvests, of dealers and
 import sys
 import time
 from concurrent.futures import ThreadPoolExecutor
+from datetime import date, timedelta
 
 from harness import OFFICIAL, YESTERDAY, Client, add_account, start
 
 HARVESTS, DEALERS, SPLITS = map(int, sys.argv[1:] or (4_000, 4, 11_500))
 COUNT = 1_000_000_000
+OLD_CLOSURES = 2_000
 
 
 def tag(grower):
@@ -58,5 +60,18 @@ try:
         (grower["id"], HARVESTS * COUNT - DEALERS * SPLITS),
         *((dealer["id"], SPLITS) for dealer in dealers),
     ]
+
+    # A withdrawal looks through all of its area's closures for those that can take over.
+    def close_one_day(days_ago):
+        day = str(date.today() - timedelta(days_ago))
+        return Client(OFFICIAL).post("/closures", 201, area="BAY", first_day=day, last_day=day)
+
+    with ThreadPoolExecutor(16) as pool:
+        list(pool.map(close_one_day, range(3, 3 + OLD_CLOSURES)))
+
+    assert Client(OFFICIAL).post(f"{closure}/withdraw", 409)["error"] == "would_release"
+    wider = Client(OFFICIAL).post("/closures", 201, area="BAY", first_day="2000-01-01")
+    assert timed(OFFICIAL, "POST", f"{closure}/withdraw")["withdrawn_by"] == "olive"
+    assert Client(OFFICIAL).call("GET", f"/closures/{wider['closure']['id']}/report", 200) == wider
 finally:
     server.kill()

@@ -4,8 +4,10 @@ import json
 import os
 import subprocess
 from datetime import date, timedelta
+from pathlib import Path
 
 OFFICIAL = "an-official-token-for-tests"
+OTTO = "another-official-token-for-tests"
 YESTERDAY = str(date.today() - timedelta(1))
 
 
@@ -27,11 +29,22 @@ class Client:
 
 def start():
     """Starts the server, and waits for the line that says it's ready."""
-    env = {**os.environ, "OFFICIAL_TOKENS": f"olive:{OFFICIAL}"}
+    env = {**os.environ, "OFFICIAL_TOKENS": f"olive:{OFFICIAL},otto:{OTTO}"}
     with open("server.log", "a") as log:
         server = subprocess.Popen(os.environ["PROGRAM"], env=env, stdout=subprocess.PIPE, stderr=log)
     assert server.stdout.readline(), open("server.log").read()[-2000:]
     return server
+
+
+def restore(name):
+    """Unpacks a backup that's kept beside this file, as the server's data."""
+    Path("data").mkdir(mode=0o700)
+    backup = Path(__file__).resolve().parent / name
+    subprocess.run(["tar", "-xzf", backup, "--no-same-owner", "-C", "data"], check=True)
+
+
+def items(client, path):
+    return client.call("GET", path, 200)["items"]
 
 
 def add_account(trade):

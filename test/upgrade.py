@@ -5,20 +5,9 @@ before_returns.tar.gz is a backup from that build. Gil tagged 1,000 oysters and 
 sent 150 to Eve. Eve sold 50, forwarded the 100 to Fay, took them back, and forwarded them to Dee,
 who received them. Then their waters were closed.
 """
-import subprocess
-from pathlib import Path
+from harness import OFFICIAL, Client, items, restore, start
 
-from harness import OFFICIAL, Client, start
-
-Path("data").mkdir(mode=0o700)
-backup = Path(__file__).resolve().parent / "before_returns.tar.gz"
-subprocess.run(["tar", "-xzf", backup, "--no-same-owner", "-C", "data"], check=True)
-
-
-def items(client, path):
-    return client.call("GET", path, 200)["items"]
-
-
+restore("before_returns.tar.gz")
 server = start()
 try:
     olive = Client(OFFICIAL)
