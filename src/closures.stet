@@ -10,7 +10,7 @@ import ./inputs { NoFields }
 import ./paging { Listing, Wanted }
 import ./report { Detail, Report, WantedReport }
 import ./state { AreaCode, database, State }
-import ./stock { Closure, Reason, Withdrawal }
+import ./stock { Closure, Lot, Reason, Withdrawal }
 
 pub fn add_routes(edit router: http.Router<Text>) {
   router.read("GET /closures", list)
@@ -51,6 +51,9 @@ pub fn show(id: Str, closure: Closure) -> ClosureJson {
 
 // Every route under /closures/:id finds its closure here, since a withdrawn one can only be listed.
 pub fn standing(state: State, id: Str) -> Closure {
+  claim succeeds == (state.closures.row(id) is some(saved) and saved.withdrawal is none)
+  claim if succeeds { state.closures.row(id) == result }
+
   closure = error.found(state.closures.get(id))
   if closure.is_withdrawn() {
     fail error.conflict("The closure has been withdrawn.", code: "withdrawn")
@@ -146,6 +149,26 @@ fn withdraw(
 
 // Withdraws a closure for `tx.user_id`, and returns it as that leaves it.
 fn add_withdrawal(edit state: State, tx: Tx, id: Str) -> ClosureJson {
+  spec saved = (old state).closures.row(id)
+  claim succeeds
+    == (saved is some(was) and was.withdrawal is none and every harvest_id: Text {
+      if (old state).harvests.row(harvest_id) is some(harvest) and was.covers(harvest) {
+        (old state).is_covered_without(id, harvest)
+      }
+    })
+
+  claim if succeeds {
+    saved is some(was)
+      and state.closures.row(id)
+        == Closure { ..was, withdrawal: Withdrawal { official: tx.user_id, at: tx.now } }
+      and (result.id, result.official, result.declared_at) == (id, was.official, was.declared_at)
+      and result.withdrawn_by == tx.user_id
+      and result.withdrawn_at == tx.now
+  }
+
+  // No lot is freed or caught by it.
+  claim every lot: Lot { state.is_unsafe(lot) == (old state).is_unsafe(lot) }
+
   closure = standing(state, id)
   if state.recalls_alone(id, closure) {
     fail error.conflict(

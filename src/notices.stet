@@ -28,9 +28,10 @@ fn show(state: State, account: Str, id: Str, closure: Closure, holding: Holding)
   Notice { closure: closures.show(id, closure), holding: Flat(holding), acknowledged_at }
 }
 
-// It has this account's own oysters under one saved closure, and their own acknowledgement.
+// It has this account's own oysters under one standing closure, and their own acknowledgement.
 spec fn is_notice_of(state: State, account: Text, notice: Notice) -> Bool {
   state.closures.row(notice.closure.id) is some(closure)
+    and closure.withdrawal is none
     and holdings.is_holding_of(state, closure, account, notice.holding.value)
     and notice.acknowledged_at == state.acknowledgements.row((notice.closure.id, account))?.at
 }

@@ -214,21 +214,91 @@ pub fn State.would_release(self, closure: Closure, changed: Closure) -> Bool {
     or @has_harvest_between(closure.area, max(first, new_last + 1), last)
 }
 
-// Whether `closure` covers some harvest that no saved closure but `id` does. It looks only at the
-// days that the others leave open, and so reads no more than one harvest.
+pub spec fn State.is_covered_without(self, id: Text, harvest: Harvest) -> Bool {
+  any other_id: Text {
+    other_id != id and @closures.row(other_id) is some(other) and other.covers(harvest)
+  }
+}
+
+// Whether `closure` covers some harvest that no saved closure but `id` does.
 pub fn State.recalls_alone(self, id: Str, closure: Closure) -> Bool {
-  in_area = @closures.all_with_key(it => it.area, closure.area).to_list()
-  var periods = in_area.filter(((other_id, _)) => other_id != id).map(((_, other)) => other.days())
-  periods.sort_by(period => period.0)
+  claim result == any harvest_id: Text {
+    @harvests.row(harvest_id) is some(harvest)
+      and closure.covers(harvest)
+      and not @is_covered_without(id, harvest)
+  }
 
   (first, last) = closure.days()
+  @has_harvest_outside(closure.area, first, last, @other_periods(id, closure.area))
+}
+
+// The periods of an area's closures, leaving out the closure `id`.
+fn State.other_periods(self, id: Str, area: Text) -> List<(Int, Int)> {
+  claim every i in 0..result.size, j in i..result.size { result[i].0 <= result[j].0 }
+  claim every harvest_id: Text {
+    if @harvests.row(harvest_id) is some(harvest) and harvest.area == area {
+      @is_outside(harvest_id, area, result) == not @is_covered_without(id, harvest)
+    }
+  }
+
+  in_area = @closures.all_with_key(it => it.area, area).to_list()
+  others = in_area.filter(((other_id, _)) => other_id != id)
+  prove every other_id: Text {
+    if other_id != id and @closures.row(other_id) is some(other) and other.area == area {
+      others.has((other_id, other))
+    }
+  }
+
+  prove every (other_id, other) in others {
+    other_id != id and @closures.row(other_id) == other and other.area == area
+  }
+
+  periods_of(others)
+}
+
+// Their first and last days, in order of the first.
+fn periods_of(closures: [(Text, Closure)]) -> List<(Int, Int)> {
+  claim every i in 0..result.size, j in i..result.size { result[i].0 <= result[j].0 }
+  claim every harvest: Harvest {
+    result.any(((start, end)) => start <= harvest.date.day_number() <= end)
+      == closures.any(((_, closure)) => closure.covers(Harvest { ..harvest, area: closure.area }))
+  }
+
+  var periods = closures.map(((_, closure)) => closure.days())
+  periods.sort_by(period => period.0)
+  periods
+}
+
+spec fn State.is_outside(self, id: Text, area: Text, periods: [(Int, Int)]) -> Bool {
+  every (start, end) in periods { not @is_between(id, area, start, end) }
+}
+
+// Whether a harvest from between these days is in none of the periods. It looks only in the gaps
+// that they leave, and so reads no more than one harvest.
+fn State.has_harvest_outside(
+  self,
+  area: Text,
+  first: Int,
+  last: Int,
+  periods: [(Int, Int)],
+) -> Bool {
+  proved require every i in 0..periods.size, j in i..periods.size { periods[i].0 <= periods[j].0 }
+  claim result == any id: Text {
+    @is_between(id, area, first, last) and @is_outside(id, area, periods)
+  }
+
   var next = first
-  for (start, end) in periods {
-    if @has_harvest_between(closure.area, next, min(last, start - 1)) { return true }
+  for done, (start, end) in periods {
+    invariant next >= first and every period in periods[..done] { period.1 < next }
+    invariant every id: Text {
+      if @is_between(id, area, first, min(last, next - 1)) { not @is_outside(id, area, periods) }
+    }
+
+    if @has_harvest_between(area, next, min(last, start - 1)) { return true }
     next = max(next, end + 1)
   }
 
-  @has_harvest_between(closure.area, next, last)
+  @has_harvest_between(area, next, last)
 }
 
 // Each harvest's lots hold exactly as many oysters as its tag says. A new server starts out so, and
@@ -428,7 +498,11 @@ pub State is saved_state.Stored {
 
     closures_are_true = closures.all_changes(before.closures, (_, was, now) => {
       closure = now else return true
-      if closure.last_day is some(last_day) and last_day < closure.first_day { return false }
+      is_new_end = closure.last_day != was?.last_day
+      if is_new_end and closure.last_day is some(last_day) and last_day < closure.first_day {
+        return false
+      }
+
       if was is some(earlier) {
         return closure
           == Closure { ..earlier, last_day: closure.last_day, withdrawal: closure.withdrawal }
