@@ -123,6 +123,7 @@ pub proof fn holder_has_lot(state: State, closure: Closure, id: Text) {
     }
   }
 
+  // No share is negative, so the sum is at least this lot's.
   lot = state.lots.row(id) else return
   prove every place: Place {
     if is_under(state, closure, lot) {

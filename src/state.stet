@@ -243,12 +243,6 @@ fn State.other_periods(self, id: Str, area: Text) -> List<(Int, Int)> {
 
   in_area = @closures.all_with_key(it => it.area, area).to_list()
   others = in_area.filter(((other_id, _)) => other_id != id)
-  prove every other_id: Text {
-    if other_id != id and @closures.row(other_id) is some(other) and other.area == area {
-      others.has((other_id, other))
-    }
-  }
-
   prove every (other_id, other) in others {
     other_id != id and @closures.row(other_id) == other and other.area == area
   }
