@@ -158,6 +158,6 @@ Besides what's named above: signing in; that the server won't start with an acco
 - src/history.tests limits the time or memory of a report, a page of lots, finding a supplier and a closure's checks, among many harvests and lots.
 - src/privacy.tests plays a scene with and without someone's stock, and compares all that outsiders are sent.
 - test/recall.py runs the built server, and restores a backup of its data.
-- test/follow_up.py follows a recall of 4,000 harvests and 50,000 lots through, and prints how long each request took.
+- test/follow_up.py follows a recall of 4,000 harvests and 22,000 lots through, and prints how long each request took. slow/long_recall.py does that with 50,000 lots. It can take over a minute, so it's run by hand.
 - test/upgrade.py returns a lot that was saved before the server had returns.
 - slow/busy.py has one dealer take 120,000 steps in a recall. It takes over a minute, so it's run by hand.

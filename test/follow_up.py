@@ -1,5 +1,5 @@
 #!/usr/bin/env python3
-"""Follows a recall of 4,000 harvests and 50,000 lots through, and times each kind of request.
+"""Follows a recall of 4,000 harvests and 22,000 lots through, and times each kind of request.
 
 All but the tags' own lots are one chain of pieces of pieces, which is the longest way back that a
 return could have. For a larger run, pass the number of harvests, of dealers and of splits by each.
@@ -11,7 +11,7 @@ from datetime import date, timedelta
 
 from harness import OFFICIAL, YESTERDAY, Client, add_account, start
 
-HARVESTS, DEALERS, SPLITS = map(int, sys.argv[1:] or (4_000, 4, 11_500))
+HARVESTS, DEALERS, SPLITS = map(int, sys.argv[1:] or (4_000, 4, 4_500))
 COUNT = 1_000_000_000
 OLD_CLOSURES = 2_000
 
