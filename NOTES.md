@@ -75,7 +75,7 @@ returns that are under way.
 - An acknowledgement that's repeated under its `Idempotency-Key` gets the first reply and saves
   nothing, so one that has lapsed has to be given again under a new key.
 - A recall is `complete` while nothing is held or in transit, and everyone who sold some has a
-  standing acknowledgement. So a closure that covers nothing is complete, and a late tag undoes that.
+  standing acknowledgement. So a closure with no harvests is complete, and a late tag undoes that.
 - Officials hold no oysters, have no notices, and can't act on a lot or acknowledge.
 - Accounts, areas and tags can't be edited or removed. To shut someone out, replace their token.
 - If a closure is saved but its report can't be made, the closure still holds. `GET /closures`

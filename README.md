@@ -48,7 +48,7 @@ To restore one, stop the server, unpack the backup into a new folder, and from t
 mkdir -m 700 restored && tar -xzf backup.tar.gz -C restored
 ```
 
-Everything that was saved after the backup is lost. So before you let growers and dealers back in, declare any later closures again, repeat any change to a closure's last day, and replace any token that had been replaced, since the old one works again. Later areas, accounts, steps and acknowledgements have to be entered again too.
+Everything that was saved after the backup is lost. So before you let growers and dealers back in, declare any later closures again, repeat any withdrawal or change to a closure's last day, and replace any token that had been replaced, since the old one works again. Later areas, accounts, steps and acknowledgements have to be entered again too.
 
 ## Routes
 | Route | Who | Body | What it does |
@@ -72,6 +72,7 @@ Everything that was saved after the backup is lost. So before you let growers an
 | `GET /closures/:id/report` | official | | The report as it stands now. Takes `?detail=` |
 | `GET /closures/:id/progress` | official | | Shows how far the recall has got, and who hasn't acknowledged it |
 | `PUT /closures/:id/last-day` | official | `last_day` | Reopens the area after that day. Moving it later lapses the closure's acknowledgements |
+| `POST /closures/:id/withdraw` | official | | Withdraws a closure that was declared by mistake, unless that would free a recalled harvest |
 | `GET /notices` | grower, dealer | | Lists the closures that cover any of your lots, newest first |
 | `POST /closures/:id/acknowledge` | grower, dealer | | Records that you've heard of the closure, and returns your notice |
 | `GET /harvests/:id/report`, `/trail` | official | | The same report for one harvest, or each step that was taken with it |
@@ -90,9 +91,11 @@ A notice has the `closure`, and counts your oysters under it as `held` (in stock
 
 Progress is never paged. It has the `closure`, the report's `totals`, `complete`, and `accounts`, which lists everyone who has a notice, with their `account`, their five counts and any `acknowledged_at`. Those who haven't acknowledged come first, and within each group, those who hold the most, and then by id. It's `complete` when nothing is held or in transit, and everyone who sold some has a standing acknowledgement.
 
+A withdrawn closure covers nothing, and gives nobody a notice. It stays in `GET /closures`, with `withdrawn_at` and `withdrawn_by`, and every other request about it gets 409 `withdrawn`. Recalled oysters stay recalled, so a withdrawal gets 409 `would_release` if the closure covers a harvest that no other does. To replace a closure, declare the new one first.
+
 The data is kept in memory and synced to disk before each reply. With a million lots, the server took about 450 MB. A report on all of them took a second and almost no more memory, or with `?detail=lots`, 2 seconds and 640 MB. A report still grows with the harvests that it covers: a server with 256 MB reported on 120,000, and gave 507 for 160,000. A page of lots slows with its areas' closures: 1,000 lots took 0.7 seconds in an area with 1,000 closures.
 
-With 4,000 harvests, 50,000 lots and 400 closures, notices, an acknowledgement, progress and a filtered page of lots each took about 0.1 seconds or less. Notices and an acknowledgement read all of an account's lots, even those that are sold. A return reads back through the lots that its own was cut from, and took 0.15 seconds for a piece that was 46,000 splits deep. A write is stopped after about a second, so at those rates an acknowledgement would fail for an account with over a million lots, and a return at about 300,000 splits deep.
+With 4,000 harvests, 50,000 lots and 400 closures, notices, an acknowledgement, progress and a filtered page of lots each took about 0.1 seconds or less. Notices and an acknowledgement read all of an account's lots, even those that are sold. With 2,000 closures in its area, a withdrawal took 0.01 seconds. A return reads back through the lots that its own was cut from, and took 0.15 seconds for a piece that was 46,000 splits deep. A write is stopped after about a second, so at those rates an acknowledgement would fail for an account with over a million lots, and a return at about 300,000 splits deep.
 
 ## What a recall can miss
 - Nothing is sent to anyone. An account only sees its notices when it asks for them.
@@ -114,12 +117,18 @@ The proofs assume that the store's and the server's libraries work as they say. 
 These stop at the report's value. That a route passes in the closure or harvest that was asked for, when it gives sums unasked, and the JSON that it sends, are only tested.
 
 **Notices and progress** (src/notices.stet, src/progress.stet and src/holdings.stet)
-- A notice counts all of its account's oysters under that closure, each in its place, and nobody else's. Its `acknowledged_at` is that account's own.
-- Acknowledging succeeds exactly when the caller isn't an official, has oysters under the closure, and has no standing acknowledgement of it.
+- A notice is never of a withdrawn closure. It counts all of its account's oysters under its closure, each in its place, and nobody else's. Its `acknowledged_at` is that account's own.
+- Acknowledging succeeds exactly when the caller isn't an official, has oysters under the closure, which isn't withdrawn, and has no standing acknowledgement of it.
 - Progress lists everyone who has oysters under the closure, once, and nobody else, with the counts and the acknowledgement that their notice would have. Those counts add up to its totals, which are worked out as a report's are.
 - It's never `complete` while a recalled lot is in stock or in transit, or while someone who sold one has no standing acknowledgement.
 
 That it's `complete` otherwise, which closures are in a list of notices, the order of both lists, that a route passes in the real caller and the right closure, and the JSON are only tested.
+
+**Withdrawing a closure** (src/closures.stet and src/stock.stet)
+- It succeeds exactly when the closure isn't already withdrawn, and each harvest that it covers is covered by another too. It then saves who withdrew it and when, and returns that.
+- It makes no difference to which lots are recalled, and a withdrawn closure covers no harvest.
+
+That a withdrawn closure's report, progress and last day are refused, each refusal's code and their order, its place in `GET /closures`, and the JSON are only tested.
 
 **Every change, by any route** (src/state.stet)
 - No oyster is made or lost, no tag changes, and a lot keeps its harvest for good. A lot that's sold or destroyed never changes.
@@ -128,8 +137,9 @@ That it's `complete` otherwise, which closures are in a list of notices, the ord
 - Only its recipient refuses a lot, and that changes nothing else about it. No shipment starts out refused.
 - Whoever a recalled lot is on its way to stays its recipient, and so in the report, until they receive it, or until they've refused it and its sender takes it back.
 - A recalled lot stays recalled, and is never sold. It's only ever sent whole, from stock, to the supplier that was found for it. Finding that supplier is only tested.
-- No closure is removed, and only its last day changes.
-- An acknowledgement is recorded only by its own account, never by an official, and with the time that it was given. A covered tag, a covered return and a later last day each remove the acknowledgements that they lapse, and nothing else removes or changes one.
+- No closure is removed. It can only have its last day changed, or be withdrawn, so who declared it and when never change.
+- A withdrawal has the name of the official who made it and the time, and the closure never changes again. It changes no other closure, and no account, tag, lot or acknowledgement. That other closures' reports and progress then read the same is only tested.
+- An acknowledgement is recorded only by its own account, never by an official or of a withdrawn closure, and with the time that it was given. A covered tag, a covered return and a later last day each remove the acknowledgements that they lapse, and nothing else removes or changes one.
 - Only an official changes accounts, areas and closures, and only an account's token changes. Only a grower tags a harvest. A tag or a closure has a known area, and no new tag is dated too long ago.
 - Each lot that changes is named by exactly one new step in its harvest's trail. That step has the right person, time, action, count, recipient and lot that it was cut from. No step is changed or removed.
 
@@ -152,12 +162,13 @@ These trust each handler to pass on the real caller. That a list leaves nothing 
 The daily limit, and that a token wasn't replaced while its request was running.
 
 ### Only tested
-Besides what's named above: signing in; that the server won't start with an account's id as an official's name; that a busy account can still receive, refuse, take back and destroy a whole lot, and acknowledge; that returns retrace the oysters' path, one supplier at a time; that a refusal leaves a report the same; that valid requests about accounts, areas and closures work; the order and the JSON of a trail; and that races, crashes, disk faults and retries lose or repeat nothing.
+Besides what's named above: signing in; that the server won't start with an account's id as an official's name; that a busy account can still receive, refuse, take back and destroy a whole lot, and acknowledge; that returns retrace the oysters' path, one supplier at a time; that a refusal leaves a report the same; that other valid requests about accounts, areas and closures work; the order and the JSON of a trail; and that races, crashes, disk faults and retries lose or repeat nothing.
 - src/state.tests breaks each rule on purpose, since a rule that allowed too much would be proved too.
-- src/model.tests compares the server with a model that follows each oyster, its suppliers and each acknowledgement. Every run tries each action by each kind of person on each kind of lot, and each way that two closures overlap, as well as random requests.
+- src/model.tests compares the server with a model that follows each oyster, its suppliers and each acknowledgement. Every run tries each action by each kind of person on each kind of lot, each way that two closures overlap, and each way that two can replace a third, as well as random requests.
 - src/history.tests limits the time or memory of a report, a page of lots, finding a supplier and a closure's checks, among many harvests and lots.
 - src/privacy.tests plays a scene with and without someone's stock, and compares all that outsiders are sent.
 - test/recall.py runs the built server, and restores a backup of its data.
 - test/follow_up.py follows a recall of 4,000 harvests and 22,000 lots through, and prints how long each request took. slow/long_recall.py does that with 50,000 lots. It can take over a minute, so it's run by hand.
 - test/upgrade.py returns a lot that was saved before the server had returns.
+- test/upgrade_closures.py withdraws closures that were saved before it had withdrawals.
 - slow/busy.py has one dealer take 120,000 steps in a recall. It takes over a minute, so it's run by hand.
