@@ -106,7 +106,11 @@ With 4,000 harvests, 50,000 lots and 400 closures, notices, an acknowledgement, 
 NOTES.md has the rules.
 
 ### Proved
-The proofs assume that the store's and the server's libraries work as they say. They're about requests that get an answer, and don't rule out a panic.
+These limits apply to every rule below:
+- The proofs assume that the store's and the server's libraries work as they say, and don't rule out a panic.
+- An account means whoever has its token. An official who issues a token can use it, and what they do is then recorded as that account's.
+- It's only tested that a token signs in the right person, as an official or not, that each route passes on that caller and the values that were sent, and that the reply's JSON is right.
+- A request that's said to succeed can still be refused for lack of disk, memory or time, or, if it's a step, by the daily limit.
 
 **A report** (src/report.stet)
 - It names the holder of every lot in stock or in transit from the closed area and dates, the recipient of each one in transit, and the seller of each one sold. It names nobody for anything else.
@@ -114,21 +118,21 @@ The proofs assume that the store's and the server's libraries work as they say. 
 - It has each of those harvests once, with its tag as it was saved, and no others. Its totals count each of their lots once, under its status, and add up to what was tagged.
 - The holders' counts add up to held plus in transit, the recipients' to in transit, and the sellers' to sold.
 
-These stop at the report's value. That a route passes in the closure or harvest that was asked for, when it gives sums unasked, and the JSON that it sends, are only tested.
+When a report switches from lots to sums is only tested.
 
 **Notices and progress** (src/notices.stet, src/progress.stet and src/holdings.stet)
 - A notice is never of a withdrawn closure. It counts all of its account's oysters under its closure, each in its place, and nobody else's. Its `acknowledged_at` is that account's own.
-- Acknowledging succeeds exactly when the caller isn't an official, has oysters under the closure, which isn't withdrawn, and has no standing acknowledgement of it.
+- Acknowledging succeeds exactly when the closure isn't withdrawn, and the caller is a grower or a dealer who has oysters under it and no standing acknowledgement of it.
 - Progress lists everyone who has oysters under the closure, once, and nobody else, with the counts and the acknowledgement that their notice would have. Those counts add up to its totals, which are worked out as a report's are.
-- It's never `complete` while a recalled lot is in stock or in transit, or while someone who sold one has no standing acknowledgement.
+- Progress is never `complete` while a lot that the closure covers is in stock or in transit, or while someone who sold one has no standing acknowledgement.
 
-That it's `complete` otherwise, which closures are in a list of notices, the order of both lists, that a route passes in the real caller and the right closure, and the JSON are only tested.
+It's only tested that an account is shown every notice that it should have and no empty ones, that a finished recall is shown as `complete`, and that both lists are in order.
 
 **Withdrawing a closure** (src/closures.stet and src/stock.stet)
-- It succeeds exactly when the closure isn't already withdrawn, and each harvest that it covers is covered by another too. It then saves who withdrew it and when, and returns that.
+- An official's withdrawal succeeds exactly when the closure isn't already withdrawn, and each harvest that it covers is covered by another closure too. It then saves who withdrew it and when, and returns that.
 - It makes no difference to which lots are recalled, and a withdrawn closure covers no harvest.
 
-That a withdrawn closure's report, progress and last day are refused, each refusal's code and their order, its place in `GET /closures`, and the JSON are only tested.
+It's only tested that a withdrawn closure keeps its place in `GET /closures`, that asking for its report or progress is refused, and which error each refusal gives.
 
 **Every change, by any route** (src/state.stet)
 - No oyster is made or lost, no tag changes, and a lot keeps its harvest for good. A lot that's sold or destroyed never changes.
@@ -136,19 +140,19 @@ That a withdrawn closure's report, progress and last day are refused, each refus
 - A lot that isn't recalled goes only to another dealer who has an account. Once a lot is in transit, it can only be received, refused or taken back, whole.
 - Only its recipient refuses a lot, and that changes nothing else about it. No shipment starts out refused.
 - Whoever a recalled lot is on its way to stays its recipient, and so in the report, until they receive it, or until they've refused it and its sender takes it back.
-- A recalled lot stays recalled, and is never sold. It's only ever sent whole, from stock, to the supplier that was found for it. Finding that supplier is only tested.
+- Once a lot is recalled, it stays so, and can't be sold. It can only be sent whole, from stock, to the supplier that was found for it. Finding that supplier is only tested.
 - No closure is removed. It can only have its last day changed, or be withdrawn, so who declared it and when never change.
 - A withdrawal has the name of the official who made it and the time, and the closure never changes again. It changes no other closure, and no account, tag, lot or acknowledgement. That other closures' reports and progress then read the same is only tested.
-- An acknowledgement is recorded only by its own account, never by an official or of a withdrawn closure, and with the time that it was given. A covered tag, a covered return and a later last day each remove the acknowledgements that they lapse, and nothing else removes or changes one.
-- Only an official changes accounts, areas and closures, and only an account's token changes. Only a grower tags a harvest. A tag or a closure has a known area, and no new tag is dated too long ago.
+- An acknowledgement is recorded only by its own account, with the time that it was given, and never for a withdrawn closure.
+- An acknowledgement lapses when its account tags oysters that the closure covers or is sent a return of some, or when the closure is extended. Nothing else removes or changes one. Which changes to a last day count as extending it is only tested.
+- Only an official changes accounts, areas and closures, and only an account's token changes. Only a grower tags a harvest. A tag or a closure has a known area.
+- No new tag is dated in the future or too long ago, and no closure starts in the future. Which dates those are is only tested.
 - Each lot that changes is named by exactly one new step in its harvest's trail. That step has the right person, time, action, count, recipient and lot that it was cut from. No step is changed or removed.
 
 These rules are also checked before each change is saved. They see only what a change edits, and so say nothing of data that was altered outside the server.
 
 **A valid request works** (src/custody.stet)
-- Tagging, splitting, forwarding, returning, receiving, refusing, taking back, selling and destroying each succeed exactly when they should, leave the lot as was asked, and change no other lot.
-
-The daily limit, or a full disk or memory, can still refuse such a change. That a route passes on the values that it was sent, who a lot's supplier is, and which dates count as the future or as too long ago, are only tested.
+- Tagging, splitting, forwarding, returning, receiving, refusing, taking back, selling and destroying each succeed exactly when they should, leave the lot as was asked, and change no other lot. Tagging and returning rely on the dates and the supplier above, which are only tested.
 
 **Who sees what** (src/main.stet, src/lots.stet and src/privacy.stet)
 - Every route is for officials alone, but for the health check and those in `trade_routes`, which need a token.
@@ -156,13 +160,13 @@ The daily limit, or a full disk or memory, can still refuse such a change. That 
 - A list of lots has only those of the account and the status that were asked for, and with `?recalled=`, only those that are recalled or only those that aren't.
 - Someone else's lot makes no difference to the reply to `GET /lots/:id`, or to whether and how a change to a lot is refused. Nor does it decide whether a list is refused.
 
-These trust each handler to pass on the real caller. That a list leaves nothing out, and that its order and cursor, a new id and the other routes give nothing away, are only tested. Nothing checks whether a reply's timing gives something away.
+It's only tested that a list leaves nothing out, and that nothing is given away by its order or cursor, by a new id or by the other routes. Nothing checks whether a reply's timing gives something away.
 
 ### Only checked as it runs
 The daily limit, and that a token wasn't replaced while its request was running.
 
 ### Only tested
-Besides what's named above: signing in; that the server won't start with an account's id as an official's name; that a busy account can still receive, refuse, take back and destroy a whole lot, and acknowledge; that returns retrace the oysters' path, one supplier at a time; that a refusal leaves a report the same; that other valid requests about accounts, areas and closures work; the order and the JSON of a trail; and that races, crashes, disk faults and retries lose or repeat nothing.
+Besides what's named above: that the server won't start with an account's id as an official's name; that a busy account can still receive, refuse, take back and destroy a whole lot, and acknowledge; that returns retrace the oysters' path, one supplier at a time; that a refusal leaves a report the same; that other valid requests about accounts, areas and closures work; the order and the JSON of a trail; and that races, crashes, disk faults and retries lose or repeat nothing.
 - src/state.tests breaks each rule on purpose, since a rule that allowed too much would be proved too.
 - src/model.tests compares the server with a model that follows each oyster, its suppliers and each acknowledgement. Every run tries each action by each kind of person on each kind of lot, each way that two closures overlap, and each way that two can replace a third, as well as random requests.
 - src/history.tests limits the time or memory of a report, a page of lots, finding a supplier and a closure's checks, among many harvests and lots.
