@@ -1,12 +1,7 @@
 # Notes
 
 ## Open questions about the spec
-Should a withdrawal be able to free oysters that are already recalled? The ticket on withdrawals
-lets an official withdraw any closure, but doesn't lift rule 4, that recalled oysters stay recalled.
-So rule 4 is kept: a withdrawal gets 409 `would_release` if the closure covers a harvest that no
-other standing closure does. That means that a closure of the wrong area can't be withdrawn once it
-has caught a harvest. To allow that, the owner would have to change rule 4, and say what becomes of
-returns that are under way.
+None.
 
 ## What must always hold
 1. A recall report names everyone who now holds oysters from the closed waters, however often the
@@ -36,7 +31,9 @@ returns that are under way.
 - A closure includes its first day and its last. With no last day, it covers every later harvest.
   Closures may overlap, and a harvest is recalled if any of them covers it. Once a closure is
   declared, it can only have its last day changed, or be withdrawn.
-- A closure's last day can't be set so as to leave out a harvest that it covers.
+- A closure's last day can't be set so as to leave out a harvest that it covers. Neither that nor a
+  withdrawal may free recalled oysters, even if the closure was a mistake: both get 409
+  `would_release`.
 - Any official may withdraw a closure, if each harvest that it covers is also covered by another
   that stands. That goes even for a harvest that's all sold or destroyed.
 - A withdrawn closure covers nothing and never changes, but the same waters can be closed again. Its
