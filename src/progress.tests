@@ -1,8 +1,8 @@
 import json
 import server/scenarios { kill, start }
 import ./scenes {
-  Chain, close, column, official, progress_on, recall, refusal, report_on, summary, tagged,
-  with_server,
+  Chain, close, column, Delivery, official, progress_on, recall, refusal, report_on, summary,
+  tagged, with_server,
 }
 
 with scenarios
@@ -49,6 +49,20 @@ test "a recall is complete once nothing is left and its sellers have acknowledge
 
     _ = tagged(gil, 10, "BAY-1", "2027-02-28")
     expect roll(closure).starts_with("gil 10/0/0/0/600,") and not is_complete(closure)
+  })
+}
+
+test "a recall isn't complete until whoever destroyed its oysters has heard of it" {
+  with_server(() => {
+    Delivery { dee, lot, .. } = Delivery()
+    _ = dee.destroy(lot, 400)
+    closure = recall()
+    expect progress_on(closure).int_at("totals.destroyed") == 400
+    expect roll(closure) == "dee 0/0/0/0/400" and not is_complete(closure)
+
+    _ = dee.acknowledge(closure)
+    expect is_complete(closure)
+    expect not is_complete(recall()) and is_complete(closure)
   })
 }
 

@@ -142,6 +142,16 @@ pub fn Chain.new() -> Chain {
   Chain { gil, dee, eve, fay, harvest, gils, dees, eves }
 }
 
+// Gil has tagged 400 oysters from BAY-1, dated yesterday, and Dee has received them all, in `lot`.
+pub data Delivery { gil: Person, dee: Person, eve: Person, harvest: Text, lot: Text }
+
+pub fn Delivery.new() -> Delivery {
+  (gil, dee, eve) = (grower("gil"), dealer("dee"), dealer("eve"))
+  lot = tagged(gil, 400, "BAY-1", "2027-02-28")
+  gil.hand_over(lot, dee)
+  Delivery { gil, dee, eve, harvest: dee.client.get("/lots/{lot}").text_at("harvest.id"), lot }
+}
+
 // Closes BAY-1 from three days ago, and returns the closure's id.
 pub fn recall() -> Text { close("BAY-1", "2027-02-26").text_at("closure.id") }
 
