@@ -63,6 +63,14 @@ fn progress_of(state: State, closure_id: Text, closure: Closure) -> Progress {
     }
   }
 
+  // Nor while anyone who has a notice hasn't heard, whatever they say became of their oysters.
+  claim if result.complete {
+    every account: Text {
+      holdings.is_holding_of(state, closure, account, holdings.nothing)
+        or state.acknowledgements.row((closure_id, account)) is not none
+    }
+  }
+
   entries = entries_for(state, closure_id, holdings.by_account(state, closure))
   totals = totals_under(state, closure)
   complete = entries.all(entry => entry.is_done())
