@@ -26,6 +26,8 @@ None.
     never lost or changed.
 13. Withdrawing a closure leaves every other closure's report, progress and acknowledgements as they
     were.
+14. A recall is never `complete` while anyone who has a notice of it lacks a standing
+    acknowledgement.
 
 ## Other rules
 - A closure includes its first day and its last. With no last day, it covers every later harvest.
@@ -71,8 +73,9 @@ None.
   even setting a last day where there was none. Taking the return back doesn't restore it.
 - An acknowledgement that's repeated under its `Idempotency-Key` gets the first reply and saves
   nothing, so one that has lapsed has to be given again under a new key.
-- A recall is `complete` while nothing is held or in transit, and everyone who sold some has a
-  standing acknowledgement. So a closure with no harvests is complete, and a late tag undoes that.
+- A recall is `complete` exactly while nothing is held or in transit, and everyone who sold or
+  destroyed some has a standing acknowledgement. So a closure with no harvests is complete, and a
+  late tag undoes that.
 - Officials hold no oysters, have no notices, and can't act on a lot or acknowledge.
 - Accounts, areas and tags can't be edited or removed. To shut someone out, replace their token.
 - If a closure is saved but its report can't be made, the closure still holds. `GET /closures`

@@ -89,7 +89,7 @@ A report's `detail` is `lots` if it lists each lot. If it covers over 20,000, th
 
 A notice has the `closure`, and counts your oysters under it as `held` (in stock), `outgoing`, `incoming`, `sold` and `destroyed`. It has `acknowledged_at` while your acknowledgement stands. That lapses if you tag a harvest that the closure covers, if you're sent a return that it covers, or if its last day moves later.
 
-Progress is never paged. It has the `closure`, the report's `totals`, `complete`, and `accounts`, which lists everyone who has a notice, with their `account`, their five counts and any `acknowledged_at`. Those who haven't acknowledged come first, and within each group, those who hold the most, and then by id. It's `complete` when nothing is held or in transit, and everyone who sold some has a standing acknowledgement.
+Progress is never paged. It has the `closure`, the report's `totals`, `complete`, and `accounts`, which lists everyone who has a notice, with their `account`, their five counts and any `acknowledged_at`. Those who haven't acknowledged come first, and within each group, those who hold the most, and then by id. It's `complete` exactly while nothing is held or in transit, and everyone who sold or destroyed some has a standing acknowledgement.
 
 A withdrawn closure covers nothing, and gives nobody a notice. It stays in `GET /closures`, with `withdrawn_at` and `withdrawn_by`, and every other request about it gets 409 `withdrawn`. Recalled oysters stay recalled, so a withdrawal gets 409 `would_release` if the closure covers a harvest that no other does. To replace a closure, declare the new one first.
 
@@ -100,6 +100,7 @@ With 4,000 harvests, 50,000 lots and 400 closures, notices, an acknowledgement, 
 ## What a recall can miss
 - Nothing is sent to anyone. An account only sees its notices when it asks for them.
 - A shipment that isn't recalled can be taken back on its sender's word alone. If it had really arrived, and its waters are closed later, the report names the sender and not the dealer who has it. The harvest's trail still shows who it was sent to.
+- A sale or a destruction can't be corrected. Someone who records 400 as destroyed when they meant 40 isn't in the report as holding the rest. They do get a notice, and the recall isn't `complete` until they acknowledge it.
 - A tag with a wrong area, or with a wrong date within the 21 days that are allowed, is neither caught nor correctable. That harvest is recalled by what its tag says.
 
 ## What's checked
@@ -124,9 +125,9 @@ When a report switches from lots to sums is only tested.
 - A notice is never of a withdrawn closure. It counts all of its account's oysters under its closure, each in its place, and nobody else's. Its `acknowledged_at` is that account's own.
 - Acknowledging succeeds exactly when the closure isn't withdrawn, and the caller is a grower or a dealer who has oysters under it and no standing acknowledgement of it.
 - Progress lists everyone who has oysters under the closure, once, and nobody else, with the counts and the acknowledgement that their notice would have. Those counts add up to its totals, which are worked out as a report's are.
-- Progress is never `complete` while a lot that the closure covers is in stock or in transit, or while someone who sold one has no standing acknowledgement.
+- Progress is `complete` exactly while each lot that the closure covers is sold or destroyed, and whoever did that has a standing acknowledgement. So it never is while anyone who has oysters under the closure lacks one.
 
-It's only tested that an account is shown every notice that it should have and no empty ones, that a finished recall is shown as `complete`, and that both lists are in order.
+It's only tested that an account is shown every notice that it should have and no empty ones, and that both lists are in order.
 
 **Withdrawing a closure** (src/closures.stet and src/stock.stet)
 - An official's withdrawal succeeds exactly when the closure isn't already withdrawn, and each harvest that it covers is covered by another closure too. It then saves who withdrew it and when, and returns that.

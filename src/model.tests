@@ -320,7 +320,7 @@ fn Model.check_progress(self, ban: Ban) {
       .map(it => "{it.at("account").at("id").text()} {summary(it)}")
     == wanted.map(it => "{it.account} {it.summary}")
   expect document.at("complete").bool() == @oysters.filter(it => ban.has(it)).all(it => {
-    it.place == "destroyed" or (it.place == "sold" and @heard.has((ban.id, it.holder)))
+    (it.place == "sold" or it.place == "destroyed") and @heard.has((ban.id, it.holder))
   })
 }
 

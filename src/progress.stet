@@ -8,7 +8,7 @@ import ./closures { ClosureJson }
 import ./holdings { Holding, Place }
 import ./report { Detail, Tally }
 import ./state { database, State }
-import ./stock { Closure }
+import ./stock { Closure, Lot }
 
 pub fn add_routes(edit router: http.Router<Text>) {
   router.with(report.limits, group => group.read("GET /closures/:id/progress", get))
@@ -32,6 +32,12 @@ spec fn is_as_noticed(state: State, closure_id: Text, closure: Closure, entry: E
     and entry.acknowledged_at == state.acknowledgements.row((closure_id, entry.account.id))?.at
 }
 
+// It's gone, and whoever had it last has heard of the closure.
+spec fn is_settled(state: State, closure_id: Text, lot: Lot) -> Bool {
+  lot.status is :sold | :destroyed
+    and state.acknowledgements.row((closure_id, lot.holder)) is not none
+}
+
 spec fn total(entries: [Entry], place: Place) -> Int {
   entries.sum(entry => entry.holding.value.at(place))
 }
@@ -52,18 +58,13 @@ fn progress_of(state: State, closure_id: Text, closure: Closure) -> Progress {
     and total(result.accounts, :sold) == result.totals.sold
     and total(result.accounts, :destroyed) == result.totals.destroyed
 
-  // It's never complete while anyone could still eat a recalled oyster, or a seller hasn't heard.
-  claim if result.complete {
-    every id: Text {
-      if state.lots.row(id) is some(lot) and holdings.is_under(state, closure, lot) {
-        lot.status is :destroyed
-          or (lot.status is :sold
-            and state.acknowledgements.row((closure_id, lot.holder)) is not none)
-      }
+  claim result.complete == every id: Text {
+    if state.lots.row(id) is some(lot) and holdings.is_under(state, closure, lot) {
+      is_settled(state, closure_id, lot)
     }
   }
 
-  // Nor while anyone who has a notice hasn't heard, whatever they say became of their oysters.
+  // Nobody with a notice goes uncalled, whatever they say became of their oysters.
   claim if result.complete {
     every account: Text {
       holdings.is_holding_of(state, closure, account, holdings.nothing)
@@ -84,13 +85,25 @@ fn progress_of(state: State, closure_id: Text, closure: Closure) -> Progress {
     holdings.holder_has_lot(state, closure, id)
   }
 
+  prove every entry in entries {
+    entry.is_done() or any id: Text {
+      state.lots.row(id) is some(lot)
+        and holdings.is_under(state, closure, lot)
+        and not is_settled(state, closure_id, lot)
+    }
+  } by {
+    prove is_as_noticed(state, closure_id, closure, entry)
+    prove entry.holding.value != holdings.nothing
+    holdings.counts_are_of_lots(state, closure, entry.account.id, entry.holding.value)
+  }
+
   Progress { closure: closures.show(closure_id, closure), totals, complete, accounts: entries }
 }
 
-// Whether they have nothing in stock or in transit, and have acknowledged if they sold any.
+// Whether they have nothing in stock or in transit, and have acknowledged.
 fn Entry.is_done(self) -> Bool {
-  Holding { held, outgoing, sold, .. } = @holding.value
-  held == 0 and outgoing == 0 and (sold == 0 or @acknowledged_at is not none)
+  Holding { held, outgoing, .. } = @holding.value
+  held == 0 and outgoing == 0 and @acknowledged_at is not none
 }
 
 fn totals_under(state: State, closure: Closure) -> Tally {

@@ -36,7 +36,7 @@ test "progress has those who haven't acknowledged first, and then goes by what t
   })
 }
 
-test "a recall is complete once nothing is left and its sellers have acknowledged, until a late tag" {
+test "a recall is complete once nothing is left and everyone has acknowledged, until a late tag" {
   with_server(() => {
     Chain { gil, dee, eve, gils, dees, eves, .. } = Chain()
     closure = recall()
@@ -45,10 +45,20 @@ test "a recall is complete once nothing is left and its sellers have acknowledge
     expect gil.id < dee.id < eve.id and roll(closure) == expected and not is_complete(closure)
 
     _ = eve.acknowledge(closure)
-    expect roll(closure) == "{expected} acknowledged" and is_complete(closure)
+    expect roll(closure) == "{expected} acknowledged"
+    for person in [gil, dee] {
+      expect not is_complete(closure)
+      _ = person.acknowledge(closure)
+    }
 
-    _ = tagged(gil, 10, "BAY-1", "2027-02-28")
+    expect is_complete(closure)
+
+    late = tagged(gil, 10, "BAY-1", "2027-02-28")
     expect roll(closure).starts_with("gil 10/0/0/0/600,") and not is_complete(closure)
+
+    // The tag lapsed his acknowledgement, so destroying it isn't enough.
+    _ = gil.destroy(late, 10)
+    expect not is_complete(closure)
   })
 }
 
@@ -73,6 +83,9 @@ test "a recall isn't complete while a return is in transit" {
     _ = (gil.destroy(gils, 600), dee.destroy(dees, 250))
     _ = (eve.acknowledge(closure), eve.return_lot(eves))
     expect roll(closure) == "gil 0/0/0/0/600, dee 0/0/100/0/250, eve 0/100/0/50/0 acknowledged"
+    expect not is_complete(closure)
+
+    for person in [gil, dee] { expect person.acknowledge(closure).status() == 200 }
     expect not is_complete(closure)
   })
 }
