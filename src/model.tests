@@ -4,7 +4,7 @@ import json
 import random
 import server/scenarios { Reply, kill, move_clock, start }
 import ./scenes {
-  add_area, close, column, dealer, end_closure, grower, official, Person, progress_on, refusal,
+  add_area, close, column, dealer, end_closure, grower, official, olive, Person, progress_on, refusal,
   report_on, summary, with_server, withdraw,
 }
 
@@ -374,13 +374,12 @@ test "the server agrees with the model on all that anyone can try with any kind 
   with_server(() => {
     var model = Model()
     [gil, dee, dan, dot] = copy model.people else panic("there are four")
-    olive = Person { id: "olive", client: official() }
 
     // Each attempt gets its own lot of 3, which Dee has had from Gil. If it's in transit, it's to
     // Dan.
     var attempts = List<(Person, Text, Int, Person)>()
-    for actor in [gil, dee, dan, dot, olive] {
-      for (count, other) in [(1, dot), (2, dee), (3, gil), (4, olive)] {
+    for actor in [gil, dee, dan, dot, olive()] {
+      for (count, other) in [(1, dot), (2, dee), (3, gil), (4, olive())] {
         lot = model.tag("BAY", 2, 3)
         model.hand_over(lot, gil, dee)
         for done in earlier {

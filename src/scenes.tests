@@ -26,6 +26,9 @@ pub fn otto() -> TestClient {
 
 pub data Person { id: Text, client: TestClient }
 
+// An official, for trying what a grower or a dealer would.
+pub fn olive() -> Person { Person { id: "olive", client: official() } }
+
 pub fn grower(name: Str) -> Person { add_account("grower", name) }
 pub fn dealer(name: Str) -> Person { add_account("dealer", name) }
 
@@ -33,6 +36,10 @@ fn add_account(trade: Str, name: Str) -> Person {
   body = json.object().put("trade", trade).put("name", name).put("contact", "{name}@example.com")
   reply = official().post("/accounts", body.finish())
   Person { id: reply.text_at("id"), client: as_user(name).with_login(reply, token_at: "token") }
+}
+
+pub fn replace_token(account: Person, by: TestClient = official()) -> Reply {
+  by.post("/accounts/{account.id}/token", "")
 }
 
 pub fn add_area(code: Str) -> Reply {

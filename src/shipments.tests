@@ -2,8 +2,8 @@
 import tasks
 import server/scenarios { Reply, kill, start }
 import ./scenes {
-  Chain, close, dealer, grower, named, official, Person, recall, refusal, report_on, tagged,
-  with_server,
+  Chain, close, column, dealer, Delivery, grower, named, official, olive, otto, Person, progress_on,
+  recall, refusal, replace_token, report_on, tagged, with_server,
 }
 
 with scenarios
@@ -108,6 +108,52 @@ test "a refusal ends with its shipment, and doesn't stop a receipt" {
     received = dee.receive(piece, 400)
     expect received.text_at("holder") == dee.id and received.json_at("refused") == "false"
     expect named(report_on(closure), "holders") == "dee 400, gil 600"
+  })
+}
+
+test "an official's refusal frees a return to a supplier who's shut out" {
+  with_server(() => {
+    Delivery { gil, dee, harvest, lot, .. } = Delivery()
+    closure = recall()
+    expect replace_token(gil).status() == 200 and dee.return_lot(lot).status() == 200
+    expect refusal(dee.take_back(lot)) == "409 not_refused"
+
+    earlier = report_on(closure)
+    reply = otto().post("/lots/{lot}/refuse", "")
+    expect reply.status() == 200 and reply.json_at("refused") == "true"
+    expect reply.text_at("holder") == dee.id and reply.text_at("recipient") == gil.id
+    expect report_on(closure).body == earlier.body
+
+    step = official().get("/harvests/{harvest}/trail").json_at("items.4")
+    expect actions(harvest) == "tagged forwarded received returned refused"
+    expect step.ends_with(`"account":"otto","action":"refused","lot":"` + lot + `","count":400}`)
+    expect refusal(olive().refuse(lot)) == "409 already_refused"
+    expect refusal(olive().take_back(lot)) == "403 not_holder"
+
+    for done in [dee.take_back(lot), dee.destroy(lot, 400), dee.acknowledge(closure)] {
+      expect done.status() == 200
+    }
+
+    progress = progress_on(closure)
+    expect column(progress, "account.name", list: "accounts") == "dee"
+    expect progress.json_at("complete") == "true"
+  })
+}
+
+test "an official refuses only a recalled shipment, and its recipient can still receive it" {
+  with_server(() => {
+    Delivery { dee, eve, lot, .. } = Delivery()
+    _ = dee.forward(lot, eve)
+    expect refusal(olive().refuse(lot)) == "403 not_recipient"
+
+    closure = recall()
+    expect olive().refuse(lot).status() == 200
+    expect refusal(eve.refuse(lot)) == "409 already_refused"
+    expect refusal(olive().receive(lot, 400)) == "403 not_recipient"
+    expect eve.receive(lot, 400).status() == 200
+    expect named(report_on(closure), "holders") == "eve 400"
+    expect refusal(olive().refuse(lot)) == "403 not_recipient"
+    expect refusal(olive().refuse("nothing")) == "404 not_found"
   })
 }
 
