@@ -6,7 +6,7 @@ import error
 import time { Date }
 import server/saved_state { Tx }
 import ./access
-import ./state { State }
+import ./state { official_role, State }
 import ./stock { Action, Count, Harvest, Lot, Status, Step }
 import ./supply
 
@@ -240,7 +240,12 @@ pub fn receive(edit state: State, edit tx: Tx, id: Str, count: Count) {
 // The recipient says that they don't have the lot, or have sent it back. It stays in transit.
 pub fn refuse(edit state: State, edit tx: Tx, id: Str) {
   spec saved = (old state).lots.row(id)
-  claim succeeds == (saved is some(was) and was.recipient == tx.user_id and not was.refused)
+  claim succeeds
+    == (saved is some(was)
+      and was.status is :in_transit
+      and not was.refused
+      and (was.recipient == tx.user_id or (tx.role >= official_role and (old state).is_unsafe(was))))
+
   claim if succeeds { state.lots.row(id)?.refused == true }
 
   // It moves no oysters.

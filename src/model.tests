@@ -4,8 +4,8 @@ import json
 import random
 import server/scenarios { Reply, kill, move_clock, start }
 import ./scenes {
-  add_area, close, column, dealer, end_closure, grower, official, olive, Person, progress_on, refusal,
-  report_on, summary, with_server, withdraw,
+  add_area, close, column, dealer, end_closure, grower, official, olive, Person, progress_on,
+  refusal, report_on, summary, with_server, withdraw,
 }
 
 with scenarios
@@ -187,7 +187,9 @@ fn Model.attempt(edit self, actor: Person, verb: Verb, lot: Text, count: Int, ot
       (actor.receive(lot, count), oyster.to == actor.id and count == size, size, oyster.received())
     :refuse => (
       actor.refuse(lot),
-      oyster.to == actor.id and not oyster.is_refused,
+      oyster.place == "in_transit"
+        and (oyster.to == actor.id or (actor.id == olive().id and not is_safe))
+        and not oyster.is_refused,
       size,
       Oyster { ..oyster, is_refused: true },
     )
@@ -406,7 +408,7 @@ test "the server agrees with the model on all that anyone can try with a return"
     [gil, dee, dan, dot] = copy model.people else panic("there are four")
 
     // Each person gets their own lot of 3 to try, which Dan is returning to Dee.
-    attempts = [gil, dee, dan, dot].map(actor => (actor, model.tag("BAY", 2, 3)))
+    attempts = [gil, dee, dan, dot, olive()].map(actor => (actor, model.tag("BAY", 2, 3)))
     for (_, lot) in attempts {
       model.hand_over(lot, gil, dee)
       model.hand_over(lot, dee, dan)
@@ -480,8 +482,11 @@ fn Model.attempt_at_random(edit self, edit rng: random.Rng) {
   count = if rng.below(3) == 0 { size } else { 1 + rng.below(size + 1) }
   (anyone, other) = (@people[rng.below(4)].id, copy @people[rng.below(4)])
   likely = if oyster.to != "" and rng.below(3) > 0 { oyster.to } else { oyster.holder }
-  id = if rng.below(6) == 0 { anyone } else { likely }
-  actor = @person(id)
+  actor = match rng.below(12) {
+    0 => olive()
+    1 | 2 => @person(anyone)
+    else => @person(likely)
+  }
 
   verbs: List<Verb> = [
     :split,
@@ -570,6 +575,42 @@ test "the server agrees with the model on the way back from a long journey" (see
       model.check_progress(model.bans[0])
     }
 
+    model.finish()
+  })
+}
+
+// Each lot's id and holder.
+fn Model.lots(self) -> List<(Text, Person)> {
+  Set.of(@oysters.map(it => (it.lot, it.holder))).keys().map(((lot, id)) => (lot, @person(id)))
+}
+
+test "any recall can be finished without a word from those that its oysters were sent to" (
+  seed: u64,
+) {
+  set_time_limit(5m)
+  with_server(() => {
+    var rng = random.new(seed), model = Model()
+    for _ in 0..6 { _ = model.tag("BAY", 2, 4) }
+    for _ in 0..15 { model.ship_at_random(edit rng, :forward) }
+
+    // Some lots are left on their way to a dealer, and any others that can go back are left so.
+    for (lot, holder) in model.lots() {
+      if rng.below(2) == 0 {
+        model.attempt(holder, :forward, lot, 1, model.people[1 + rng.below(3)])
+      }
+    }
+
+    model.close("BAY", 2, none)
+    for (lot, holder) in model.lots() {
+      model.attempt(holder, :send_back, lot, 1, holder)
+      model.attempt(olive(), :refuse, lot, 1, holder)
+      model.check_report(model.bans[0], "lots")
+      model.attempt(holder, :take_back, lot, 1, holder)
+      model.attempt(holder, :destroy, lot, model.size_of(lot), holder)
+    }
+
+    model.acknowledge_all()
+    expect progress_on(model.bans[0].id).json_at("complete") == "true"
     model.finish()
   })
 }
