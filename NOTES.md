@@ -17,7 +17,8 @@ None.
 6. Only an official closes waters, lets someone in, or sees other people's stock.
 7. A refusal moves no oysters: it changes no lot's holder, count or status.
 8. Whoever a recalled lot is on its way to stays in the report for that lot until they've received
-   it, or until they've refused it and its sender has taken it back.
+   it, or until they or an official have refused it and its sender has taken it back. The trail says
+   who refused it.
 9. However busy an account has been, it can sign for a recalled lot and destroy all of it.
 10. Only the account itself can acknowledge a closure, and a lapsed acknowledgement never counts.
 11. A notice shows nobody else's stock. Progress agrees with each notice, and its counts add up to
@@ -60,6 +61,9 @@ None.
   what was sent and records the missing oysters as destroyed, or refuses it.
 - A lot in transit can only be received, refused or taken back. Once it's recalled, taking it back
   needs a refusal, from before the closure or after.
+- An official may refuse a recalled lot that's in transit, with just the effect of its recipient's
+  refusal. The step has the official's name. On any other lot they get 403 `not_recipient`, even if
+  it's already refused. A second refusal, by either of them, gets 409 `already_refused`.
 - A refusal can't be withdrawn, but the recipient can still receive the lot. Its step in the trail
   has no `to`, which only a forwarding or a return has.
 - A recalled lot can be split and destroyed, and its pieces are recalled too.
@@ -76,7 +80,7 @@ None.
 - A recall is `complete` exactly while nothing is held or in transit, and everyone who sold or
   destroyed some has a standing acknowledgement. So a closure with no harvests is complete, and a
   late tag undoes that.
-- Officials hold no oysters, have no notices, and can't act on a lot or acknowledge.
+- Officials hold no oysters, have no notices, can't acknowledge, and can only refuse a lot.
 - Accounts, areas and tags can't be edited or removed. To shut someone out, replace their token.
 - If a closure is saved but its report can't be made, the closure still holds. `GET /closures`
   shows it, and its report can be asked for again.

@@ -65,7 +65,7 @@ Everything that was saved after the backup is lost. So before you let growers an
 | `POST /lots/:id/forward` | holder | `to` | Puts the whole lot in transit to that dealer |
 | `POST /lots/:id/return` | holder | | Puts the whole of a recalled lot in transit to its supplier |
 | `POST /lots/:id/receive` | recipient | `count` | Confirms receipt, if the count is what was sent |
-| `POST /lots/:id/refuse` | recipient | | Says that they don't have the lot, or have sent it back. It stays in transit |
+| `POST /lots/:id/refuse` | recipient, or an official if it's recalled | | Says that the recipient doesn't have the lot, or has sent it back. It stays in transit, and the trail says who refused it |
 | `POST /lots/:id/take-back` | holder | | Ends a shipment that wasn't received. If it's recalled, it has to have been refused |
 | `POST /lots/:id/sell`, `/destroy` | holder | `count` | Returns the lot that's gone, which is a new one if it was only a part |
 | `POST /closures` | official | `area`, `first_day`, and optionally `last_day` and `reason` | Closes an area, and returns the recall report |
@@ -137,10 +137,10 @@ It's only tested that a withdrawn closure keeps its place in `GET /closures`, th
 
 **Every change, by any route** (src/state.stet)
 - No oyster is made or lost, no tag changes, and a lot keeps its harvest for good. A lot that's sold or destroyed never changes.
-- Nobody but its holder changes a lot, except for its recipient receiving or refusing it. Nobody can make someone else a holder.
+- Nobody but its holder changes a lot, except by a receipt, which is its recipient's, or a refusal. Nobody can make someone else a holder.
 - A lot that isn't recalled goes only to another dealer who has an account. Once a lot is in transit, it can only be received, refused or taken back, whole.
-- Only its recipient refuses a lot, and that changes nothing else about it. No shipment starts out refused.
-- Whoever a recalled lot is on its way to stays its recipient, and so in the report, until they receive it, or until they've refused it and its sender takes it back.
+- Only its recipient refuses a lot, or an official if it's recalled and in transit, and that changes nothing else about it. No shipment starts out refused.
+- Whoever a recalled lot is on its way to stays its recipient, and so in the report, until they receive it, or until they or an official have refused it and its sender takes it back.
 - Once a lot is recalled, it stays so, and can't be sold. It can only be sent whole, from stock, to the supplier that was found for it. Finding that supplier is only tested.
 - No closure is removed. It can only have its last day changed, or be withdrawn, so who declared it and when never change.
 - A withdrawal has the name of the official who made it and the time, and the closure never changes again. It changes no other closure, and no account, tag, lot or acknowledgement. That other closures' reports and progress then read the same is only tested.
@@ -169,7 +169,7 @@ The daily limit, and that a token wasn't replaced while its request was running.
 ### Only tested
 Besides what's named above: that the server won't start with an account's id as an official's name; that a busy account can still receive, refuse, take back and destroy a whole lot, and acknowledge; that returns retrace the oysters' path, one supplier at a time; that a refusal leaves a report the same; that other valid requests about accounts, areas and closures work; the order and the JSON of a trail; and that races, crashes, disk faults and retries lose or repeat nothing.
 - src/state.tests breaks each rule on purpose, since a rule that allowed too much would be proved too.
-- src/model.tests compares the server with a model that follows each oyster, its suppliers and each acknowledgement. Every run tries each action by each kind of person on each kind of lot, each way that two closures overlap, and each way that two can replace a third, as well as random requests.
+- src/model.tests compares the server with a model that follows each oyster, its suppliers and each acknowledgement. Every run tries each action by each kind of person on each kind of lot, each way that two closures overlap, and each way that two can replace a third, as well as random requests. It also finishes random recalls whose shipments' recipients never answer.
 - src/history.tests limits the time or memory of a report, a page of lots, finding a supplier and a closure's checks, among many harvests and lots.
 - src/privacy.tests plays a scene with and without someone's stock, and compares all that outsiders are sent.
 - test/recall.py runs the built server, and restores a backup of its data.

@@ -42,6 +42,18 @@ pub fn incoming_lot(state: State, tx: Tx, id: Str) -> Lot {
   lot
 }
 
+// An official can find out where recalled oysters are, and so may answer for their recipient.
+pub fn refusable_lot(state: State, tx: Tx, id: Str) -> Lot {
+  if tx.role >= official_role
+      and state.lots.get(id) is some(lot)
+      and lot.status is :in_transit
+      and state.is_recalled(state.harvest_of(lot)) {
+    return lot
+  }
+
+  incoming_lot(state, tx, id)
+}
+
 pub fn permit_listing_lots(user: Str, role: Int, account: Str) {
   if account != user and role < official_role {
     fail error.forbidden("Only an official can list someone else's lots.", code: "not_yours")

@@ -237,14 +237,16 @@ pub fn receive(edit state: State, edit tx: Tx, id: Str, count: Count) {
   change(edit state, edit tx, :received, id, received)
 }
 
-// The recipient says that they don't have the lot, or have sent it back. It stays in transit.
+// The recipient says that they don't have the lot, or have sent it back. If it's recalled, an
+// official may say so for them. It stays in transit.
 pub fn refuse(edit state: State, edit tx: Tx, id: Str) {
   spec saved = (old state).lots.row(id)
   claim succeeds
     == (saved is some(was)
       and was.status is :in_transit
       and not was.refused
-      and (was.recipient == tx.user_id or (tx.role >= official_role and (old state).is_unsafe(was))))
+      and (was.recipient == tx.user_id
+        or (tx.role >= official_role and (old state).is_unsafe(was))))
 
   claim if succeeds { state.lots.row(id)?.refused == true }
 
@@ -258,16 +260,16 @@ pub fn refuse(edit state: State, edit tx: Tx, id: Str) {
 
   claim if succeeds { changes_only(old state, state, id, id) }
 
-  lot = access.incoming_lot(state, tx, id)
+  lot = access.refusable_lot(state, tx, id)
   if lot.refused {
-    fail error.conflict("You've already refused the lot.", code: "already_refused")
+    fail error.conflict("The lot has already been refused.", code: "already_refused")
   }
 
   change(edit state, edit tx, :refused, id, Lot { ..lot, refused: true })
 }
 
 // Ends a shipment that was refused, lost or sent by mistake. If it's recalled, that takes its
-// recipient out of the report, so it needs their word too.
+// recipient out of the report, so it needs their word too, or an official's.
 pub fn take_back(edit state: State, edit tx: Tx, id: Str) {
   spec saved = (old state).lots.row(id)
   claim succeeds
@@ -289,7 +291,7 @@ pub fn take_back(edit state: State, edit tx: Tx, id: Str) {
 
   if not lot.refused and state.is_recalled(state.harvest_of(lot)) {
     fail error.conflict(
-      "The lot is recalled, so its recipient has to refuse it first.",
+      "The lot is recalled, so its recipient or an official has to refuse it first.",
       code: "not_refused",
     )
   }

@@ -72,6 +72,19 @@ test "of two refusals at once, just one is recorded" {
   })
 }
 
+test "when a recipient and two officials refuse at once, the trail names the one who did" {
+  with_server(() => {
+    Shipment { dee, harvest, piece, .. } = ship()
+    _ = recall()
+    people = [dee, olive(), Person { id: "otto", client: otto() }]
+    statuses = simulate(only: [], () => tasks.map_index(3, i => people[i].refuse(piece).status()))
+    expect statuses.sorted() == [200, 409, 409]
+    expect actions(harvest) == "tagged split forwarded refused"
+    expect official().get("/harvests/{harvest}/trail").text_at("items.3.account")
+      == people[statuses.find(200) else panic("one worked")].id
+  })
+}
+
 test "a sender can't drop a dealer from a recall by taking the shipment back" {
   with_server(() => {
     Shipment { gil, dee, harvest, piece, .. } = ship()

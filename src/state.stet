@@ -412,13 +412,18 @@ pub State is saved_state.Stored {
     proved require kept_harvest_is_fixed
 
     // A sender who could mark a lot as refused would be giving the recipient's word for them.
-    only_recipient_refuses = lots.all_changes(before.lots, (_, was, now) => {
-      now?.refused != true or (was?.recipient == tx.user_id and stock.is_refusal(was, now))
+    refusals_are_allowed = lots.all_changes(before.lots, (_, was, now) => {
+      lot = now else return true
+      if not lot.refused { return true }
+      stock.is_refusal(was, now)
+        and (lot.recipient == tx.user_id or (is_official and after.is_recalled_lot(lot)))
     })
 
-    kept_only_recipient_refuses =
-      tx.keeps_rule("only its recipient refuses a lot, which moves nothing", only_recipient_refuses)
-    proved require kept_only_recipient_refuses
+    kept_refusals_are_allowed = tx.keeps_rule(
+      "only its recipient, or in a recall an official, refuses a lot, which moves nothing",
+      refusals_are_allowed,
+    )
+    proved require kept_refusals_are_allowed
 
     only_holder = lots.all_changes(before.lots, (_, was, now) => may_change(tx.user_id, was, now))
     kept_only_holder =
@@ -465,7 +470,7 @@ pub State is saved_state.Stored {
     proved require kept_recalled_stay_put
 
     // A report names a lot's holder and its recipient. Anyone who may have recalled oysters stays
-    // one or the other, unless they've said that they don't have them.
+    // one or the other, unless they or an official have said that they don't have them.
     recipients_stay_named = lots.all_changes(before.lots, (_, was, now) => {
       lot = was else return true
       recipient = lot.recipient else return true
@@ -644,7 +649,7 @@ fn is_exempt(step: Step) -> Bool {
 fn may_change(user: Str, was: Lot?, now: Lot?) -> Bool {
   after = now else return false
   before = was else return after.holder == user
-  if stock.is_refusal(was, now) { return before.recipient == user }
+  if stock.is_refusal(was, now) { return true }  // Another rule says who may refuse.
   is_receipt = before.recipient == user and after.status is :held and after.count == before.count
   after.holder == user and (before.holder == user or is_receipt)
 }

@@ -153,9 +153,11 @@ test "only its recipient receives a lot, and does nothing else with it first" {
   expect broken_rule(before, "dee", it => split(edit it, Lot { ..received, count: 1 })) == rule
 }
 
-test "only its recipient refuses a lot, which moves nothing" {
-  before = state_with(sent)
-  rule = "only its recipient refuses a lot, which moves nothing"
+const refusal_rule =
+  "only its recipient, or in a recall an official, refuses a lot, which moves nothing"
+
+test "only its recipient refuses a lot that isn't recalled, which moves nothing" {
+  (before, rule) = (state_with(sent), refusal_rule)
   expect broken_with(before, step_to(:refused, refused), it => it.lots.put("l", refused)) == ""
   for user in ["gil", "dan", "olive"] {
     expect broken_rule(before, user, it => it.lots.put("l", refused)) == rule
@@ -281,6 +283,32 @@ test "a recalled shipment comes back only once it's refused" {
   received = Lot { ..held, holder: "dee" }
   for (action, lot) in [(Action.received, received), (Action.refused, refused)] {
     expect broken_with(closed_state(sent), step_to(action, lot), it => it.lots.put("l", lot)) == ""
+  }
+}
+
+test "an official may refuse a recalled shipment, in their own name, and do nothing else to it" {
+  before = closed_state(sent)
+  by_olive = Step { ..step_to(:refused, refused), account: "olive" }
+  expect broken_with(before, by_olive, it => it.lots.put("l", refused)) == ""
+  for user in ["gil", "dan"] {
+    expect broken_rule(before, user, it => it.lots.put("l", refused)) == refusal_rule
+  }
+
+  for moved in [Lot { ..refused, holder: "dan" }, Lot { ..refused, recipient: "dan" }] {
+    expect broken_rule(before, "olive", it => it.lots.put("l", moved)) == refusal_rule
+  }
+
+  expect broken_rule(closed_state(), "olive", it => it.lots.put("l", refused)) == refusal_rule
+  expect broken_rule(before, "olive", it => {
+    it.lots.put("l", refused)
+    it.trail.put(("h", "new"), step_to(:refused, refused))
+  }) == "a step names who took it, and never changes"
+
+  for was in [held, sent, refused] {
+    for now in [held, sent, with_dee, Lot { ..held, status: :destroyed }].filter(it => it != was) {
+      expect broken_rule(closed_state(was), "olive", it => it.lots.put("l", now))
+        == "only its holder changes a lot, but for a receipt or a refusal"
+    }
   }
 }
 

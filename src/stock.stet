@@ -16,8 +16,8 @@ pub type Status = held | in_transit | sold | destroyed
 // `holder` is who answers for it. That's the sender while it's in transit to `recipient`, and
 // whoever sold or destroyed it afterward.
 //
-// `refused` is the recipient's word that they don't have it, or have sent it back. It lasts only as
-// long as that shipment.
+// `refused` is the word of the recipient, or of an official, that the recipient doesn't have it or
+// has sent it back. It lasts only as long as that shipment.
 pub data Lot {
   harvest: Text,
   count: Count,
