@@ -32,6 +32,9 @@ pub AccountIndexes is store.Indexes<Text, Account> {
   }
 }
 
+// The official who replaced a token could act as its account from then on.
+pub data TokenReplacement { official: Text, at: Moment }
+
 // It has a day's number, since proofs can't follow a range of dates.
 pub data HarvestIndexes { area_and_day: store.Index<(Text, Int)> }
 
@@ -91,6 +94,9 @@ pub type State {
 
   // By closure, and then by account. One that lapses is removed, so it can never count.
   pub acknowledgements: store.Table<(Text, Text), Acknowledgement> = store.Table(),
+
+  // By account, and then by an id that keeps them in order.
+  pub token_replacements: store.Table<(Text, Text), TokenReplacement> = store.Table(),
 }
 
 pub State is store.Tables
@@ -338,7 +344,16 @@ pub State is saved_state.Stored {
   // This runs after every change, whichever route made it. If a rule is broken, nothing is saved.
   fn rules(before: State, after: State, edit tx: Tx) {
     // A new table won't compile until it's listed here.
-    State { accounts, areas, harvests, lots, closures, trail, acknowledgements } = after
+    State {
+      accounts,
+      areas,
+      harvests,
+      lots,
+      closures,
+      trail,
+      acknowledgements,
+      token_replacements,
+    } = after
 
     is_official = tx.role >= official_role
     accounts_stay =
@@ -355,6 +370,28 @@ pub State is saved_state.Stored {
 
     kept_only_token_changes = tx.keeps_rule("only an account's token changes", only_token_changes)
     proved require kept_only_token_changes
+
+    tokens_are_traced = accounts.all_changes(before.accounts, (id, was, now) => {
+      not has_new_token(was, now)
+        or token_replacements.count_under(id) == before.token_replacements.count_under(id) + 1
+    })
+
+    kept_tokens_are_traced =
+      tx.keeps_rule("each token replacement is recorded once", tokens_are_traced)
+    proved require kept_tokens_are_traced
+
+    records_are_true = token_replacements.all_changes(
+      before.token_replacements,
+      (key, was, now) => {
+        was is none
+          and now == TokenReplacement { official: tx.user_id, at: tx.now }
+          and has_new_token(before.accounts.get(key.0), accounts.get(key.0))
+      },
+    )
+
+    kept_records_are_true =
+      tx.keeps_rule("a token replacement's record is true, and never changes", records_are_true)
+    proved require kept_records_are_true
 
     areas_are_added = areas.all_changes(before.areas, (_, was, _) => is_official and was is none)
     kept_areas_are_added =
@@ -621,6 +658,11 @@ pub State is saved_state.Stored {
       message: "This account has recorded as much as it may today.",
     )
   }
+}
+
+// Whether an account's token was replaced, where none stands for no account.
+fn has_new_token(was: Account?, now: Account?) -> Bool {
+  was is some(account) and now is some(changed) and changed.token_hash != account.token_hash
 }
 
 // Whether a change did something that lapses this account's acknowledgement of this closure.

@@ -59,10 +59,18 @@ fn broken_rule(before: State, user: Str, make_edit: fn(edit State)) -> Text {
   if tx.broken_rule is some(rule) { "{rule.text()}" } else { "" }
 }
 
+const replacement = TokenReplacement { official: "olive", at: present }
+
+// Replaces Dee's token, and adds this record of it.
+fn replace_token(edit state: State, record: TokenReplacement = replacement) {
+  state.accounts.put("dee", account(:dealer, "9"))
+  state.token_replacements.put(("dee", "new"), record)
+}
+
 test "only an official changes accounts and adds areas" {
   before = state_with(held)
   rule = "only an official changes an account, and none is removed"
-  expect broken_rule(before, "olive", it => it.accounts.put("dee", account(:dealer, "9"))) == ""
+  expect broken_rule(before, "olive", it => replace_token(edit it)) == ""
   expect broken_rule(before, "dee", it => it.accounts.put("dee", account(:grower, "2"))) == rule
   expect broken_rule(before, "olive", it => it.accounts.remove("gil")) == rule
 
@@ -81,6 +89,40 @@ test "only an account's token changes" {
     expect broken_rule(state_with(sent), "olive", it => it.accounts.put("dee", changed))
       == "only an account's token changes"
   }
+}
+
+test "each token replacement is recorded once" {
+  var before = state_with(held)
+  before.token_replacements.put(("dee", "old"), replacement)
+  expect broken_rule(before, "olive", it => replace_token(edit it)) == ""
+
+  keys = each<List<(Text, Text)>>([], [("dan", "new")], [("dee", "new"), ("dee", "again")])
+  expect broken_rule(before, "olive", it => {
+    it.accounts.put("dee", account(:dealer, "9"))
+    for key in keys { it.token_replacements.put(key, replacement) }
+  }) == "each token replacement is recorded once"
+}
+
+test "a token replacement's record is true, and never changes" {
+  var before = state_with(held)
+  rule = "a token replacement's record is true, and never changes"
+  by_otto = TokenReplacement { ..replacement, official: "otto" }
+  for lie in [by_otto, TokenReplacement { ..replacement, at: present - 1s }] {
+    expect broken_rule(before, "olive", it => replace_token(edit it, lie)) == rule
+  }
+
+  for id in ["dee", "nobody"] {
+    expect broken_rule(before, "olive", it => it.token_replacements.put((id, "new"), replacement))
+      == rule
+  }
+
+  // Not even a later replacement can take the place of an earlier one.
+  before.token_replacements.put(("dee", "old"), by_otto)
+  expect broken_rule(before, "olive", it => it.token_replacements.remove(("dee", "old"))) == rule
+  expect broken_rule(before, "olive", it => {
+    replace_token(edit it)
+    it.token_replacements.put(("dee", "old"), replacement)
+  }) == rule
 }
 
 test "a tag is its grower's, and never changes" {
@@ -431,7 +473,7 @@ test "a withdrawal changes nothing but its closure" {
     it.closures.put("mistake", Closure { ..withdrawn, area: "COVE" })
     match extra {
       0 => it.closures.put("c", Closure { ..closure, last_day: day })
-      1 => it.accounts.put("dee", account(:dealer, "9"))
+      1 => replace_token(edit it)
       else => it.acknowledgements.remove(("c", "gil"))
     }
   }) == "a withdrawal changes nothing but its closure"
