@@ -29,6 +29,8 @@ None.
     were.
 14. A recall is never `complete` while anyone who has a notice of it lacks a standing
     acknowledgement.
+15. Every token replacement is recorded once, and that record is never lost or changed. Only
+    officials see it.
 
 ## Other rules
 - A closure includes its first day and its last. With no last day, it covers every later harvest.
@@ -88,10 +90,12 @@ None.
   `take-back`. Unknown fields in a query are ignored.
 - A repeat of a request that issued a token gets 409, since a token is shown only once. If the first
   reply was lost, replace the token.
+- Only `GET /accounts` has `token_replacements`. The token that an account is added with isn't a
+  replacement, and a request that's refused, or repeated under its key, adds none.
 - A count is 1 to 1,000,000,000. An area's code is 1 to 40 capital letters, digits or hyphens. A
   name or a contact has up to 200 characters, and a reason up to 2,000.
 - An account may record 20,000 steps in a UTC day, and gets 409 after that. Receiving, refusing,
   taking back and destroying a whole lot count toward the limit, but it never stops them, whether
   or not the lot is recalled. It stops a return as it does a forwarding.
 - A full server may refuse a recall's steps, acknowledgements and withdrawals with 507, since its
-  reserve is kept for declaring closures.
+  reserve is kept for declaring closures and replacing tokens.

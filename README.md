@@ -48,15 +48,15 @@ To restore one, stop the server, unpack the backup into a new folder, and from t
 mkdir -m 700 restored && tar -xzf backup.tar.gz -C restored
 ```
 
-Everything that was saved after the backup is lost. So before you let growers and dealers back in, declare any later closures again, repeat any withdrawal or change to a closure's last day, and replace any token that had been replaced, since the old one works again. Later areas, accounts, steps and acknowledgements have to be entered again too.
+Everything that was saved after the backup is lost. So before you let growers and dealers back in, declare any later closures again, repeat any withdrawal or change to a closure's last day, and replace any token that had been replaced, since the old one works again and the record of its replacement is gone. Later areas, accounts, steps and acknowledgements have to be entered again too.
 
 ## Routes
 | Route | Who | Body | What it does |
 |-|-|-|-|
 | `POST /areas` | official | `code`, `name` | Adds a growing area |
 | `POST /accounts` | official | `trade`, `name`, `contact` | Adds a `grower` or a `dealer`, and shows its token once |
-| `POST /accounts/:id/token` | official | | Issues a new token, and revokes the old one |
-| `GET /accounts` | official | | Lists the accounts |
+| `POST /accounts/:id/token` | official | | Issues a new token, revokes the old one, and records who did that |
+| `GET /accounts` | official | | Lists the accounts, each with its `token_replacements` |
 | `GET /areas`, `/dealers`, `/closures` | anyone signed in | | Lists them |
 | `POST /harvests` | grower | `area`, `date`, `count` | Tags a harvest from at most 21 days ago, and returns its one lot |
 | `GET /lots` | anyone signed in | | Lists your lots and those on their way to you. Takes `?status=`, `?recalled=true` or `false`, and from an official `?account=` |
@@ -79,6 +79,8 @@ Everything that was saved after the backup is lost. So before you let growers an
 | `GET /healthz` | anyone | | Says whether the server is ready |
 
 A list is `{"items": […], "next": "…"}`, and takes `?limit=` and `?cursor=` with the last page's `next`. An error is `{"error": "recalled", "message": "…"}`. Send an `Idempotency-Key` header with a write, so that it's safe to retry for a day.
+
+An official who replaces a token can act as that account, so `token_replacements` has the `official` and the time, `at`, of each replacement, oldest first. It leaves out those from before the server kept this record.
 
 A report is never paged. It has the `closure`, its `totals`, the totals of each of its `harvests`, and three lists of people, each with their contact, their lots and a count:
 - `holders` have recalled oysters in stock, or have sent some that aren't yet received.
@@ -109,7 +111,7 @@ NOTES.md has the rules.
 ### Proved
 These limits apply to every rule below:
 - The proofs assume that the store's and the server's libraries work as they say, and don't rule out a panic.
-- An account means whoever has its token. An official who issues a token can use it, and what they do is then recorded as that account's.
+- An account means whoever has its token. An official who issues a token can use it, and what they do is then recorded as that account's. Who replaced a token is recorded, but not who issued an account's first.
 - It's only tested that a token signs in the right person, as an official or not, that each route passes on that caller and the values that were sent, and that the reply's JSON is right.
 - A request that's said to succeed can still be refused for lack of disk, memory or time, or, if it's a step, by the daily limit.
 
@@ -147,6 +149,7 @@ It's only tested that a withdrawn closure keeps its place in `GET /closures`, th
 - An acknowledgement is recorded only by its own account, with the time that it was given, and never for a withdrawn closure.
 - An acknowledgement lapses when its account tags oysters that the closure covers or is sent a return of some, or when the closure is extended. Nothing else removes or changes one. Which changes to a last day count as extending it is only tested.
 - Only an official changes accounts, areas and closures, and only an account's token changes. Only a grower tags a harvest. A tag or a closure has a known area.
+- Each replacement of a token adds exactly one record under its account, with the official's name and the time. Nothing else adds one, and none is changed or removed. That `GET /accounts` shows them all, in order, and that no other route does, is only tested.
 - No new tag is dated in the future or too long ago, and no closure starts in the future. Which dates those are is only tested.
 - Each lot that changes is named by exactly one new step in its harvest's trail. That step has the right person, time, action, count, recipient and lot that it was cut from. No step is changed or removed.
 
@@ -173,6 +176,7 @@ Besides what's named above: that the server won't start with an account's id as 
 - src/history.tests limits the time or memory of a report, a page of lots, finding a supplier and a closure's checks, among many harvests and lots.
 - src/privacy.tests plays a scene with and without someone's stock, and compares all that outsiders are sent.
 - test/recall.py runs the built server, and restores a backup of its data.
+- test/full.py replaces tokens on a server whose memory is full. A full disk isn't tried.
 - test/follow_up.py follows a recall of 4,000 harvests and 22,000 lots through, and prints how long each request took. slow/long_recall.py does that with 50,000 lots. It can take over a minute, so it's run by hand.
 - test/upgrade.py returns a lot that was saved before the server had returns.
 - test/upgrade_closures.py withdraws closures that were saved before it had withdrawals.

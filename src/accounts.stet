@@ -2,13 +2,14 @@
 // setting.
 import codec
 import error
+import format { Flat }
 import json { Json }
 import server/auth
 import server/http { Created, Reply, Request, Response, SignedIn, Staff }
 import server/verbs { Verbs }
 import ./inputs { NoFields }
 import ./paging { Listing, Wanted }
-import ./state { Account, database, Name, Trade }
+import ./state { Account, database, Name, State, TokenReplacement, Trade }
 
 pub fn add_routes(edit router: http.Router<Text>) {
   router.write("POST /accounts", add)
@@ -49,19 +50,38 @@ fn replace_token(
 ) -> Response {
   inputs.refuse_fields(body, fields)
   token = auth.new_token()
-  response = database.write(request, official, (state, _) => {
+  token_hash = codec.hex(token.hash)
+  response = database.write(request, official, (state, tx) => {
     var account = error.found(state.accounts.get(id))
-    account.token_hash = codec.hex(token.hash)
+    if account.token_hash == token_hash { panic("a new token is random") }
+    account.token_hash = token_hash
     state.accounts.put(id, account)
+    replacement = TokenReplacement { official: tx.user_id, at: tx.now }
+    state.token_replacements.insert((id, tx.new_id()), replacement)
+    tx.allow_when_full()
     http.json_of(200, show(id, account))
   })
 
   response.with_token("token", token)
 }
 
-fn list(_: Staff<Text>, request: Request, wanted: Wanted) -> Listing<AccountJson> {
+data ReplacementJson is Json { official: Text, at: Moment }
+
+// Only the list of accounts has their token replacements.
+data ListedAccount is Json { account: Flat<AccountJson>, token_replacements: List<ReplacementJson> }
+
+fn show_listed(state: State, id: Str, account: Account) -> ListedAccount {
+  records = state.token_replacements.all().under(id).values()
+  ListedAccount {
+    account: Flat(show(id, account)),
+    token_replacements: records.map(it => ReplacementJson { official: it.official, at: it.at }),
+  }
+}
+
+fn list(_: Staff<Text>, request: Request, wanted: Wanted) -> Listing<ListedAccount> {
   database.read(request, state => {
-    Listing(state.accounts.all().page(wanted.cursor, wanted.limit, (id, row) => show(id, row)))
+    accounts = state.accounts.all()
+    Listing(accounts.page(wanted.cursor, wanted.limit, (id, row) => show_listed(state, id, row)))
   })
 }
 

@@ -1,6 +1,10 @@
 // The record of who replaced each account's token.
-import server/scenarios { kill, start, wait }
-import ./scenes { column, Delivery, official, otto, replace_token, with_server }
+import tasks
+import server/scenarios { anonymous, kill, move_clock, start, wait }
+import ./scenes {
+  column, Delivery, official, otto, dealer, progress_on, recall, refusal, report_on, replace_token,
+  with_server,
+}
 
 with scenarios
 
@@ -24,5 +28,53 @@ test "officials see who replaced an account's token, and when" {
     times = replacements(1, "at")
     expect times.starts_with("2027-03-01T09:00") and times.contains(" 2027-03-01T10:00")
     expect eve.client.get("/dealers").json_at("items.0") == `{"id":"` + dee.id + `","name":"dee"}`
+  })
+}
+
+test "a replacement that's refused isn't recorded, and one that's made is shown nowhere else" {
+  with_server(() => {
+    Delivery { gil, dee, harvest, .. } = Delivery()
+    closure = recall()
+    expect replace_token(dee, gil.client).status() == 403
+    expect official().post("/accounts/{dee.id}/token", `{"official":"otto"}`).status() == 400
+    expect replacements(1) == ""
+
+    (report, progress) = (report_on(closure), progress_on(closure))
+    reply = replace_token(dee, otto())
+    expect report_on(closure).body == report.body and progress_on(closure).body == progress.body
+    expect not official().get("/harvests/{harvest}/report").contains("otto")
+
+    new_dee = anonymous().with_login(reply, token_at: "token")
+    expect new_dee.get("/accounts").status() == 403
+    for path in ["/dealers", "/lots", "/notices"] { expect not new_dee.get(path).contains("otto") }
+  })
+}
+
+test "replacements stay in order when the clock is set back" {
+  with_server(() => {
+    dee = dealer("dee")
+    _ = replace_token(dee, otto())
+    kill()
+    move_clock(-2h)
+    start([])
+    _ = replace_token(dee)
+    expect replacements(0) == "otto olive"
+  })
+}
+
+test "whatever fails, two officials who replace a token at once and retry are each recorded once" {
+  with_server(() => {
+    dee = dealer("dee")
+    officials = [official(), otto()].map(it => it.with_header("idempotency-key", "k"))
+    replies = simulate(() => tasks.map_index(2, i => replace_token(dee, officials[i])))
+    saved = replacements(0)
+    expect saved.is_empty() == (dee.client.get("/dealers").status() == 200)
+    for i, name in ["olive", "otto"] {
+      if replies[i].end is :status(200) { expect saved.contains(name) }
+      expect replace_token(dee, officials[i]).status()
+        == if saved.contains(name) { 409 } else { 200 }
+    }
+
+    expect replacements(0) is "olive otto" | "otto olive"
   })
 }

@@ -16,11 +16,14 @@ class Client:
         self.headers = {"authorization": f"Bearer {token}", "content-type": "application/json"}
         self.connection = http.client.HTTPConnection("127.0.0.1", int(os.environ["PORT"]))
 
-    def call(self, method, path, status, body=None):
+    def send(self, method, path, body=None):
         self.connection.request(method, path, body and json.dumps(body), self.headers)
         reply = self.connection.getresponse()
-        text = reply.read()
-        assert reply.status == status, (method, path, reply.status, text[:200])
+        return reply.status, reply.read()
+
+    def call(self, method, path, status, body=None):
+        got, text = self.send(method, path, body)
+        assert got == status, (method, path, got, text[:200])
         return json.loads(text)
 
     def post(self, path, status, **body):
