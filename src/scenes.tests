@@ -42,6 +42,10 @@ pub fn replace_token(account: Person, by: TestClient = official()) -> Reply {
   by.post("/accounts/{account.id}/token", "")
 }
 
+pub fn set_contact(account_id: Str, contact: Str, by: TestClient = official()) -> Reply {
+  by.put("/accounts/{account_id}/contact", json.object().put("contact", contact).finish())
+}
+
 pub fn add_area(code: Str) -> Reply {
   official().post("/areas", json.object().put("code", code).put("name", "A bay").finish())
 }

@@ -1,0 +1,54 @@
+// Correcting an account's contact.
+import server/scenarios { kill, start }
+import ./scenes { Delivery, official, otto, recall, refusal, set_contact, with_server }
+
+with scenarios
+
+test "a corrected contact is in every report, progress and list, and nothing else changes" {
+  with_server(() => {
+    Delivery { dee, harvest, .. } = Delivery()
+    closure = recall()
+    _ = dee.acknowledge(closure)
+    paths: List<Text> = [
+      "/closures/{closure}/report",
+      "/closures/{closure}/progress",
+      "/harvests/{harvest}/report",
+      "/accounts",
+    ]
+    earlier = paths.map(path => official().get(path).body)
+
+    reply = set_contact(dee.id, "555-0199", otto())
+    expect reply.status() == 200
+    expect reply.body
+      == `{"id":"` + dee.id + `","trade":"dealer","name":"dee","contact":"555-0199"}`
+
+    kill()
+    start([])
+    for i, path in paths {
+      body = official().get(path).body
+      expect body.contains("555-0199") and body == earlier[i].replace("dee@example.com", "555-0199")
+    }
+
+    expect dee.notices() == "400/0/0/0/0 acknowledged"
+    expect official().get("/accounts").json_at("items.1.token_replacements") == "[]"
+  })
+}
+
+test "a correction needs an official, a known account, and just a contact within the limits" {
+  with_server(() => {
+    dee = Delivery().dee
+    earlier = official().get("/accounts").body
+    expect set_contact(dee.id, "555-0199", dee.client).status() == 403
+    expect refusal(set_contact("nobody", "555-0199")) == "404 not_found"
+    for contact in ["", " ", "🦪".repeat(201)] {
+      expect set_contact(dee.id, contact).status() == 400
+    }
+
+    for body in ["\{}", `{"contact":null}`, `{"contact":"555-0199","name":"Dot"}`] {
+      expect official().put("/accounts/{dee.id}/contact", body).status() == 400
+    }
+
+    expect official().get("/accounts").body == earlier
+    expect set_contact(dee.id, "🦪".repeat(200)).text_at("contact") == "🦪".repeat(200)
+  })
+}
