@@ -5,7 +5,7 @@ import random
 import server/scenarios { Reply, kill, move_clock, start }
 import ./scenes {
   add_area, close, column, dealer, end_closure, grower, official, olive, Person, progress_on,
-  refusal, report_on, summary, with_server, withdraw,
+  refusal, report_on, set_contact, summary, with_server, withdraw,
 }
 
 with scenarios
@@ -47,7 +47,8 @@ type Model {
   oysters: List<Oyster> = [],
   bans: List<Ban> = [],
   trails: Map<Text, List<Text>> = Map(),
-  heard: Set<(Text, Text)> = Set(),  // the ban and the account of each standing acknowledgement
+  heard: Set<(Text, Text)> = Set(),   // the ban and the account of each standing acknowledgement
+  contacts: Map<Text, Text> = Map(),  // by account, for those that have been corrected
 }
 
 const areas: List<Text> = ["BAY", "BAY-2"]
@@ -113,6 +114,18 @@ fn Model.acknowledge_all(edit self) {
   for ban in copy @bans {
     for person in copy @people { @acknowledge(person, ban) }
   }
+}
+
+fn Model.correct_at_random(edit self, edit rng: random.Rng) {
+  (id, contact) = (copy @people[rng.below(4)].id, "555-{rng.below(10_000)}")
+  _ = agrees(set_contact(id, contact), true)
+  @contacts[id] = contact
+}
+
+// Wherever an official is shown an account, it has the contact that was last given for it.
+fn Model.check_contact(self, account: json.Node) {
+  first = "{account.at("name").text()}@example.com"
+  expect account.at("contact").text() == (@contacts.get(account.at("id").text()) else first)
 }
 
 data Notice { account: Text, is_acknowledged: Bool, held: Int, summary: Text }
@@ -276,6 +289,10 @@ fn Model.check_report(self, ban: Ban, detail: Str) {
     expect by_harvest == count
   }
 
+  for list in ["holders", "recipients", "sellers"] {
+    for party in report.at(list).items() { @check_contact(party.at("account")) }
+  }
+
   expect listed(report, "holders") == expected(oysters, ["held", "in_transit"], it => it.holder)
   expect listed(report, "recipients") == expected(oysters, ["in_transit"], it => it.to)
   expect listed(report, "sellers") == expected(oysters, ["sold"], it => it.holder)
@@ -321,6 +338,7 @@ fn Model.check_progress(self, ban: Ban) {
       .items()
       .map(it => "{it.at("account").at("id").text()} {summary(it)}")
     == wanted.map(it => "{it.account} {it.summary}")
+  for entry in document.at("accounts").items() { @check_contact(entry.at("account")) }
   expect document.at("complete").bool() == @oysters.filter(it => ban.has(it)).all(it => {
     (it.place == "sold" or it.place == "destroyed") and @heard.has((ban.id, it.holder))
   })
@@ -356,6 +374,9 @@ fn Model.check(self) {
     @check_list(person)
     @check_notices(person)
   }
+
+  document = json.parse(official().get("/accounts").body)
+  for account in document.at("items").items() { @check_contact(account) }
 }
 
 // The last check covers every oyster, however few the other closures caught.
@@ -517,7 +538,7 @@ test "the server agrees with a model that follows each oyster" (seed: u64) {
     var rng = random.new(seed), model = Model()
     model.tag_at_random(edit rng)
     for step in 1..=70 {
-      match rng.below(48) {
+      match rng.below(50) {
         0..=3 => model.tag_at_random(edit rng)
         4 | 5 => {
           (area, first) = (areas[rng.below(2)], 1 + rng.below(5))
@@ -534,6 +555,7 @@ test "the server agrees with a model that follows each oyster" (seed: u64) {
           model.acknowledge(model.people[rng.below(4)], model.bans[rng.below(model.bans.size)])
         }
         15 | 16 => if not model.bans.is_empty() { model.withdraw(rng.below(model.bans.size)) }
+        17 | 18 => model.correct_at_random(edit rng)
         else => model.attempt_at_random(edit rng)
       }
 
@@ -571,6 +593,7 @@ test "the server agrees with the model on the way back from a long journey" (see
     model.close("BAY", 2, none)
     for _ in 0..25 {
       model.acknowledge_all()
+      model.correct_at_random(edit rng)
       model.ship_at_random(edit rng, :send_back)
       model.check_progress(model.bans[0])
     }

@@ -32,6 +32,10 @@ spec fn is_as_noticed(state: State, closure_id: Text, closure: Closure, entry: E
     and entry.acknowledged_at == state.acknowledgements.row((closure_id, entry.account.id))?.at
 }
 
+spec fn has_saved_contact(state: State, entry: Entry) -> Bool {
+  state.accounts.row(entry.account.id)?.contact == entry.account.contact
+}
+
 // It's gone, and whoever had it last has heard of the closure.
 spec fn is_settled(state: State, closure_id: Text, lot: Lot) -> Bool {
   lot.status is :sold | :destroyed
@@ -50,6 +54,8 @@ fn progress_of(state: State, closure_id: Text, closure: Closure) -> Progress {
     result.accounts.any(entry => entry.account.id == account)
       or holdings.is_holding_of(state, closure, account, holdings.nothing)
   }
+
+  claim every entry in result.accounts { has_saved_contact(state, entry) }
 
   // Their counts add up to the report's totals.
   claim total(result.accounts, :held) == result.totals.held
@@ -124,6 +130,7 @@ fn entries_for(state: State, closure_id: Text, found: Map<Text, Holding>) -> Lis
       and entry.acknowledged_at == state.acknowledgements.row((closure_id, entry.account.id))?.at
   }
 
+  claim every entry in result { has_saved_contact(state, entry) }
   claim result.all_distinct(entry => entry.account.id)
   claim every account, _ in found { result.any(entry => entry.account.id == account) }
   claim every place: Place { total(result, place) == holdings.all_parts(found, place) }
