@@ -83,7 +83,9 @@ None.
   destroyed some has a standing acknowledgement. So a closure with no harvests is complete, and a
   late tag undoes that.
 - Officials hold no oysters, have no notices, can't acknowledge, and can only refuse a lot.
-- Accounts, areas and tags can't be edited or removed. To shut someone out, replace their token.
+- Accounts, areas and tags can't be removed, and only an account's token and contact can change. To
+  shut someone out, replace their token.
+- A corrected contact is given from then on, even for an earlier closure, and the old one isn't kept.
 - If a closure is saved but its report can't be made, the closure still holds. `GET /closures`
   shows it, and its report can be asked for again.
 - A write gets 400 if its body has a field that its route doesn't take, such as a count for

@@ -48,7 +48,7 @@ To restore one, stop the server, unpack the backup into a new folder, and from t
 mkdir -m 700 restored && tar -xzf backup.tar.gz -C restored
 ```
 
-Everything that was saved after the backup is lost. So before you let growers and dealers back in, declare any later closures again, repeat any withdrawal or change to a closure's last day, and replace any token that had been replaced, since the old one works again and the record of its replacement is gone. Later areas, accounts, steps and acknowledgements have to be entered again too.
+Everything that was saved after the backup is lost. So before you let growers and dealers back in, declare any later closures again, repeat any withdrawal or change to a closure's last day, and replace any token that had been replaced, since the old one works again and the record of its replacement is gone. Later areas, accounts, contacts, steps and acknowledgements have to be entered again too.
 
 ## Routes
 | Route | Who | Body | What it does |
@@ -56,6 +56,7 @@ Everything that was saved after the backup is lost. So before you let growers an
 | `POST /areas` | official | `code`, `name` | Adds a growing area |
 | `POST /accounts` | official | `trade`, `name`, `contact` | Adds a `grower` or a `dealer`, and shows its token once |
 | `POST /accounts/:id/token` | official | | Issues a new token, revokes the old one, and records who did that |
+| `PUT /accounts/:id/contact` | official | `contact` | Corrects the contact that reports, progress and the list of accounts give, even for an earlier closure |
 | `GET /accounts` | official | | Lists the accounts, each with its `token_replacements` |
 | `GET /areas`, `/dealers`, `/closures` | anyone signed in | | Lists them |
 | `POST /harvests` | grower | `area`, `date`, `count` | Tags a harvest from at most 21 days ago, and returns its one lot |
@@ -126,7 +127,7 @@ When a report switches from lots to sums is only tested.
 **Notices and progress** (src/notices.stet, src/progress.stet and src/holdings.stet)
 - A notice is never of a withdrawn closure. It counts all of its account's oysters under its closure, each in its place, and nobody else's. Its `acknowledged_at` is that account's own.
 - Acknowledging succeeds exactly when the closure isn't withdrawn, and the caller is a grower or a dealer who has oysters under it and no standing acknowledgement of it.
-- Progress lists everyone who has oysters under the closure, once, and nobody else, with the counts and the acknowledgement that their notice would have. Those counts add up to its totals, which are worked out as a report's are.
+- Progress lists everyone who has oysters under the closure, once, and nobody else, with their saved contact, and the counts and the acknowledgement that their notice would have. Those counts add up to its totals, which are worked out as a report's are.
 - Progress is `complete` exactly while each lot that the closure covers is sold or destroyed, and whoever did that has a standing acknowledgement. So it never is while anyone who has oysters under the closure lacks one.
 
 It's only tested that an account is shown every notice that it should have and no empty ones, and that both lists are in order.
@@ -148,7 +149,7 @@ It's only tested that a withdrawn closure keeps its place in `GET /closures`, th
 - A withdrawal has the name of the official who made it and the time, and the closure never changes again. It changes no other closure, and no account, tag, lot or acknowledgement. That other closures' reports and progress then read the same is only tested.
 - An acknowledgement is recorded only by its own account, with the time that it was given, and never for a withdrawn closure.
 - An acknowledgement lapses when its account tags oysters that the closure covers or is sent a return of some, or when the closure is extended. Nothing else removes or changes one. Which changes to a last day count as extending it is only tested.
-- Only an official changes accounts, areas and closures, and only an account's token changes. Only a grower tags a harvest. A tag or a closure has a known area.
+- Only an official changes accounts, areas and closures, and only an account's token and contact change. Only a grower tags a harvest. A tag or a closure has a known area.
 - Each replacement of a token adds exactly one record under its account, with the official's name and the time. Nothing else adds one, and none is changed or removed. That `GET /accounts` shows them all, in order, and that no other route does, is only tested.
 - No new tag is dated in the future or too long ago, and no closure starts in the future. Which dates those are is only tested.
 - Each lot that changes is named by exactly one new step in its harvest's trail. That step has the right person, time, action, count, recipient and lot that it was cut from. No step is changed or removed.
@@ -157,6 +158,9 @@ These rules are also checked before each change is saved. They see only what a c
 
 **A valid request works** (src/custody.stet)
 - Tagging, splitting, forwarding, returning, receiving, refusing, taking back, selling and destroying each succeed exactly when they should, leave the lot as was asked, and change no other lot. Tagging and returning rely on the dates and the supplier above, which are only tested.
+
+**Correcting a contact** (src/accounts.stet)
+- It succeeds exactly when the account exists, saves the contact that was given, and changes nothing else, so no acknowledgement lapses.
 
 **Who sees what** (src/main.stet, src/lots.stet and src/privacy.stet)
 - Every route is for officials alone, but for the health check and those in `trade_routes`, which need a token.
@@ -172,7 +176,7 @@ The daily limit, and that a token wasn't replaced while its request was running.
 ### Only tested
 Besides what's named above: that the server won't start with an account's id as an official's name; that a busy account can still receive, refuse, take back and destroy a whole lot, and acknowledge; that returns retrace the oysters' path, one supplier at a time; that a refusal leaves a report the same; that other valid requests about accounts, areas and closures work; the order and the JSON of a trail; and that races, crashes, disk faults and retries lose or repeat nothing.
 - src/state.tests breaks each rule on purpose, since a rule that allowed too much would be proved too.
-- src/model.tests compares the server with a model that follows each oyster, its suppliers and each acknowledgement. Every run tries each action by each kind of person on each kind of lot, each way that two closures overlap, and each way that two can replace a third, as well as random requests. It also finishes random recalls whose shipments' recipients never answer.
+- src/model.tests compares the server with a model that follows each oyster, its suppliers, each acknowledgement and each contact. Every run tries each action by each kind of person on each kind of lot, each way that two closures overlap, and each way that two can replace a third, as well as random requests. It also finishes random recalls whose shipments' recipients never answer.
 - src/history.tests limits the time or memory of a report, a page of lots, finding a supplier and a closure's checks, among many harvests and lots.
 - src/privacy.tests plays a scene with and without someone's stock, and compares all that outsiders are sent.
 - test/recall.py runs the built server, and restores a backup of its data.

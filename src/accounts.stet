@@ -15,6 +15,7 @@ pub fn add_routes(edit router: http.Router<Text>) {
   router.write("POST /accounts", add)
   router.read("GET /accounts", list)
   router.write("POST /accounts/:id/token", replace_token)
+  router.write("PUT /accounts/:id/contact", set_contact)
   router.read("GET /dealers", list_dealers)
 }
 
@@ -63,6 +64,30 @@ fn replace_token(
   })
 
   response.with_token("token", token)
+}
+
+data NewContact is Json { contact: Name }
+
+fn set_contact(official: Staff<Text>, request: Request, id: Str, new: NewContact) -> Response {
+  database.write(request, official, (state, _) => {
+    http.json_of(200, correct_contact(edit state, id, new.contact))
+  })
+}
+
+// Returns the account as that leaves it.
+fn correct_contact(edit state: State, id: Str, contact: Name) -> AccountJson {
+  spec saved = (old state).accounts.row(id)
+  claim succeeds == (saved is not none)
+  claim if succeeds {
+    saved is some(was) and state.accounts.row(id) == Account { ..was, contact }
+  }
+
+  claim identical(state, State { ..old state, accounts: state.accounts })
+  claim state.accounts.differs_only_at((old state).accounts, id)
+
+  corrected = Account { ..error.found(state.accounts.get(id)), contact }
+  state.accounts.put(id, corrected)
+  show(id, corrected)
 }
 
 data ReplacementJson is Json { official: Text, at: Moment }

@@ -1,6 +1,9 @@
 // Correcting an account's contact.
-import server/scenarios { kill, start }
-import ./scenes { Delivery, official, otto, recall, refusal, set_contact, with_server }
+import tasks
+import server/scenarios { anonymous, kill, start }
+import ./scenes {
+  Delivery, official, otto, recall, refusal, replace_token, set_contact, with_server,
+}
 
 with scenarios
 
@@ -50,5 +53,19 @@ test "a correction needs an official, a known account, and just a contact within
 
     expect official().get("/accounts").body == earlier
     expect set_contact(dee.id, "🦪".repeat(200)).text_at("contact") == "🦪".repeat(200)
+  })
+}
+
+test "a correction and a token replacement at once both take effect" {
+  with_server(() => {
+    dee = Delivery().dee
+    replies = simulate(only: [], () => tasks.map_index(2, i => {
+      if i == 0 { replace_token(dee) } else { set_contact(dee.id, "555-0199", otto()) }
+    }))
+
+    expect anonymous().with_login(replies[0], token_at: "token").get("/lots").status() == 200
+    listed = official().get("/accounts")
+    expect listed.text_at("items.1.contact") == "555-0199"
+    expect listed.int_at("items.1.token_replacements.size") == 1
   })
 }

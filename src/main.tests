@@ -4,8 +4,8 @@ import server/access_test { Customer }
 import server/request_search
 import server/scenarios { Reply }
 import ./scenes {
-  add_area, close, dealer, end_closure, grower, official, Person, refusal, tagged, with_server,
-  withdraw,
+  add_area, close, dealer, end_closure, grower, official, Person, refusal, set_contact, tagged,
+  with_server, withdraw,
 }
 
 with scenarios
@@ -81,6 +81,7 @@ fn writes(dealer_id: Str) -> List<(Text, Text)> {
     ("PUT /closures/:id/last-day", `"last_day":"2027-02-20"`),
     ("POST /closures/:id/acknowledge", ""),
     ("POST /closures/:id/withdraw", ""),
+    ("PUT /accounts/:id/contact", `"contact":"y"`),
     ("POST /accounts/:id/token", ""),
   ]
 }
@@ -132,6 +133,7 @@ fn set_up_customer(name: Str) -> Customer {
   _ = (shop.sell(pieces[0], 1), shop.destroy(pieces[0], 1))
   for piece in pieces[1..] { _ = farm.forward(piece, shop) }
   _ = (shop.refuse(pieces[1]), farm.take_back(pieces[1]))
+  _ = set_contact(shop.id, "{name} shop's new number")
 
   _ = end_closure(close("BAY", "2027-01-01", "2027-02-12").text_at("closure.id"), "2027-02-15")
   _ = withdraw(close("BAY", "2027-01-01", "2027-01-10").text_at("closure.id"))

@@ -363,13 +363,14 @@ pub State is saved_state.Stored {
     proved require kept_accounts_stay
 
     // Otherwise a lot that's on its way to a dealer could end up with a grower.
-    only_token_changes = accounts.all_changes(before.accounts, (_, was, now) => {
+    identity_is_fixed = accounts.all_changes(before.accounts, (_, was, now) => {
       (some(account), some(changed)) = (was, now) else return true
-      changed == Account { ..account, token_hash: changed.token_hash }
+      changed == Account { ..account, contact: changed.contact, token_hash: changed.token_hash }
     })
 
-    kept_only_token_changes = tx.keeps_rule("only an account's token changes", only_token_changes)
-    proved require kept_only_token_changes
+    kept_identity_is_fixed =
+      tx.keeps_rule("only an account's token and contact change", identity_is_fixed)
+    proved require kept_identity_is_fixed
 
     tokens_are_traced = accounts.all_changes(before.accounts, (id, was, now) => {
       not has_new_token(was, now)

@@ -79,16 +79,17 @@ test "only an official changes accounts and adds areas" {
   expect broken_rule(before, "olive", it => it.areas.remove("BAY")) == area_rule
 }
 
-test "only an account's token changes" {
-  dee = account(:dealer, "2")
-  for changed in [
-    account(:grower, "2"),
-    Account { ..dee, name: "x" },
-    Account { ..dee, contact: "x" },
-  ] {
-    expect broken_rule(state_with(sent), "olive", it => it.accounts.put("dee", changed))
-      == "only an account's token changes"
+test "only an account's token and contact change, and only by an official" {
+  (before, dee) = (state_with(sent), account(:dealer, "2"))
+  for changed in [account(:grower, "2"), Account { ..dee, name: "x" }] {
+    expect broken_rule(before, "olive", it => it.accounts.put("dee", changed))
+      == "only an account's token and contact change"
   }
+
+  corrected = Account { ..dee, contact: "x" }
+  expect broken_rule(before, "olive", it => it.accounts.put("dee", corrected)) == ""
+  expect broken_rule(before, "dee", it => it.accounts.put("dee", corrected))
+    == "only an official changes an account, and none is removed"
 }
 
 test "each token replacement is recorded once" {
