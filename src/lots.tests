@@ -1,6 +1,7 @@
 import server/scenarios { move_clock }
 import ./scenes {
-  add_area, Chain, close, column, dealer, grower, official, recall, refusal, tagged, with_server,
+  add_area, Chain, close, column, dealer, Delivery, grower, official, recall, refusal, tagged,
+  with_server,
 }
 
 with scenarios
@@ -126,6 +127,21 @@ test "a list of lots can have just those that are recalled, or just the others" 
     }
 
     expect column(gil.client.get("/lots?status=&account="), "count") == "600 70"
+  })
+}
+
+test "an official who names no account is sent to the report, and not told that nothing is recalled" {
+  with_server(() => {
+    dee = Delivery().dee
+    _ = recall()
+    for path in ["/lots", "/lots?recalled=true", "/lots?account=&status=held"] {
+      reply = official().get(path)
+      expect reply.status() == 400 and reply.text_at("error") == "account_required"
+      expect reply.text_at("message").contains("/closures/:id/report")
+    }
+
+    expect column(official().get("/lots?recalled=true&account={dee.id}"), "count") == "400"
+    expect column(dee.client.get("/lots?recalled=true"), "count") == "400"
   })
 }
 
