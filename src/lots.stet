@@ -151,6 +151,12 @@ pub fn page_of_lots(
     every item in result.items { item.recalled == (recalled else item.recalled) }
   }
 
+  // An official is only shown the list of a real account that they named. Any other would be empty
+  // whatever was recalled.
+  claim if succeeds and role >= official_role {
+    wanted.account is some(id) and state.accounts.row(id) is not none
+  }
+
   // Whether it's refused doesn't depend on anyone's stock.
   claim succeeds == match wanted.account {
     none => true
