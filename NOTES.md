@@ -69,6 +69,8 @@ None.
 - A refusal can't be withdrawn, but the recipient can still receive the lot. Its step in the trail
   has no `to`, which only a forwarding or a return has.
 - A recalled lot can be split and destroyed, and its pieces are recalled too.
+- An official's `GET /lots` gets 400 `account_required` if `account` is missing or empty. A filter
+  that can't be read gets its own 400 first.
 - Once a lot is received, its sender can no longer see it. Someone else's lot gets 404.
 - An account has a notice of a closure while it's the holder or recipient of a lot that the closure
   covers, even one that's sold or destroyed.

@@ -60,7 +60,7 @@ Everything that was saved after the backup is lost. So before you let growers an
 | `GET /accounts` | official | | Lists the accounts, each with its `token_replacements` |
 | `GET /areas`, `/dealers`, `/closures` | anyone signed in | | Lists them |
 | `POST /harvests` | grower | `area`, `date`, `count` | Tags a harvest from at most 21 days ago, and returns its one lot |
-| `GET /lots` | anyone signed in | | Lists your lots and those on their way to you. Takes `?status=`, `?recalled=true` or `false`, and from an official `?account=` |
+| `GET /lots` | anyone signed in | | Lists your lots and those on their way to you. Takes `?status=`, `?recalled=true` or `false`, and `?account=`, without which an official gets 400 `account_required` |
 | `GET /lots/:id` | holder, recipient, official | | Shows a lot, its tag, whether it's `recalled`, and whether its present shipment is `refused` |
 | `POST /lots/:id/split` | holder | `count` | Returns a new lot of that many. The rest keeps its id |
 | `POST /lots/:id/forward` | holder | `to` | Puts the whole lot in transit to that dealer |
@@ -165,7 +165,7 @@ These rules are also checked before each change is saved. They see only what a c
 **Who sees what** (src/main.stet, src/lots.stet and src/privacy.stet)
 - Every route is for officials alone, but for the health check and those in `trade_routes`, which need a token.
 - A lot is shown only to its holder, its recipient and officials, whether alone, in a list or after a change. It's shown as it's saved, with whether it's recalled or refused.
-- A list of lots has only those of the account and the status that were asked for, and with `?recalled=`, only those that are recalled or only those that aren't.
+- A list of lots has only those of the account and the status that were asked for, and with `?recalled=`, only those that are recalled or only those that aren't. An official is given one only for a real account that they name.
 - Someone else's lot makes no difference to the reply to `GET /lots/:id`, or to whether and how a change to a lot is refused. Nor does it decide whether a list is refused.
 
 It's only tested that a list leaves nothing out, and that nothing is given away by its order or cursor, by a new id or by the other routes. Nothing checks whether a reply's timing gives something away.

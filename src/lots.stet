@@ -159,8 +159,15 @@ pub fn page_of_lots(
 
   // Whether it's refused doesn't depend on anyone's stock.
   claim succeeds == match wanted.account {
-    none => true
+    none => role < official_role
     some(id) => state.accounts.row(id) is not none and (id == user or role >= official_role)
+  }
+
+  if wanted.account is none and role >= official_role {
+    fail error.bad_request(
+      "Say whose lots to list, with account. For all that's recalled, see GET /closures/:id/report.",
+      code: "account_required",
+    )
   }
 
   account = wanted.account else user
