@@ -184,4 +184,5 @@ Besides what's named above: that the server won't start with an account's id as 
 - test/follow_up.py follows a recall of 4,000 harvests and 22,000 lots through, and prints how long each request took. slow/long_recall.py does that with 50,000 lots. It can take over a minute, so it's run by hand.
 - test/upgrade.py returns a lot that was saved before the server had returns.
 - test/upgrade_closures.py withdraws closures that were saved before it had withdrawals.
+- test/upgrade_tokens.py finishes a recall that was saved before it recorded token replacements.
 - slow/busy.py has one dealer take 120,000 steps in a recall. It takes over a minute, so it's run by hand.
