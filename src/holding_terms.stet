@@ -133,15 +133,8 @@ pub proof fn holder_has_lot(state: State, closure: Closure, id: Text) {
   }
 }
 
-spec fn has_lot_in(state: State, closure: Closure, account: Text, place: Place) -> Bool {
-  any id: Text {
-    state.lots.row(id) is some(lot)
-      and is_under(state, closure, lot)
-      and share(lot, account, place) > 0
-  }
-}
-
-// A count above 0 comes from some lot.
+// An account's counts come from lots. So if none of those is in stock or in transit, it's the
+// holder of one that's gone, and counts nothing as held or outgoing.
 pub proof fn counts_are_of_lots(state: State, closure: Closure, account: Text, holding: Holding) {
   require is_holding_of(state, closure, account, holding), is_some(holding)
   claim any id: Text {
@@ -150,14 +143,4 @@ pub proof fn counts_are_of_lots(state: State, closure: Closure, account: Text, h
       and (lot.status is :held | :in_transit
         or (lot.holder == account and holding.held == 0 and holding.outgoing == 0))
   }
-
-  prove every place: Place {
-    holding.at(place) == 0 or has_lot_in(state, closure, account, place)
-  }
-
-  prove holding.held == 0 or has_lot_in(state, closure, account, :held)
-  prove holding.outgoing == 0 or has_lot_in(state, closure, account, :outgoing)
-  prove holding.incoming == 0 or has_lot_in(state, closure, account, :incoming)
-  prove holding.sold == 0 or has_lot_in(state, closure, account, :sold)
-  prove holding.destroyed == 0 or has_lot_in(state, closure, account, :destroyed)
 }
