@@ -1,7 +1,10 @@
 # Notes
 
 ## Open questions about the spec
-None.
+Should an official be able to finish a recall for an account that's shut out or gone? Only the
+account can acknowledge, or take back or destroy what it holds. So if it holds, sold or destroyed any
+of the oysters, the recall stays incomplete until someone uses a new token for it, and that
+replacement is recorded. An official's refusal only helps when it's the recipient who never answers.
 
 ## What must always hold
 1. A recall report names everyone who now holds oysters from the closed waters, however often the

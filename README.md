@@ -96,13 +96,14 @@ Progress is never paged. It has the `closure`, the report's `totals`, `complete`
 
 A withdrawn closure covers nothing, and gives nobody a notice. It stays in `GET /closures`, with `withdrawn_at` and `withdrawn_by`, and every other request about it gets 409 `withdrawn`. Recalled oysters stay recalled, so a withdrawal gets 409 `would_release` if the closure covers a harvest that no other does. To replace a closure, declare the new one first.
 
-The data is kept in memory and synced to disk before each reply. With a million lots, the server took about 450 MB. A report on all of them took a second and almost no more memory, or with `?detail=lots`, 2 seconds and 640 MB. A report still grows with the harvests that it covers: a server with 256 MB reported on 120,000, and gave 507 for 160,000. A page of lots slows with its areas' closures: 1,000 lots took 0.7 seconds in an area with 1,000 closures.
+The data is kept in memory and synced to disk before each reply. With a million lots, the server took about 450 MB. A report on all of them took a second and almost no more memory, or with `?detail=lots`, 2 seconds and 640 MB. A report still grows with the harvests that it covers: a server with 256 MB reported on 120,000, and gave 507 for 160,000. A page of lots slows with its areas' closures: 1,000 lots took 0.7 seconds in an area with 1,000 closures. A page of accounts has all of their token replacements, and took 0.03 seconds with 160,000.
 
 With 4,000 harvests, 50,000 lots and 400 closures, notices, an acknowledgement, progress and a filtered page of lots each took about 0.1 seconds or less. Notices and an acknowledgement read all of an account's lots, even those that are sold. With 2,000 closures in its area, a withdrawal took 0.01 seconds. A return reads back through the lots that its own was cut from, and took 0.15 seconds for a piece that was 46,000 splits deep. A write is stopped after about a second, so at those rates an acknowledgement would fail for an account with over a million lots, and a return at about 300,000 splits deep.
 
 ## What a recall can miss
 - Nothing is sent to anyone. An account only sees its notices when it asks for them.
 - A shipment that isn't recalled can be taken back on its sender's word alone. If it had really arrived, and its waters are closed later, the report names the sender and not the dealer who has it. The harvest's trail still shows who it was sent to.
+- Once an official has refused a recalled shipment, its sender can take it back without a word from its recipient, who then leaves the report. So find out where the oysters are first.
 - A sale or a destruction can't be corrected. Someone who records 400 as destroyed when they meant 40 isn't in the report as holding the rest. They do get a notice, and the recall isn't `complete` until they acknowledge it.
 - A tag with a wrong area, or with a wrong date within the 21 days that are allowed, is neither caught nor correctable. That harvest is recalled by what its tag says.
 
