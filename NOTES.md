@@ -2,8 +2,8 @@
 
 ## Open questions about the spec
 Should an official be able to finish a recall for an account that's shut out or gone? Only the
-account can acknowledge, or take back or destroy what it holds. So if it holds, sold or destroyed any
-of the oysters, the recall stays incomplete until someone uses a new token for it, and that
+account can acknowledge, or take back or destroy what it holds. So if it holds, sold or destroyed
+any of the oysters, the recall stays incomplete until someone uses a new token for it, and that
 replacement is recorded. An official's refusal only helps when it's the recipient who never answers.
 
 ## What must always hold
@@ -87,10 +87,11 @@ replacement is recorded. An official's refusal only helps when it's the recipien
 - A recall is `complete` exactly while nothing is held or in transit, and everyone who sold or
   destroyed some has a standing acknowledgement. So a closure with no harvests is complete, and a
   late tag undoes that.
-- Officials hold no oysters, have no notices, can't acknowledge, and can only refuse a lot.
+- Officials hold no oysters, have no notices, can't acknowledge, and can't change a lot except by
+  refusing it.
 - Accounts, areas and tags can't be removed, and only an account's token and contact can change. To
   shut someone out, replace their token.
-- A corrected contact is given from then on, even for an earlier closure, and the old one isn't kept.
+- A contact that's corrected isn't kept, and no route says who corrected it.
 - If a closure is saved but its report can't be made, the closure still holds. `GET /closures`
   shows it, and its report can be asked for again.
 - A write gets 400 if its body has a field that its route doesn't take, such as a count for
