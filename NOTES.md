@@ -1,11 +1,5 @@
 # Notes
 
-## Open questions about the spec
-Should an official be able to finish a recall for an account that's shut out or gone? Only the
-account can acknowledge, or take back or destroy what it holds. So if it holds, sold or destroyed
-any of the oysters, the recall stays incomplete until someone uses a new token for it, and that
-replacement is recorded. An official's refusal only helps when it's the recipient who never answers.
-
 ## What must always hold
 1. A recall report names everyone who now holds oysters from the closed waters, however often the
    lots were split, and leaves every other harvest out. Each of its lists has a person and a lot
@@ -90,7 +84,8 @@ replacement is recorded. An official's refusal only helps when it's the recipien
 - Officials hold no oysters, have no notices, can't acknowledge, and can't change a lot except by
   refusing it.
 - Accounts, areas and tags can't be removed, and only an account's token and contact can change. To
-  shut someone out, replace their token.
+  shut someone out, replace their token. An official can act for an account that's gone only by
+  using a new token for it.
 - A contact that's corrected isn't kept, and no route says who corrected it.
 - If a closure is saved but its report can't be made, the closure still holds. `GET /closures`
   shows it, and its report can be asked for again.
