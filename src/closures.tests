@@ -1,6 +1,8 @@
+import json
 import server/scenarios
 import ./scenes {
-  add_area, close, dealer, end_closure, grower, official, refusal, tagged, with_server,
+  add_area, close, dealer, Delivery, end_closure, grower, official, progress_on, refusal, report_on,
+  tagged, with_server,
 }
 
 with scenarios
@@ -94,5 +96,26 @@ test "ending one closure leaves another of the same area in force" {
     _ = (add_area("BAY"), close("BAY", "2027-02-01"))
     _ = end_closure(close("BAY", "2027-02-10").text_at("closure.id"), "2027-02-11")
     expect grower("gil").tag("BAY", "2027-02-20", 5).json_at("recalled") == "true"
+  })
+}
+
+test "a closure's reason has up to 2,000 characters, and is shown wherever the closure is" {
+  with_server(() => {
+    Delivery { dee, eve, .. } = Delivery()
+    body = json.object().put("area", "BAY-1").put("first_day", "2027-02-26")
+    expect official().post("/closures", body.put("reason", "é".repeat(2_001)).finish()).status()
+      == 400
+    expect official().get("/closures").int_at("items.size") == 0
+
+    reason = "é".repeat(2_000)
+    reply = official().post("/closures", body.put("reason", reason).finish())
+    expect reply.status() == 201 and reply.text_at("closure.reason") == reason
+    id = reply.text_at("closure.id")
+    expect report_on(id).text_at("closure.reason") == reason
+    expect progress_on(id).text_at("closure.reason") == reason
+    expect dee.client.get("/notices").text_at("items.0.closure.reason") == reason
+    expect eve.client.get("/closures").text_at("items.0.reason") == reason
+
+    expect close("BAY-1", "2027-02-26").text_at("closure.reason") == ""
   })
 }

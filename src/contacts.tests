@@ -2,7 +2,7 @@
 import tasks
 import server/scenarios { anonymous, kill, start }
 import ./scenes {
-  Delivery, official, otto, recall, refusal, replace_token, set_contact, with_server,
+  close, Delivery, official, otto, recall, refusal, replace_token, set_contact, with_server,
 }
 
 with scenarios
@@ -67,5 +67,18 @@ test "a correction and a token replacement at once both take effect" {
     listed = official().get("/accounts")
     expect listed.text_at("items.1.contact") == "555-0199"
     expect listed.int_at("items.1.token_replacements.size") == 1
+  })
+}
+
+test "a correction that's repeated under its key doesn't undo a later one" {
+  with_server(() => {
+    dee = Delivery().dee
+    with_key = official().with_header("idempotency-key", "k")
+    first = set_contact(dee.id, "555-0199", with_key)
+    expect set_contact(dee.id, "555-0200", otto()).status() == 200
+
+    repeat = set_contact(dee.id, "555-0199", with_key)
+    expect repeat.status() == 200 and repeat.body == first.body
+    expect close("BAY-1", "2027-02-26").text_at("holders.0.account.contact") == "555-0200"
   })
 }

@@ -159,3 +159,14 @@ test "a page of recalled lots is filled from beyond those that it leaves out" {
     expect not last.contains(`"next"`)
   })
 }
+
+test "a list's filters are checked before its account, and an empty or unknown one is ignored" {
+  with_server(() => {
+    dee = Delivery().dee
+    expect refusal(official().get("/lots?recalled=maybe")) == "400 bad_request"
+    expect refusal(official().get("/lots?account=nobody&recalled=true")) == "404 not_found"
+    expect refusal(dee.client.get("/lots?account=nobody&recalled=true")) == "403 not_yours"
+    own = dee.client.get("/lots?account={dee.id}&status=&recalled=false&colour=red")
+    expect column(own, "count") == "400"
+  })
+}

@@ -1,7 +1,7 @@
 import json
 import server/scenarios { kill, start }
 import ./scenes {
-  Chain, close, column, Delivery, official, progress_on, recall, refusal, report_on, summary,
+  Chain, close, column, Delivery, end_closure, progress_on, recall, refusal, report_on, summary,
   tagged, with_server,
 }
 
@@ -95,5 +95,20 @@ test "a closure that covers nothing is complete" {
     _ = Chain()
     closure = close("BAY-1", "2027-03-01").text_at("closure.id")
     expect roll(closure) == "" and is_complete(closure)
+  })
+}
+
+test "a later last day makes a recall incomplete again, even if it covers no more oysters" {
+  with_server(() => {
+    Delivery { dee, lot, .. } = Delivery()
+    _ = dee.sell(lot, 400)
+    closure = recall()
+    _ = dee.acknowledge(closure)
+    expect end_closure(closure, "2027-02-28").status() == 200 and is_complete(closure)
+
+    totals = report_on(closure).json_at("totals")
+    expect end_closure(closure, "2027-03-01").status() == 200
+    expect report_on(closure).json_at("totals") == totals and not is_complete(closure)
+    expect dee.acknowledge(closure).status() == 200 and is_complete(closure)
   })
 }

@@ -1,7 +1,9 @@
 // Sending recalled oysters back the way they came.
 import tasks
 import server/scenarios { kill, start }
-import ./scenes { Chain, column, named, official, recall, refusal, report_on, with_server }
+import ./scenes {
+  Chain, column, Delivery, named, official, olive, recall, refusal, report_on, with_server,
+}
 
 with scenarios
 
@@ -115,5 +117,18 @@ test "when a lot is returned twice and destroyed at once, just one of them happe
     expect statuses.sorted() == [200, 409, 409]
     expect named(report_on(closure), "recipients")
       == if statuses[0] == 200 { "" } else { "dee 100" }
+  })
+}
+
+test "a shipment that was refused before the closure is taken back, and returned to the grower" {
+  with_server(() => {
+    Delivery { gil, dee, eve, lot, .. } = Delivery()
+    expect dee.forward(lot, eve).status() == 200 and eve.refuse(lot).status() == 200
+    expect refusal(olive().refuse(lot)) == "403 not_recipient"
+    _ = recall()
+    expect refusal(olive().refuse(lot)) == "409 already_refused"
+
+    expect dee.take_back(lot).status() == 200 and eve.notices() == ""
+    expect dee.return_lot(lot).text_at("recipient") == gil.id
   })
 }

@@ -2,8 +2,8 @@
 import tasks
 import server/scenarios { anonymous, kill, move_clock, start, wait }
 import ./scenes {
-  column, Delivery, official, otto, dealer, progress_on, recall, refusal, report_on, replace_token,
-  with_server,
+  column, dealer, Delivery, official, olive, otto, Person, progress_on, recall, refusal,
+  replace_token, report_on, with_server,
 }
 
 with scenarios
@@ -76,5 +76,22 @@ test "whatever fails, two officials who replace a token at once and retry are ea
     }
 
     expect replacements(0) is "olive otto" | "otto olive"
+  })
+}
+
+test "an official can finish a recall for an account that's gone only with a new token for it" {
+  with_server(() => {
+    Delivery { dee, eve, harvest, lot, .. } = Delivery()
+    closure = recall()
+    issued = replace_token(dee)
+    expect column(eve.client.get("/dealers"), "id").contains(dee.id)
+    expect refusal(olive().destroy(lot, 400)) == "403 not_holder"
+    expect refusal(olive().acknowledge(closure)) == "403 no_account"
+
+    as_dee = Person { ..dee, client: anonymous().with_login(issued, token_at: "token") }
+    expect as_dee.destroy(lot, 400).status() == 200 and as_dee.acknowledge(closure).status() == 200
+    expect progress_on(closure).json_at("complete") == "true"
+    expect column(official().get("/harvests/{harvest}/trail"), "account").ends_with(dee.id)
+    expect replacements(1) == "olive"
   })
 }

@@ -1,5 +1,5 @@
 import server/scenarios
-import ./scenes { dealer, grower, official, tagged, with_server }
+import ./scenes { dealer, Delivery, grower, official, tagged, with_server }
 
 with scenarios
 
@@ -50,6 +50,31 @@ test "an official sees where the rest of a harvest went, and nobody else does" {
     for page in ["report", "trail"] {
       expect gil.client.get("/harvests/{harvest}/{page}").status() == 403
       expect official().get("/harvests/nothing/{page}").status() == 404
+    }
+  })
+}
+
+test "a trail comes in pages of 100 steps, or of up to 1,000 if that's asked for" {
+  with_server(() => {
+    Delivery { dee, harvest, lot, .. } = Delivery()
+    for _ in 0..98 { expect dee.sell(lot, 1).status() == 200 }
+
+    path = "/harvests/{harvest}/trail"
+    first = official().get(path)
+    last = official().get("{path}?cursor={first.text_at("next")}")
+    expect first.int_at("items.size") == 100
+    expect last.int_at("items.size") == 1 and not last.contains(`"next"`)
+
+    whole = official().get("{path}?limit=1000")
+    expect whole.int_at("items.size") == 101
+    for i in 0..100 {
+      expect whole.json_at("items.{i}") == first.json_at("items.{i}")
+    }
+
+    expect whole.json_at("items.100") == last.json_at("items.0")
+
+    for limit in [0, 1001] {
+      expect official().get("{path}?limit={limit}").status() == 400
     }
   })
 }
