@@ -1,5 +1,5 @@
 // Traces tagged oyster harvests through dealers, and accounts for them when waters are closed.
-// NOTES.md lists what must always hold, and `State.rules` in state.stet enforces it.
+// NOTES.md lists what must always hold, and `State.rules` in rules.stet enforces it.
 import codec
 import cores
 import settings

@@ -176,7 +176,7 @@ test "each route keeps customers apart" {
   ])
 }
 
-// This fails if a request breaks a rule in state.stet, causes a panic or gets a 500.
+// This fails if a request breaks a rule in rules.stet, causes a panic or gets a 500.
 test "no sequence of requests breaks a rule" (seed: request_search.Seed) {
   set_time_limit(5m)
   request_search.run(with_bay, seed, set_up_customer)

@@ -136,9 +136,7 @@ fn check_areas_and_tags(before: State, after: State, edit tx: Tx) {
     and harvests.all_new_values(
       before.harvests,
       harvest => harvest.grower,
-      grower => {
-        grower == tx.user_id and accounts.get(grower)?.trade == :grower
-      },
+      grower => grower == tx.user_id and accounts.get(grower)?.trade == :grower,
     )
   kept_tags_are_fixed =
     tx.keeps_rule("only a grower tags a harvest, and its tag never changes", tags_are_fixed)
@@ -177,7 +175,7 @@ fn check_counts(before: State, after: State, edit tx: Tx) {
 
   // The totals alone would let two lots of one size swap harvests, and so escape a recall.
   harvest_is_fixed =
-    lots.all_changes(before.lots, (_, was, now) => { was is none or was?.harvest == now?.harvest })
+    lots.all_changes(before.lots, (_, was, now) => was is none or was?.harvest == now?.harvest)
 
   kept_harvest_is_fixed = tx.keeps_rule("a lot keeps its harvest for good", harvest_is_fixed)
   proved require kept_harvest_is_fixed
@@ -221,15 +219,16 @@ fn check_custody(before: State, after: State, edit tx: Tx) {
     tx.keeps_rule("a lot in transit is only received, refused or taken back", shipments_stay_whole)
   proved require kept_shipments_stay_whole
 
-  sent_to_dealers = lots.all_changes(before.lots, (_, was, now) => {
+  safe_go_to_dealers = lots.all_changes(before.lots, (_, was, now) => {
     recipient = now?.recipient else return true
     if stock.is_refusal(was, now) { return true }  // It sends nothing.
     (accounts.get(recipient)?.trade == :dealer and now?.holder != recipient)
-      or (now is some(lot) and after.is_recalled_lot(lot))  // Another rule says where it may go.
+      or (now is some(lot) and after.is_recalled_lot(lot))  // It can only be a return, as below.
   })
 
-  kept_sent_to_dealers = tx.keeps_rule("a lot goes only to another dealer", sent_to_dealers)
-  proved require kept_sent_to_dealers
+  kept_safe_go_to_dealers =
+    tx.keeps_rule("a lot that isn't recalled goes only to another dealer", safe_go_to_dealers)
+  proved require kept_safe_go_to_dealers
 }
 
 // Whether `user` may be the one who turns `was` into `now`, where none stands for no lot.
@@ -243,7 +242,7 @@ fn may_change(user: Str, was: Lot?, now: Lot?) -> Bool {
 
 fn check_recalled_lots(before: State, after: State, edit tx: Tx) {
   State { harvests, lots, .. } = after
-  recalled_stay_put = lots.all_changes(before.lots, (id, was, now) => {
+  recalled_only_go_back = lots.all_changes(before.lots, (id, was, now) => {
     lot = now else return true
     lot.status is :held | :destroyed
       or stock.is_refusal(was, now)
@@ -251,9 +250,11 @@ fn check_recalled_lots(before: State, after: State, edit tx: Tx) {
       or is_return(before, id, lot)
   })
 
-  kept_recalled_stay_put =
-    tx.keeps_rule("recalled oysters aren't forwarded or sold", recalled_stay_put)
-  proved require kept_recalled_stay_put
+  kept_recalled_only_go_back = tx.keeps_rule(
+    "recalled oysters aren't sold, and are sent only to their supplier",
+    recalled_only_go_back,
+  )
+  proved require kept_recalled_only_go_back
 
   // A report names a lot's holder and its recipient. Anyone who may have recalled oysters stays
   // one or the other, unless they or an official have said that they don't have them.
@@ -281,16 +282,18 @@ fn is_return(before: State, id: Str, now: Lot) -> Bool {
 fn check_closures(before: State, after: State, edit tx: Tx) {
   State { accounts, areas, harvests, lots, closures, acknowledgements, .. } = after
   is_official = tx.role >= official_role
-  closures_stay = closures.all_changes(before.closures, (id, was, now) => {
+  recalls_stand = closures.all_changes(before.closures, (id, was, now) => {
     changed = now else return false
     closure = was else return is_official
     if changed.is_withdrawn() { return is_official and not after.recalls_alone(id, closure) }
     is_official and not after.would_release(closure, changed)
   })
 
-  kept_closures_stay =
-    tx.keeps_rule("only an official closes an area, and what's recalled stays so", closures_stay)
-  proved require kept_closures_stay
+  kept_recalls_stand = tx.keeps_rule(
+    "only an official declares, ends or withdraws a closure, and what's recalled stays so",
+    recalls_stand,
+  )
+  proved require kept_recalls_stand
 
   closures_are_true = closures.all_changes(before.closures, (_, was, now) => {
     closure = now else return true

@@ -244,13 +244,13 @@ test "a lot in transit is only received, refused or taken back" {
   }
 }
 
-test "a lot goes only to another dealer" {
+test "a lot that isn't recalled goes only to another dealer" {
   dees = Lot { ..held, holder: "dee" }
   before = state_with(dees)
   to_dan = Lot { ..dees, status: :in_transit, recipient: "dan" }
   expect broken_with(before, step_to(:forwarded, to_dan), it => it.lots.put("l", to_dan)) == ""
 
-  rule = "a lot goes only to another dealer"
+  rule = "a lot that isn't recalled goes only to another dealer"
   for recipient in ["nobody", "", "olive", "gil", "dee"] {
     lot = Lot { ..dees, status: :in_transit, recipient }
     expect broken_rule(before, "dee", it => it.lots.put("l", lot)) == rule
@@ -274,7 +274,7 @@ fn closed_state(lot: Lot = held) -> State {
 }
 
 test "recalled oysters aren't forwarded or sold" {
-  rule = "recalled oysters aren't forwarded or sold"
+  rule = "recalled oysters aren't sold, and are sent only to their supplier"
   for (action, lot) in [(Action.forwarded, sent), (Action.sold, Lot { ..held, status: :sold })] {
     expect broken_with(state_with(held), step_to(action, lot), it => it.lots.put("l", lot)) == ""
     expect broken_rule(closed_state(), "gil", it => it.lots.put("l", lot)) == rule
@@ -302,7 +302,7 @@ test "recalled oysters go back only to their supplier, and whole" {
   back = Lot { ..dans, status: :in_transit, recipient: "dee" }
   expect broken_with(before, step_to(:returned, back), it => it.lots.put("l", back)) == ""
 
-  rule = "recalled oysters aren't forwarded or sold"
+  rule = "recalled oysters aren't sold, and are sent only to their supplier"
   for recipient in ["gil", "dan", "dot", "olive", "nobody"] {
     expect broken_rule(before, "dan", it => it.lots.put("l", Lot { ..back, recipient })) == rule
   }
@@ -314,7 +314,7 @@ test "oysters that aren't recalled don't go back to their grower" {
   var before = state_with(with_dee)
   add_delivery(edit before, "gil", "dee")
   expect broken_rule(before, "dee", it => it.lots.put("l", going_back))
-    == "a lot goes only to another dealer"
+    == "a lot that isn't recalled goes only to another dealer"
 }
 
 test "a recalled shipment comes back only once it's refused" {
@@ -366,9 +366,11 @@ test "a recalled lot can't swap harvests with a clean one" {
   }) == "a lot keeps its harvest for good"
 }
 
-test "only an official closes an area, and what's recalled stays so" {
-  before = closed_state()
-  rule = "only an official closes an area, and what's recalled stays so"
+const closure_rule =
+  "only an official declares, ends or withdraws a closure, and what's recalled stays so"
+
+test "only an official declares or ends a closure, and what's recalled stays so" {
+  (before, rule) = (closed_state(), closure_rule)
   expect broken_rule(before, "olive", it => it.closures.put("new", closure)) == ""
   expect broken_rule(before, "gil", it => it.closures.put("new", closure)) == rule
   expect broken_rule(before, "olive", it => it.closures.remove("c")) == rule
@@ -419,7 +421,7 @@ fn idle_state(saved: Closure = closure) -> State {
 }
 
 test "only an official withdraws a closure, and what's recalled stays so" {
-  rule = "only an official closes an area, and what's recalled stays so"
+  rule = closure_rule
   expect broken_rule(idle_state(), "olive", it => it.closures.put("c", withdrawn)) == ""
   expect broken_rule(closed_state(), "olive", it => it.closures.put("c", withdrawn)) == rule
   expect broken_rule(idle_state(withdrawn), "olive", it => it.closures.remove("c")) == rule
@@ -440,11 +442,7 @@ test "another closure allows a withdrawal only if it stands, and covers the same
   var before = closed_state()
   before.closures.put("other", other)
   expect broken_rule(before, "olive", it => it.closures.put("c", withdrawn))
-    == if is_enough {
-      ""
-    } else {
-      "only an official closes an area, and what's recalled stays so"
-    }
+    == if is_enough { "" } else { closure_rule }
 }
 
 test "a withdrawal says who made it and when, and is final" {
