@@ -47,7 +47,7 @@ pub fn refusable_lot(state: State, tx: Tx, id: Str) -> Lot {
   if tx.role >= official_role
       and state.lots.get(id) is some(lot)
       and lot.status is :in_transit
-      and state.is_recalled(state.harvest_of(lot)) {
+      and state.is_recalled(lot) {
     return lot
   }
 

@@ -50,7 +50,7 @@ fn lot_in_stock(state: State, tx: Tx, id: Str) -> Lot {
 }
 
 fn refuse_if_recalled(state: State, lot: Lot) {
-  if state.is_recalled(state.harvest_of(lot)) {
+  if state.is_recalled(lot) {
     fail error.conflict("The lot is recalled, so it can't be forwarded or sold.", code: "recalled")
   }
 }
@@ -205,14 +205,13 @@ pub fn return_lot(edit state: State, edit tx: Tx, id: Str) {
   claim if succeeds { changes_only(old state, state, id, id) }
 
   lot = lot_in_stock(state, tx, id)
-  harvest = state.harvest_of(lot)
-  if not state.is_recalled(harvest) {
+  if not state.is_recalled(lot) {
     fail error.conflict("Only a recalled lot can be returned.", code: "not_recalled")
   }
 
   supplier = supply.supplier_of(state.trail, id)
     else fail error.conflict("The lot has no supplier to go back to.", code: "no_supplier")
-  state.lapse_acknowledgements(supplier, harvest)
+  state.lapse_acknowledgements(supplier, state.harvest_of(lot))
   sent = Lot { ..lot, status: :in_transit, recipient: supplier }
   change(edit state, edit tx, :returned, id, sent)
 }
@@ -289,7 +288,7 @@ pub fn take_back(edit state: State, edit tx: Tx, id: Str) {
     fail error.conflict("The lot is {lot.status}.", code: "not_in_transit")
   }
 
-  if not lot.refused and state.is_recalled(state.harvest_of(lot)) {
+  if not lot.refused and state.is_recalled(lot) {
     fail error.conflict(
       "The lot is recalled, so its recipient or an official has to refuse it first.",
       code: "not_refused",

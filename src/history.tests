@@ -76,7 +76,8 @@ test "a report is cheap, however many harvests it leaves out" {
 // A change holds up every other write, so it mustn't even read all the harvests that are recalled.
 test "what a change asks about a closure is cheap, however many harvests there are" {
   state = with_harvests_like(if each(false, true) { harvest } else { each_safe_harvest() })
-  expect is_cheaply_true(() => state.is_recalled(harvest))
+  lot = state.lots.get("recalled") else panic("every state has it")
+  expect is_cheaply_true(() => state.is_recalled(lot))
   for last_day in [14, 15, 28] {
     changed = Closure { ..closure, last_day: february(last_day) }
     expect is_cheaply_true(() => state.would_release(closure, changed) == (last_day < 15))

@@ -47,7 +47,7 @@ pub data LotJson is Json {
 fn show(state: State, id: Str, lot: Lot) -> LotJson {
   Lot { count, status, holder, recipient, refused, .. } = lot
   harvest = state.harvest_of(lot)
-  recalled = state.is_recalled(harvest)
+  recalled = state.has_closure_covering(harvest)  // `is_recalled` would read the tag again.
   LotJson {
     id,
     count,

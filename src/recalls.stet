@@ -1,6 +1,8 @@
 // Finds which harvests the closures recall, and what a change to a closure would do to them.
 part of state
 
+// What claims mean by a recalled lot. It calls none of the searches below, which are proved against
+// it.
 pub spec fn State.is_unsafe(self, lot: Lot) -> Bool {
   @harvests.row(lot.harvest) is some(harvest) and any id: Text {
     @closures.row(id) is some(closure) and closure.covers(harvest)
@@ -9,7 +11,13 @@ pub spec fn State.is_unsafe(self, lot: Lot) -> Bool {
 
 // This is worked out each time and not saved with the lots, so a closure takes effect in one small
 // change, and no piece or late tag can miss it.
-pub fn State.is_recalled(self, harvest: Harvest) -> Bool {
+pub fn State.is_recalled(self, lot: Lot) -> Bool {
+  claim result == @is_unsafe(lot)
+
+  @has_closure_covering(@harvest_of(lot))
+}
+
+pub fn State.has_closure_covering(self, harvest: Harvest) -> Bool {
   claim result == any id: Text {
     @closures.row(id) is some(closure) and closure.covers(harvest)
   }
@@ -46,10 +54,6 @@ pub fn State.lapse_acknowledgements(edit self, account: Text, harvest: Harvest) 
 
     @acknowledgements.remove((closure_id, account))
   }
-}
-
-fn State.is_recalled_lot(self, lot: Lot) -> Bool {
-  @harvests.get(lot.harvest) is some(harvest) and @is_recalled(harvest)
 }
 
 // The ids of the harvests that `closure` covers, oldest tag first. It reads none of the others.

@@ -191,7 +191,7 @@ fn check_custody(before: State, after: State, edit tx: Tx) {
     lot = now else return true
     if not lot.refused { return true }
     stock.is_refusal(was, now)
-      and (lot.recipient == tx.user_id or (is_official and after.is_recalled_lot(lot)))
+      and (lot.recipient == tx.user_id or (is_official and after.is_recalled(lot)))
   })
 
   kept_refusals_are_allowed = tx.keeps_rule(
@@ -223,7 +223,7 @@ fn check_custody(before: State, after: State, edit tx: Tx) {
     recipient = now?.recipient else return true
     if stock.is_refusal(was, now) { return true }  // It sends nothing.
     (accounts.get(recipient)?.trade == :dealer and now?.holder != recipient)
-      or (now is some(lot) and after.is_recalled_lot(lot))  // It can only be a return, as below.
+      or (now is some(lot) and after.is_recalled(lot))  // It can only be a return, as below.
   })
 
   kept_safe_go_to_dealers =
@@ -241,12 +241,12 @@ fn may_change(user: Str, was: Lot?, now: Lot?) -> Bool {
 }
 
 fn check_recalled_lots(before: State, after: State, edit tx: Tx) {
-  State { harvests, lots, .. } = after
+  State { lots, .. } = after
   recalled_only_go_back = lots.all_changes(before.lots, (id, was, now) => {
     lot = now else return true
     lot.status is :held | :destroyed
       or stock.is_refusal(was, now)
-      or (harvests.get(lot.harvest) is some(harvest) and not after.is_recalled(harvest))
+      or not after.is_recalled(lot)
       or is_return(before, id, lot)
   })
 
@@ -264,7 +264,7 @@ fn check_recalled_lots(before: State, after: State, edit tx: Tx) {
     now?.recipient == recipient
       or now?.holder == recipient
       or (lot.refused and now?.holder == lot.holder and tx.user_id == lot.holder)
-      or (harvests.get(lot.harvest) is some(harvest) and not after.is_recalled(harvest))
+      or not after.is_recalled(lot)
   })
 
   kept_recipients_stay_named =
@@ -380,9 +380,7 @@ fn is_true_step(before: State, after: State, harvest_id: Str, step: Step) -> Boo
   }
 
   // A shipment is a return just if it's recalled as it leaves.
-  if step.to is not none and (step.action is :returned) != after.is_recalled_lot(lot) {
-    return false
-  }
+  if step.to is not none and (step.action is :returned) != after.is_recalled(lot) { return false }
 
   source = step.cut_from else return true
   before.lots.get(source) is some(whole)
