@@ -121,7 +121,7 @@ fn set_last_day(official: Staff<Text>, request: Request, id: Str, ending: Ending
     closure = standing(state, id)
     check_order(closure.first_day, ending.last_day)
     changed = Closure { ..closure, last_day: ending.last_day }
-    if state.would_release(closure, changed) {
+    if state.would_drop_harvest(closure, changed) {
       fail error.conflict(
         "The closure has recalled a harvest from after that day.",
         code: "would_release",
@@ -170,7 +170,7 @@ fn add_withdrawal(edit state: State, tx: Tx, id: Str) -> ClosureJson {
   claim every lot: Lot { state.is_unsafe(lot) == (old state).is_unsafe(lot) }
 
   closure = standing(state, id)
-  if state.recalls_alone(id, closure) {
+  if state.would_free_harvest(id, closure) {
     fail error.conflict(
       "The closure has recalled a harvest that no other closure covers.",
       code: "would_release",

@@ -80,7 +80,7 @@ test "what a change asks about a closure is cheap, however many harvests there a
   expect is_cheaply_true(() => state.is_recalled(lot))
   for last_day in [14, 15, 28] {
     changed = Closure { ..closure, last_day: february(last_day) }
-    expect is_cheaply_true(() => state.would_release(closure, changed) == (last_day < 15))
+    expect is_cheaply_true(() => state.would_drop_harvest(closure, changed) == (last_day < 15))
   }
 }
 
@@ -88,7 +88,7 @@ test "checking a withdrawal is cheap, however many harvests there are" {
   var state = with_harvests_like(if each(false, true) { harvest } else { each_safe_harvest() })
   for last_day in [14, 15, 28] {
     state.closures.put("other", Closure { ..closure, last_day: february(last_day) })
-    expect is_cheaply_true(() => state.recalls_alone("c", closure) == (last_day < 15))
+    expect is_cheaply_true(() => state.would_free_harvest("c", closure) == (last_day < 15))
   }
 }
 

@@ -51,12 +51,9 @@ spec fn covered(closure: Closure, own: Map<Harvest, Holding>, place: Place) -> I
   own.entry_list().sum(entry => if closure.covers(entry.key) { entry.value.at(place) } else { 0 })
 }
 
-pub spec fn is_party(account: Text, lot: Lot) -> Bool {
-  lot.holder == account or lot.recipient == account
-}
-
-// Each of the account's lots is either in `seen`, once, or in `left`, and they have no others.
-spec fn is_divided_into(
+// Partway through a loop over the account's lots, each of them is either in `seen`, once, or in
+// `left`, and those have no others.
+spec fn is_walk_of_account(
   state: State,
   account: Text,
   seen: [(Text, Lot)],
@@ -77,7 +74,7 @@ spec fn is_divided_into(
 }
 
 // It has some oysters, and no count is negative.
-pub spec fn is_some(holding: Holding) -> Bool {
+pub spec fn has_oysters(holding: Holding) -> Bool {
   Holding { held, outgoing, incoming, sold, destroyed } = holding
   held >= 0
     and outgoing >= 0
@@ -136,7 +133,7 @@ pub proof fn holder_has_lot(state: State, closure: Closure, id: Text) {
 // An account's counts come from lots. So if none of those is in stock or in transit, it's the
 // holder of one that's gone, and counts nothing as held or outgoing.
 pub proof fn counts_are_of_lots(state: State, closure: Closure, account: Text, holding: Holding) {
-  require is_holding_of(state, closure, account, holding), is_some(holding)
+  require is_holding_of(state, closure, account, holding), has_oysters(holding)
   claim any id: Text {
     state.lots.row(id) is some(lot)
       and is_under(state, closure, lot)

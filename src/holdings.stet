@@ -4,7 +4,7 @@ part holding_terms
 import json { Json }
 import ./report
 import ./state { State }
-import ./stock { Closure, Harvest, Lot, Status }
+import ./stock { Closure, Harvest, is_party, Lot, Status }
 
 // `held` is what's in stock. A lot in transit is `outgoing` for its holder, and `incoming` for its
 // recipient.
@@ -50,7 +50,7 @@ pub fn by_tag(state: State, account: Text) -> Map<Harvest, Holding> {
   var found = Map<Harvest, Holding>()
   spec var seen: [(Text, Lot)] = []
   for row in state.lots.all_with_key(it => it.party, account) {
-    invariant is_divided_into(state, account, seen, _rest.rows_left())
+    invariant is_walk_of_account(state, account, seen, _rest.rows_left())
     invariant every closure: Closure, place: Place {
       covered(closure, found, place) == shares_under(state, closure, seen, account, place)
     }
@@ -87,7 +87,7 @@ pub fn by_account(state: State, closure: Closure) -> Map<Text, Holding> {
     is_holding_of(state, closure, account, result.get(account) else nothing)
   }
 
-  claim every _, holding in result { is_some(holding) }
+  claim every _, holding in result { has_oysters(holding) }
   claim every place: Place {
     all_parts(result, place) == state.recalled_by(closure)
       .sum(id => { report.oysters(state.lots.entries(), id, status_in(place)) })
@@ -96,7 +96,7 @@ pub fn by_account(state: State, closure: Closure) -> Map<Text, Holding> {
   var found = Map<Text, Holding>()
   ids = state.recalled_by(closure)
   for done, harvest_id in ids {
-    invariant every _, holding in found { is_some(holding) }
+    invariant every _, holding in found { has_oysters(holding) }
     invariant every account: Text, place: Place {
       own_part(found, account, place) == state.lots.entries().sum(((_, lot)) => {
         if ids[..done].has(lot.harvest) { share(lot, account, place) } else { 0 }
@@ -115,8 +115,8 @@ pub fn by_account(state: State, closure: Closure) -> Map<Text, Holding> {
 }
 
 fn add_harvest(edit found: Map<Text, Holding>, state: State, harvest_id: Text) {
-  proved require every _, holding in found { is_some(holding) }
-  claim every _, holding in found { is_some(holding) }
+  proved require every _, holding in found { has_oysters(holding) }
+  claim every _, holding in found { has_oysters(holding) }
   claim every account: Text, place: Place {
     own_part(found, account, place)
       == own_part(old found, account, place) + state.lots.entries().sum(((_, lot)) => {
@@ -132,8 +132,8 @@ fn add_harvest(edit found: Map<Text, Holding>, state: State, harvest_id: Text) {
 
   spec var seen: [(Text, Lot)] = []
   for row in state.lots.all_with_key(it => it.harvest, harvest_id) {
-    invariant report.is_divided_into(state, harvest_id, seen, _rest.rows_left())
-    invariant every _, holding in found { is_some(holding) }
+    invariant report.is_walk_of_harvest(state, harvest_id, seen, _rest.rows_left())
+    invariant every _, holding in found { has_oysters(holding) }
     invariant every account: Text, place: Place {
       own_part(found, account, place)
         == own_part(old found, account, place) + seen.sum(((_, lot)) => share(lot, account, place))
@@ -156,8 +156,8 @@ fn add_harvest(edit found: Map<Text, Holding>, state: State, harvest_id: Text) {
 }
 
 fn add_lot(edit found: Map<Text, Holding>, lot: Lot) {
-  proved require every _, holding in found { is_some(holding) }
-  claim every _, holding in found { is_some(holding) }
+  proved require every _, holding in found { has_oysters(holding) }
+  claim every _, holding in found { has_oysters(holding) }
   claim every account: Text, place: Place {
     own_part(found, account, place)
       == own_part(old found, account, place) + share(lot, account, place)

@@ -10,7 +10,7 @@ import ./custody
 import ./inputs { NoFields }
 import ./paging { Listing, PageSize }
 import ./state { AreaCode, database, official_role, State }
-import ./stock { Closure, Count, Harvest, Lot, Status }
+import ./stock { Closure, Count, Harvest, is_party, Lot, Status }
 
 pub fn add_routes(edit router: http.Router<Text>) {
   router.write("POST /harvests", tag)
@@ -67,10 +67,6 @@ pub fn view(state: State, user: Str, role: Int, id: Str) -> LotJson {
   claim if succeeds { result.id == id and is_as_saved(state, result) }
 
   show(state, id, access.visible_lot(state, user, role, id))
-}
-
-spec fn is_party(account: Str, lot: Lot) -> Bool {
-  lot.holder == account or lot.recipient == account
 }
 
 // It has one saved lot and that lot's tag, and nothing of any other.

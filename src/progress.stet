@@ -28,7 +28,7 @@ fn get(_: Staff<Text>, request: Request, id: Str) -> Response {
 // It says what this account's notice does.
 spec fn is_as_noticed(state: State, closure_id: Text, closure: Closure, entry: Entry) -> Bool {
   holdings.is_holding_of(state, closure, entry.account.id, entry.holding.value)
-    and holdings.is_some(entry.holding.value)
+    and holdings.has_oysters(entry.holding.value)
     and entry.acknowledged_at == state.acknowledgements.row((closure_id, entry.account.id))?.at
 }
 

@@ -110,8 +110,12 @@ fn State.has_harvest_between(self, area: Text, first: Int, last: Int) -> Bool {
   ids.size > 0
 }
 
-// Whether some harvest that `closure` recalls is outside `changed`.
-pub fn State.would_release(self, closure: Closure, changed: Closure) -> Bool {
+// Whether changing `closure` to `changed`, as a new last day does, would leave out a harvest.
+//
+// It doesn't count other closures, as `would_free_harvest` does. One of those might keep the
+// harvest recalled, but this closure goes on standing, and its own report and progress would lose
+// those oysters. It could even turn `complete` while they're still held.
+pub fn State.would_drop_harvest(self, closure: Closure, changed: Closure) -> Bool {
   claim result == any id: Text {
     @harvests.row(id) is some(harvest) and closure.covers(harvest) and not changed.covers(harvest)
   }
@@ -128,8 +132,12 @@ pub spec fn State.is_covered_without(self, id: Text, harvest: Harvest) -> Bool {
   }
 }
 
-// Whether `closure` covers some harvest that no saved closure but `id` does.
-pub fn State.recalls_alone(self, id: Str, closure: Closure) -> Bool {
+// Whether withdrawing `closure`, which is saved as `id`, would leave a harvest that nothing
+// recalls.
+//
+// It counts the other closures, since a withdrawn one has no report or progress to mislead anyone.
+// That's what lets a duplicate be withdrawn, or a closure that has been replaced.
+pub fn State.would_free_harvest(self, id: Str, closure: Closure) -> Bool {
   claim result == any harvest_id: Text {
     @harvests.row(harvest_id) is some(harvest)
       and closure.covers(harvest)

@@ -240,7 +240,7 @@ fn counts_by_kind(state: State, harvest_id: Str) -> Map<Kind, Int> {
   var counts = Map<Kind, Int>()
   spec var seen: [(Text, Lot)] = []
   for row in state.lots.all_with_key(it => it.harvest, harvest_id) {
-    invariant is_divided_into(state, harvest_id, seen, _rest.rows_left())
+    invariant is_walk_of_harvest(state, harvest_id, seen, _rest.rows_left())
     invariant are_counts_of(seen, counts)
 
     (id, lot) = (row.key(), row.value())

@@ -100,8 +100,9 @@ pub spec fn oysters(rows: [(Text, Lot)], harvest_id: Text, status: Status) -> In
   })
 }
 
-// Each of the harvest's lots is either in `seen`, once, or in `left`, and they have no others.
-pub spec fn is_divided_into(
+// Partway through a loop over the harvest's lots, each of them is either in `seen`, once, or in
+// `left`, and those have no others.
+pub spec fn is_walk_of_harvest(
   state: State,
   harvest_id: Text,
   seen: [(Text, Lot)],

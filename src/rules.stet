@@ -285,8 +285,11 @@ fn check_closures(before: State, after: State, edit tx: Tx) {
   recalls_stand = closures.all_changes(before.closures, (id, was, now) => {
     changed = now else return false
     closure = was else return is_official
-    if changed.is_withdrawn() { return is_official and not after.recalls_alone(id, closure) }
-    is_official and not after.would_release(closure, changed)
+    if changed.is_withdrawn() {
+      return is_official and not after.would_free_harvest(id, closure)
+    }
+
+    is_official and not after.would_drop_harvest(closure, changed)
   })
 
   kept_recalls_stand = tx.keeps_rule(

@@ -29,6 +29,11 @@ pub data Lot {
   where (status is :in_transit) == (recipient is not none)
     and (status is :in_transit or not refused)
 
+// For claims only. The code that decides who sees a lot doesn't share it, so they'd notice a slip.
+pub spec fn is_party(account: Str, lot: Lot) -> Bool {
+  lot.holder == account or lot.recipient == account
+}
+
 // Whether `now` is `was` with a refusal and no other change, where none stands for no lot.
 pub fn is_refusal(was: Lot?, now: Lot?) -> Bool {
   now is some(lot) and lot.refused and was == Lot { ..lot, refused: false }

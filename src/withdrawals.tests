@@ -3,8 +3,8 @@ import json
 import tasks
 import server/scenarios { TestClient, anonymous, kill, start }
 import ./scenes {
-  add_area, close, column, dealer, end_closure, grower, named, official, otto, Person, progress_on,
-  recall, refusal, report_on, tagged, with_server, withdraw,
+  add_area, close, column, dealer, Delivery, end_closure, grower, named, official, otto, Person,
+  progress_on, recall, refusal, report_on, tagged, with_server, withdraw,
 }
 
 with scenarios
@@ -231,5 +231,14 @@ test "repeating a withdrawn closure's declaration neither restores it nor gives 
     _ = withdraw(olive.post("/closures", body).text_at("closure.id"), otto())
     expect refusal(olive.post("/closures", body)) == "409 withdrawn"
     expect column(olive.get("/closures"), "withdrawn_by") == "otto"
+  })
+}
+
+test "a last day can't leave out a harvest that another closure covers, though a withdrawal can" {
+  with_server(() => {
+    _ = Delivery()
+    (closure, _) = (recall(), recall())
+    expect refusal(end_closure(closure, "2027-02-27")) == "409 would_release"
+    expect withdraw(closure).status() == 200
   })
 }
