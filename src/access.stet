@@ -54,10 +54,23 @@ pub fn refusable_lot(state: State, tx: Tx, id: Str) -> Lot {
   incoming_lot(state, tx, id)
 }
 
-pub fn permit_listing_lots(user: Str, role: Int, account: Str) {
+// Whose lots to list, given the account that the request named, if any.
+pub fn account_to_list(state: State, user: Text, role: Int, named: Text?) -> Text {
+  // An official holds no lots, and an empty list could be taken to mean that nothing is recalled.
+  if named is none and role >= official_role {
+    fail error.bad_request(
+      "Say whose lots to list, with account. For all that's recalled, see GET /closures/:id/report.",
+      code: "account_required",
+    )
+  }
+
+  account = named else return user
   if account != user and role < official_role {
     fail error.forbidden("Only an official can list someone else's lots.", code: "not_yours")
   }
+
+  if not state.accounts.has(account) { fail error.not_found() }
+  account
 }
 
 pub fn permit_notices(role: Int) {

@@ -2,7 +2,8 @@
 // one day be stopped for good. These tests give the server a long history, and limit that work.
 import tasks
 import time { Date }
-import ./lots { WantedLots }
+import ./lots { Filter }
+import ./paging { Wanted }
 import ./report { Detail, Party, Tally }
 import ./state { Account, Area, State }
 import ./stock { Closure, Harvest, Lot, Status, Step }
@@ -107,19 +108,19 @@ test "a page of lots is cheap, however many lots it leaves out" {
     state.lots.put("rare {status}", lot_that_is(status))
   }
 
+  one = Wanted { limit: 1 }
   for user in ["gil", "dee", "dan"] {
     for status in Status.all {
       has_some = user == "gil" or (user == "dee" and status is :in_transit)
       expected: List<Status> = if has_some { [status] } else { [] }
-      wanted = WantedLots { account: none, status, limit: 1 }
       expect is_cheaply_true(() => {
-        lots.page_of_lots(state, user, 0, wanted).items.map(it => it.status) == expected
+        lots.page_of_lots(state, user, 0, Filter { status }, one).items.map(it => it.status)
+          == expected
       })
     }
 
-    any_status = WantedLots { account: none, status: none, limit: 1 }
     expect is_cheaply_true(() => {
-      lots.page_of_lots(state, user, 0, any_status).items.size == Int(user != "dan")
+      lots.page_of_lots(state, user, 0, Filter {}, one).items.size == Int(user != "dan")
     })
   }
 }

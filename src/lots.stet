@@ -1,5 +1,4 @@
 // The routes for tagging a harvest, and for its lots.
-import error
 import json { Json }
 import time { Date }
 import server/http { Request, Response, SignedIn }
@@ -8,7 +7,7 @@ import server/verbs { Verbs }
 import ./access
 import ./custody
 import ./inputs { NoFields }
-import ./paging { Listing, PageSize }
+import ./paging { Listing, PageSize, Wanted }
 import ./state { AreaCode, database, official_role, State }
 import ./stock { Closure, Count, Harvest, is_party, Lot, Status }
 
@@ -94,27 +93,32 @@ fn get(caller: SignedIn<Text>, request: Request, id: Str) -> LotJson {
   database.read(request, state => view(state, caller.id, caller.role, id))
 }
 
-pub data WantedLots is http.Query {
-  account: Text?,
-  status: Status?,
-  cursor: Text = "",
-  limit: PageSize = 100,
-}
+// Which lots to list. With no account, they're the caller's own.
+pub data Filter { account: Text? = none, status: Status? = none, recalled: Bool? = none }
 
 type TrueOrFalse = Text where it == "true" or it == "false", "must be true or false"
 
-// This isn't part of `WantedLots`, where an empty value is accepted and filters nothing.
-data RecallFilter { recalled: TrueOrFalse? }
-RecallFilter is http.Query { null_is_none = false }
+// An empty `account` or `status` filters nothing, which is what their second `?` allows. An empty
+// `recalled` gets 400. If several fields are bad, the reply names the first in this order.
+data WantedLots {
+  account: Text??,
+  status: Status??,
+  cursor: Text = "",
+  limit: PageSize = 100,
+  recalled: TrueOrFalse?,
+}
 
-fn list(
-  caller: SignedIn<Text>,
-  request: Request,
-  wanted: WantedLots,
-  filter: RecallFilter,
-) -> Listing<LotJson> {
-  recalled = filter.recalled.map(word => word == "true")
-  database.read(request, state => page_of_lots(state, caller.id, caller.role, wanted, recalled))
+WantedLots is http.Query { null_is_none = false }
+
+fn list(caller: SignedIn<Text>, request: Request, wanted: WantedLots) -> Listing<LotJson> {
+  filter = Filter {
+    account: wanted.account else none,
+    status: wanted.status else none,
+    recalled: wanted.recalled.map(word => word == "true"),
+  }
+
+  page = Wanted { cursor: wanted.cursor, limit: wanted.limit }
+  database.read(request, state => page_of_lots(state, caller.id, caller.role, filter, page))
 }
 
 // Lists the lots that an account answers for, and those that are on their way to it.
@@ -122,56 +126,38 @@ pub fn page_of_lots(
   state: State,
   user: Text,
   role: Int,
-  wanted: WantedLots,
-  recalled: Bool? = none,
+  filter: Filter,
+  wanted: Wanted,
 ) -> Listing<LotJson> {
-  // Nobody but an official is shown a lot that they have no part in.
-  claim if succeeds and role < official_role {
-    every item in result.items { state.lots.row(item.id) is some(lot) and is_party(user, lot) }
+  // A grower or a dealer is given only their own list, and an official only that of a real account
+  // that they name. So whether it's refused doesn't depend on anyone's stock.
+  claim succeeds == match filter.account {
+    none => role < official_role
+    some(id) => state.accounts.row(id) is not none and (id == user or role >= official_role)
+  }
+
+  // Each lot is that account's, and has the status that was asked for.
+  claim if succeeds {
+    every item in result.items {
+      state.lots.row(item.id) is some(lot)
+        and is_party(filter.account else user, lot)
+        and lot.status == (filter.status else lot.status)
+    }
+  }
+
+  claim if succeeds {
+    every item in result.items { item.recalled == (filter.recalled else item.recalled) }
   }
 
   claim if succeeds {
     every item in result.items { is_as_saved(state, item) }
   }
 
-  // Each is of the account and the status that were asked for.
-  claim if succeeds {
-    every item in result.items {
-      state.lots.row(item.id) is some(lot)
-        and is_party(wanted.account else user, lot)
-        and lot.status == (wanted.status else lot.status)
-    }
-  }
-
-  claim if succeeds {
-    every item in result.items { item.recalled == (recalled else item.recalled) }
-  }
-
-  // An official is only shown the list of a real account that they named. Any other would be empty
-  // whatever was recalled.
-  claim if succeeds and role >= official_role {
-    wanted.account is some(id) and state.accounts.row(id) is not none
-  }
-
-  // Whether it's refused doesn't depend on anyone's stock.
-  claim succeeds == match wanted.account {
-    none => role < official_role
-    some(id) => state.accounts.row(id) is not none and (id == user or role >= official_role)
-  }
-
-  if wanted.account is none and role >= official_role {
-    fail error.bad_request(
-      "Say whose lots to list, with account. For all that's recalled, see GET /closures/:id/report.",
-      code: "account_required",
-    )
-  }
-
-  account = wanted.account else user
-  access.permit_listing_lots(user, role, account)
-  if wanted.account is not none and not state.accounts.has(account) { fail error.not_found() }
-  lots = match wanted.status {
+  Filter { status, recalled, .. } = filter
+  account = access.account_to_list(state, user, role, filter.account)
+  lots = match status {
     none => state.lots.all_with_key(it => it.party, account)
-    some(status) => state.lots.all_with_key(it => it.party_and_status, (account, status.name))
+    some(only) => state.lots.all_with_key(it => it.party_and_status, (account, only.name))
   }
 
   // A filtered page may pass over many lots, so the closures are read just once.
@@ -204,6 +190,7 @@ fn closures_by_area(state: State) -> Map<Text, List<Closure>> {
   by_area
 }
 
+// `State.is_recalled`, with the closures already read.
 fn is_covered(state: State, by_area: Map<Text, List<Closure>>, lot: Lot) -> Bool {
   state.harvests.get(lot.harvest) is some(harvest)
     and by_area.get(harvest.area) is some(closures)

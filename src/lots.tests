@@ -170,3 +170,16 @@ test "a list's filters are checked before its account, and an empty or unknown o
     expect column(own, "count") == "400"
   })
 }
+
+test "a list with several bad fields is rejected for the same one, however they're ordered" {
+  with_server(() => {
+    for (query, field) in [
+      ("recalled=maybe&limit=0&status=lost", "status"),
+      ("recalled=maybe&limit=0", "limit"),
+      ("limit=&recalled=", "limit"),
+      ("status=&recalled=", "recalled"),
+    ] {
+      expect official().get("/lots?{query}").text_at("field") == field
+    }
+  })
+}
