@@ -54,7 +54,10 @@ fn replace_token(
   token_hash = codec.hex(token.hash)
   response = database.write(request, official, (state, tx) => {
     var account = error.found(state.accounts.get(id))
-    if account.token_hash == token_hash { panic("a new token is random") }
+
+    // A rule allows the record below only if the token really changes. A random token won't match
+    // the old one, but that rule's proof can't know so without this check.
+    if account.token_hash == token_hash { panic("a new random token differs from the old one") }
     account.token_hash = token_hash
     state.accounts.put(id, account)
     replacement = TokenReplacement { official: tx.user_id, at: tx.now }
