@@ -1,7 +1,7 @@
 import json
 import tasks
 import server/scenarios { anonymous, kill, send_sigterm, start, start_command, wait }
-import ./scenes { dealer, grower, official, official_token, Person, refusal, tagged, with_server }
+import ./scenes { dealer, grower, olive, olives_token, Person, refusal, tagged, with_server }
 
 with scenarios
 
@@ -37,7 +37,7 @@ test "an account needs a trade, a name and a contact" {
       `{"trade":"dealer","name":" ","contact":"x"}`,
       `{"trade":"dealer","name":"x"}`,
     ] {
-      expect official().post("/accounts", body).status() == 400
+      expect olive().client.post("/accounts", body).status() == 400
     }
   })
 }
@@ -45,10 +45,10 @@ test "an account needs a trade, a name and a contact" {
 test "a new token replaces the old one" {
   with_server(() => {
     dee = dealer("dee")
-    reply = official().post("/accounts/{dee.id}/token", "")
+    reply = olive().client.post("/accounts/{dee.id}/token", "")
     expect dee.client.get("/dealers").status() == 401
     expect anonymous().with_login(reply, token_at: "token").get("/dealers").status() == 200
-    expect refusal(official().post("/accounts/nobody/token", "")) == "404 not_found"
+    expect refusal(olive().client.post("/accounts/nobody/token", "")) == "404 not_found"
   })
 }
 
@@ -63,20 +63,20 @@ test "a request that's still arriving when its token is replaced saves nothing" 
     replies = tasks.map_index(2, i => {
       if i == 0 { return slow_gil.sell(lot, 100) }
       wait(delay / 2)
-      official().post("/accounts/{gil.id}/token", "")
+      olive().client.post("/accounts/{gil.id}/token", "")
     })
 
     expect refusal(replies[0]) == answer and replies[1].status() == 200
-    expect official().get("/lots/{lot}").text_at("status") == "held"
+    expect olive().client.get("/lots/{lot}").text_at("status") == "held"
   })
 }
 
 test "accounts are listed a page at a time" {
   with_server(() => {
     _ = (grower("gil"), dealer("dee"), dealer("dan"))
-    first = official().get("/accounts?limit=2")
+    first = olive().client.get("/accounts?limit=2")
     expect first.int_at("items.size") == 2 and first.text_at("items.0.contact") == "gil@example.com"
-    last = official().get("/accounts?limit=2&cursor={first.text_at("next")}")
+    last = olive().client.get("/accounts?limit=2&cursor={first.text_at("next")}")
     expect last.text_at("items.0.name") == "dan" and not last.contains(`"next"`)
   })
 }
@@ -89,7 +89,7 @@ fn expect_no_start(officials: Str, name: Str) {
   expect server.wait_for_exit(10s) == 2
   output = server.stdout() + server.stderr()
   expect output.contains(name)
-  expect not output.contains(official_token) and not output.contains(second_token)
+  expect not output.contains(olives_token) and not output.contains(second_token)
 }
 
 test "the server doesn't start with an official who could act as a grower" {
@@ -98,7 +98,7 @@ test "the server doesn't start with an official who could act as a grower" {
     _ = gil.forward(gil.split(tagged(gil, 1000), 400).text_at("id"), dealer("dee"))
     lots = gil.client.get("/lots")
     send_sigterm()
-    expect_no_start("olive:{official_token},{gil.id}:{second_token}", gil.id)
+    expect_no_start("olive:{olives_token},{gil.id}:{second_token}", gil.id)
 
     start([])
     expect gil.client.get("/lots").body == lots.body and lots.int_at("items.size") == 2
@@ -112,16 +112,16 @@ test "no official shares a name with any account, however the officials are list
     for id in ids {
       for officials in [
         "{id}:{second_token}",
-        "{id}:{second_token},olive:{official_token}",
-        "olive:{official_token},{id}:{second_token}",
-        json.object().put(official_token, "olive").put(second_token, id).finish(),
+        "{id}:{second_token},olive:{olives_token}",
+        "olive:{olives_token},{id}:{second_token}",
+        json.object().put(olives_token, "olive").put(second_token, id).finish(),
       ] {
         expect_no_start(officials, id)
       }
     }
 
     // An account's name isn't what it signs in as.
-    start(["OFFICIAL_TOKENS=gil:{official_token}"])
-    expect official().get("/accounts").status() == 200
+    start(["OFFICIAL_TOKENS=gil:{olives_token}"])
+    expect olive().client.get("/accounts").status() == 200
   })
 }

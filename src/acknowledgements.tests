@@ -2,7 +2,7 @@
 import tasks
 import server/scenarios { kill, start }
 import ./scenes {
-  Chain, close, column, end_closure, official, Person, recall, refusal, tagged, with_server,
+  Chain, close, column, end_closure, olive, recall, refusal, tagged, trail_of, with_server,
 }
 
 with scenarios
@@ -11,7 +11,7 @@ test "an account acknowledges its own notice once, which is no step and outlasts
   with_server(() => {
     Chain { gil, dee, harvest, .. } = Chain()
     closure = recall()
-    trail = official().get("/harvests/{harvest}/trail").body
+    trail = trail_of(harvest).body
     reply = gil.acknowledge(closure)
     expect reply.status() == 200 and reply.text_at("acknowledged_at").starts_with("2027-03-01T09:")
 
@@ -20,7 +20,7 @@ test "an account acknowledges its own notice once, which is no step and outlasts
     expect refusal(gil.acknowledge(closure)) == "409 already_acknowledged"
     expect gil.client.get("/notices").json_at("items.0") == reply.body
     expect gil.notices() == "600/0/0/0/0 acknowledged" and dee.notices() == "250/0/0/0/0"
-    expect official().get("/harvests/{harvest}/trail").body == trail
+    expect trail_of(harvest).body == trail
   })
 }
 
@@ -28,9 +28,7 @@ test "an acknowledgement needs an account, a known closure and a notice" {
   with_server(() => {
     Chain { gil, dee, fay, dees, .. } = Chain()
     closure = recall()
-    for id in [closure, "nothing"] {
-      expect refusal(official().post("/closures/{id}/acknowledge", "")) == "403 no_account"
-    }
+    for id in [closure, "nothing"] { expect refusal(olive().acknowledge(id)) == "403 no_account" }
 
     expect refusal(gil.acknowledge("nothing")) == "404 not_found"
     expect refusal(fay.acknowledge(closure)) == "409 no_notice"
@@ -72,7 +70,7 @@ test "taking a return back doesn't restore the acknowledgement that it lapsed, a
   with_server(() => {
     Chain { gil, dee, dees, .. } = Chain()
     closure = recall()
-    with_key = Person { ..gil, client: gil.client.with_header("idempotency-key", "k") }
+    with_key = gil.with_key()
     first = with_key.acknowledge(closure)
     _ = (dee.return_lot(dees), gil.refuse(dees), dee.take_back(dees))
     expect gil.notices() == "600/0/0/0/0"

@@ -1,7 +1,7 @@
 import json
 import server/scenarios
 import ./scenes {
-  add_area, close, dealer, Delivery, end_closure, grower, official, progress_on, refusal, report_on,
+  add_area, close, dealer, Delivery, end_closure, grower, olive, progress_on, refusal, report_on,
   tagged, with_server,
 }
 
@@ -66,7 +66,7 @@ test "a closure needs an official, a known area and dates that make sense" {
     expect refusal(close("BAT", "2027-02-10")) == "400 unknown_area"
     expect refusal(close("BAY", "2072-02-10")) == "400 future_date"
     expect refusal(close("BAY", "2027-02-10", "2027-02-09")) == "400 ends_too_early"
-    expect official().get("/closures").int_at("items.size") == 0
+    expect olive().client.get("/closures").int_at("items.size") == 0
 
     expect close("BAY", "2027-02-10", "2027-02-10").status() == 201
     expect dee.client.get("/closures").text_at("items.0.official") == "olive"
@@ -103,12 +103,12 @@ test "a closure's reason has up to 2,000 characters, and is shown wherever the c
   with_server(() => {
     Delivery { dee, eve, .. } = Delivery()
     body = json.object().put("area", "BAY-1").put("first_day", "2027-02-26")
-    expect official().post("/closures", body.put("reason", "é".repeat(2_001)).finish()).status()
+    expect olive().client.post("/closures", body.put("reason", "é".repeat(2_001)).finish()).status()
       == 400
-    expect official().get("/closures").int_at("items.size") == 0
+    expect olive().client.get("/closures").int_at("items.size") == 0
 
     reason = "é".repeat(2_000)
-    reply = official().post("/closures", body.put("reason", reason).finish())
+    reply = olive().client.post("/closures", body.put("reason", reason).finish())
     expect reply.status() == 201 and reply.text_at("closure.reason") == reason
     id = reply.text_at("closure.id")
     expect report_on(id).text_at("closure.reason") == reason

@@ -2,7 +2,7 @@
 import tasks
 import server/scenarios { anonymous, kill, start }
 import ./scenes {
-  close, Delivery, official, otto, recall, refusal, replace_token, set_contact, with_server,
+  close, Delivery, olive, otto, recall, refusal, replace_token, set_contact, with_server,
 }
 
 with scenarios
@@ -18,7 +18,7 @@ test "a corrected contact is in every report, progress and list, and nothing els
       "/harvests/{harvest}/report",
       "/accounts",
     ]
-    earlier = paths.map(path => official().get(path).body)
+    earlier = paths.map(path => olive().client.get(path).body)
 
     reply = set_contact(dee.id, "555-0199", otto())
     expect reply.status() == 200
@@ -28,30 +28,30 @@ test "a corrected contact is in every report, progress and list, and nothing els
     kill()
     start([])
     for i, path in paths {
-      body = official().get(path).body
+      body = olive().client.get(path).body
       expect body.contains("555-0199") and body == earlier[i].replace("dee@example.com", "555-0199")
     }
 
     expect dee.notices() == "400/0/0/0/0 acknowledged"
-    expect official().get("/accounts").json_at("items.1.token_replacements") == "[]"
+    expect olive().client.get("/accounts").json_at("items.1.token_replacements") == "[]"
   })
 }
 
 test "a correction needs an official, a known account, and just a contact within the limits" {
   with_server(() => {
     dee = Delivery().dee
-    earlier = official().get("/accounts").body
-    expect set_contact(dee.id, "555-0199", dee.client).status() == 403
+    earlier = olive().client.get("/accounts").body
+    expect set_contact(dee.id, "555-0199", dee).status() == 403
     expect refusal(set_contact("nobody", "555-0199")) == "404 not_found"
     for contact in ["", " ", "🦪".repeat(201)] {
       expect set_contact(dee.id, contact).status() == 400
     }
 
     for body in ["\{}", `{"contact":null}`, `{"contact":"555-0199","name":"Dot"}`] {
-      expect official().put("/accounts/{dee.id}/contact", body).status() == 400
+      expect olive().client.put("/accounts/{dee.id}/contact", body).status() == 400
     }
 
-    expect official().get("/accounts").body == earlier
+    expect olive().client.get("/accounts").body == earlier
     expect set_contact(dee.id, "🦪".repeat(200)).text_at("contact") == "🦪".repeat(200)
   })
 }
@@ -64,7 +64,7 @@ test "a correction and a token replacement at once both take effect" {
     }))
 
     expect anonymous().with_login(replies[0], token_at: "token").get("/lots").status() == 200
-    listed = official().get("/accounts")
+    listed = olive().client.get("/accounts")
     expect listed.text_at("items.1.contact") == "555-0199"
     expect listed.int_at("items.1.token_replacements.size") == 1
   })
@@ -73,7 +73,7 @@ test "a correction and a token replacement at once both take effect" {
 test "a correction that's repeated under its key doesn't undo a later one" {
   with_server(() => {
     dee = Delivery().dee
-    with_key = official().with_header("idempotency-key", "k")
+    with_key = olive().with_key()
     first = set_contact(dee.id, "555-0199", with_key)
     expect set_contact(dee.id, "555-0200", otto()).status() == 200
 

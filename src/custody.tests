@@ -1,6 +1,6 @@
 import tasks
 import server/scenarios
-import ./scenes { dealer, grower, official, Person, refusal, tagged, with_server }
+import ./scenes { dealer, grower, olive, Person, refusal, tagged, with_server }
 
 with scenarios
 
@@ -31,7 +31,7 @@ test "only its holder splits a lot" {
   with_server(() => {
     lot = tagged(grower("gil"), 100)
     expect refusal(dealer("dee").split(lot, 1)) == "404 not_found"
-    expect refusal(official().post("/lots/{lot}/split", `{"count":1}`)) == "403 not_holder"
+    expect refusal(olive().split(lot, 1)) == "403 not_holder"
   })
 }
 
@@ -68,7 +68,7 @@ test "a lot goes only to another dealer" {
     (gil, dee) = (grower("gil"), dealer("dee"))
     lot = tagged(gil, 100)
     gil.hand_over(lot, dee)
-    for to in [gil, dee, Person { ..dee, id: "olive" }, Person { ..dee, id: "x".repeat(60_000) }] {
+    for to in [gil, dee, olive(), Person { ..dee, id: "x".repeat(60_000) }] {
       expect refusal(dee.forward(lot, to)) == "400 bad_recipient"
     }
   })
@@ -116,7 +116,7 @@ test "when a lot is received and taken back at once, just one of them has it" {
 
     expect statuses.sorted() == [200, 404]
     holder = if statuses[0] == 200 { dee.id } else { gil.id }
-    expect official().get("/lots/{lot}").text_at("holder") == holder
+    expect olive().client.get("/lots/{lot}").text_at("holder") == holder
   })
 }
 

@@ -1,6 +1,6 @@
 import server/scenarios { move_clock }
 import ./scenes {
-  add_area, Chain, close, column, dealer, Delivery, grower, official, recall, refusal, tagged,
+  add_area, Chain, close, column, dealer, Delivery, grower, olive, recall, refusal, tagged,
   with_server,
 }
 
@@ -47,9 +47,9 @@ test "only its holder and officials see a lot" {
     (gil, dee) = (grower("gil"), dealer("dee"))
     lot = tagged(gil, 500)
     expect gil.client.get("/lots").text_at("items.0.id") == lot
-    expect official().get("/lots?account={gil.id}").text_at("items.0.id") == lot
-    expect official().get("/lots/{lot}").status() == 200
-    expect official().get("/lots?account=nobody").status() == 404
+    expect olive().client.get("/lots?account={gil.id}").text_at("items.0.id") == lot
+    expect olive().client.get("/lots/{lot}").status() == 200
+    expect olive().client.get("/lots?account=nobody").status() == 404
 
     expect dee.client.get("/lots/{lot}").status() == 404
     expect dee.client.get("/lots").int_at("items.size") == 0
@@ -121,7 +121,7 @@ test "a list of lots can have just those that are recalled, or just the others" 
     expect column(gil.client.get("/lots?recalled=true"), "count") == "600"
     expect column(gil.client.get("/lots?recalled=false"), "count") == "70"
     expect column(eve.client.get("/lots?recalled=true&status=held"), "count") == "100"
-    expect column(official().get("/lots?recalled=true&account={eve.id}"), "count") == "100 50"
+    expect column(olive().client.get("/lots?recalled=true&account={eve.id}"), "count") == "100 50"
     for word in ["maybe", "", "1", "on", "True"] {
       expect eve.client.get("/lots?recalled={word}").status() == 400
     }
@@ -135,12 +135,12 @@ test "an official who names no account is sent to the report, and not told that 
     dee = Delivery().dee
     _ = recall()
     for path in ["/lots", "/lots?recalled=true", "/lots?account=&status=held"] {
-      reply = official().get(path)
+      reply = olive().client.get(path)
       expect reply.status() == 400 and reply.text_at("error") == "account_required"
       expect reply.text_at("message").contains("/closures/:id/report")
     }
 
-    expect column(official().get("/lots?recalled=true&account={dee.id}"), "count") == "400"
+    expect column(olive().client.get("/lots?recalled=true&account={dee.id}"), "count") == "400"
     expect column(dee.client.get("/lots?recalled=true"), "count") == "400"
   })
 }
@@ -163,8 +163,8 @@ test "a page of recalled lots is filled from beyond those that it leaves out" {
 test "a list's filters are checked before its account, and an empty or unknown one is ignored" {
   with_server(() => {
     dee = Delivery().dee
-    expect refusal(official().get("/lots?recalled=maybe")) == "400 bad_request"
-    expect refusal(official().get("/lots?account=nobody&recalled=true")) == "404 not_found"
+    expect refusal(olive().client.get("/lots?recalled=maybe")) == "400 bad_request"
+    expect refusal(olive().client.get("/lots?account=nobody&recalled=true")) == "404 not_found"
     expect refusal(dee.client.get("/lots?account=nobody&recalled=true")) == "403 not_yours"
     own = dee.client.get("/lots?account={dee.id}&status=&recalled=false&colour=red")
     expect column(own, "count") == "400"
@@ -179,7 +179,7 @@ test "a list with several bad fields is rejected for the same one, however they'
       ("limit=&recalled=", "limit"),
       ("status=&recalled=", "recalled"),
     ] {
-      expect official().get("/lots?{query}").text_at("field") == field
+      expect olive().client.get("/lots?{query}").text_at("field") == field
     }
   })
 }

@@ -4,8 +4,8 @@ import server/access_test { Customer }
 import server/request_search
 import server/scenarios { Reply }
 import ./scenes {
-  add_area, close, dealer, end_closure, grower, official, Person, refusal, set_contact, tagged,
-  with_server, withdraw,
+  add_area, close, dealer, end_closure, grower, olive, refusal, set_contact, tagged, with_server,
+  withdraw,
 }
 
 with scenarios
@@ -28,21 +28,17 @@ test "a sale or a shipment that races a closure is either in its report or refus
   })
 }
 
-fn sell_ten(seller: Person, lot: Str, key: Int) -> Reply {
-  Person { ..seller, client: seller.client.with_header("idempotency-key", "{key}") }.sell(lot, 10)
-}
-
 // `simulate` runs this with a crash, a power loss, a full disk or a failed sync at each write.
 test "whatever fails, an acknowledged sale is kept and a retry doesn't count it twice" {
   with_server(() => {
     gil = grower("gil")
     lot = tagged(gil, 100)
-    replies = simulate(() => tasks.map_index(3, i => sell_ten(gil, lot, i)))
+    replies = simulate(() => tasks.map_index(3, i => gil.with_key("{i}").sell(lot, 10)))
     for reply in replies {
       if reply.end is :status(200) { expect gil.client.get("/lots").contains(reply.text_at("id")) }
     }
 
-    expect tasks.map_index(3, i => sell_ten(gil, lot, i).status()) == [200, 200, 200]
+    expect tasks.map_index(3, i => gil.with_key("{i}").sell(lot, 10).status()) == [200, 200, 200]
     expect close("BAY", "2027-02-01").json_at("totals")
       == `{"tagged":100,"held":70,"in_transit":0,"sold":30,"destroyed":0}`
   })
@@ -52,13 +48,12 @@ test "whatever fails, an acknowledged closure stops sales and a retry gets its r
   with_server(() => {
     gil = grower("gil")
     lot = tagged(gil, 100)
-    olive = official().with_header("idempotency-key", "k")
-    body = `{"area":"BAY","first_day":"2027-02-01"}`
-    reply = simulate(() => olive.post("/closures", body))
+    with_key = olive().with_key()
+    reply = simulate(() => close("BAY", "2027-02-01", by: with_key))
     if reply.end is :status(201) { expect gil.sell(lot, 1).status() == 409 }
 
-    expect olive.post("/closures", body).int_at("totals.held") == 100
-    expect olive.get("/closures").int_at("items.size") == 1
+    expect close("BAY", "2027-02-01", by: with_key).int_at("totals.held") == 100
+    expect olive().client.get("/closures").int_at("items.size") == 1
   })
 }
 
@@ -107,7 +102,7 @@ test "no route saves anything for a request that it only partly understands" {
         gil
       }
 
-      client = if trade_routes.has(route) { person.client } else { official() }
+      client = if trade_routes.has(route) { person.client } else { olive().client }
       extra = if fields.is_empty() { `"only":3` } else { fields + `,"only":3` }
       expect refusal(client.call(method, path, "\{{extra}}")) == "400 unknown_name"
       expect client.call(method, path, "\{{fields}}").status() is 200 | 201
@@ -140,7 +135,7 @@ fn set_up_customer(name: Str) -> Customer {
 
   // Their recalled lots are from waters of their own. Another customer's closure would stop these
   // being forwarded, and its id in a notice would be taken for a leak.
-  cove = "COVE-{official().get("/areas").int_at("items.size")}"
+  cove = "COVE-{olive().client.get("/areas").int_at("items.size")}"
   recalled = tagged(farm, 10, cove)
   farm.hand_over(farm.split(recalled, 2).text_at("id"), shop)
   returned = farm.split(recalled, 2).text_at("id")
@@ -150,7 +145,7 @@ fn set_up_customer(name: Str) -> Customer {
 
   Customer {
     people: [farm.client, shop.client],
-    staff: [official()],
+    staff: [olive().client],
     staff_only: [
       "/accounts/*",
       "POST /areas",
@@ -162,7 +157,7 @@ fn set_up_customer(name: Str) -> Customer {
       "/harvests/:id/*",
     ],
     refused: [(shop.client, "POST /harvests")],
-    leavers: [(shop.client, official().new_request("POST", "/accounts/{shop.id}/token", ""))],
+    leavers: [(shop.client, olive().client.new_request("POST", "/accounts/{shop.id}/token", ""))],
   }
 }
 

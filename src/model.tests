@@ -4,8 +4,8 @@ import json
 import random
 import server/scenarios { Reply, kill, move_clock, start }
 import ./scenes {
-  add_area, close, column, dealer, end_closure, grower, official, olive, Person, progress_on,
-  refusal, report_on, set_contact, summary, with_server, withdraw,
+  add_area, close, column, dealer, end_closure, grower, olive, Person, progress_on, refusal,
+  report_on, set_contact, summary, with_server, withdraw,
 }
 
 with scenarios
@@ -274,7 +274,7 @@ fn Model.check_report(self, ban: Ban, detail: Str) {
     for edit oyster in oysters { oyster.lot = "" }
   }
 
-  document = json.parse(official().get("/closures/{ban.id}/report?detail={detail}").body)
+  document = json.parse(olive().client.get("/closures/{ban.id}/report?detail={detail}").body)
   report = document.root()
   expect report.at("totals").at("tagged").int() == oysters.size
   for place in ["held", "in_transit", "sold", "destroyed"] {
@@ -306,7 +306,7 @@ fn Model.check_list(self, person: Person) {
   })
 
   reply = person.client.get("/lots?limit=1000")
-  expect official().get("/lots?limit=1000&account={person.id}").body == reply.body
+  expect olive().client.get("/lots?limit=1000&account={person.id}").body == reply.body
 
   var found = List<Text>()
   document = json.parse(reply.body)
@@ -333,7 +333,7 @@ fn Model.check_notices(self, person: Person) {
 fn Model.check_progress(self, ban: Ban) {
   notices = @people.filter_map(person => @notice(ban, person.id))
   wanted = notices.sorted_by(it => (Int(it.is_acknowledged), -it.held, it.account))
-  document = json.parse(official().get("/closures/{ban.id}/progress").body)
+  document = json.parse(olive().client.get("/closures/{ban.id}/progress").body)
   expect document.at("accounts")
       .items()
       .map(it => "{it.at("account").at("id").text()} {summary(it)}")
@@ -344,9 +344,9 @@ fn Model.check_progress(self, ban: Ban) {
   })
 }
 
-fn trail_of(harvest: Str) -> List<Text> {
+fn steps_of(harvest: Str) -> List<Text> {
   var found = List<Text>()
-  document = json.parse(official().get("/harvests/{harvest}/trail?limit=1000").body)
+  document = json.parse(olive().client.get("/harvests/{harvest}/trail?limit=1000").body)
   for step in document.at("items").items() {
     deed = "{step.at("account").text()} {step.at("action").text()} {step.at("count").int()}"
     (source, to) = (step.at("cut_from").opt_text() else "", step.at("to").opt_text() else "")
@@ -375,14 +375,14 @@ fn Model.check(self) {
     @check_notices(person)
   }
 
-  document = json.parse(official().get("/accounts").body)
+  document = json.parse(olive().client.get("/accounts").body)
   for account in document.at("items").items() { @check_contact(account) }
 }
 
 // The last check covers every oyster, however few the other closures caught.
 fn Model.finish(edit self) {
   @check()
-  for harvest, trail in @trails { expect trail_of(harvest) == trail }
+  for harvest, trail in @trails { expect steps_of(harvest) == trail }
   for area in areas { @close(area, 1, none) }
   @check()
 }

@@ -1,5 +1,5 @@
 import server/scenarios { kill, start }
-import ./scenes { add_area, close, dealer, grower, named, official, tagged, with_server }
+import ./scenes { add_area, close, dealer, grower, named, olive, tagged, with_server }
 
 with scenarios
 
@@ -40,25 +40,24 @@ test "a report follows the recall as lots are destroyed" {
     _ = gil.destroy(lot, 100)
     kill()
     start([])
-    expect official().get(path).int_at("totals.destroyed") == 100
-    expect named(official().get(path), "holders") == ""
+    expect olive().client.get(path).int_at("totals.destroyed") == 100
+    expect named(olive().client.get(path), "holders") == ""
     expect gil.client.get(path).status() == 403
-    expect official().get("/closures/nothing/report").status() == 404
+    expect olive().client.get("/closures/nothing/report").status() == 404
   })
 }
 
 test "a closure that's sent again under its key is saved once, and gets an up-to-date report" {
   with_server(() => {
     _ = add_area("BAY")
-    olive = official().with_header("idempotency-key", "k")
-    body = `{"area":"BAY","first_day":"2027-02-01"}`
-    first = olive.post("/closures", body)
+    with_key = olive().with_key()
+    first = close("BAY", "2027-02-01", by: with_key)
     expect first.int_at("totals.tagged") == 0
 
     _ = tagged(grower("gil"), 5)
-    second = olive.post("/closures", body)
+    second = close("BAY", "2027-02-01", by: with_key)
     expect second.json_at("closure") == first.json_at("closure")
     expect named(second, "holders") == "gil 5"
-    expect official().get("/closures").int_at("items.size") == 1
+    expect olive().client.get("/closures").int_at("items.size") == 1
   })
 }

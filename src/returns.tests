@@ -2,7 +2,7 @@
 import tasks
 import server/scenarios { kill, start }
 import ./scenes {
-  Chain, column, Delivery, named, official, olive, recall, refusal, report_on, with_server,
+  Chain, column, Delivery, named, olive, recall, refusal, report_on, trail_of, with_server,
 }
 
 with scenarios
@@ -26,7 +26,7 @@ test "a recalled lot goes back to its supplier, and a piece of it on to the grow
     dee.hand_back(piece, gil)
     expect refusal(gil.return_lot(piece)) == "409 no_supplier"
 
-    trail = official().get("/harvests/{harvest}/trail")
+    trail = trail_of(harvest)
     expect column(trail, "action").ends_with("sold returned received split returned received")
     for (at, by, count, to) in [(8, eve, 100, dee), (11, dee, 30, gil)] {
       expect trail.text_at("items.{at}.account") == by.id
@@ -40,7 +40,7 @@ test "a return needs the holder, a lot in stock, a recall and a supplier, in tha
     Chain { gil, dee, eve, gils, eves, .. } = Chain()
     sold = eve.sell(eves, 1).text_at("id")
     expect refusal(dee.return_lot(sold)) == "404 not_found"
-    expect refusal(official().post("/lots/{sold}/return", "")) == "403 not_holder"
+    expect refusal(olive().return_lot(sold)) == "403 not_holder"
     expect refusal(eve.return_lot(sold)) == "409 not_held"
     for reply in [eve.return_lot(eves), gil.return_lot(gils)] {
       expect refusal(reply) == "409 not_recalled"

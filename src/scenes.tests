@@ -3,51 +3,52 @@ import json
 import server/scenarios { Reply, TestClient, as_user }
 import ./main
 
-pub const official_token = "an-official-token-for-tests"
+pub const olives_token = "an-official-token-for-tests"
 const ottos_token = "another-official-token-for-tests"
 
 // A scene begins on 2027-03-01, just after 09:00 UTC.
 pub fn with_server(scene: fn()) {
   scenarios.run(
     main.main,
-    settings: ["OFFICIAL_TOKENS=olive:{official_token},otto:{ottos_token}"],
+    settings: ["OFFICIAL_TOKENS=olive:{olives_token},otto:{ottos_token}"],
     scene,
   )
 }
 
-pub fn official() -> TestClient {
-  as_user("olive").with_header("authorization", "Bearer {official_token}")
-}
-
-// A second official.
-pub fn otto() -> TestClient {
-  as_user("otto").with_header("authorization", "Bearer {ottos_token}")
-}
-
+// A grower, a dealer or an official. An official's id is their name.
 pub data Person { id: Text, client: TestClient }
 
-// An official, for trying what a grower or a dealer would.
-pub fn olive() -> Person { Person { id: "olive", client: official() } }
+pub fn olive() -> Person { official("olive", olives_token) }
+pub fn otto() -> Person { official("otto", ottos_token) }
+
+fn official(name: Str, token: Str) -> Person {
+  Person { id: name, client: as_user(name).with_header("authorization", "Bearer {token}") }
+}
+
+// The same person, sending this `Idempotency-Key` with each request.
+pub fn Person.with_key(self, key: Str = "k") -> Person {
+  Person { ..self, client: @client.with_header("idempotency-key", key) }
+}
 
 pub fn grower(name: Str) -> Person { add_account("grower", name) }
 pub fn dealer(name: Str) -> Person { add_account("dealer", name) }
 
 fn add_account(trade: Str, name: Str) -> Person {
   body = json.object().put("trade", trade).put("name", name).put("contact", "{name}@example.com")
-  reply = official().post("/accounts", body.finish())
+  reply = olive().client.post("/accounts", body.finish())
   Person { id: reply.text_at("id"), client: as_user(name).with_login(reply, token_at: "token") }
 }
 
-pub fn replace_token(account: Person, by: TestClient = official()) -> Reply {
-  by.post("/accounts/{account.id}/token", "")
+pub fn replace_token(account: Person, by: Person = olive()) -> Reply {
+  by.client.post("/accounts/{account.id}/token", "")
 }
 
-pub fn set_contact(account_id: Str, contact: Str, by: TestClient = official()) -> Reply {
-  by.put("/accounts/{account_id}/contact", json.object().put("contact", contact).finish())
+pub fn set_contact(account_id: Str, contact: Str, by: Person = olive()) -> Reply {
+  by.client.put("/accounts/{account_id}/contact", json.object().put("contact", contact).finish())
 }
 
 pub fn add_area(code: Str) -> Reply {
-  official().post("/areas", json.object().put("code", code).put("name", "A bay").finish())
+  olive().client.post("/areas", json.object().put("code", code).put("name", "A bay").finish())
 }
 
 pub fn Person.tag(self, area: Str, date: Str, count: Int) -> Reply {
@@ -102,18 +103,18 @@ fn Person.post_count(self, path: Str, count: Int) -> Reply {
   @client.post(path, json.object().put("count", count).finish())
 }
 
-pub fn close(area: Str, first_day: Str, last_day: Str? = none) -> Reply {
+pub fn close(area: Str, first_day: Str, last_day: Str? = none, by: Person = olive()) -> Reply {
   var body = json.object().put("area", area).put("first_day", first_day)
   if last_day is some(day) { body = body.put("last_day", day) }
-  official().post("/closures", body.finish())
+  by.client.post("/closures", body.finish())
 }
 
 pub fn end_closure(id: Str, last_day: Str) -> Reply {
-  official().put("/closures/{id}/last-day", json.object().put("last_day", last_day).finish())
+  olive().client.put("/closures/{id}/last-day", json.object().put("last_day", last_day).finish())
 }
 
-pub fn withdraw(id: Str, by: TestClient = official()) -> Reply {
-  by.post("/closures/{id}/withdraw", "")
+pub fn withdraw(id: Str, by: Person = olive()) -> Reply {
+  by.client.post("/closures/{id}/withdraw", "")
 }
 
 // The status and the error's code, as in "409 recalled".
@@ -164,10 +165,13 @@ pub fn Delivery.new() -> Delivery {
 }
 
 // Closes BAY-1 from three days ago, and returns the closure's id.
-pub fn recall() -> Text { close("BAY-1", "2027-02-26").text_at("closure.id") }
+pub fn recall(by: Person = olive()) -> Text {
+  close("BAY-1", "2027-02-26", by: by).text_at("closure.id")
+}
 
-pub fn report_on(closure: Str) -> Reply { official().get("/closures/{closure}/report") }
-pub fn progress_on(closure: Str) -> Reply { official().get("/closures/{closure}/progress") }
+pub fn report_on(closure: Str) -> Reply { olive().client.get("/closures/{closure}/report") }
+pub fn progress_on(closure: Str) -> Reply { olive().client.get("/closures/{closure}/progress") }
+pub fn trail_of(harvest: Str) -> Reply { olive().client.get("/harvests/{harvest}/trail") }
 
 // One field of each item in a list, as in "600 70".
 pub fn column(reply: Reply, field: Str, list: Str = "items") -> Text {

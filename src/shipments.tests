@@ -2,8 +2,8 @@
 import tasks
 import server/scenarios { Reply, kill, start }
 import ./scenes {
-  Chain, close, column, dealer, Delivery, grower, named, official, olive, otto, Person, progress_on,
-  recall, refusal, replace_token, report_on, tagged, with_server,
+  Chain, close, column, dealer, Delivery, grower, named, olive, otto, Person, progress_on, recall,
+  refusal, replace_token, report_on, tagged, trail_of, with_server,
 }
 
 with scenarios
@@ -18,11 +18,6 @@ fn ship() -> Shipment {
   piece = gil.split(rest, 400).text_at("id")
   harvest = gil.forward(piece, dee).text_at("harvest.id")
   Shipment { gil, dee, harvest, piece, rest }
-}
-
-fn actions(harvest: Str) -> Text {
-  trail = official().get("/harvests/{harvest}/trail")
-  List.filled_by(trail.int_at("items.size"), i => trail.text_at("items.{i}.action")).join(" ")
 }
 
 test "a refusal is in the trail, outlasts a restart and changes no report" {
@@ -45,8 +40,8 @@ test "a refusal is in the trail, outlasts a restart and changes no report" {
     report = report_on(closure)
     expect report.int_at("totals.held") == 1000
     expect named(report, "holders") == "gil 1000" and named(report, "recipients") == ""
-    expect actions(harvest) == "tagged split forwarded refused taken_back"
-    trail = official().get("/harvests/{harvest}/trail")
+    expect column(trail_of(harvest), "action") == "tagged split forwarded refused taken_back"
+    trail = trail_of(harvest)
     expect trail.text_at("items.3.account") == dee.id and trail.int_at("items.3.count") == 400
   })
 }
@@ -55,10 +50,10 @@ test "only its recipient refuses a lot, and one that isn't recalled comes back w
   with_server(() => {
     Shipment { gil, dee, harvest, piece, .. } = ship()
     expect refusal(gil.refuse(piece)) == "403 not_recipient"
-    expect refusal(official().post("/lots/{piece}/refuse", "")) == "403 not_recipient"
+    expect refusal(olive().refuse(piece)) == "403 not_recipient"
     expect refusal(dealer("eve").refuse(piece)) == "404 not_found"
     expect dee.client.post("/lots/{piece}/refuse", `{"count": 3}`).status() == 400
-    expect actions(harvest) == "tagged split forwarded"
+    expect column(trail_of(harvest), "action") == "tagged split forwarded"
     expect gil.take_back(piece).status() == 200
   })
 }
@@ -68,7 +63,7 @@ test "of two refusals at once, just one is recorded" {
     Shipment { dee, harvest, piece, .. } = ship()
     statuses = simulate(only: [], () => tasks.map_index(2, _ => dee.refuse(piece).status()))
     expect statuses.sorted() == [200, 409]
-    expect actions(harvest) == "tagged split forwarded refused"
+    expect column(trail_of(harvest), "action") == "tagged split forwarded refused"
   })
 }
 
@@ -76,11 +71,11 @@ test "when a recipient and two officials refuse at once, the trail names the one
   with_server(() => {
     Shipment { dee, harvest, piece, .. } = ship()
     _ = recall()
-    people = [dee, olive(), Person { id: "otto", client: otto() }]
+    people = [dee, olive(), otto()]
     statuses = simulate(only: [], () => tasks.map_index(3, i => people[i].refuse(piece).status()))
     expect statuses.sorted() == [200, 409, 409]
-    expect actions(harvest) == "tagged split forwarded refused"
-    expect official().get("/harvests/{harvest}/trail").text_at("items.3.account")
+    expect column(trail_of(harvest), "action") == "tagged split forwarded refused"
+    expect trail_of(harvest).text_at("items.3.account")
       == people[statuses.find(200) else panic("one worked")].id
   })
 }
@@ -90,7 +85,7 @@ test "a sender can't drop a dealer from a recall by taking the shipment back" {
     Shipment { gil, dee, harvest, piece, .. } = ship()
     closure = recall()
     expect refusal(gil.take_back(piece)) == "409 not_refused"
-    expect actions(harvest) == "tagged split forwarded"
+    expect column(trail_of(harvest), "action") == "tagged split forwarded"
 
     report = report_on(closure)
     expect report.int_at("totals.held") == 600 and report.int_at("totals.in_transit") == 400
@@ -132,13 +127,13 @@ test "an official's refusal frees a return to a supplier who's shut out" {
     expect refusal(dee.take_back(lot)) == "409 not_refused"
 
     earlier = report_on(closure)
-    reply = otto().post("/lots/{lot}/refuse", "")
+    reply = otto().refuse(lot)
     expect reply.status() == 200 and reply.json_at("refused") == "true"
     expect reply.text_at("holder") == dee.id and reply.text_at("recipient") == gil.id
     expect report_on(closure).body == earlier.body
 
-    step = official().get("/harvests/{harvest}/trail").json_at("items.4")
-    expect actions(harvest) == "tagged forwarded received returned refused"
+    step = trail_of(harvest).json_at("items.4")
+    expect column(trail_of(harvest), "action") == "tagged forwarded received returned refused"
     expect step.ends_with(`"account":"otto","action":"refused","lot":"` + lot + `","count":400}`)
     expect refusal(olive().refuse(lot)) == "409 already_refused"
     expect refusal(olive().take_back(lot)) == "403 not_holder"
@@ -191,7 +186,7 @@ test "when a recalled lot is refused, received and taken back at once, just one 
       else => gil.take_back(piece).status()
     }))
 
-    (trail, holders) = (actions(harvest), named(report_on(closure), "holders"))
+    (trail, holders) = (column(trail_of(harvest), "action"), named(report_on(closure), "holders"))
     if statuses[2] == 200 {
       expect statuses == [200, 404, 200] and trail.ends_with("forwarded refused taken_back")
       expect holders == "gil 1000"

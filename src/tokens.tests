@@ -2,21 +2,21 @@
 import tasks
 import server/scenarios { anonymous, kill, move_clock, start, wait }
 import ./scenes {
-  column, dealer, Delivery, official, olive, otto, Person, progress_on, recall, refusal,
-  replace_token, report_on, with_server,
+  column, dealer, Delivery, olive, otto, Person, progress_on, recall, refusal, replace_token,
+  report_on, trail_of, with_server,
 }
 
 with scenarios
 
 // One field of each token replacement of the account that's in this place in the list.
 fn replacements(place: Int, field: Str = "official") -> Text {
-  column(official().get("/accounts"), field, list: "items.{place}.token_replacements")
+  column(olive().client.get("/accounts"), field, list: "items.{place}.token_replacements")
 }
 
 test "officials see who replaced an account's token, and when" {
   with_server(() => {
     Delivery { dee, eve, .. } = Delivery()
-    with_key = official().with_header("idempotency-key", "k")
+    with_key = olive().with_key()
     expect replace_token(dee, with_key).status() == 200
     expect replace_token(dee, with_key).status() == 409
     wait(1h)
@@ -35,14 +35,14 @@ test "a replacement that's refused isn't recorded, and one that's made is shown 
   with_server(() => {
     Delivery { gil, dee, harvest, .. } = Delivery()
     closure = recall()
-    expect replace_token(dee, gil.client).status() == 403
-    expect official().post("/accounts/{dee.id}/token", `{"official":"otto"}`).status() == 400
+    expect replace_token(dee, gil).status() == 403
+    expect olive().client.post("/accounts/{dee.id}/token", `{"official":"otto"}`).status() == 400
     expect replacements(1) == ""
 
     (report, progress) = (report_on(closure), progress_on(closure))
     reply = replace_token(dee, otto())
     expect report_on(closure).body == report.body and progress_on(closure).body == progress.body
-    expect not official().get("/harvests/{harvest}/report").contains("otto")
+    expect not olive().client.get("/harvests/{harvest}/report").contains("otto")
 
     new_dee = anonymous().with_login(reply, token_at: "token")
     expect new_dee.get("/accounts").status() == 403
@@ -65,7 +65,7 @@ test "replacements stay in order when the clock is set back" {
 test "whatever fails, two officials who replace a token at once and retry are each recorded once" {
   with_server(() => {
     dee = dealer("dee")
-    officials = [official(), otto()].map(it => it.with_header("idempotency-key", "k"))
+    officials = [olive().with_key(), otto().with_key()]
     replies = simulate(() => tasks.map_index(2, i => replace_token(dee, officials[i])))
     saved = replacements(0)
     expect saved.is_empty() == (dee.client.get("/dealers").status() == 200)
@@ -91,7 +91,7 @@ test "an official can finish a recall for an account that's gone only with a new
     as_dee = Person { ..dee, client: anonymous().with_login(issued, token_at: "token") }
     expect as_dee.destroy(lot, 400).status() == 200 and as_dee.acknowledge(closure).status() == 200
     expect progress_on(closure).json_at("complete") == "true"
-    expect column(official().get("/harvests/{harvest}/trail"), "account").ends_with(dee.id)
+    expect column(trail_of(harvest), "account").ends_with(dee.id)
     expect replacements(1) == "olive"
   })
 }

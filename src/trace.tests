@@ -1,5 +1,5 @@
 import server/scenarios
-import ./scenes { dealer, Delivery, grower, official, tagged, with_server }
+import ./scenes { dealer, Delivery, grower, olive, tagged, trail_of, with_server }
 
 with scenarios
 
@@ -14,7 +14,7 @@ test "the trail has each step that was taken, in order, and none that was refuse
     sold = dee.sell(piece, 12).text_at("id")
     _ = dee.destroy(piece, 28)
 
-    trail = official().get("/harvests/{harvest}/trail")
+    trail = trail_of(harvest)
     expected = [
       (gil, "tagged", lot, 100),
       (gil, "split", piece, 40),
@@ -43,13 +43,13 @@ test "an official sees where the rest of a harvest went, and nobody else does" {
     gil = grower("gil")
     _ = tagged(gil, 5)
     harvest = gil.sell(tagged(gil, 100), 12).text_at("harvest.id")
-    expect official().get("/harvests/{harvest}/report").json_at("totals")
+    expect olive().client.get("/harvests/{harvest}/report").json_at("totals")
       == `{"tagged":100,"held":88,"in_transit":0,"sold":12,"destroyed":0}`
 
-    expect official().get("/harvests/{harvest}/report?detail=sums").text_at("detail") == "sums"
+    expect olive().client.get("/harvests/{harvest}/report?detail=sums").text_at("detail") == "sums"
     for page in ["report", "trail"] {
       expect gil.client.get("/harvests/{harvest}/{page}").status() == 403
-      expect official().get("/harvests/nothing/{page}").status() == 404
+      expect olive().client.get("/harvests/nothing/{page}").status() == 404
     }
   })
 }
@@ -60,12 +60,12 @@ test "a trail comes in pages of 100 steps, or of up to 1,000 if that's asked for
     for _ in 0..98 { expect dee.sell(lot, 1).status() == 200 }
 
     path = "/harvests/{harvest}/trail"
-    first = official().get(path)
-    last = official().get("{path}?cursor={first.text_at("next")}")
+    first = olive().client.get(path)
+    last = olive().client.get("{path}?cursor={first.text_at("next")}")
     expect first.int_at("items.size") == 100
     expect last.int_at("items.size") == 1 and not last.contains(`"next"`)
 
-    whole = official().get("{path}?limit=1000")
+    whole = olive().client.get("{path}?limit=1000")
     expect whole.int_at("items.size") == 101
     for i in 0..100 {
       expect whole.json_at("items.{i}") == first.json_at("items.{i}")
@@ -74,7 +74,7 @@ test "a trail comes in pages of 100 steps, or of up to 1,000 if that's asked for
     expect whole.json_at("items.100") == last.json_at("items.0")
 
     for limit in [0, 1001] {
-      expect official().get("{path}?limit={limit}").status() == 400
+      expect olive().client.get("{path}?limit={limit}").status() == 400
     }
   })
 }

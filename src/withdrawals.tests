@@ -1,9 +1,9 @@
 // Withdrawing a closure that was declared by mistake.
 import json
 import tasks
-import server/scenarios { TestClient, anonymous, kill, start }
+import server/scenarios { anonymous, kill, start }
 import ./scenes {
-  add_area, close, column, dealer, Delivery, end_closure, grower, named, official, otto, Person,
+  add_area, close, column, dealer, Delivery, end_closure, grower, named, olive, otto, Person,
   progress_on, recall, refusal, report_on, tagged, with_server, withdraw,
 }
 
@@ -27,36 +27,30 @@ fn Outbreak.new() -> Outbreak {
   Outbreak { gil, dee, harvest, gils, dees, a: recall() }
 }
 
-// Closes an area with no last day, and returns the closure's id.
-fn declared(by: TestClient, area: Str, first_day: Str) -> Text {
-  body = json.object().put("area", area).put("first_day", first_day).finish()
-  by.post("/closures", body).text_at("closure.id")
-}
-
 // The ids of the closures that they have notices of.
 fn noticed(person: Person) -> Text { column(person.client.get("/notices"), "closure.id") }
 
 test "withdrawing a duplicate leaves the other closure and the trail as they were" {
   with_server(() => {
     Outbreak { gil, dee, harvest, a, .. } = Outbreak()
-    b = declared(otto(), "BAY-1", three_days_ago)
+    b = recall(by: otto())
     expect gil.acknowledge(a).status() == 200 and dee.acknowledge(b).status() == 200
     paths = ["/closures/{a}/report", "/closures/{a}/progress", "/harvests/{harvest}/trail"]
-    before = paths.map(path => official().get(path).body)
+    before = paths.map(path => olive().client.get(path).body)
 
     reply = withdraw(b)
     expect reply.status() == 200 and reply.text_at("withdrawn_at").starts_with(today)
     expect reply.text_at("official") == "otto" and reply.text_at("withdrawn_by") == "olive"
     expect noticed(gil) == a and gil.notices() == "600/0/0/0/0 acknowledged"
     expect noticed(dee) == a and dee.notices() == "400/0/0/0/0"
-    expect paths.map(path => official().get(path).body) == before
+    expect paths.map(path => olive().client.get(path).body) == before
   })
 }
 
 test "a withdrawn closure can't be reported on, acknowledged, ended or withdrawn again" {
   with_server(() => {
     dee = Outbreak().dee
-    b = declared(otto(), "BAY-1", three_days_ago)
+    b = recall(by: otto())
     listed = withdraw(b, otto()).body
     for reply in [
       report_on(b),
@@ -77,7 +71,7 @@ test "a wider closure takes over a withdrawn one's recall, but not its acknowled
   with_server(() => {
     Outbreak { gil, dee, dees, a, .. } = Outbreak()
     expect gil.acknowledge(a).status() == 200 and dee.acknowledge(a).status() == 200
-    b = declared(otto(), "BAY-1", "2027-02-19")
+    b = close("BAY-1", "2027-02-19", by: otto()).text_at("closure.id")
     expect withdraw(a, otto()).status() == 200
     expect noticed(gil) == b and gil.notices() == "600/0/0/0/0"
     expect noticed(dee) == b and dee.notices() == "400/0/0/0/0"
@@ -92,12 +86,12 @@ test "a wider closure takes over a withdrawn one's recall, but not its acknowled
 test "a withdrawn closure doesn't cover a later tag, and its waters can be closed again" {
   with_server(() => {
     Outbreak { gil, a, .. } = Outbreak()
-    expect withdraw(declared(official(), "COVE", three_days_ago)).status() == 200
+    expect withdraw(close("COVE", three_days_ago).text_at("closure.id")).status() == 200
     lot = gil.tag("COVE", yesterday, 70)
     expect lot.json_at("recalled") == "false" and gil.sell(lot.text_at("id"), 10).status() == 200
     expect noticed(gil) == a
 
-    c = declared(official(), "COVE", three_days_ago)
+    c = close("COVE", three_days_ago).text_at("closure.id")
     expect report_on(c).json_at("totals")
       == `{"tagged":70,"held":60,"in_transit":0,"sold":10,"destroyed":0}`
     expect noticed(gil) == "{c} {a}"
@@ -107,20 +101,21 @@ test "a withdrawn closure doesn't cover a later tag, and its waters can be close
 test "a withdrawal needs an official, no fields and a known closure" {
   with_server(() => {
     Outbreak { gil, dee, .. } = Outbreak()
-    b = declared(otto(), "COVE", yesterday)
-    expect withdraw(b, gil.client).status() == 403 and withdraw(b, dee.client).status() == 403
-    expect withdraw(b, anonymous()).status() == 401
-    expect refusal(official().post("/closures/{b}/withdraw", `{"reason": "slip"}`))
+    b = close("COVE", yesterday, by: otto()).text_at("closure.id")
+    expect withdraw(b, gil).status() == 403 and withdraw(b, dee).status() == 403
+    expect anonymous().post("/closures/{b}/withdraw", "").status() == 401
+    expect refusal(olive().client.post("/closures/{b}/withdraw", `{"reason": "slip"}`))
       == "400 unknown_name"
     expect refusal(withdraw("nothing")) == "404 not_found"
-    expect not official().get("/closures").contains("withdrawn") and report_on(b).status() == 200
+    expect not olive().client.get("/closures").contains("withdrawn")
+      and report_on(b).status() == 200
   })
 }
 
 test "a withdrawn closure stays in the list, with who declared it and who withdrew it" {
   with_server(() => {
     Outbreak { dee, a, .. } = Outbreak()
-    b = declared(otto(), "COVE", yesterday)
+    b = close("COVE", yesterday, by: otto()).text_at("closure.id")
     declared_at = report_on(b).text_at("closure.declared_at")
     scenarios.wait(1h)
     reply = withdraw(b, otto())
@@ -138,17 +133,17 @@ test "a withdrawn closure stays in the list, with who declared it and who withdr
 test "a request about a withdrawn closure is checked for its caller and its form, and no more" {
   with_server(() => {
     dee = Outbreak().dee
-    b = declared(otto(), "COVE", yesterday)
+    b = close("COVE", yesterday, by: otto()).text_at("closure.id")
     _ = withdraw(b)
     expect refusal(end_closure(b, three_days_ago)) == "409 withdrawn"  // and not ends_too_early
     expect refusal(dee.acknowledge(b)) == "409 withdrawn"              // and not no_notice
 
-    expect refusal(official().post("/closures/{b}/acknowledge", "")) == "403 no_account"
-    expect withdraw(b, dee.client).status() == 403
+    expect refusal(olive().acknowledge(b)) == "403 no_account"
+    expect withdraw(b, dee).status() == 403
     for reply in [
       end_closure(b, "soon"),
-      official().get("/closures/{b}/report?detail=all"),
-      official().post("/closures/{b}/withdraw", `{"reason":"slip"}`),
+      olive().client.get("/closures/{b}/report?detail=all"),
+      olive().client.post("/closures/{b}/withdraw", `{"reason":"slip"}`),
       dee.client.post("/closures/{b}/acknowledge", `{"reason":"slip"}`),
     ] {
       expect reply.status() == 400
@@ -184,7 +179,7 @@ test "several closures can take over one's harvests, with gaps where nothing was
 test "if two officials each withdraw one of two duplicates at once, one of them still stands" {
   with_server(() => {
     Outbreak { dee, dees, a, .. } = Outbreak()
-    b = declared(otto(), "BAY-1", three_days_ago)
+    b = recall(by: otto())
     replies = simulate(only: [], () => tasks.map_index(2, i => {
       if i == 0 { withdraw(a) } else { withdraw(b, otto()) }
     }))
@@ -198,7 +193,7 @@ test "if two officials each withdraw one of two duplicates at once, one of them 
 test "a tag that races a withdrawal either stops it or is never recalled" {
   with_server(() => {
     gil = Outbreak().gil
-    b = declared(otto(), "COVE", yesterday)
+    b = close("COVE", yesterday, by: otto()).text_at("closure.id")
     replies = simulate(only: [], () => tasks.map_index(2, i => {
       if i == 0 { withdraw(b) } else { gil.tag("COVE", today, 70) }
     }))
@@ -211,26 +206,25 @@ test "a tag that races a withdrawal either stops it or is never recalled" {
 test "whatever fails, a withdrawal that was confirmed is kept, and a retry gets its reply" {
   with_server(() => {
     _ = add_area("COVE")
-    b = declared(otto(), "COVE", yesterday)
-    olive = official().with_header("idempotency-key", "k")
-    reply = simulate(() => withdraw(b, olive))
+    b = close("COVE", yesterday, by: otto()).text_at("closure.id")
+    reply = simulate(() => withdraw(b, olive().with_key()))
     if reply.end is :status(200) {
-      expect olive.get("/closures").json_at("items.0") == reply.body
+      expect olive().client.get("/closures").json_at("items.0") == reply.body
     }
 
-    retry = withdraw(b, olive)
-    expect retry.status() == 200 and olive.get("/closures").json_at("items.0") == retry.body
+    retry = withdraw(b, olive().with_key())
+    expect retry.status() == 200
+      and olive().client.get("/closures").json_at("items.0") == retry.body
   })
 }
 
 test "repeating a withdrawn closure's declaration neither restores it nor gives an empty report" {
   with_server(() => {
     _ = add_area("COVE")
-    olive = official().with_header("idempotency-key", "k")
-    body = `{"area":"COVE","first_day":"2027-02-28"}`
-    _ = withdraw(olive.post("/closures", body).text_at("closure.id"), otto())
-    expect refusal(olive.post("/closures", body)) == "409 withdrawn"
-    expect column(olive.get("/closures"), "withdrawn_by") == "otto"
+    with_key = olive().with_key()
+    _ = withdraw(close("COVE", yesterday, by: with_key).text_at("closure.id"), otto())
+    expect refusal(close("COVE", yesterday, by: with_key)) == "409 withdrawn"
+    expect column(olive().client.get("/closures"), "withdrawn_by") == "otto"
   })
 }
 
