@@ -2,14 +2,14 @@
 import tasks
 import server/scenarios { kill, start }
 import ./scenes {
-  Chain, close, column, end_closure, olive, recall, refusal, tagged, trail_of, with_server,
+  close, column, end_closure, olive, Opening, recall, refusal, tagged, trail_of, with_server,
 }
 
 with scenarios
 
 test "an account acknowledges its own notice once, which is no step and outlasts a restart" {
   with_server(() => {
-    Chain { gil, dee, harvest, .. } = Chain()
+    Opening { gil, dee, harvest, .. } = Opening(:passed_on)
     closure = recall()
     trail = trail_of(harvest).body
     reply = gil.acknowledge(closure)
@@ -26,7 +26,7 @@ test "an account acknowledges its own notice once, which is no step and outlasts
 
 test "an acknowledgement needs an account, a known closure and a notice" {
   with_server(() => {
-    Chain { gil, dee, fay, dees, .. } = Chain()
+    Opening { gil, dee, fay, dees, .. } = Opening(:passed_on)
     closure = recall()
     for id in [closure, "nothing"] { expect refusal(olive().acknowledge(id)) == "403 no_account" }
 
@@ -41,7 +41,7 @@ test "an acknowledgement needs an account, a known closure and a notice" {
 
 test "of two acknowledgements at once, just one is recorded" {
   with_server(() => {
-    (gil, closure) = (Chain().gil, recall())
+    (gil, closure) = (Opening(:passed_on).gil, recall())
     statuses = simulate(only: [], () => tasks.map_index(2, _ => gil.acknowledge(closure).status()))
     expect statuses.sorted() == [200, 409]
   })
@@ -49,7 +49,7 @@ test "of two acknowledgements at once, just one is recorded" {
 
 test "a return lapses its recipient's acknowledgement when it's sent, and not when it arrives" {
   with_server(() => {
-    Chain { gil, dee, eve, eves, .. } = Chain()
+    Opening { gil, dee, eve, eves, .. } = Opening(:passed_on)
     closure = recall()
     for person in [gil, dee, eve] { _ = person.acknowledge(closure) }
     _ = eve.return_lot(eves)
@@ -68,7 +68,7 @@ test "a return lapses its recipient's acknowledgement when it's sent, and not wh
 
 test "taking a return back doesn't restore the acknowledgement that it lapsed, and nor does a retry" {
   with_server(() => {
-    Chain { gil, dee, dees, .. } = Chain()
+    Opening { gil, dee, dees, .. } = Opening(:passed_on)
     closure = recall()
     with_key = gil.with_key()
     first = with_key.acknowledge(closure)
@@ -80,7 +80,7 @@ test "taking a return back doesn't restore the acknowledgement that it lapsed, a
 
 test "a tag or a later last day lapses only the acknowledgements of the closure that it adds to" {
   with_server(() => {
-    Chain { gil, dee, eve, .. } = Chain()
+    Opening { gil, dee, eve, .. } = Opening(:passed_on)
     a = close("BAY-1", "2027-02-26", "2027-02-28").text_at("closure.id")
     b = close("BAY-1", "2027-02-27").text_at("closure.id")
     expect column(gil.client.get("/notices"), "closure.id") == "{b} {a}"
@@ -103,7 +103,7 @@ test "a tag or a later last day lapses only the acknowledgements of the closure 
 
 test "a last day that stays or moves earlier neither lapses an acknowledgement nor restores one" {
   with_server(() => {
-    gil = Chain().gil
+    gil = Opening(:passed_on).gil
     closure = close("BAY-1", "2027-02-26", "2027-03-05").text_at("closure.id")
     _ = gil.acknowledge(closure)
     for (day, stands) in [(5, true), (3, true), (4, false), (3, false)] {
@@ -115,7 +115,7 @@ test "a last day that stays or moves earlier neither lapses an acknowledgement n
 
 test "an acknowledgement that races a return stands only if its notice showed that return" {
   with_server(() => {
-    Chain { dee, eve, eves, .. } = Chain()
+    Opening { dee, eve, eves, .. } = Opening(:passed_on)
     closure = recall()
     replies = simulate(only: [], () => tasks.map_index(2, i => {
       if i == 0 { dee.acknowledge(closure) } else { eve.return_lot(eves) }
@@ -128,7 +128,7 @@ test "an acknowledgement that races a return stands only if its notice showed th
 
 test "whatever fails, a return and the lapse that it causes are saved together" {
   with_server(() => {
-    Chain { dee, eve, eves, .. } = Chain()
+    Opening { dee, eve, eves, .. } = Opening(:passed_on)
     _ = dee.acknowledge(recall())
     reply = simulate(() => eve.return_lot(eves))
     expect dee.notices() == "250/0/100/0/0"

@@ -1,7 +1,7 @@
 import json
 import server/scenarios
 import ./scenes {
-  add_area, close, dealer, Delivery, end_closure, grower, olive, progress_on, refusal, report_on,
+  add_area, close, dealer, end_closure, grower, olive, Opening, progress_on, refusal, report_on,
   tagged, with_server,
 }
 
@@ -101,7 +101,7 @@ test "ending one closure leaves another of the same area in force" {
 
 test "a closure's reason has up to 2,000 characters, and is shown wherever the closure is" {
   with_server(() => {
-    Delivery { dee, eve, .. } = Delivery()
+    Opening { dee, eve, .. } = Opening(:received, gil_keeps: 0)
     body = json.object().put("area", "BAY-1").put("first_day", "2027-02-26")
     expect olive().client.post("/closures", body.put("reason", "é".repeat(2_001)).finish()).status()
       == 400

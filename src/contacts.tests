@@ -2,14 +2,14 @@
 import tasks
 import server/scenarios { anonymous, kill, start }
 import ./scenes {
-  close, Delivery, olive, otto, recall, refusal, replace_token, set_contact, with_server,
+  close, olive, Opening, otto, recall, refusal, replace_token, set_contact, with_server,
 }
 
 with scenarios
 
 test "a corrected contact is in every report, progress and list, and nothing else changes" {
   with_server(() => {
-    Delivery { dee, harvest, .. } = Delivery()
+    Opening { dee, harvest, .. } = Opening(:received, gil_keeps: 0)
     closure = recall()
     _ = dee.acknowledge(closure)
     paths: List<Text> = [
@@ -39,7 +39,7 @@ test "a corrected contact is in every report, progress and list, and nothing els
 
 test "a correction needs an official, a known account, and just a contact within the limits" {
   with_server(() => {
-    dee = Delivery().dee
+    dee = Opening(:received, gil_keeps: 0).dee
     earlier = olive().client.get("/accounts").body
     expect set_contact(dee.id, "555-0199", dee).status() == 403
     expect refusal(set_contact("nobody", "555-0199")) == "404 not_found"
@@ -58,7 +58,7 @@ test "a correction needs an official, a known account, and just a contact within
 
 test "a correction and a token replacement at once both take effect" {
   with_server(() => {
-    dee = Delivery().dee
+    dee = Opening(:received, gil_keeps: 0).dee
     replies = simulate(only: [], () => tasks.map_index(2, i => {
       if i == 0 { replace_token(dee) } else { set_contact(dee.id, "555-0199", otto()) }
     }))
@@ -72,7 +72,7 @@ test "a correction and a token replacement at once both take effect" {
 
 test "a correction that's repeated under its key doesn't undo a later one" {
   with_server(() => {
-    dee = Delivery().dee
+    dee = Opening(:received, gil_keeps: 0).dee
     with_key = olive().with_key()
     first = set_contact(dee.id, "555-0199", with_key)
     expect set_contact(dee.id, "555-0200", otto()).status() == 200

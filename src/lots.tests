@@ -1,7 +1,6 @@
 import server/scenarios { move_clock }
 import ./scenes {
-  add_area, Chain, close, column, dealer, Delivery, grower, olive, recall, refusal, tagged,
-  with_server,
+  add_area, close, column, dealer, grower, olive, Opening, recall, refusal, tagged, with_server,
 }
 
 with scenarios
@@ -116,7 +115,7 @@ test "a saved tag doesn't grow too old to be split or recalled" {
 
 test "a list of lots can have just those that are recalled, or just the others" {
   with_server(() => {
-    Chain { gil, eve, .. } = Chain()
+    Opening { gil, eve, .. } = Opening(:passed_on)
     _ = (tagged(gil, 70, "COVE", "2027-02-28"), recall())
     expect column(gil.client.get("/lots?recalled=true"), "count") == "600"
     expect column(gil.client.get("/lots?recalled=false"), "count") == "70"
@@ -132,7 +131,7 @@ test "a list of lots can have just those that are recalled, or just the others" 
 
 test "an official who names no account is sent to the report, and not told that nothing is recalled" {
   with_server(() => {
-    dee = Delivery().dee
+    dee = Opening(:received, gil_keeps: 0).dee
     _ = recall()
     for path in ["/lots", "/lots?recalled=true", "/lots?account=&status=held"] {
       reply = olive().client.get(path)
@@ -162,7 +161,7 @@ test "a page of recalled lots is filled from beyond those that it leaves out" {
 
 test "a list's filters are checked before its account, and an empty or unknown one is ignored" {
   with_server(() => {
-    dee = Delivery().dee
+    dee = Opening(:received, gil_keeps: 0).dee
     expect refusal(olive().client.get("/lots?recalled=maybe")) == "400 bad_request"
     expect refusal(olive().client.get("/lots?account=nobody&recalled=true")) == "404 not_found"
     expect refusal(dee.client.get("/lots?account=nobody&recalled=true")) == "403 not_yours"

@@ -1,11 +1,11 @@
 import server/scenarios
-import ./scenes { Chain, close, column, olive, recall, refusal, tagged, with_server }
+import ./scenes { close, column, olive, Opening, recall, refusal, tagged, with_server }
 
 with scenarios
 
 test "everyone with oysters under a closure has a notice of just their own" {
   with_server(() => {
-    Chain { gil, dee, eve, fay, .. } = Chain()
+    Opening { gil, dee, eve, fay, .. } = Opening(:passed_on)
     _ = tagged(gil, 70, "COVE", "2027-02-28")
     expect eve.notices() == ""
 
@@ -20,7 +20,7 @@ test "everyone with oysters under a closure has a notice of just their own" {
 
 test "a notice follows the lots, and lasts while its account has a part in any" {
   with_server(() => {
-    Chain { gil, dee, eve, dees, eves, .. } = Chain()
+    Opening { gil, dee, eve, dees, eves, .. } = Opening(:passed_on)
     _ = (recall(), dee.return_lot(dees), eve.destroy(eves, 100))
     expect dee.notices() == "0/250/0/0/0" and gil.notices() == "600/0/250/0/0"
     expect eve.notices() == "0/0/0/50/100"
@@ -32,7 +32,7 @@ test "a notice follows the lots, and lasts while its account has a part in any" 
 
 test "notices come in pages, newest closure first, without the closures that miss the caller" {
   with_server(() => {
-    Chain { dee, .. } = Chain()
+    Opening { dee, .. } = Opening(:passed_on)
     ids = [1, 2, 3].map(_ => {
       _ = close("BAY-1", "2027-02-20", "2027-02-27")
       recall()

@@ -1,8 +1,8 @@
 import json
 import server/scenarios { kill, start }
 import ./scenes {
-  Chain, close, column, Delivery, end_closure, progress_on, recall, refusal, report_on, summary,
-  tagged, with_server,
+  close, column, end_closure, Opening, progress_on, recall, refusal, report_on, summary, tagged,
+  with_server,
 }
 
 with scenarios
@@ -18,7 +18,7 @@ fn is_complete(closure: Str) -> Bool { json.decode<Bool>(progress_on(closure).js
 
 test "progress has those who haven't acknowledged first, and then goes by what they hold" {
   with_server(() => {
-    Chain { gil, dee, gils, .. } = Chain()
+    Opening { gil, dee, gils, .. } = Opening(:passed_on)
     closure = recall()
     given_at = gil.acknowledge(closure).text_at("acknowledged_at")
     kill()
@@ -38,7 +38,7 @@ test "progress has those who haven't acknowledged first, and then goes by what t
 
 test "a recall is complete once nothing is left and everyone has acknowledged, until a late tag" {
   with_server(() => {
-    Chain { gil, dee, eve, gils, dees, eves, .. } = Chain()
+    Opening { gil, dee, eve, gils, dees, eves, .. } = Opening(:passed_on)
     closure = recall()
     _ = (gil.destroy(gils, 600), dee.destroy(dees, 250), eve.destroy(eves, 100))
     expected = "gil 0/0/0/0/600, dee 0/0/0/0/250, eve 0/0/0/50/100"
@@ -64,8 +64,8 @@ test "a recall is complete once nothing is left and everyone has acknowledged, u
 
 test "a recall isn't complete until whoever destroyed its oysters has heard of it" {
   with_server(() => {
-    Delivery { dee, lot, .. } = Delivery()
-    _ = dee.destroy(lot, 400)
+    Opening { dee, dees, .. } = Opening(:received, gil_keeps: 0)
+    _ = dee.destroy(dees, 400)
     closure = recall()
     expect progress_on(closure).int_at("totals.destroyed") == 400
     expect roll(closure) == "dee 0/0/0/0/400" and not is_complete(closure)
@@ -78,7 +78,7 @@ test "a recall isn't complete until whoever destroyed its oysters has heard of i
 
 test "a recall isn't complete while a return is in transit" {
   with_server(() => {
-    Chain { gil, dee, eve, gils, dees, eves, .. } = Chain()
+    Opening { gil, dee, eve, gils, dees, eves, .. } = Opening(:passed_on)
     closure = recall()
     _ = (gil.destroy(gils, 600), dee.destroy(dees, 250))
     _ = (eve.acknowledge(closure), eve.return_lot(eves))
@@ -92,7 +92,7 @@ test "a recall isn't complete while a return is in transit" {
 
 test "a closure that covers nothing is complete" {
   with_server(() => {
-    _ = Chain()
+    _ = Opening(:passed_on)
     closure = close("BAY-1", "2027-03-01").text_at("closure.id")
     expect roll(closure) == "" and is_complete(closure)
   })
@@ -100,8 +100,8 @@ test "a closure that covers nothing is complete" {
 
 test "a later last day makes a recall incomplete again, even if it covers no more oysters" {
   with_server(() => {
-    Delivery { dee, lot, .. } = Delivery()
-    _ = dee.sell(lot, 400)
+    Opening { dee, dees, .. } = Opening(:received, gil_keeps: 0)
+    _ = dee.sell(dees, 400)
     closure = recall()
     _ = dee.acknowledge(closure)
     expect end_closure(closure, "2027-02-28").status() == 200 and is_complete(closure)

@@ -1,15 +1,13 @@
 // Sending recalled oysters back the way they came.
 import tasks
 import server/scenarios { kill, start }
-import ./scenes {
-  Chain, column, Delivery, named, olive, recall, refusal, report_on, trail_of, with_server,
-}
+import ./scenes { column, named, olive, Opening, recall, refusal, report_on, trail_of, with_server }
 
 with scenarios
 
 test "a recalled lot goes back to its supplier, and a piece of it on to the grower" {
   with_server(() => {
-    Chain { gil, dee, eve, fay, harvest, eves, .. } = Chain()
+    Opening { gil, dee, eve, fay, harvest, eves, .. } = Opening(:passed_on)
     closure = recall()
     sent = eve.return_lot(eves)
     expect sent.status() == 200 and sent.text_at("status") == "in_transit"
@@ -37,7 +35,7 @@ test "a recalled lot goes back to its supplier, and a piece of it on to the grow
 
 test "a return needs the holder, a lot in stock, a recall and a supplier, in that order" {
   with_server(() => {
-    Chain { gil, dee, eve, gils, eves, .. } = Chain()
+    Opening { gil, dee, eve, gils, eves, .. } = Opening(:passed_on)
     sold = eve.sell(eves, 1).text_at("id")
     expect refusal(dee.return_lot(sold)) == "404 not_found"
     expect refusal(olive().return_lot(sold)) == "403 not_holder"
@@ -53,7 +51,7 @@ test "a return needs the holder, a lot in stock, a recall and a supplier, in tha
 
 test "a return to a grower is reported, refused and taken back like any recalled shipment" {
   with_server(() => {
-    Chain { gil, dee, fay, dees, .. } = Chain()
+    Opening { gil, dee, fay, dees, .. } = Opening(:passed_on)
     closure = recall()
     expect dee.return_lot(dees).status() == 200
     expect named(report_on(closure), "recipients") == "gil 250"
@@ -69,7 +67,7 @@ test "a return to a grower is reported, refused and taken back like any recalled
 
 test "returns pass through the same dealer twice, and skip a shipment that was taken back" {
   with_server(() => {
-    Chain { gil, dee, eve, fay, eves, .. } = Chain()
+    Opening { gil, dee, eve, fay, eves, .. } = Opening(:passed_on)
     expect eve.forward(eves, fay).status() == 200 and eve.take_back(eves).status() == 200
     eve.hand_over(eves, dee)
     _ = recall()
@@ -84,7 +82,7 @@ test "returns pass through the same dealer twice, and skip a shipment that was t
 
 test "a piece's supplier doesn't depend on where the rest of its lot went afterward" {
   with_server(() => {
-    Chain { gil, dee, eve, fay, dees, eves, .. } = Chain()
+    Opening { gil, dee, eve, fay, dees, eves, .. } = Opening(:passed_on)
     kept = dee.split(dees, 10).text_at("id")
     dee.hand_over(dees, fay)
     _ = recall()
@@ -100,7 +98,7 @@ test "a piece's supplier doesn't depend on where the rest of its lot went afterw
 
 test "a shipment that's received after the closure goes back to its sender" {
   with_server(() => {
-    Chain { eve, fay, eves, .. } = Chain()
+    Opening { eve, fay, eves, .. } = Opening(:passed_on)
     _ = (eve.forward(eves, fay), recall(), fay.refuse(eves), fay.receive(eves, 100))
     fay.hand_back(eves, eve)
   })
@@ -108,7 +106,7 @@ test "a shipment that's received after the closure goes back to its sender" {
 
 test "when a lot is returned twice and destroyed at once, just one of them happens" {
   with_server(() => {
-    Chain { eve, eves, .. } = Chain()
+    Opening { eve, eves, .. } = Opening(:passed_on)
     closure = recall()
     statuses = simulate(only: [], () => tasks.map_index(3, i => {
       if i == 0 { eve.destroy(eves, 100).status() } else { eve.return_lot(eves).status() }
@@ -122,13 +120,13 @@ test "when a lot is returned twice and destroyed at once, just one of them happe
 
 test "a shipment that was refused before the closure is taken back, and returned to the grower" {
   with_server(() => {
-    Delivery { gil, dee, eve, lot, .. } = Delivery()
-    expect dee.forward(lot, eve).status() == 200 and eve.refuse(lot).status() == 200
-    expect refusal(olive().refuse(lot)) == "403 not_recipient"
+    Opening { gil, dee, eve, dees, .. } = Opening(:received, gil_keeps: 0)
+    expect dee.forward(dees, eve).status() == 200 and eve.refuse(dees).status() == 200
+    expect refusal(olive().refuse(dees)) == "403 not_recipient"
     _ = recall()
-    expect refusal(olive().refuse(lot)) == "409 already_refused"
+    expect refusal(olive().refuse(dees)) == "409 already_refused"
 
-    expect dee.take_back(lot).status() == 200 and eve.notices() == ""
-    expect dee.return_lot(lot).text_at("recipient") == gil.id
+    expect dee.take_back(dees).status() == 200 and eve.notices() == ""
+    expect dee.return_lot(dees).text_at("recipient") == gil.id
   })
 }

@@ -130,9 +130,17 @@ pub fn named(reply: Reply, list: Str) -> Text {
   people.sorted().join(", ")
 }
 
-// Gil has tagged 1,000 oysters from BAY-1, dated yesterday. Dee had 400 from him, Eve had 150 of
-// those from her, and Eve has sold 50. That leaves 600 in `gils`, 250 in `dees` and 100 in `eves`.
-pub data Chain {
+// How far the opening scene has got. Each stage follows the one before it.
+pub type Stage =
+  | shipped    // Gil has forwarded 400 to Dee, in `dees`.
+  | received   // Dee has received them.
+  | passed_on  // Eve has had 150 of them and sold 50, leaving 250 in `dees` and 100 in `eves`.
+
+// The scene that most tests open with. Gil is a grower, and Dee, Eve and Fay are dealers. He has
+// tagged one harvest from BAY-1, dated yesterday. Nothing has been tagged in the other area, COVE.
+//
+// `gils`, `dees` and `eves` are the ids of their lots, or empty where they have none.
+pub data Opening {
   gil: Person,
   dee: Person,
   eve: Person,
@@ -140,28 +148,30 @@ pub data Chain {
   harvest: Text,
   gils: Text,
   dees: Text,
-  eves: Text,
+  eves: Text = "",
 }
 
-pub fn Chain.new() -> Chain {
+// The harvest has Dee's 400 and those that Gil keeps, so it's usually 1,000.
+pub fn Opening.new(stage: Stage, gil_keeps: Int = 600) -> Opening {
   (gil, dee, eve, fay) = (grower("gil"), dealer("dee"), dealer("eve"), dealer("fay"))
-  gils = tagged(gil, 1000, "BAY-1", "2027-02-28")
-  dees = gil.split(gils, 400).text_at("id")
-  gil.hand_over(dees, dee)
+  _ = add_area("COVE")
+  var gils: Text = "", dees = tagged(gil, 400 + gil_keeps, "BAY-1", "2027-02-28")
+  if gil_keeps > 0 {
+    gils = dees
+    dees = gil.split(gils, 400).text_at("id")
+  }
+
+  harvest = gil.forward(dees, dee).text_at("harvest.id")
+  opening = Opening { gil, dee, eve, fay, harvest, gils, dees }
+  if stage is :shipped { return opening }
+
+  expect dee.receive(dees, 400).status() == 200
+  if stage is :received { return opening }
+
   eves = dee.split(dees, 150).text_at("id")
   dee.hand_over(eves, eve)
-  harvest = eve.sell(eves, 50).text_at("harvest.id")
-  Chain { gil, dee, eve, fay, harvest, gils, dees, eves }
-}
-
-// Gil has tagged 400 oysters from BAY-1, dated yesterday, and Dee has received them all, in `lot`.
-pub data Delivery { gil: Person, dee: Person, eve: Person, harvest: Text, lot: Text }
-
-pub fn Delivery.new() -> Delivery {
-  (gil, dee, eve) = (grower("gil"), dealer("dee"), dealer("eve"))
-  lot = tagged(gil, 400, "BAY-1", "2027-02-28")
-  gil.hand_over(lot, dee)
-  Delivery { gil, dee, eve, harvest: dee.client.get("/lots/{lot}").text_at("harvest.id"), lot }
+  expect eve.sell(eves, 50).status() == 200
+  Opening { ..opening, eves }
 }
 
 // Closes BAY-1 from three days ago, and returns the closure's id.

@@ -2,7 +2,7 @@
 import tasks
 import server/scenarios { anonymous, kill, move_clock, start, wait }
 import ./scenes {
-  column, dealer, Delivery, olive, otto, Person, progress_on, recall, refusal, replace_token,
+  column, dealer, olive, Opening, otto, Person, progress_on, recall, refusal, replace_token,
   report_on, trail_of, with_server,
 }
 
@@ -15,7 +15,7 @@ fn replacements(place: Int, field: Str = "official") -> Text {
 
 test "officials see who replaced an account's token, and when" {
   with_server(() => {
-    Delivery { dee, eve, .. } = Delivery()
+    Opening { dee, eve, .. } = Opening(:received, gil_keeps: 0)
     with_key = olive().with_key()
     expect replace_token(dee, with_key).status() == 200
     expect replace_token(dee, with_key).status() == 409
@@ -33,7 +33,7 @@ test "officials see who replaced an account's token, and when" {
 
 test "a replacement that's refused isn't recorded, and one that's made is shown nowhere else" {
   with_server(() => {
-    Delivery { gil, dee, harvest, .. } = Delivery()
+    Opening { gil, dee, harvest, .. } = Opening(:received, gil_keeps: 0)
     closure = recall()
     expect replace_token(dee, gil).status() == 403
     expect olive().client.post("/accounts/{dee.id}/token", `{"official":"otto"}`).status() == 400
@@ -81,15 +81,15 @@ test "whatever fails, two officials who replace a token at once and retry are ea
 
 test "an official can finish a recall for an account that's gone only with a new token for it" {
   with_server(() => {
-    Delivery { dee, eve, harvest, lot, .. } = Delivery()
+    Opening { dee, eve, harvest, dees, .. } = Opening(:received, gil_keeps: 0)
     closure = recall()
     issued = replace_token(dee)
     expect column(eve.client.get("/dealers"), "id").contains(dee.id)
-    expect refusal(olive().destroy(lot, 400)) == "403 not_holder"
+    expect refusal(olive().destroy(dees, 400)) == "403 not_holder"
     expect refusal(olive().acknowledge(closure)) == "403 no_account"
 
     as_dee = Person { ..dee, client: anonymous().with_login(issued, token_at: "token") }
-    expect as_dee.destroy(lot, 400).status() == 200 and as_dee.acknowledge(closure).status() == 200
+    expect as_dee.destroy(dees, 400).status() == 200 and as_dee.acknowledge(closure).status() == 200
     expect progress_on(closure).json_at("complete") == "true"
     expect column(trail_of(harvest), "account").ends_with(dee.id)
     expect replacements(1) == "olive"

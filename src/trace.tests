@@ -1,5 +1,5 @@
 import server/scenarios
-import ./scenes { dealer, Delivery, grower, olive, tagged, trail_of, with_server }
+import ./scenes { dealer, grower, olive, Opening, tagged, trail_of, with_server }
 
 with scenarios
 
@@ -56,8 +56,8 @@ test "an official sees where the rest of a harvest went, and nobody else does" {
 
 test "a trail comes in pages of 100 steps, or of up to 1,000 if that's asked for" {
   with_server(() => {
-    Delivery { dee, harvest, lot, .. } = Delivery()
-    for _ in 0..98 { expect dee.sell(lot, 1).status() == 200 }
+    Opening { dee, harvest, dees, .. } = Opening(:received, gil_keeps: 0)
+    for _ in 0..98 { expect dee.sell(dees, 1).status() == 200 }
 
     path = "/harvests/{harvest}/trail"
     first = olive().client.get(path)

@@ -3,8 +3,8 @@ import json
 import tasks
 import server/scenarios { anonymous, kill, start }
 import ./scenes {
-  add_area, close, column, dealer, Delivery, end_closure, grower, named, olive, otto, Person,
-  progress_on, recall, refusal, report_on, tagged, with_server, withdraw,
+  add_area, close, column, end_closure, named, olive, Opening, otto, Person, progress_on, recall,
+  refusal, report_on, tagged, with_server, withdraw,
 }
 
 with scenarios
@@ -13,26 +13,13 @@ const today = "2027-03-01"
 const yesterday = "2027-02-28"
 const three_days_ago = "2027-02-26"
 
-// Gil has tagged 1,000 oysters from BAY-1, dated yesterday, and Dee has received 400 of them. Olive
-// has declared `a`, of BAY-1 from three days ago. Nothing has been tagged in COVE.
-data Outbreak { gil: Person, dee: Person, harvest: Text, gils: Text, dees: Text, a: Text }
-
-fn Outbreak.new() -> Outbreak {
-  (gil, dee) = (grower("gil"), dealer("dee"))
-  _ = add_area("COVE")
-  gils = tagged(gil, 1000, "BAY-1", yesterday)
-  piece = gil.split(gils, 400)
-  (dees, harvest) = (piece.text_at("id"), piece.text_at("harvest.id"))
-  gil.hand_over(dees, dee)
-  Outbreak { gil, dee, harvest, gils, dees, a: recall() }
-}
-
 // The ids of the closures that they have notices of.
 fn noticed(person: Person) -> Text { column(person.client.get("/notices"), "closure.id") }
 
 test "withdrawing a duplicate leaves the other closure and the trail as they were" {
   with_server(() => {
-    Outbreak { gil, dee, harvest, a, .. } = Outbreak()
+    Opening { gil, dee, harvest, .. } = Opening(:received)
+    a = recall()
     b = recall(by: otto())
     expect gil.acknowledge(a).status() == 200 and dee.acknowledge(b).status() == 200
     paths = ["/closures/{a}/report", "/closures/{a}/progress", "/harvests/{harvest}/trail"]
@@ -49,7 +36,8 @@ test "withdrawing a duplicate leaves the other closure and the trail as they wer
 
 test "a withdrawn closure can't be reported on, acknowledged, ended or withdrawn again" {
   with_server(() => {
-    dee = Outbreak().dee
+    dee = Opening(:received).dee
+    _ = recall()
     b = recall(by: otto())
     listed = withdraw(b, otto()).body
     for reply in [
@@ -69,7 +57,8 @@ test "a withdrawn closure can't be reported on, acknowledged, ended or withdrawn
 
 test "a wider closure takes over a withdrawn one's recall, but not its acknowledgements" {
   with_server(() => {
-    Outbreak { gil, dee, dees, a, .. } = Outbreak()
+    Opening { gil, dee, dees, .. } = Opening(:received)
+    a = recall()
     expect gil.acknowledge(a).status() == 200 and dee.acknowledge(a).status() == 200
     b = close("BAY-1", "2027-02-19", by: otto()).text_at("closure.id")
     expect withdraw(a, otto()).status() == 200
@@ -85,7 +74,8 @@ test "a wider closure takes over a withdrawn one's recall, but not its acknowled
 
 test "a withdrawn closure doesn't cover a later tag, and its waters can be closed again" {
   with_server(() => {
-    Outbreak { gil, a, .. } = Outbreak()
+    Opening { gil, .. } = Opening(:received)
+    a = recall()
     expect withdraw(close("COVE", three_days_ago).text_at("closure.id")).status() == 200
     lot = gil.tag("COVE", yesterday, 70)
     expect lot.json_at("recalled") == "false" and gil.sell(lot.text_at("id"), 10).status() == 200
@@ -100,7 +90,8 @@ test "a withdrawn closure doesn't cover a later tag, and its waters can be close
 
 test "a withdrawal needs an official, no fields and a known closure" {
   with_server(() => {
-    Outbreak { gil, dee, .. } = Outbreak()
+    Opening { gil, dee, .. } = Opening(:received)
+    _ = recall()
     b = close("COVE", yesterday, by: otto()).text_at("closure.id")
     expect withdraw(b, gil).status() == 403 and withdraw(b, dee).status() == 403
     expect anonymous().post("/closures/{b}/withdraw", "").status() == 401
@@ -114,7 +105,8 @@ test "a withdrawal needs an official, no fields and a known closure" {
 
 test "a withdrawn closure stays in the list, with who declared it and who withdrew it" {
   with_server(() => {
-    Outbreak { dee, a, .. } = Outbreak()
+    Opening { dee, .. } = Opening(:received)
+    a = recall()
     b = close("COVE", yesterday, by: otto()).text_at("closure.id")
     declared_at = report_on(b).text_at("closure.declared_at")
     scenarios.wait(1h)
@@ -132,7 +124,8 @@ test "a withdrawn closure stays in the list, with who declared it and who withdr
 
 test "a request about a withdrawn closure is checked for its caller and its form, and no more" {
   with_server(() => {
-    dee = Outbreak().dee
+    dee = Opening(:received).dee
+    _ = recall()
     b = close("COVE", yesterday, by: otto()).text_at("closure.id")
     _ = withdraw(b)
     expect refusal(end_closure(b, three_days_ago)) == "409 withdrawn"  // and not ends_too_early
@@ -153,7 +146,8 @@ test "a request about a withdrawn closure is checked for its caller and its form
 
 test "a closure isn't withdrawn if that would free its oysters, even if none are left" {
   with_server(() => {
-    Outbreak { gil, dee, gils, dees, a, .. } = Outbreak()
+    Opening { gil, dee, gils, dees, .. } = Opening(:received)
+    a = recall()
     _ = gil.acknowledge(a)
     progress = progress_on(a).body
     expect refusal(withdraw(a)) == "409 would_release" and progress_on(a).body == progress
@@ -166,7 +160,8 @@ test "a closure isn't withdrawn if that would free its oysters, even if none are
 
 test "several closures can take over one's harvests, with gaps where nothing was tagged" {
   with_server(() => {
-    Outbreak { gil, a, .. } = Outbreak()
+    Opening { gil, .. } = Opening(:received)
+    a = recall()
     _ = tagged(gil, 5, "BAY-1", three_days_ago)
     _ = close("BAY-1", yesterday, yesterday)
     expect refusal(withdraw(a)) == "409 would_release"
@@ -178,7 +173,8 @@ test "several closures can take over one's harvests, with gaps where nothing was
 
 test "if two officials each withdraw one of two duplicates at once, one of them still stands" {
   with_server(() => {
-    Outbreak { dee, dees, a, .. } = Outbreak()
+    Opening { dee, dees, .. } = Opening(:received)
+    a = recall()
     b = recall(by: otto())
     replies = simulate(only: [], () => tasks.map_index(2, i => {
       if i == 0 { withdraw(a) } else { withdraw(b, otto()) }
@@ -192,7 +188,8 @@ test "if two officials each withdraw one of two duplicates at once, one of them 
 
 test "a tag that races a withdrawal either stops it or is never recalled" {
   with_server(() => {
-    gil = Outbreak().gil
+    gil = Opening(:received).gil
+    _ = recall()
     b = close("COVE", yesterday, by: otto()).text_at("closure.id")
     replies = simulate(only: [], () => tasks.map_index(2, i => {
       if i == 0 { withdraw(b) } else { gil.tag("COVE", today, 70) }
@@ -230,7 +227,7 @@ test "repeating a withdrawn closure's declaration neither restores it nor gives 
 
 test "a last day can't leave out a harvest that another closure covers, though a withdrawal can" {
   with_server(() => {
-    _ = Delivery()
+    _ = Opening(:received, gil_keeps: 0)
     (closure, _) = (recall(), recall())
     expect refusal(end_closure(closure, "2027-02-27")) == "409 would_release"
     expect withdraw(closure).status() == 200
