@@ -1,12 +1,42 @@
-// The record of who replaced each account's token.
+// Replacing an account's token, the record of who did that, and the officials' own tokens.
+import json
 import tasks
-import server/scenarios { anonymous, kill, move_clock, start, wait }
+import server/scenarios { anonymous, kill, move_clock, send_sigterm, start, start_command, wait }
 import ./scenes {
-  column, dealer, olive, Opening, otto, Person, progress_on, recall, refusal, replace_token,
-  report_on, trail_of, with_server,
+  column, dealer, grower, olive, olives_token, Opening, otto, Person, progress_on, recall, refusal,
+  replace_token, report_on, tagged, trail_of, with_server,
 }
 
 with scenarios
+
+test "a new token replaces the old one" {
+  with_server(() => {
+    dee = dealer("dee")
+    reply = replace_token(dee)
+    expect dee.client.get("/dealers").status() == 401
+    expect anonymous().with_login(reply, token_at: "token").get("/dealers").status() == 200
+    expect refusal(olive().client.post("/accounts/nobody/token", "")) == "404 not_found"
+  })
+}
+
+test "a request that's still arriving when its token is replaced saves nothing" {
+  // `check_caller` refuses the first. The server library refuses the second before it gets that
+  // far.
+  (delay, answer) = each((200ms, "401 token_replaced"), (10s, "503 unavailable"))
+  with_server(() => {
+    gil = grower("gil")
+    lot = tagged(gil, 100)
+    slow_gil = Person { ..gil, client: gil.client.with_slow_body(delay) }
+    replies = tasks.map_index(2, i => {
+      if i == 0 { return slow_gil.sell(lot, 100) }
+      wait(delay / 2)
+      replace_token(gil)
+    })
+
+    expect refusal(replies[0]) == answer and replies[1].status() == 200
+    expect olive().client.get("/lots/{lot}").text_at("status") == "held"
+  })
+}
 
 // One field of each token replacement of the account that's in this place in the list.
 fn replacements(place: Int, field: Str = "official") -> Text {
@@ -93,5 +123,50 @@ test "an official can finish a recall for an account that's gone only with a new
     expect progress_on(closure).json_at("complete") == "true"
     expect column(trail_of(harvest), "account").ends_with(dee.id)
     expect replacements(1) == "olive"
+  })
+}
+
+const second_token = "a-second-token-for-tests"
+
+// Expects the server not to start with these officials, because of `name`.
+fn expect_no_start(officials: Str, name: Str) {
+  server = start_command("OFFICIAL_TOKENS='{officials}'")
+  expect server.wait_for_exit(10s) == 2
+  output = server.stdout() + server.stderr()
+  expect output.contains(name)
+  expect not output.contains(olives_token) and not output.contains(second_token)
+}
+
+test "the server doesn't start with an official who could act as a grower" {
+  with_server(() => {
+    gil = grower("gil")
+    _ = gil.forward(gil.split(tagged(gil, 1000), 400).text_at("id"), dealer("dee"))
+    lots = gil.client.get("/lots")
+    send_sigterm()
+    expect_no_start("olive:{olives_token},{gil.id}:{second_token}", gil.id)
+
+    start([])
+    expect gil.client.get("/lots").body == lots.body and lots.int_at("items.size") == 2
+  })
+}
+
+test "no official shares a name with any account, however the officials are listed" {
+  with_server(() => {
+    ids = [grower("gil").id, dealer("dee").id, dealer("dan").id]
+    send_sigterm()
+    for id in ids {
+      for officials in [
+        "{id}:{second_token}",
+        "{id}:{second_token},olive:{olives_token}",
+        "olive:{olives_token},{id}:{second_token}",
+        json.object().put(olives_token, "olive").put(second_token, id).finish(),
+      ] {
+        expect_no_start(officials, id)
+      }
+    }
+
+    // An account's name isn't what it signs in as.
+    start(["OFFICIAL_TOKENS=gil:{olives_token}"])
+    expect olive().client.get("/accounts").status() == 200
   })
 }
