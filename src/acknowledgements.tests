@@ -2,7 +2,7 @@
 import tasks
 import server/scenarios { kill, start }
 import ./scenes {
-  close, column, end_closure, olive, Opening, recall, refusal, tagged, trail_of, with_server,
+  close, column, end_closure, error_of, olive, Opening, recall, tagged, trail_of, with_server,
 }
 
 with scenarios
@@ -17,7 +17,7 @@ test "an account acknowledges its own notice once, which is no step and outlasts
 
     kill()
     start([])
-    expect refusal(gil.acknowledge(closure)) == "409 already_acknowledged"
+    expect error_of(gil.acknowledge(closure)) == "409 already_acknowledged"
     expect gil.client.get("/notices").json_at("items.0") == reply.body
     expect gil.notices() == "600/0/0/0/0 acknowledged" and dee.notices() == "250/0/0/0/0"
     expect trail_of(harvest).body == trail
@@ -28,14 +28,14 @@ test "an acknowledgement needs an account, a known closure and a notice" {
   with_server(() => {
     Opening { gil, dee, fay, dees, .. } = Opening(:passed_on)
     closure = recall()
-    for id in [closure, "nothing"] { expect refusal(olive().acknowledge(id)) == "403 no_account" }
+    for id in [closure, "nothing"] { expect error_of(olive().acknowledge(id)) == "403 no_account" }
 
-    expect refusal(gil.acknowledge("nothing")) == "404 not_found"
-    expect refusal(fay.acknowledge(closure)) == "409 no_notice"
+    expect error_of(gil.acknowledge("nothing")) == "404 not_found"
+    expect error_of(fay.acknowledge(closure)) == "409 no_notice"
 
     expect dee.acknowledge(closure).status() == 200
     dee.hand_back(dees, gil)
-    expect refusal(dee.acknowledge(closure)) == "409 no_notice" and dee.notices() == ""
+    expect error_of(dee.acknowledge(closure)) == "409 no_notice" and dee.notices() == ""
   })
 }
 

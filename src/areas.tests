@@ -1,5 +1,5 @@
 import server/scenarios { anonymous, kill, start }
-import ./scenes { add_area, grower, refusal, with_server }
+import ./scenes { add_area, error_of, grower, with_server }
 
 with scenarios
 
@@ -8,7 +8,7 @@ test "an area's code can be used once, even after a crash" {
     expect add_area("BAY-1").status() == 201
     kill()
     start([])
-    expect refusal(add_area("BAY-1")) == "409 code_taken"
+    expect error_of(add_area("BAY-1")) == "409 code_taken"
   })
 }
 

@@ -1,7 +1,7 @@
 import json
 import server/scenarios
 import ./scenes {
-  add_area, close, dealer, end_closure, grower, olive, Opening, progress_on, refusal, report_on,
+  add_area, close, dealer, end_closure, error_of, grower, olive, Opening, progress_on, report_on,
   tagged, with_server,
 }
 
@@ -27,24 +27,24 @@ test "a recalled lot and its pieces can be split and destroyed, but not forwarde
     earlier_piece = gil.split(lot, 10).text_at("id")
     _ = close("BAY", "2027-02-20")
     for id in [lot, earlier_piece, gil.split(lot, 10).text_at("id")] {
-      expect refusal(gil.forward(id, dee)) == "409 recalled"
-      expect refusal(gil.sell(id, 10)) == "409 recalled"
+      expect error_of(gil.forward(id, dee)) == "409 recalled"
+      expect error_of(gil.sell(id, 10)) == "409 recalled"
       expect gil.destroy(id, 10).status() == 200
     }
   })
 }
 
-test "a lot that's recalled on its way can be received or returned, and goes no further" {
+test "a lot that's recalled on its way can be received or taken back, and goes no further" {
   with_server(() => {
     (gil, dee) = (grower("gil"), dealer("dee"))
-    (arrives, returns) = (tagged(gil, 10), tagged(gil, 10))
-    for lot in [arrives, returns] { _ = gil.forward(lot, dee) }
+    (arrives, comes_back) = (tagged(gil, 10), tagged(gil, 10))
+    for lot in [arrives, comes_back] { _ = gil.forward(lot, dee) }
     _ = close("BAY", "2027-02-01")
 
     expect dee.receive(arrives, 10).json_at("recalled") == "true"
-    expect refusal(dee.sell(arrives, 1)) == "409 recalled"
-    expect dee.refuse(returns).status() == 200 and gil.take_back(returns).status() == 200
-    expect refusal(gil.forward(returns, dee)) == "409 recalled"
+    expect error_of(dee.sell(arrives, 1)) == "409 recalled"
+    expect dee.refuse(comes_back).status() == 200 and gil.take_back(comes_back).status() == 200
+    expect error_of(gil.forward(comes_back, dee)) == "409 recalled"
   })
 }
 
@@ -63,9 +63,9 @@ test "a closure needs an official, a known area and dates that make sense" {
     dee = dealer("dee")
     _ = add_area("BAY")
     expect dee.client.post("/closures", `{"area":"BAY","first_day":"2027-02-10"}`).status() == 403
-    expect refusal(close("BAT", "2027-02-10")) == "400 unknown_area"
-    expect refusal(close("BAY", "2072-02-10")) == "400 future_date"
-    expect refusal(close("BAY", "2027-02-10", "2027-02-09")) == "400 ends_too_early"
+    expect error_of(close("BAT", "2027-02-10")) == "400 unknown_area"
+    expect error_of(close("BAY", "2072-02-10")) == "400 future_date"
+    expect error_of(close("BAY", "2027-02-10", "2027-02-09")) == "400 ends_too_early"
     expect olive().client.get("/closures").int_at("items.size") == 0
 
     expect close("BAY", "2027-02-10", "2027-02-10").status() == 201
@@ -79,15 +79,15 @@ test "reopening frees later harvests, and never one that was recalled" {
     lot = tagged(gil, 5, date: "2027-02-20")
     id = close("BAY", "2027-02-10").text_at("closure.id")
     expect gil.client.put("/closures/{id}/last-day", `{"last_day":"2027-02-25"}`).status() == 403
-    expect refusal(end_closure(id, "2027-02-09")) == "400 ends_too_early"
-    expect refusal(end_closure(id, "2027-02-19")) == "409 would_release"
+    expect error_of(end_closure(id, "2027-02-09")) == "400 ends_too_early"
+    expect error_of(end_closure(id, "2027-02-19")) == "409 would_release"
     expect end_closure(id, "2027-02-20").text_at("last_day") == "2027-02-20"
 
     later = tagged(gil, 5, date: "2027-02-21")
-    expect refusal(gil.sell(lot, 1)) == "409 recalled" and gil.sell(later, 1).status() == 200
+    expect error_of(gil.sell(lot, 1)) == "409 recalled" and gil.sell(later, 1).status() == 200
 
     expect end_closure(id, "2027-02-21").status() == 200
-    expect refusal(gil.sell(later, 1)) == "409 recalled"
+    expect error_of(gil.sell(later, 1)) == "409 recalled"
   })
 }
 

@@ -2,7 +2,7 @@
 import tasks
 import server/scenarios { anonymous, kill, start }
 import ./scenes {
-  close, olive, Opening, otto, recall, refusal, replace_token, set_contact, with_server,
+  close, error_of, olive, Opening, otto, recall, replace_token, set_contact, with_server,
 }
 
 with scenarios
@@ -42,7 +42,7 @@ test "a correction needs an official, a known account, and just a contact within
     dee = Opening(:received, gil_keeps: 0).dee
     earlier = olive().client.get("/accounts").body
     expect set_contact(dee.id, "555-0199", dee).status() == 403
-    expect refusal(set_contact("nobody", "555-0199")) == "404 not_found"
+    expect error_of(set_contact("nobody", "555-0199")) == "404 not_found"
     for contact in ["", " ", "🦪".repeat(201)] {
       expect set_contact(dee.id, contact).status() == 400
     }

@@ -1,6 +1,6 @@
 import tasks
 import server/scenarios
-import ./scenes { dealer, grower, olive, Person, refusal, tagged, with_server }
+import ./scenes { dealer, error_of, grower, olive, Person, tagged, with_server }
 
 with scenarios
 
@@ -21,17 +21,17 @@ test "a split leaves oysters in both lots" {
     gil = grower("gil")
     lot = tagged(gil, 100)
     expect gil.split(lot, 0).status() == 400
-    for count in [100, 101] { expect refusal(gil.split(lot, count)) == "409 too_many" }
+    for count in [100, 101] { expect error_of(gil.split(lot, count)) == "409 too_many" }
     expect gil.split(lot, 99).status() == 201
-    expect refusal(gil.split(lot, 1)) == "409 too_many"
+    expect error_of(gil.split(lot, 1)) == "409 too_many"
   })
 }
 
 test "only its holder splits a lot" {
   with_server(() => {
     lot = tagged(grower("gil"), 100)
-    expect refusal(dealer("dee").split(lot, 1)) == "404 not_found"
-    expect refusal(olive().split(lot, 1)) == "403 not_holder"
+    expect error_of(dealer("dee").split(lot, 1)) == "404 not_found"
+    expect error_of(olive().split(lot, 1)) == "403 not_holder"
   })
 }
 
@@ -54,10 +54,10 @@ test "a forwarded lot changes hands when its recipient confirms the count" {
     expect dee.client.get("/lots?status=in_transit").text_at("items.0.id") == lot
     expect dee.client.get("/lots?status=held").int_at("items.size") == 0
 
-    expect refusal(dee.receive(lot, 99)) == "409 wrong_count"
+    expect error_of(dee.receive(lot, 99)) == "409 wrong_count"
     received = dee.receive(lot, 100)
     expect received.text_at("status") == "held" and received.text_at("holder") == dee.id
-    expect refusal(dee.receive(lot, 100)) == "403 not_recipient"
+    expect error_of(dee.receive(lot, 100)) == "403 not_recipient"
     expect gil.split(lot, 1).status() == 404 and gil.take_back(lot).status() == 404
     expect gil.client.get("/lots").int_at("items.size") == 0
   })
@@ -69,7 +69,7 @@ test "a lot goes only to another dealer" {
     lot = tagged(gil, 100)
     gil.hand_over(lot, dee)
     for to in [gil, dee, olive(), Person { ..dee, id: "x".repeat(60_000) }] {
-      expect refusal(dee.forward(lot, to)) == "400 bad_recipient"
+      expect error_of(dee.forward(lot, to)) == "400 bad_recipient"
     }
   })
 }
@@ -78,17 +78,17 @@ test "a lot in transit can only be received, refused or taken back" {
   with_server(() => {
     (gil, dee, dan) = (grower("gil"), dealer("dee"), dealer("dan"))
     lot = tagged(gil, 100)
-    expect refusal(gil.take_back(lot)) == "409 not_in_transit"
+    expect error_of(gil.take_back(lot)) == "409 not_in_transit"
     _ = gil.forward(lot, dee)
     for reply in [gil.split(lot, 1), gil.forward(lot, dan)] {
-      expect refusal(reply) == "409 not_held"
+      expect error_of(reply) == "409 not_held"
     }
 
     for reply in [dee.split(lot, 1), dee.forward(lot, dan), dee.take_back(lot)] {
-      expect refusal(reply) == "403 not_holder"
+      expect error_of(reply) == "403 not_holder"
     }
 
-    expect refusal(gil.receive(lot, 100)) == "403 not_recipient"
+    expect error_of(gil.receive(lot, 100)) == "403 not_recipient"
     expect dan.receive(lot, 100).status() == 404
     expect gil.take_back(lot).text_at("status") == "held"
     expect dee.receive(lot, 100).status() == 404
@@ -133,7 +133,7 @@ test "a dealer sells and destroys parts of a lot, and then the rest" {
     expect destroyed.text_at("status") == "destroyed" and destroyed.int_at("count") == 8
 
     for reply in [dee.sell(lot, 81), dee.destroy(lot, 81)] {
-      expect refusal(reply) == "409 too_many"
+      expect error_of(reply) == "409 too_many"
     }
 
     expect dee.sell(lot, 80).text_at("id") == lot
@@ -148,7 +148,7 @@ test "oysters that are in transit, sold or destroyed can't be used again" {
     for used in [gil.sell(lot, 10), gil.destroy(lot, 10), gil.forward(lot, dee)] {
       id = used.text_at("id")
       for reply in [gil.split(id, 1), gil.forward(id, dee), gil.sell(id, 1), gil.destroy(id, 1)] {
-        expect refusal(reply) == "409 not_held"
+        expect error_of(reply) == "409 not_held"
       }
     }
   })

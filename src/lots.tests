@@ -1,6 +1,6 @@
 import server/scenarios { move_clock }
 import ./scenes {
-  add_area, close, column, dealer, grower, olive, Opening, recall, refusal, tagged, with_server,
+  add_area, close, column, dealer, error_of, grower, olive, Opening, recall, tagged, with_server,
 }
 
 with scenarios
@@ -19,8 +19,8 @@ test "a tag needs a grower, a known area, a real date and a count" {
   with_server(() => {
     (gil, dee) = (grower("gil"), dealer("dee"))
     _ = add_area("BAY")
-    expect refusal(dee.tag("BAY", "2027-02-20", 5)) == "403 not_a_grower"
-    expect refusal(gil.tag("COVE", "2027-02-20", 5)) == "400 unknown_area"
+    expect error_of(dee.tag("BAY", "2027-02-20", 5)) == "403 not_a_grower"
+    expect error_of(gil.tag("COVE", "2027-02-20", 5)) == "400 unknown_area"
     expect gil.tag("BAY", "2027-02-29", 5).status() == 400
     for count in [-1, 0, 1_000_000_001] {
       expect gil.tag("BAY", "2027-02-20", count).status() == 400
@@ -34,14 +34,14 @@ test "a harvest can be dated tomorrow only once it's tomorrow somewhere" {
   with_server(() => {
     gil = grower("gil")
     _ = add_area("BAY")
-    expect refusal(gil.tag("BAY", "2027-03-02", 5)) == "400 future_date"
+    expect error_of(gil.tag("BAY", "2027-03-02", 5)) == "400 future_date"
     move_clock(1h)
     expect gil.tag("BAY", "2027-03-02", 5).status() == 201
-    expect refusal(gil.tag("BAY", "9999-12-31", 5)) == "400 future_date"
+    expect error_of(gil.tag("BAY", "9999-12-31", 5)) == "400 future_date"
   })
 }
 
-test "only its holder and officials see a lot" {
+test "only its holder, its recipient and officials see a lot" {
   with_server(() => {
     (gil, dee) = (grower("gil"), dealer("dee"))
     lot = tagged(gil, 500)
@@ -52,7 +52,11 @@ test "only its holder and officials see a lot" {
 
     expect dee.client.get("/lots/{lot}").status() == 404
     expect dee.client.get("/lots").int_at("items.size") == 0
-    expect refusal(dee.client.get("/lots?account={gil.id}")) == "403 not_yours"
+    expect error_of(dee.client.get("/lots?account={gil.id}")) == "403 not_yours"
+
+    _ = gil.forward(lot, dee)
+    expect dee.client.get("/lots/{lot}").status() == 200
+    expect column(dee.client.get("/lots"), "id") == lot
   })
 }
 
@@ -81,7 +85,7 @@ test "a slip in a tag's year doesn't keep it out of a recall" {
     gil = grower("gil")
     _ = (add_area("BAY"), close("BAY", "2027-02-26"))
     for date in ["2026-02-28", "0027-02-28"] {
-      expect refusal(gil.tag("BAY", date, 5)) == "400 old_date"
+      expect error_of(gil.tag("BAY", date, 5)) == "400 old_date"
     }
   })
 }
@@ -93,7 +97,7 @@ test "a new tag's date may be 21 days old, from the start of a UTC day to its en
     gil = grower("gil")
     _ = add_area("BAY")
     for date in ["2026-12-15", "2026-01-05", "0026-12-30", "0000-01-01"] {
-      expect refusal(gil.tag("BAY", date, 5)) == "400 old_date"
+      expect error_of(gil.tag("BAY", date, 5)) == "400 old_date"
     }
 
     expect gil.tag("BAY", "2026-12-16", 5).status() == 201
@@ -162,9 +166,9 @@ test "a page of recalled lots is filled from beyond those that it leaves out" {
 test "a list's filters are checked before its account, and an empty or unknown one is ignored" {
   with_server(() => {
     dee = Opening(:received, gil_keeps: 0).dee
-    expect refusal(olive().client.get("/lots?recalled=maybe")) == "400 bad_request"
-    expect refusal(olive().client.get("/lots?account=nobody&recalled=true")) == "404 not_found"
-    expect refusal(dee.client.get("/lots?account=nobody&recalled=true")) == "403 not_yours"
+    expect error_of(olive().client.get("/lots?recalled=maybe")) == "400 bad_request"
+    expect error_of(olive().client.get("/lots?account=nobody&recalled=true")) == "404 not_found"
+    expect error_of(dee.client.get("/lots?account=nobody&recalled=true")) == "403 not_yours"
     own = dee.client.get("/lots?account={dee.id}&status=&recalled=false&colour=red")
     expect column(own, "count") == "400"
   })

@@ -4,13 +4,13 @@ import server/access_test { Customer }
 import server/request_search
 import server/scenarios { Reply }
 import ./scenes {
-  add_area, close, dealer, end_closure, grower, olive, refusal, set_contact, tagged, with_server,
+  add_area, close, dealer, end_closure, error_of, grower, olive, set_contact, tagged, with_server,
   withdraw,
 }
 
 with scenarios
 
-test "a sale or a shipment that races a closure is either in its report or refused" {
+test "a sale or a shipment that races a closure is either in its report or rejected" {
   with_server(() => {
     (gil, dee) = (grower("gil"), dealer("dee"))
     (to_sell, to_send) = (tagged(gil, 30), tagged(gil, 70))
@@ -29,7 +29,7 @@ test "a sale or a shipment that races a closure is either in its report or refus
 }
 
 // `simulate` runs this with a crash, a power loss, a full disk or a failed sync at each write.
-test "whatever fails, an acknowledged sale is kept and a retry doesn't count it twice" {
+test "whatever fails, a sale that was confirmed is kept, and a retry doesn't count it twice" {
   with_server(() => {
     gil = grower("gil")
     lot = tagged(gil, 100)
@@ -44,7 +44,7 @@ test "whatever fails, an acknowledged sale is kept and a retry doesn't count it 
   })
 }
 
-test "whatever fails, an acknowledged closure stops sales and a retry gets its report" {
+test "whatever fails, a closure that was confirmed stops sales, and a retry gets its report" {
   with_server(() => {
     gil = grower("gil")
     lot = tagged(gil, 100)
@@ -104,7 +104,7 @@ test "no route saves anything for a request that it only partly understands" {
 
       client = if trade_routes.has(route) { person.client } else { olive().client }
       extra = if fields.is_empty() { `"only":3` } else { fields + `,"only":3` }
-      expect refusal(client.call(method, path, "\{{extra}}")) == "400 unknown_name"
+      expect error_of(client.call(method, path, "\{{extra}}")) == "400 unknown_name"
       expect client.call(method, path, "\{{fields}}").status() is 200 | 201
     }
   })

@@ -4,7 +4,7 @@ import json
 import random
 import server/scenarios { Reply, kill, move_clock, start }
 import ./scenes {
-  add_area, close, column, dealer, end_closure, grower, olive, Person, progress_on, refusal,
+  add_area, close, column, dealer, end_closure, error_of, grower, olive, Person, progress_on,
   report_on, set_contact, summary, with_server, withdraw,
 }
 
@@ -35,9 +35,9 @@ fn Oyster.received(self) -> Oyster {
   Oyster { ..@in_stock(), holder: @to, suppliers }
 }
 
-data Ban { id: Text, area: Text, first: Int, last: Int?, is_withdrawn: Bool = false }
+data Closure { id: Text, area: Text, first: Int, last: Int?, is_withdrawn: Bool = false }
 
-fn Ban.has(self, oyster: Oyster) -> Bool {
+fn Closure.has(self, oyster: Oyster) -> Bool {
   not @is_withdrawn and oyster.area == @area and @first <= oyster.day <= (@last else 28)
 }
 
@@ -45,9 +45,9 @@ fn Ban.has(self, oyster: Oyster) -> Bool {
 type Model {
   people: List<Person>,
   oysters: List<Oyster> = [],
-  bans: List<Ban> = [],
+  closures: List<Closure> = [],
   trails: Map<Text, List<Text>> = Map(),
-  heard: Set<(Text, Text)> = Set(),   // the ban and the account of each standing acknowledgement
+  heard: Set<(Text, Text)> = Set(),  // the closure and the account of each standing acknowledgement
   contacts: Map<Text, Text> = Map(),  // by account, for those that have been corrected
 }
 
@@ -62,7 +62,9 @@ fn Model.new() -> Model {
 }
 
 fn Model.lapse(edit self, account: Text, oyster: Oyster) {
-  for ban in @bans.filter(it => it.has(oyster)) { _ = @heard.swap_remove((ban.id, account)) }
+  for closure in @closures.filter(it => it.has(oyster)) {
+    _ = @heard.swap_remove((closure.id, account))
+  }
 }
 
 // Returns the new lot's id.
@@ -79,40 +81,40 @@ fn Model.tag(edit self, area: Text, day: Int, count: Int) -> Text {
 fn Model.close(edit self, area: Text, first: Int, last: Int?) {
   last_day = last.map(day => february(day))
   id = close(area, february(first), last_day).text_at("closure.id")
-  @bans.push(Ban { id, area, first, last })
+  @closures.push(Closure { id, area, first, last })
 }
 
 fn Model.end_closure(edit self, at: Int, last: Int) {
-  (ban, ended) = (@bans[at], Ban { ..@bans[at], last })
-  is_allowed = not ban.is_withdrawn
-    and last >= ban.first
-    and @oysters.all(oyster => ended.has(oyster) or not ban.has(oyster))
-  if not agrees(end_closure(ban.id, february(last)), is_allowed) { return }
-  if last > (ban.last else last) { @heard.retain(it => it.0 != ban.id) }
-  @bans[at] = ended
+  (closure, ended) = (@closures[at], Closure { ..@closures[at], last })
+  is_allowed = not closure.is_withdrawn
+    and last >= closure.first
+    and @oysters.all(oyster => ended.has(oyster) or not closure.has(oyster))
+  if not agrees(end_closure(closure.id, february(last)), is_allowed) { return }
+  if last > (closure.last else last) { @heard.retain(it => it.0 != closure.id) }
+  @closures[at] = ended
 }
 
-// Recalled oysters stay recalled, so each of its oysters has to be under another ban too.
+// Recalled oysters stay recalled, so each of its oysters has to be under another closure too.
 fn Model.withdraw(edit self, at: Int) {
-  ban = copy @bans[at]
-  is_allowed = not ban.is_withdrawn and @oysters.all(oyster => {
-    not ban.has(oyster) or @bans.any(other => other.id != ban.id and other.has(oyster))
+  closure = copy @closures[at]
+  is_allowed = not closure.is_withdrawn and @oysters.all(oyster => {
+    not closure.has(oyster) or @closures.any(other => other.id != closure.id and other.has(oyster))
   })
 
-  if agrees(withdraw(ban.id), is_allowed) { @bans[at].is_withdrawn = true }
+  if agrees(withdraw(closure.id), is_allowed) { @closures[at].is_withdrawn = true }
 }
 
-fn Model.acknowledge(edit self, actor: Person, ban: Ban) {
-  is_allowed = @notice(ban, actor.id)?.is_acknowledged == false
-  reply = actor.acknowledge(ban.id)
+fn Model.acknowledge(edit self, actor: Person, closure: Closure) {
+  is_allowed = @notice(closure, actor.id)?.is_acknowledged == false
+  reply = actor.acknowledge(closure.id)
   if not agrees(reply, is_allowed) { return }
-  @heard.add((ban.id, actor.id))
-  expect @notice(ban, actor.id)?.summary == summary(json.parse(reply.body).root())
+  @heard.add((closure.id, actor.id))
+  expect @notice(closure, actor.id)?.summary == summary(json.parse(reply.body).root())
 }
 
 fn Model.acknowledge_all(edit self) {
-  for ban in copy @bans {
-    for person in copy @people { @acknowledge(person, ban) }
+  for closure in copy @closures {
+    for person in copy @people { @acknowledge(person, closure) }
   }
 }
 
@@ -130,19 +132,19 @@ fn Model.check_contact(self, account: json.Node) {
 
 data Notice { account: Text, is_acknowledged: Bool, held: Int, summary: Text }
 
-fn Model.notice(self, ban: Ban, account: Text) -> Notice? {
-  own = @oysters.filter(it => ban.has(it) and (it.holder == account or it.to == account))
+fn Model.notice(self, closure: Closure, account: Text) -> Notice? {
+  own = @oysters.filter(it => closure.has(it) and (it.holder == account or it.to == account))
   if own.is_empty() { return none }
   places = own.map(it => if it.to == account { "incoming" } else { copy it.place })
   counts = ["held", "in_transit", "incoming", "sold", "destroyed"].map(
     place => places.count(it => it == place)
   )
-  is_acknowledged = @heard.has((ban.id, account))
+  is_acknowledged = @heard.has((closure.id, account))
   text = counts.map(it => "{it}").join("/") + if is_acknowledged { " acknowledged" } else { "" }
   Notice { account, is_acknowledged, held: counts[0], summary: text }
 }
 
-// Expects a success if the model allows the request, and else a refusal.
+// Expects a success if the model allows the request, and else an error.
 fn agrees(reply: Reply, is_allowed: Bool) -> Bool {
   expect if is_allowed {
     reply.status() is 200 | 201
@@ -169,7 +171,7 @@ fn Model.attempt(edit self, actor: Person, verb: Verb, lot: Text, count: Int, ot
   oyster = copy @oysters.first_where(each => each.lot == lot) else panic("a lot is never empty")
   size = @size_of(lot)
   has_it = oyster.holder == actor.id and oyster.place == "held"
-  is_safe = not @bans.any(ban => ban.has(oyster))
+  is_safe = not @closures.any(closure => closure.has(oyster))
   (reply, is_allowed, moved, after) = match verb {
     :split => (actor.split(lot, count), has_it and count < size, count, oyster)
     :forward => (
@@ -268,13 +270,13 @@ fn expected(oysters: [Oyster], places: [Str], account: fn(Oyster) -> Text) -> Li
   found.map(it => "{account(it)} {it.lot} {it.harvest} {it.place} {it.holder} {it.to}").sorted()
 }
 
-fn Model.check_report(self, ban: Ban, detail: Str) {
-  var oysters = @oysters.filter(oyster => ban.has(oyster))
+fn Model.check_report(self, closure: Closure, detail: Str) {
+  var oysters = @oysters.filter(oyster => closure.has(oyster))
   if detail == "sums" {
     for edit oyster in oysters { oyster.lot = "" }
   }
 
-  document = json.parse(olive().client.get("/closures/{ban.id}/report?detail={detail}").body)
+  document = json.parse(olive().client.get("/closures/{closure.id}/report?detail={detail}").body)
   report = document.root()
   expect report.at("totals").at("tagged").int() == oysters.size
   for place in ["held", "in_transit", "sold", "destroyed"] {
@@ -302,7 +304,7 @@ fn Model.check_report(self, ban: Ban, detail: Str) {
 fn Model.check_list(self, person: Person) {
   own = @oysters.filter(oyster => oyster.holder == person.id or oyster.to == person.id)
   wanted = own.map(it => {
-    "{it.lot} {it.place} {it.holder} {@bans.any(ban => ban.has(it))} {it.is_refused}"
+    "{it.lot} {it.place} {it.holder} {@closures.any(closure => closure.has(it))} {it.is_refused}"
   })
 
   reply = person.client.get("/lots?limit=1000")
@@ -319,28 +321,29 @@ fn Model.check_list(self, person: Person) {
   expect found.sorted() == wanted.sorted()
 
   for is_recalled in [false, true] {
-    lots = own.filter(it => @bans.any(ban => ban.has(it)) == is_recalled).map(it => it.lot)
+    lots =
+      own.filter(it => @closures.any(closure => closure.has(it)) == is_recalled).map(it => it.lot)
     expect column(person.client.get("/lots?limit=1000&recalled={is_recalled}"), "id")
       == Set.of(lots).keys().sorted().join(" ")
   }
 }
 
 fn Model.check_notices(self, person: Person) {
-  wanted = @bans.reversed().filter_map(ban => @notice(ban, person.id))
+  wanted = @closures.reversed().filter_map(closure => @notice(closure, person.id))
   expect person.notices() == wanted.map(it => it.summary).join(", ")
 }
 
-fn Model.check_progress(self, ban: Ban) {
-  notices = @people.filter_map(person => @notice(ban, person.id))
+fn Model.check_progress(self, closure: Closure) {
+  notices = @people.filter_map(person => @notice(closure, person.id))
   wanted = notices.sorted_by(it => (Int(it.is_acknowledged), -it.held, it.account))
-  document = json.parse(olive().client.get("/closures/{ban.id}/progress").body)
+  document = json.parse(olive().client.get("/closures/{closure.id}/progress").body)
   expect document.at("accounts")
       .items()
       .map(it => "{it.at("account").at("id").text()} {summary(it)}")
     == wanted.map(it => "{it.account} {it.summary}")
   for entry in document.at("accounts").items() { @check_contact(entry.at("account")) }
-  expect document.at("complete").bool() == @oysters.filter(it => ban.has(it)).all(it => {
-    (it.place == "sold" or it.place == "destroyed") and @heard.has((ban.id, it.holder))
+  expect document.at("complete").bool() == @oysters.filter(it => closure.has(it)).all(it => {
+    (it.place == "sold" or it.place == "destroyed") and @heard.has((closure.id, it.holder))
   })
 }
 
@@ -357,17 +360,17 @@ fn steps_of(harvest: Str) -> List<Text> {
 }
 
 fn Model.check(self) {
-  for ban in @bans {
-    if ban.is_withdrawn {
-      for reply in [report_on(ban.id), progress_on(ban.id)] {
-        expect refusal(reply) == "409 withdrawn"
+  for closure in @closures {
+    if closure.is_withdrawn {
+      for reply in [report_on(closure.id), progress_on(closure.id)] {
+        expect error_of(reply) == "409 withdrawn"
       }
 
       continue
     }
 
-    for detail in ["lots", "sums"] { @check_report(ban, detail) }
-    @check_progress(ban)
+    for detail in ["lots", "sums"] { @check_report(closure, detail) }
+    @check_progress(closure)
   }
 
   for person in @people {
@@ -482,7 +485,7 @@ test "the server agrees with the model on every way that two closures can replac
     for (first, last) in periods { model.close("BAY", first, last) }
     model.close("BAY-2", 1, none)
     model.acknowledge_all()
-    for at in 0..model.bans.size {
+    for at in 0..model.closures.size {
       model.withdraw(at)
       model.check()
     }
@@ -544,17 +547,22 @@ test "the server agrees with a model that follows each oyster" (seed: u64) {
           (area, first) = (areas[rng.below(2)], 1 + rng.below(5))
           model.close(area, first, if rng.below(2) == 0 { none } else { first + rng.below(2) })
         }
-        6 | 7 => if not model.bans.is_empty() {
-          model.end_closure(rng.below(model.bans.size), 1 + rng.below(5))
+        6 | 7 => if not model.closures.is_empty() {
+          model.end_closure(rng.below(model.closures.size), 1 + rng.below(5))
         }
         8 => {
           kill()
           start([])
         }
-        9..=14 => if not model.bans.is_empty() {
-          model.acknowledge(model.people[rng.below(4)], model.bans[rng.below(model.bans.size)])
+        9..=14 => if not model.closures.is_empty() {
+          model.acknowledge(
+            model.people[rng.below(4)],
+            model.closures[rng.below(model.closures.size)],
+          )
         }
-        15 | 16 => if not model.bans.is_empty() { model.withdraw(rng.below(model.bans.size)) }
+        15 | 16 => if not model.closures.is_empty() {
+          model.withdraw(rng.below(model.closures.size))
+        }
         17 | 18 => model.correct_at_random(edit rng)
         else => model.attempt_at_random(edit rng)
       }
@@ -595,7 +603,7 @@ test "the server agrees with the model on the way back from a long journey" (see
       model.acknowledge_all()
       model.correct_at_random(edit rng)
       model.ship_at_random(edit rng, :send_back)
-      model.check_progress(model.bans[0])
+      model.check_progress(model.closures[0])
     }
 
     model.finish()
@@ -627,13 +635,13 @@ test "any recall can be finished without a word from those that its oysters were
     for (lot, holder) in model.lots() {
       model.attempt(holder, :send_back, lot, 1, holder)
       model.attempt(olive(), :refuse, lot, 1, holder)
-      model.check_report(model.bans[0], "lots")
+      model.check_report(model.closures[0], "lots")
       model.attempt(holder, :take_back, lot, 1, holder)
       model.attempt(holder, :destroy, lot, model.size_of(lot), holder)
     }
 
     model.acknowledge_all()
-    expect progress_on(model.bans[0].id).json_at("complete") == "true"
+    expect progress_on(model.closures[0].id).json_at("complete") == "true"
     model.finish()
   })
 }

@@ -1,5 +1,5 @@
 import server/scenarios
-import ./scenes { close, column, olive, Opening, recall, refusal, tagged, with_server }
+import ./scenes { close, column, error_of, olive, Opening, recall, tagged, with_server }
 
 with scenarios
 
@@ -14,7 +14,7 @@ test "everyone with oysters under a closure has a notice of just their own" {
     expect eve.client.get("/notices").json_at("items.0")
       == `{"closure":` + closure + `,"held":100,"outgoing":0,"incoming":0,"sold":50,"destroyed":0}`
     expect fay.notices() == ""
-    expect refusal(olive().client.get("/notices")) == "403 no_account"
+    expect error_of(olive().client.get("/notices")) == "403 no_account"
   })
 }
 

@@ -1,7 +1,7 @@
 import json
 import server/scenarios { kill, start }
 import ./scenes {
-  close, column, end_closure, Opening, progress_on, recall, refusal, report_on, summary, tagged,
+  close, column, end_closure, error_of, Opening, progress_on, recall, report_on, summary, tagged,
   with_server,
 }
 
@@ -32,7 +32,7 @@ test "progress has those who haven't acknowledged first, and then goes by what t
     _ = (dee.acknowledge(closure), gil.destroy(gils, 351))
     expect column(progress_on(closure), "account.name", list: "accounts") == "eve dee gil"
     expect dee.client.get("/closures/{closure}/progress").status() == 403
-    expect refusal(progress_on("nothing")) == "404 not_found"
+    expect error_of(progress_on("nothing")) == "404 not_found"
   })
 }
 

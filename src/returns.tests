@@ -1,7 +1,9 @@
 // Sending recalled oysters back the way they came.
 import tasks
 import server/scenarios { kill, start }
-import ./scenes { column, named, olive, Opening, recall, refusal, report_on, trail_of, with_server }
+import ./scenes {
+  column, error_of, named, olive, Opening, recall, report_on, trail_of, with_server,
+}
 
 with scenarios
 
@@ -17,12 +19,12 @@ test "a recalled lot goes back to its supplier, and a piece of it on to the grow
 
     expect dee.receive(eves, 100).status() == 200
     for reply in [dee.forward(eves, fay), dee.sell(eves, 1)] {
-      expect refusal(reply) == "409 recalled"
+      expect error_of(reply) == "409 recalled"
     }
 
     piece = dee.split(eves, 30).text_at("id")
     dee.hand_back(piece, gil)
-    expect refusal(gil.return_lot(piece)) == "409 no_supplier"
+    expect error_of(gil.return_lot(piece)) == "409 no_supplier"
 
     trail = trail_of(harvest)
     expect column(trail, "action").ends_with("sold returned received split returned received")
@@ -37,15 +39,15 @@ test "a return needs the holder, a lot in stock, a recall and a supplier, in tha
   with_server(() => {
     Opening { gil, dee, eve, gils, eves, .. } = Opening(:passed_on)
     sold = eve.sell(eves, 1).text_at("id")
-    expect refusal(dee.return_lot(sold)) == "404 not_found"
-    expect refusal(olive().return_lot(sold)) == "403 not_holder"
-    expect refusal(eve.return_lot(sold)) == "409 not_held"
+    expect error_of(dee.return_lot(sold)) == "404 not_found"
+    expect error_of(olive().return_lot(sold)) == "403 not_holder"
+    expect error_of(eve.return_lot(sold)) == "409 not_held"
     for reply in [eve.return_lot(eves), gil.return_lot(gils)] {
-      expect refusal(reply) == "409 not_recalled"
+      expect error_of(reply) == "409 not_recalled"
     }
 
     _ = recall()
-    expect refusal(gil.return_lot(gils)) == "409 no_supplier"
+    expect error_of(gil.return_lot(gils)) == "409 no_supplier"
   })
 }
 
@@ -55,10 +57,10 @@ test "a return to a grower is reported, refused and taken back like any recalled
     closure = recall()
     expect dee.return_lot(dees).status() == 200
     expect named(report_on(closure), "recipients") == "gil 250"
-    expect refusal(dee.return_lot(dees)) == "409 not_held"
+    expect error_of(dee.return_lot(dees)) == "409 not_held"
     expect gil.return_lot(dees).status() == 403 and fay.return_lot(dees).status() == 404
 
-    expect refusal(dee.take_back(dees)) == "409 not_refused"
+    expect error_of(dee.take_back(dees)) == "409 not_refused"
     expect gil.refuse(dees).status() == 200 and dee.take_back(dees).status() == 200
     dee.hand_back(dees, gil)
     expect named(report_on(closure), "holders") == "eve 100, gil 850"
@@ -122,9 +124,9 @@ test "a shipment that was refused before the closure is taken back, and returned
   with_server(() => {
     Opening { gil, dee, eve, dees, .. } = Opening(:received, gil_keeps: 0)
     expect dee.forward(dees, eve).status() == 200 and eve.refuse(dees).status() == 200
-    expect refusal(olive().refuse(dees)) == "403 not_recipient"
+    expect error_of(olive().refuse(dees)) == "403 not_recipient"
     _ = recall()
-    expect refusal(olive().refuse(dees)) == "409 already_refused"
+    expect error_of(olive().refuse(dees)) == "409 already_refused"
 
     expect dee.take_back(dees).status() == 200 and eve.notices() == ""
     expect dee.return_lot(dees).text_at("recipient") == gil.id

@@ -118,7 +118,7 @@ pub fn withdraw(id: Str, by: Person = olive()) -> Reply {
 }
 
 // The status and the error's code, as in "409 recalled".
-pub fn refusal(reply: Reply) -> Text { "{reply.status()} {reply.text_at("error")}" }
+pub fn error_of(reply: Reply) -> Text { "{reply.status()} {reply.text_at("error")}" }
 
 // A list of the report's people and their counts, as in "dee 30, dan 5".
 pub fn named(reply: Reply, list: Str) -> Text {

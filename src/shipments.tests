@@ -2,7 +2,7 @@
 import tasks
 import server/scenarios { Reply, kill, start }
 import ./scenes {
-  close, column, named, olive, Opening, otto, progress_on, recall, refusal, replace_token,
+  close, column, error_of, named, olive, Opening, otto, progress_on, recall, replace_token,
   report_on, trail_of, with_server,
 }
 
@@ -20,7 +20,7 @@ test "a refusal is in the trail, outlasts a restart and changes no report" {
 
     kill()
     start([])
-    expect refusal(dee.refuse(dees)) == "409 already_refused"
+    expect error_of(dee.refuse(dees)) == "409 already_refused"
     back = gil.take_back(dees)
     expect back.status() == 200 and back.text_at("status") == "held"
     expect back.json_at("recalled") == "true" and back.json_at("refused") == "false"
@@ -37,9 +37,9 @@ test "a refusal is in the trail, outlasts a restart and changes no report" {
 test "only its recipient refuses a lot, and one that isn't recalled comes back without that" {
   with_server(() => {
     Opening { gil, dee, eve, harvest, dees, .. } = Opening(:shipped)
-    expect refusal(gil.refuse(dees)) == "403 not_recipient"
-    expect refusal(olive().refuse(dees)) == "403 not_recipient"
-    expect refusal(eve.refuse(dees)) == "404 not_found"
+    expect error_of(gil.refuse(dees)) == "403 not_recipient"
+    expect error_of(olive().refuse(dees)) == "403 not_recipient"
+    expect error_of(eve.refuse(dees)) == "404 not_found"
     expect dee.client.post("/lots/{dees}/refuse", `{"count": 3}`).status() == 400
     expect column(trail_of(harvest), "action") == "tagged split forwarded"
     expect gil.take_back(dees).status() == 200
@@ -72,7 +72,7 @@ test "a sender can't drop a dealer from a recall by taking the shipment back" {
   with_server(() => {
     Opening { gil, dee, harvest, dees, .. } = Opening(:shipped)
     closure = recall()
-    expect refusal(gil.take_back(dees)) == "409 not_refused"
+    expect error_of(gil.take_back(dees)) == "409 not_refused"
     expect column(trail_of(harvest), "action") == "tagged split forwarded"
 
     report = report_on(closure)
@@ -99,7 +99,7 @@ test "a refusal ends with its shipment, and doesn't stop a receipt" {
     }
 
     closure = recall()
-    expect refusal(gil.take_back(dees)) == "409 not_refused"
+    expect error_of(gil.take_back(dees)) == "409 not_refused"
     expect dee.refuse(dees).status() == 200
     received = dee.receive(dees, 400)
     expect received.text_at("holder") == dee.id and received.json_at("refused") == "false"
@@ -112,7 +112,7 @@ test "an official's refusal frees a return to a supplier who's shut out" {
     Opening { gil, dee, harvest, dees, .. } = Opening(:received, gil_keeps: 0)
     closure = recall()
     expect replace_token(gil).status() == 200 and dee.return_lot(dees).status() == 200
-    expect refusal(dee.take_back(dees)) == "409 not_refused"
+    expect error_of(dee.take_back(dees)) == "409 not_refused"
 
     earlier = report_on(closure)
     reply = otto().refuse(dees)
@@ -123,8 +123,8 @@ test "an official's refusal frees a return to a supplier who's shut out" {
     step = trail_of(harvest).json_at("items.4")
     expect column(trail_of(harvest), "action") == "tagged forwarded received returned refused"
     expect step.ends_with(`"account":"otto","action":"refused","lot":"` + dees + `","count":400}`)
-    expect refusal(olive().refuse(dees)) == "409 already_refused"
-    expect refusal(olive().take_back(dees)) == "403 not_holder"
+    expect error_of(olive().refuse(dees)) == "409 already_refused"
+    expect error_of(olive().take_back(dees)) == "403 not_holder"
 
     for done in [dee.take_back(dees), dee.destroy(dees, 400), dee.acknowledge(closure)] {
       expect done.status() == 200
@@ -140,16 +140,16 @@ test "an official refuses only a recalled shipment, and its recipient can still 
   with_server(() => {
     Opening { dee, eve, dees, .. } = Opening(:received, gil_keeps: 0)
     _ = dee.forward(dees, eve)
-    expect refusal(olive().refuse(dees)) == "403 not_recipient"
+    expect error_of(olive().refuse(dees)) == "403 not_recipient"
 
     closure = recall()
     expect olive().refuse(dees).status() == 200
-    expect refusal(eve.refuse(dees)) == "409 already_refused"
-    expect refusal(olive().receive(dees, 400)) == "403 not_recipient"
+    expect error_of(eve.refuse(dees)) == "409 already_refused"
+    expect error_of(olive().receive(dees, 400)) == "403 not_recipient"
     expect eve.receive(dees, 400).status() == 200
     expect named(report_on(closure), "holders") == "eve 400"
-    expect refusal(olive().refuse(dees)) == "403 not_recipient"
-    expect refusal(olive().refuse("nothing")) == "404 not_found"
+    expect error_of(olive().refuse(dees)) == "403 not_recipient"
+    expect error_of(olive().refuse("nothing")) == "404 not_found"
   })
 }
 

@@ -3,7 +3,7 @@ import json
 import tasks
 import server/scenarios { anonymous, kill, move_clock, send_sigterm, start, start_command, wait }
 import ./scenes {
-  column, dealer, grower, olive, olives_token, Opening, otto, Person, progress_on, recall, refusal,
+  column, dealer, error_of, grower, olive, olives_token, Opening, otto, Person, progress_on, recall,
   replace_token, report_on, tagged, trail_of, with_server,
 }
 
@@ -15,12 +15,12 @@ test "a new token replaces the old one" {
     reply = replace_token(dee)
     expect dee.client.get("/dealers").status() == 401
     expect anonymous().with_login(reply, token_at: "token").get("/dealers").status() == 200
-    expect refusal(olive().client.post("/accounts/nobody/token", "")) == "404 not_found"
+    expect error_of(olive().client.post("/accounts/nobody/token", "")) == "404 not_found"
   })
 }
 
 test "a request that's still arriving when its token is replaced saves nothing" {
-  // `check_caller` refuses the first. The server library refuses the second before it gets that
+  // `check_caller` rejects the first. The server library rejects the second before it gets that
   // far.
   (delay, answer) = each((200ms, "401 token_replaced"), (10s, "503 unavailable"))
   with_server(() => {
@@ -33,7 +33,7 @@ test "a request that's still arriving when its token is replaced saves nothing" 
       replace_token(gil)
     })
 
-    expect refusal(replies[0]) == answer and replies[1].status() == 200
+    expect error_of(replies[0]) == answer and replies[1].status() == 200
     expect olive().client.get("/lots/{lot}").text_at("status") == "held"
   })
 }
@@ -61,7 +61,7 @@ test "officials see who replaced an account's token, and when" {
   })
 }
 
-test "a replacement that's refused isn't recorded, and one that's made is shown nowhere else" {
+test "a replacement that's rejected isn't recorded, and one that's made is shown nowhere else" {
   with_server(() => {
     Opening { gil, dee, harvest, .. } = Opening(:received, gil_keeps: 0)
     closure = recall()
@@ -115,8 +115,8 @@ test "an official can finish a recall for an account that's gone only with a new
     closure = recall()
     issued = replace_token(dee)
     expect column(eve.client.get("/dealers"), "id").contains(dee.id)
-    expect refusal(olive().destroy(dees, 400)) == "403 not_holder"
-    expect refusal(olive().acknowledge(closure)) == "403 no_account"
+    expect error_of(olive().destroy(dees, 400)) == "403 not_holder"
+    expect error_of(olive().acknowledge(closure)) == "403 no_account"
 
     as_dee = Person { ..dee, client: anonymous().with_login(issued, token_at: "token") }
     expect as_dee.destroy(dees, 400).status() == 200 and as_dee.acknowledge(closure).status() == 200

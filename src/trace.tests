@@ -3,7 +3,7 @@ import ./scenes { dealer, grower, olive, Opening, tagged, trail_of, with_server 
 
 with scenarios
 
-test "the trail has each step that was taken, in order, and none that was refused" {
+test "the trail has each step that was taken, in order, and none that was rejected" {
   with_server(() => {
     (gil, dee) = (grower("gil"), dealer("dee"))
     (lot, other) = (tagged(gil, 100), tagged(gil, 5))

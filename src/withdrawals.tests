@@ -3,8 +3,8 @@ import json
 import tasks
 import server/scenarios { anonymous, kill, start }
 import ./scenes {
-  add_area, close, column, end_closure, named, olive, Opening, otto, Person, progress_on, recall,
-  refusal, report_on, tagged, with_server, withdraw,
+  add_area, close, column, end_closure, error_of, named, olive, Opening, otto, Person, progress_on,
+  recall, report_on, tagged, with_server, withdraw,
 }
 
 with scenarios
@@ -47,7 +47,7 @@ test "a withdrawn closure can't be reported on, acknowledged, ended or withdrawn
       withdraw(b),
       dee.acknowledge(b),
     ] {
-      expect refusal(reply) == "409 withdrawn"
+      expect error_of(reply) == "409 withdrawn"
     }
 
     expect dee.client.get("/closures/{b}/report").status() == 403
@@ -95,9 +95,9 @@ test "a withdrawal needs an official, no fields and a known closure" {
     b = close("COVE", yesterday, by: otto()).text_at("closure.id")
     expect withdraw(b, gil).status() == 403 and withdraw(b, dee).status() == 403
     expect anonymous().post("/closures/{b}/withdraw", "").status() == 401
-    expect refusal(olive().client.post("/closures/{b}/withdraw", `{"reason": "slip"}`))
+    expect error_of(olive().client.post("/closures/{b}/withdraw", `{"reason": "slip"}`))
       == "400 unknown_name"
-    expect refusal(withdraw("nothing")) == "404 not_found"
+    expect error_of(withdraw("nothing")) == "404 not_found"
     expect not olive().client.get("/closures").contains("withdrawn")
       and report_on(b).status() == 200
   })
@@ -128,10 +128,10 @@ test "a request about a withdrawn closure is checked for its caller and its form
     _ = recall()
     b = close("COVE", yesterday, by: otto()).text_at("closure.id")
     _ = withdraw(b)
-    expect refusal(end_closure(b, three_days_ago)) == "409 withdrawn"  // and not ends_too_early
-    expect refusal(dee.acknowledge(b)) == "409 withdrawn"              // and not no_notice
+    expect error_of(end_closure(b, three_days_ago)) == "409 withdrawn"  // and not ends_too_early
+    expect error_of(dee.acknowledge(b)) == "409 withdrawn"              // and not no_notice
 
-    expect refusal(olive().acknowledge(b)) == "403 no_account"
+    expect error_of(olive().acknowledge(b)) == "403 no_account"
     expect withdraw(b, dee).status() == 403
     for reply in [
       end_closure(b, "soon"),
@@ -150,11 +150,11 @@ test "a closure isn't withdrawn if that would free its oysters, even if none are
     a = recall()
     _ = gil.acknowledge(a)
     progress = progress_on(a).body
-    expect refusal(withdraw(a)) == "409 would_release" and progress_on(a).body == progress
-    expect refusal(dee.sell(dees, 1)) == "409 recalled"
+    expect error_of(withdraw(a)) == "409 would_release" and progress_on(a).body == progress
+    expect error_of(dee.sell(dees, 1)) == "409 recalled"
 
     _ = (gil.destroy(gils, 600), dee.destroy(dees, 400))
-    expect refusal(withdraw(a)) == "409 would_release"
+    expect error_of(withdraw(a)) == "409 would_release"
   })
 }
 
@@ -164,7 +164,7 @@ test "several closures can take over one's harvests, with gaps where nothing was
     a = recall()
     _ = tagged(gil, 5, "BAY-1", three_days_ago)
     _ = close("BAY-1", yesterday, yesterday)
-    expect refusal(withdraw(a)) == "409 would_release"
+    expect error_of(withdraw(a)) == "409 would_release"
     _ = close("BAY-1", three_days_ago, three_days_ago)
     expect withdraw(a).status() == 200
     expect gil.tag("BAY-1", "2027-02-27", 5).json_at("recalled") == "false"
@@ -181,8 +181,8 @@ test "if two officials each withdraw one of two duplicates at once, one of them 
     }))
 
     (lost, left) = if replies[0].status() == 200 { (1, b) } else { (0, a) }
-    expect replies[1 - lost].status() == 200 and refusal(replies[lost]) == "409 would_release"
-    expect noticed(dee) == left and refusal(dee.sell(dees, 1)) == "409 recalled"
+    expect replies[1 - lost].status() == 200 and error_of(replies[lost]) == "409 would_release"
+    expect noticed(dee) == left and error_of(dee.sell(dees, 1)) == "409 recalled"
   })
 }
 
@@ -220,7 +220,7 @@ test "repeating a withdrawn closure's declaration neither restores it nor gives 
     _ = add_area("COVE")
     with_key = olive().with_key()
     _ = withdraw(close("COVE", yesterday, by: with_key).text_at("closure.id"), otto())
-    expect refusal(close("COVE", yesterday, by: with_key)) == "409 withdrawn"
+    expect error_of(close("COVE", yesterday, by: with_key)) == "409 withdrawn"
     expect column(olive().client.get("/closures"), "withdrawn_by") == "otto"
   })
 }
@@ -229,7 +229,7 @@ test "a last day can't leave out a harvest that another closure covers, though a
   with_server(() => {
     _ = Opening(:received, gil_keeps: 0)
     (closure, _) = (recall(), recall())
-    expect refusal(end_closure(closure, "2027-02-27")) == "409 would_release"
+    expect error_of(end_closure(closure, "2027-02-27")) == "409 would_release"
     expect withdraw(closure).status() == 200
   })
 }
