@@ -499,40 +499,35 @@ fn Model.tag_at_random(edit self, edit rng: random.Rng) {
   _ = @tag(areas[rng.below(2)], 1 + rng.below(5), 1 + rng.below(12))
 }
 
-// It's usually someone who has a part in the lot that tries something with it.
+// What can be done with a lot in stock, and with one in transit. A verb that's listed twice is
+// tried twice as often.
+const stock_verbs: List<Verb> = [:split, :split, :forward, :forward, :sell, :destroy, :send_back]
+const transit_verbs: List<Verb> = [:take_back, :receive, :receive, :refuse]
+
+// It's usually someone who has a part in the lot that tries something with it. If the lot is in
+// transit, they usually try a verb that suits that, so that shipments do get finished.
 fn Model.attempt_at_random(edit self, edit rng: random.Rng) {
   oyster = copy @oysters[rng.below(@oysters.size)]
   size = @size_of(oyster.lot)
   count = if rng.below(3) == 0 { size } else { 1 + rng.below(size + 1) }
   (anyone, other) = (@people[rng.below(4)].id, copy @people[rng.below(4)])
-  likely = if oyster.to != "" and rng.below(3) > 0 { oyster.to } else { oyster.holder }
+  is_in_transit = oyster.to != ""
+  likely = if is_in_transit and rng.below(3) > 0 { oyster.to } else { oyster.holder }
   actor = match rng.below(12) {
     0 => olive()
     1 | 2 => @person(anyone)
     else => @person(likely)
   }
 
-  verbs: List<Verb> = [
-    :split,
-    :split,
-    :forward,
-    :forward,
-    :sell,
-    :destroy,
-    :send_back,
-    :take_back,
-    :receive,
-    :receive,
-    :refuse,
-  ]
-  verb = verbs[if oyster.to != "" and rng.below(3) > 0 { 7 + rng.below(4) } else { rng.below(11) }]
-  @attempt(
-    actor,
-    verb,
-    oyster.lot,
-    if verb is :receive and rng.below(4) > 0 { size } else { count },
-    other,
-  )
+  verbs = if is_in_transit and rng.below(3) > 0 {
+    transit_verbs
+  } else {
+    stock_verbs + transit_verbs
+  }
+
+  verb = verbs[rng.below(verbs.size)]
+  is_exact = verb is :receive and rng.below(4) > 0
+  @attempt(actor, verb, oyster.lot, if is_exact { size } else { count }, other)
 }
 
 test "the server agrees with a model that follows each oyster" (seed: u64) {
