@@ -9,7 +9,7 @@ from concurrent.futures import ThreadPoolExecutor
 from pathlib import Path
 
 sys.path.insert(0, str(Path(__file__).resolve().parent.parent / "test"))
-from harness import OFFICIAL, YESTERDAY, Client, add_account, start
+from harness import OLIVE, YESTERDAY, Client, Server, add_account
 
 GROWERS, LOTS_EACH = 16, 2_500
 
@@ -30,17 +30,14 @@ def destroy(dealer, lots):
             shop.post(f"/lots/{lot}/{action}", 200, **body)
 
 
-server = start()
-try:
-    Client(OFFICIAL).post("/areas", 201, code="BAY", name="A bay")
+with Server():
+    Client(OLIVE).post("/areas", 201, code="BAY", name="A bay")
     dealer, growers = add_account("dealer"), [add_account("grower") for _ in range(GROWERS)]
     with ThreadPoolExecutor(GROWERS) as pool:
         shipments = list(pool.map(lambda grower: ship(grower, dealer), growers))
-        report = Client(OFFICIAL).post("/closures", 201, area="BAY", first_day=YESTERDAY)
+        report = Client(OLIVE).post("/closures", 201, area="BAY", first_day=YESTERDAY)
         list(pool.map(lambda lots: destroy(dealer, lots), shipments))
 
-    report = Client(OFFICIAL).call("GET", f"/closures/{report['closure']['id']}/report", 200)
+    report = Client(OLIVE).call("GET", f"/closures/{report['closure']['id']}/report", 200)
     assert report["totals"]["destroyed"] == GROWERS * LOTS_EACH
     assert report["holders"] == report["recipients"] == []
-finally:
-    server.kill()

@@ -9,7 +9,7 @@ import time
 from concurrent.futures import ThreadPoolExecutor
 from datetime import date, timedelta
 
-from harness import OFFICIAL, YESTERDAY, Client, add_account, start
+from harness import OLIVE, YESTERDAY, Client, Server, add_account
 
 HARVESTS, DEALERS, SPLITS = map(int, sys.argv[1:] or (4_000, 4, 4_500))
 COUNT = 1_000_000_000
@@ -28,9 +28,8 @@ def timed(token, method, path):
     return reply
 
 
-server = start()
-try:
-    Client(OFFICIAL).post("/areas", 201, code="BAY", name="A bay")
+with Server():
+    Client(OLIVE).post("/areas", 201, code="BAY", name="A bay")
     grower, dealers = add_account("grower"), [add_account("dealer") for _ in range(DEALERS)]
     with ThreadPoolExecutor(16) as pool:
         lot, *_ = pool.map(tag, [grower] * HARVESTS)
@@ -43,7 +42,7 @@ try:
         for _ in range(SPLITS):
             lot = shop.post(f"/lots/{lot['id']}/split", 201, count=lot["count"] - 1)
 
-    report = Client(OFFICIAL).post("/closures", 201, area="BAY", first_day=YESTERDAY)
+    report = Client(OLIVE).post("/closures", 201, area="BAY", first_day=YESTERDAY)
     closure = f"/closures/{report['closure']['id']}"
     for supplier, dealer in reversed(shipments):
         notice = timed(dealer["token"], "POST", f"{closure}/acknowledge")
@@ -54,7 +53,7 @@ try:
         assert sent["recipient"] == supplier["id"]
         Client(supplier["token"]).post(f"/lots/{lot['id']}/receive", 200, count=lot["count"])
 
-    progress = timed(OFFICIAL, "GET", f"{closure}/progress")
+    progress = timed(OLIVE, "GET", f"{closure}/progress")
     assert progress["totals"] == report["totals"] and not progress["complete"]
     assert [(each["account"]["id"], each["held"]) for each in progress["accounts"]] == [
         (grower["id"], HARVESTS * COUNT - DEALERS * SPLITS),
@@ -64,14 +63,12 @@ try:
     # A withdrawal looks through all of its area's closures for those that can take over.
     def close_one_day(days_ago):
         day = str(date.today() - timedelta(days_ago))
-        return Client(OFFICIAL).post("/closures", 201, area="BAY", first_day=day, last_day=day)
+        return Client(OLIVE).post("/closures", 201, area="BAY", first_day=day, last_day=day)
 
     with ThreadPoolExecutor(16) as pool:
         list(pool.map(close_one_day, range(3, 3 + OLD_CLOSURES)))
 
-    assert Client(OFFICIAL).post(f"{closure}/withdraw", 409)["error"] == "would_release"
-    wider = Client(OFFICIAL).post("/closures", 201, area="BAY", first_day="2000-01-01")
-    assert timed(OFFICIAL, "POST", f"{closure}/withdraw")["withdrawn_by"] == "olive"
-    assert Client(OFFICIAL).call("GET", f"/closures/{wider['closure']['id']}/report", 200) == wider
-finally:
-    server.kill()
+    assert Client(OLIVE).post(f"{closure}/withdraw", 409)["error"] == "would_release"
+    wider = Client(OLIVE).post("/closures", 201, area="BAY", first_day="2000-01-01")
+    assert timed(OLIVE, "POST", f"{closure}/withdraw")["withdrawn_by"] == "olive"
+    assert Client(OLIVE).call("GET", f"/closures/{wider['closure']['id']}/report", 200) == wider

@@ -1,9 +1,8 @@
 #!/usr/bin/env python3
 """Fills the server's memory with tags, and then replaces a token over and over."""
-import os
 from concurrent.futures import ThreadPoolExecutor
 
-from harness import OFFICIAL, OTTO, YESTERDAY, Client, add_account, items, start
+from harness import OLIVE, OTTO, YESTERDAY, Client, Server, add_account, items
 
 GROWERS, ROUNDS = 16, 100
 
@@ -16,15 +15,13 @@ def tag_until_full(grower):
             return status
 
 
-os.environ["STET_MEMORY"] = "52M"
-server = start()
-try:
-    Client(OFFICIAL).post("/areas", 201, code="BAY", name="A bay")
+with Server(STET_MEMORY="52M"):
+    Client(OLIVE).post("/areas", 201, code="BAY", name="A bay")
     dealer, growers = add_account("dealer"), [add_account("grower") for _ in range(GROWERS)]
     with ThreadPoolExecutor(GROWERS) as pool:
         assert set(pool.map(tag_until_full, growers)) == {507}
 
-    olive, otto, path = Client(OFFICIAL), Client(OTTO), f"/accounts/{dealer['id']}/token"
+    olive, otto, path = Client(OLIVE), Client(OTTO), f"/accounts/{dealer['id']}/token"
     for key in range(ROUNDS):
         olive.post(path, 200)
         otto.headers["idempotency-key"] = str(key)
@@ -34,5 +31,3 @@ try:
     assert items(Client(token), "/lots") == []
     records = items(olive, "/accounts")[0]["token_replacements"]
     assert [each["official"] for each in records] == ["olive", "otto"] * ROUNDS
-finally:
-    server.kill()

@@ -6,7 +6,7 @@ import subprocess
 from datetime import date, timedelta
 from pathlib import Path
 
-OFFICIAL = "an-official-token-for-tests"
+OLIVE = "an-official-token-for-tests"
 OTTO = "another-official-token-for-tests"
 YESTERDAY = str(date.today() - timedelta(1))
 
@@ -30,20 +30,45 @@ class Client:
         return self.call("POST", path, status, body)
 
 
-def start():
-    """Starts the server, and waits for the line that says it's ready."""
-    env = {**os.environ, "OFFICIAL_TOKENS": f"olive:{OFFICIAL},otto:{OTTO}"}
-    with open("server.log", "a") as log:
-        server = subprocess.Popen(os.environ["PROGRAM"], env=env, stdout=subprocess.PIPE, stderr=log)
-    assert server.stdout.readline(), open("server.log").read()[-2000:]
-    return server
+class Server:
+    """Runs the built server for as long as a `with` block lasts.
 
+    `backup` names a backup beside this file, to start from. Any settings go in its environment.
+    """
 
-def restore(name):
-    """Unpacks a backup that's kept beside this file, as the server's data."""
-    Path("data").mkdir(mode=0o700)
-    backup = Path(__file__).resolve().parent / name
-    subprocess.run(["tar", "-xzf", backup, "--no-same-owner", "-C", "data"], check=True)
+    def __init__(self, backup=None, **settings):
+        self.settings = {"OFFICIAL_TOKENS": f"olive:{OLIVE},otto:{OTTO}", **settings}
+        if backup:
+            Path("data").mkdir(mode=0o700)
+            path = Path(__file__).resolve().parent / backup
+            subprocess.run(["tar", "-xzf", path, "--no-same-owner", "-C", "data"], check=True)
+
+    def __enter__(self):
+        self.start()
+        return self
+
+    def __exit__(self, *_):
+        self.kill()
+
+    def start(self):
+        """Waits for the line that says it's ready."""
+        program, env = os.environ["PROGRAM"], {**os.environ, **self.settings}
+        with open("server.log", "a") as log:
+            self.process = subprocess.Popen(program, env=env, stdout=subprocess.PIPE, stderr=log)
+        assert self.process.stdout.readline(), open("server.log").read()[-2000:]
+
+    def kill(self):
+        self.process.kill()
+        self.process.wait()
+
+    def crash_and_restart(self):
+        self.kill()
+        self.start()
+
+    def stop(self):
+        """Stops it as an operator would, and expects a clean exit."""
+        self.process.terminate()
+        assert self.process.wait(30) == 0
 
 
 def items(client, path):
@@ -52,4 +77,4 @@ def items(client, path):
 
 def add_account(trade):
     """Adds an account with the longest name and contact that are allowed."""
-    return Client(OFFICIAL).post("/accounts", 201, trade=trade, name="🦪" * 200, contact="9" * 200)
+    return Client(OLIVE).post("/accounts", 201, trade=trade, name="🦪" * 200, contact="9" * 200)

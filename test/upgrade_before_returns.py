@@ -5,12 +5,10 @@ before_returns.tar.gz is a backup from that build. Gil tagged 1,000 oysters and 
 sent 150 to Eve. Eve sold 50, forwarded the 100 to Fay, took them back, and forwarded them to Dee,
 who received them. Then their waters were closed.
 """
-from harness import OFFICIAL, Client, items, restore, start
+from harness import OLIVE, Client, Server, items
 
-restore("before_returns.tar.gz")
-server = start()
-try:
-    olive = Client(OFFICIAL)
+with Server(backup="before_returns.tar.gz"):
+    olive = Client(OLIVE)
     ids = {account["name"]: account["id"] for account in items(olive, "/accounts")}
     people = {
         name: Client(olive.post(f"/accounts/{id}/token", 200)["token"]) for name, id in ids.items()
@@ -24,5 +22,3 @@ try:
     assert people["Gil"].post(f"/lots/{lot}/return", 409)["error"] == "no_supplier"
     [closure] = items(olive, "/closures")
     assert people["Gil"].post(f"/closures/{closure['id']}/acknowledge", 200)["held"] == 700
-finally:
-    server.kill()

@@ -5,7 +5,7 @@ before_token_records.tar.gz is a backup from that build. Gil tagged 400 oysters 
 Olive replaced Eve's token, Dee destroyed the 400, and Olive closed their waters. That build gave
 REPORT, and said that the recall was complete.
 """
-from harness import OFFICIAL, OTTO, Client, items, restore, start
+from harness import OLIVE, OTTO, Client, Server, items
 
 DEE, EVE = "8e82755412a7f255396a1f8c87a5faf5", "3d3d996b7b6437ec2344de91cb365781"
 TOTALS = dict(tagged=400, held=0, in_transit=0, sold=0, destroyed=400)
@@ -34,10 +34,8 @@ REPORT = dict(
     sellers=[],
 )
 
-restore("before_token_records.tar.gz")
-server = start()
-try:
-    olive, closure = Client(OFFICIAL), f"/closures/{CLOSURE['id']}"
+with Server(backup="before_token_records.tar.gz"):
+    olive, closure = Client(OLIVE), f"/closures/{CLOSURE['id']}"
     assert items(Client(EVE), "/lots") == []
     accounts = items(olive, "/accounts")
     assert [each["token_replacements"] for each in accounts] == [[], [], []]
@@ -50,5 +48,3 @@ try:
     Client(OTTO).post(f"/accounts/{accounts[2]['id']}/token", 200)
     [record] = items(olive, "/accounts")[2]["token_replacements"]
     assert record["official"] == "otto"
-finally:
-    server.kill()
