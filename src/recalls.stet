@@ -112,7 +112,7 @@ fn State.has_harvest_between(self, area: Text, first: Int, last: Int) -> Bool {
 
 // Whether changing `closure` to `changed`, as a new last day does, would leave out a harvest.
 //
-// It doesn't count other closures, as `would_free_harvest` does. One of those might keep the
+// Unlike `would_free_harvest`, it doesn't count other closures. One of those might keep the
 // harvest recalled, but this closure goes on standing, and its own report and progress would lose
 // those oysters. It could even turn `complete` while they're still held.
 pub fn State.would_drop_harvest(self, closure: Closure, changed: Closure) -> Bool {
