@@ -137,7 +137,7 @@ pub type Stage =
   | passed_on  // Eve has had 150 of them and sold 50, leaving 250 in `dees` and 100 in `eves`.
 
 // The scene that most tests open with. Gil is a grower, and Dee, Eve and Fay are dealers. He has
-// tagged one harvest from BAY-1, dated yesterday. Nothing has been tagged in the other area, COVE.
+// tagged one harvest from BAY-1, dated yesterday.
 //
 // `gils`, `dees` and `eves` are the ids of their lots, or empty where they have none.
 pub data Opening {
@@ -154,7 +154,6 @@ pub data Opening {
 // The harvest has Dee's 400 and those that Gil keeps, so it's usually 1,000.
 pub fn Opening.new(stage: Stage, gil_keeps: Int = 600) -> Opening {
   (gil, dee, eve, fay) = (grower("gil"), dealer("dee"), dealer("eve"), dealer("fay"))
-  _ = add_area("COVE")
   var gils: Text = "", dees = tagged(gil, 400 + gil_keeps, "BAY-1", "2027-02-28")
   if gil_keeps > 0 {
     gils = dees

@@ -13,6 +13,12 @@ const today = "2027-03-01"
 const yesterday = "2027-02-28"
 const three_days_ago = "2027-02-26"
 
+// Has Otto close COVE, where nothing has been tagged, and returns the closure's id.
+fn close_cove() -> Text {
+  _ = add_area("COVE")
+  close("COVE", yesterday, by: otto()).text_at("closure.id")
+}
+
 // The ids of the closures that they have notices of.
 fn noticed(person: Person) -> Text { column(person.client.get("/notices"), "closure.id") }
 
@@ -76,6 +82,7 @@ test "a withdrawn closure doesn't cover a later tag, and its waters can be close
   with_server(() => {
     Opening { gil, .. } = Opening(:received)
     a = recall()
+    _ = add_area("COVE")
     expect withdraw(close("COVE", three_days_ago).text_at("closure.id")).status() == 200
     lot = gil.tag("COVE", yesterday, 70)
     expect lot.json_at("recalled") == "false" and gil.sell(lot.text_at("id"), 10).status() == 200
@@ -92,7 +99,7 @@ test "a withdrawal needs an official, no fields and a known closure" {
   with_server(() => {
     Opening { gil, dee, .. } = Opening(:received)
     _ = recall()
-    b = close("COVE", yesterday, by: otto()).text_at("closure.id")
+    b = close_cove()
     expect withdraw(b, gil).status() == 403 and withdraw(b, dee).status() == 403
     expect anonymous().post("/closures/{b}/withdraw", "").status() == 401
     expect error_of(olive().client.post("/closures/{b}/withdraw", `{"reason": "slip"}`))
@@ -107,7 +114,7 @@ test "a withdrawn closure stays in the list, with who declared it and who withdr
   with_server(() => {
     Opening { dee, .. } = Opening(:received)
     a = recall()
-    b = close("COVE", yesterday, by: otto()).text_at("closure.id")
+    b = close_cove()
     declared_at = report_on(b).text_at("closure.declared_at")
     scenarios.wait(1h)
     reply = withdraw(b, otto())
@@ -126,7 +133,7 @@ test "a request about a withdrawn closure is checked for its caller and its form
   with_server(() => {
     dee = Opening(:received).dee
     _ = recall()
-    b = close("COVE", yesterday, by: otto()).text_at("closure.id")
+    b = close_cove()
     _ = withdraw(b)
     expect error_of(end_closure(b, three_days_ago)) == "409 withdrawn"  // and not ends_too_early
     expect error_of(dee.acknowledge(b)) == "409 withdrawn"              // and not no_notice
@@ -190,7 +197,7 @@ test "a tag that races a withdrawal either stops it or is never recalled" {
   with_server(() => {
     gil = Opening(:received).gil
     _ = recall()
-    b = close("COVE", yesterday, by: otto()).text_at("closure.id")
+    b = close_cove()
     replies = simulate(only: [], () => tasks.map_index(2, i => {
       if i == 0 { withdraw(b) } else { gil.tag("COVE", today, 70) }
     }))
@@ -202,8 +209,7 @@ test "a tag that races a withdrawal either stops it or is never recalled" {
 
 test "whatever fails, a withdrawal that was confirmed is kept, and a retry gets its reply" {
   with_server(() => {
-    _ = add_area("COVE")
-    b = close("COVE", yesterday, by: otto()).text_at("closure.id")
+    b = close_cove()
     reply = simulate(() => withdraw(b, olive().with_key()))
     if reply.end is :status(200) {
       expect olive().client.get("/closures").json_at("items.0") == reply.body
